@@ -1,0 +1,37 @@
+// supplies --listen HOST:PORT [--data DIR]
+//
+// Collects community health workers' weekly stock reports. README.md has the protocol.
+import cli
+import net
+import system
+import tasks
+import server/listener
+import server/saved_state
+import ./state { database }
+import ./talk
+
+data Options is cli.Cli {
+  listen: net.Address,  // where the gateway and the coordinators connect
+  data: cli.File?,      // the folder that holds the reports (data by default)
+}
+
+fn serve(address: net.Address) {
+  has_listened = listener.serve(
+    address.host,
+    address.port,
+    talk.options,
+    port => Console.line("listening on {address.line_with_port(port)}"),
+    connection => talk.handle_connection(edit connection),
+    talk.send_goodbye,
+  )
+  if not has_listened { tasks.quit(1) }
+}
+
+fn main() {
+  system.private_file_modes()  // The data has people's names and phone numbers.
+  options = cli.read<Options>("supplies")
+  folder: Path = options.data?.path() else "data"
+  with saved_state.Store = database.open_in(folder) {
+    database.upkeep().run(() => serve(options.listen))
+  }
+}

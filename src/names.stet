@@ -1,0 +1,26 @@
+// How workers are named. Each phone number has one spelling, so that it can be a key.
+
+pub type Phone = Text where is_phone(it)
+pub type WorkerName = Text where is_worker_name(it)
+
+fn is_phone(text: Str) -> Bool {
+  digits = text.strip_prefix("+") else return false
+  8 <= digits.size <= 15 and not digits.starts_with("0") and digits.bytes.all(c => c.is_digit())
+}
+
+fn is_worker_name(text: Str) -> Bool {
+  1 <= text.size <= 100 and not text.char_list().any(c => c.is_unsafe_to_print())
+}
+
+// Reads an international number, or a Kenyan one in the forms 0712345678 and 254712345678.
+pub fn parse_phone(word: Str) -> Phone? {
+  if word.size == 10 and word.strip_prefix("0") is some(rest) { return Phone.of("+254{rest}") }
+  if word.size == 12 and word.starts_with("254") { return Phone.of("+{word}") }
+  Phone.of(word)
+}
+
+test "every spelling of a Kenyan number names the same worker" {
+  expect parse_phone(each("0712345678", "254712345678", "+254712345678")) == "+254712345678"
+}
+
+expect parse_phone(each("", "+", "712345678", "071234567x", "+0712345678", "SAFARICOM")) is none

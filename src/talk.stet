@@ -1,0 +1,53 @@
+// Handles one connection. A write gets its reply only once it's on disk.
+import error
+import net
+import server/listener
+import server/rules
+import ./protocol { Request }
+import ./rejection { Rejection }
+import ./state { database }
+
+// This is room for a text of twenty parts.
+const max_line_size = 4_096
+
+pub const options: listener.Options = listener.Options {
+  idle_timeout: 10m,
+  request_read_timeout: 30s,
+  shutdown_timeout: 4s,
+}
+
+pub fn handle_connection(edit connection: listener.Connection) {
+  loop {
+    connection.mark_idle()  // A shutdown doesn't wait for a connection that is between requests.
+    line = connection.read_line(max_line_size).utf8_lossy()
+    respond(edit connection, protocol.parse(line)) catch e {
+      match e {
+        // The client may be speaking another protocol, so its later lines mustn't run as commands.
+        Rejection(:unknown_command) => return connection.send("ERR unknown_command\n")
+        Rejection(reason) => connection.send("ERR {reason.name}\n")
+        error.Error(failure) => {
+          Log.line("can't save a change: {failure}")
+          connection.send("ERR retry\n")
+        }
+        listener.EndReason(reason) => fail reason
+      }
+    }
+  }
+}
+
+pub fn send_goodbye(socket: net.Conn, reason: listener.EndReason) {
+  match reason {
+    :full => _ = Net.write(socket, "ERR retry\n")
+    :too_long => _ = Net.write(socket, "ERR too_long\n")
+    :draining | :idle | :stopped(_) | :closed | :aborted => {}
+  }
+}
+
+fn respond(edit connection: listener.Connection, request: Request) {
+  match request {
+    :enroll(phone, name) => {
+      database.change(rules.no_caller(), (state, _) => state.enroll(phone, name))
+      connection.send("OK\n")
+    }
+  }
+}
