@@ -3,8 +3,23 @@ import server/scenarios { checkpoint, send_sigterm, write_bytes }
 
 with scenarios
 
+// Starts the server, with a coordinator on the connection "office" and the gateway on "gateway".
 fn with_server(scenario: fn()) {
-  scenarios.run(main, settings: ["--listen", "127.0.0.1:8090"], scenario)
+  settings = [
+    "--listen",
+    "127.0.0.1:8090",
+    "GATEWAY_TOKENS=sms:gateway-token-for-tests",
+    "COORDINATOR_TOKENS=amina:coordinator-token-for-tests",
+  ]
+  scenarios.run(main, settings: settings, () => {
+    log_in("office", "coordinator")
+    log_in("gateway", "gateway")
+    scenario()
+  })
+}
+
+fn log_in(connection: Str, role: Str) {
+  expect send(connection, "LOGIN {role} {role}-token-for-tests") == "OK"
 }
 
 // Sends a line on the named connection, which stays open. Returns the reply, which is empty if
@@ -24,13 +39,40 @@ test "a worker is enrolled by phone number and name" {
   })
 }
 
-test "a line that isn't a command, or is too long, closes the connection" {
+test "a connection that doesn't begin with the right token is closed" {
   with_server(() => {
-    unknown = write_bytes("a", "HELLO\nENROLL 0712345678 Achieng\n", 1s)
-    expect unknown.bytes() == "ERR unknown_command\n" and unknown.is_closed()
+    first = each(
+      "ENROLL 0712345678 Achieng",
+      "LOGIN coordinator",
+      "LOGIN coordinator a-guess-at-the-token",
+      "LOGIN coordinator gateway-token-for-tests",
+      "LOGIN gateway coordinator-token-for-tests",
+    )
+    reply = write_bytes("stranger", "{first}\nENROLL 0712345678 Achieng\n", 1s)
+    expect reply.bytes() == "ERR bad_login\n" and reply.is_closed()
+  })
+}
 
-    long = write_bytes("b", "ENROLL 0712345678 {"a".repeat(5_000)}\n", 1s)
-    expect long.bytes() == "ERR too_long\n" and long.is_closed()
+test "the gateway can't send a coordinator's commands" {
+  with_server(() => {
+    for line in ["ENROLL 0712345678 Achieng"] { expect send("gateway", line) == "ERR forbidden" }
+  })
+}
+
+test "a line that isn't a command closes the connection" {
+  with_server(() => {
+    unknown = write_bytes("office", "HELLO\nENROLL 0712345678 Achieng\n", 1s)
+    expect unknown.bytes() == "ERR unknown_command\n" and unknown.is_closed()
+  })
+}
+
+test "a line that's too long is skipped after a login, and closes the connection before one" {
+  with_server(() => {
+    long = "ENROLL 0712345678 {"a".repeat(5_000)}"
+    expect send("office", "{long}\nENROLL 0712345678 Achieng") == "ERR too_long\nOK"
+
+    reply = write_bytes("stranger", "{long}\n", 1s)
+    expect reply.bytes() == "ERR too_long\n" and reply.is_closed()
   })
 }
 

@@ -1,7 +1,11 @@
 // Why a line was rejected. The client gets "ERR" and the case's name.
 pub type Rejection =
-  | unknown_command  // The line isn't a command.
-  | bad_arguments    // The command has too many or too few arguments.
+  | bad_login  // The first line isn't a LOGIN with a role and one of that role's tokens.
+  | retry      // The server can't do it just now.
+  | too_long
+  | unknown_command
+  | forbidden      // The command is for the other role.
+  | bad_arguments  // The command has too many or too few arguments.
   | bad_phone
   | bad_name
   | full  // The roster has no more room.

@@ -3,6 +3,7 @@ import error
 import net
 import server/listener
 import server/rules
+import ./access { Role }
 import ./protocol { Request }
 import ./rejection { Rejection }
 import ./state { database }
@@ -16,11 +17,15 @@ pub const options: listener.Options = listener.Options {
   shutdown_timeout: 4s,
 }
 
-pub fn handle_connection(edit connection: listener.Connection) {
+pub fn handle_connection(edit connection: listener.Connection, tokens: access.Tokens) {
+  role = log_in(edit connection, tokens) catch Rejection(reason) {
+    return connection.send("ERR {reason.name}\n")
+  }
+
+  connection.send("OK\n")
   loop {
     connection.mark_idle()  // A shutdown doesn't wait for a connection that is between requests.
-    line = connection.read_line(max_line_size).utf8_lossy()
-    respond(edit connection, protocol.parse(line)) catch e {
+    respond(edit connection, protocol.parse(read_line(edit connection), role)) catch e {
       match e {
         // The client may be speaking another protocol, so its later lines mustn't run as commands.
         Rejection(:unknown_command) => return connection.send("ERR unknown_command\n")
@@ -41,6 +46,24 @@ pub fn send_goodbye(socket: net.Conn, reason: listener.EndReason) {
     :too_long => _ = Net.write(socket, "ERR too_long\n")
     :draining | :idle | :stopped(_) | :closed | :aborted => {}
   }
+}
+
+fn log_in(edit connection: listener.Connection, tokens: access.Tokens) -> Role {
+  connection.mark_idle()
+  (role, token) = protocol.parse_login(connection.read_line(max_line_size).utf8_lossy())
+  tokens.verify(connection.socket, role, token)
+  role
+}
+
+// Anyone with a phone can send a long or garbled text, so that mustn't end the gateway's
+// connection.
+fn read_line(edit connection: listener.Connection) -> Text {
+  line = connection.read_line(max_line_size) catch :too_long {
+    connection.skip_line()
+    fail Rejection.too_long
+  }
+
+  line.utf8_lossy()
 }
 
 fn respond(edit connection: listener.Connection, request: Request) {
