@@ -39,6 +39,26 @@ test "a worker is enrolled by phone number and name" {
   })
 }
 
+test "a list has each worker's lines, and then END" {
+  with_server(() => {
+    expect send("office", "ROSTER") == "END"
+    expect send("office", "ENROLL 0722000000 Baraka\nENROLL 0711000000 Achieng") == "OK\nOK"
+    expect send("office", "ROSTER") == """
+      +254711000000 supplies= name=Achieng
+      +254722000000 supplies= name=Baraka
+      END
+      """
+  })
+}
+
+test "a command that's rejected partway changes nothing" {
+  with_server(() => {
+    expect send("office", "ENROLL 0711000000 Achieng\nTRACK 0711000000 W1 SOAP") == "OK\nOK"
+    expect send("office", "STOP 0711000000 SOAP NETS") == "ERR unknown_supply"
+    expect send("office", "ROSTER") == "+254711000000 supplies=SOAP:2027-W01 name=Achieng\nEND"
+  })
+}
+
 test "a connection that doesn't begin with the right token is closed" {
   with_server(() => {
     first = each(
@@ -55,7 +75,14 @@ test "a connection that doesn't begin with the right token is closed" {
 
 test "the gateway can't send a coordinator's commands" {
   with_server(() => {
-    for line in ["ENROLL 0712345678 Achieng"] { expect send("gateway", line) == "ERR forbidden" }
+    for line in [
+      "ENROLL 0712345678 Achieng",
+      "TRACK 0712345678 W1 SOAP",
+      "STOP 0712345678 SOAP",
+      "ROSTER",
+    ] {
+      expect send("gateway", line) == "ERR forbidden"
+    }
   })
 }
 

@@ -1,7 +1,9 @@
-// How workers are named. Each phone number has one spelling, so that it can be a key.
+// How workers and supplies are named. Each phone number and supply has one spelling, so that it can
+// be a key.
 
 pub type Phone = Text where is_phone(it)
 pub type WorkerName = Text where is_worker_name(it)
+pub type Supply = Text where is_supply(it)
 
 fn is_phone(text: Str) -> Bool {
   digits = text.strip_prefix("+") else return false
@@ -11,6 +13,15 @@ fn is_phone(text: Str) -> Bool {
 fn is_worker_name(text: Str) -> Bool {
   1 <= text.size <= 100 and not text.char_list().any(c => c.is_unsafe_to_print())
 }
+
+// A supply begins with a letter, so that it can't be taken for a figure in a text.
+fn is_supply(text: Str) -> Bool {
+  1 <= text.size <= 20
+    and text[0].is_letter()
+    and text.bytes.all(c => c is 'A'..='Z' | '0'..='9' | '-')
+}
+
+pub fn parse_supply(word: Str) -> Supply? { Supply.of(word.upper_ascii()) }
 
 // Reads an international number, or a Kenyan one in the forms 0712345678 and 254712345678.
 pub fn parse_phone(word: Str) -> Phone? {

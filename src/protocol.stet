@@ -1,9 +1,17 @@
 // Parses a line into a request. README.md lists the commands.
 import ./access { Role }
-import ./names { Phone, WorkerName }
+import ./listings { Listing }
+import ./names { Phone, Supply, WorkerName }
 import ./rejection { Rejection }
+import ./weeks { Week }
 
-pub type Request = | enroll(phone: Phone, name: WorkerName)
+pub type Request = command(Command) | list(Listing)
+
+// The requests that write.
+pub type Command =
+  | enroll(phone: Phone, name: WorkerName)
+  | track(phone: Phone, first_week: Week, supplies: List<Supply>)
+  | stop(phone: Phone, supplies: List<Supply>)
 
 // Reads a connection's first line, and returns the role that it asks for and its token.
 pub fn parse_login(line: Str) -> (Role, Text) {
@@ -14,17 +22,24 @@ pub fn parse_login(line: Str) -> (Role, Text) {
 
 table Verb | role: Role {
   enroll   | :coordinator
+  track    | :coordinator
+  stop     | :coordinator
+  roster   | :coordinator
 }
 
 // This is the only source of requests, so no command can skip the check of its role.
-pub fn parse(line: Str, role: Role) -> Request {
+pub fn parse(line: Str, role: Role, now: Moment) -> Request {
   words = line.words().list()
   first = words.first() else fail Rejection.unknown_command
   verb = Verb.from_name(first.lower_ascii()) else fail Rejection.unknown_command
   if role != verb.role { fail Rejection.forbidden }
 
   match (verb, words[1..]) {
-    (:enroll, [phone, ..]) => :enroll(parse_phone(phone), parse_name(words[2..]))
+    (:enroll, [phone, ..]) => :command(:enroll(parse_phone(phone), parse_name(words[2..])))
+    (:track, [phone, week, _, ..]) =>
+      :command(:track(parse_phone(phone), parse_week(week, now), words[3..].map(parse_supply)))
+    (:stop, [phone, _, ..]) => :command(:stop(parse_phone(phone), words[2..].map(parse_supply)))
+    (:roster, []) => :list(:roster)
     else => fail Rejection.bad_arguments
   }
 }
@@ -33,4 +48,10 @@ fn parse_phone(word: Str) -> Phone { names.parse_phone(word) else fail Rejection
 
 fn parse_name(words: [Str]) -> WorkerName {
   WorkerName.of(words.join(" ")) else fail Rejection.bad_name
+}
+
+fn parse_supply(word: Str) -> Supply { names.parse_supply(word) else fail Rejection.bad_supply }
+
+fn parse_week(word: Str, now: Moment) -> Week {
+  weeks.parse(word, now) else fail Rejection.bad_week
 }

@@ -8,4 +8,8 @@ pub type Rejection =
   | bad_arguments  // The command has too many or too few arguments.
   | bad_phone
   | bad_name
-  | full  // The roster has no more room.
+  | bad_supply
+  | bad_week
+  | unknown_worker
+  | unknown_supply  // The supply has never been tracked for this worker.
+  | full            // The roster has no more room.

@@ -1,10 +1,13 @@
 // Handles one connection. A write gets its reply only once it's on disk.
 import error
 import net
+import tasks
 import server/listener
 import server/rules
 import ./access { Role }
-import ./protocol { Request }
+import ./commands
+import ./listings { Listing }
+import ./protocol
 import ./rejection { Rejection }
 import ./state { database }
 
@@ -25,7 +28,7 @@ pub fn handle_connection(edit connection: listener.Connection, tokens: access.To
   connection.send("OK\n")
   loop {
     connection.mark_idle()  // A shutdown doesn't wait for a connection that is between requests.
-    respond(edit connection, protocol.parse(read_line(edit connection), role)) catch e {
+    respond(edit connection, role) catch e {
       match e {
         // The client may be speaking another protocol, so its later lines mustn't run as commands.
         Rejection(:unknown_command) => return connection.send("ERR unknown_command\n")
@@ -66,11 +69,26 @@ fn read_line(edit connection: listener.Connection) -> Text {
   line.utf8_lossy()
 }
 
-fn respond(edit connection: listener.Connection, request: Request) {
-  match request {
-    :enroll(phone, name) => {
-      database.change(rules.no_caller(), (state, _) => state.enroll(phone, name))
-      connection.send("OK\n")
+fn respond(edit connection: listener.Connection, role: Role) {
+  line = read_line(edit connection)
+  match protocol.parse(line, role, Clock.now()) {
+    :command(command) => {
+      reply = database.change(rules.no_caller(), (state, _) => commands.run(edit state, command))
+      connection.send("{reply}\n")
     }
+    :list(listing) => send_listing(edit connection, listing)
   }
+}
+
+// Sends one worker's lines at a time, so that a long list or a slow reader doesn't hold up the
+// texts.
+fn send_listing(edit connection: listener.Connection, listing: Listing) {
+  phones = database.state().workers.all().keys()
+  for phone in phones {
+    lines = listings.lines(database.state(), listing, phone)
+    for line in lines { connection.send("{line}\n") }
+    if not tasks.yield_now() { fail listener.EndReason.aborted }
+  }
+
+  connection.send("END\n")
 }

@@ -1,0 +1,38 @@
+// Runs lines as talk.stet does, but with no network or disk.
+import time
+import ./access { Role }
+import ./commands
+import ./listings
+import ./protocol
+import ./state { State }
+
+// It's Wednesday of 2027-W10.
+pub data Village {
+  state: State = State.new(),
+  now: Moment = time.parse("2027-03-10T09:00:00Z") else panic("not a time"),
+}
+
+// Achieng has to report soap and nets from 2027-W01 on.
+pub fn with_achieng() -> Village {
+  var village = Village {}
+  expect village.ask("ENROLL 0711000000 Achieng") == "OK"
+  expect village.ask("TRACK 0711000000 W1 SOAP NETS") == "OK"
+  village
+}
+
+// Returns the reply, without the END of a list. Each line takes a second.
+pub fn Village.ask(edit self, line: Str, role: Role = :coordinator) -> Text {
+  @now += 1s
+  var draft = copy @state
+  reply = respond(edit draft, line, role, @now) catch reason { return "ERR {reason.name}" }
+  @state = draft
+  reply
+}
+
+fn respond(edit state: State, line: Str, role: Role, now: Moment) -> Text {
+  match protocol.parse(line, role, now) {
+    :command(command) => commands.run(edit state, command)
+    :list(listing) =>
+      state.workers.all().keys().flat_map(phone => listings.lines(state, listing, phone)).join("\n")
+  }
+}
