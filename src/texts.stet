@@ -1,0 +1,60 @@
+// Reads what a worker texts, such as "W52 SOAP 10 4 26 0, NETS 0 2 0 3".
+import ./figures { Count, Days, Figures }
+import ./names { Supply }
+import ./weeks { Week }
+
+const separators = ascii_set(" \t,;")
+const words_per_item = 5
+
+pub data Item { supply: Supply, figures: Figures }
+pub data Message { week: Week, sent: Moment, items: List<Item> }
+
+pub type Mistake =
+  | no_week
+  | week_not_over(Week)
+  | no_supply
+  | not_four_figures(Supply)
+  | count_too_large(Supply)
+  | too_many_days(Supply)
+  | repeated(Supply)
+
+// A mistake anywhere refuses the whole text, since the words after it may be out of step.
+pub fn parse(text: Str, sent: Moment) -> Message fails Mistake {
+  words = text.trim().trim_suffix(".").split_in(separators).filter(word => not word.is_empty())
+  week = weeks.parse(words.first() else fail Mistake.no_week, sent) else fail Mistake.no_week
+  if week > weeks.last_reportable(sent) { fail Mistake.week_not_over(week) }
+  Message { week, sent, items: parse_items(words[1..]) }
+}
+
+fn parse_items(words: [Str]) -> List<Item> {
+  if words.is_empty() { fail Mistake.no_supply }
+
+  var items = List<Item>()
+  for group in words.chunks(words_per_item) {
+    supply = names.parse_supply(group[0]) else {
+      // This is probably one figure too many for the supply before.
+      fail if items.last() is some(last) {
+        Mistake.not_four_figures(last.supply)
+      } else {
+        Mistake.no_supply
+      }
+    }
+
+    if items.any(item => item.supply == supply) { fail Mistake.repeated(supply) }
+    items.push(Item { supply, figures: parse_figures(supply, group[1..]) })
+  }
+
+  items
+}
+
+fn parse_figures(supply: Supply, words: [Str]) -> Figures {
+  [some(received), some(used), some(remaining), some(days_out)] =
+    words.map(word => word.parse_digits(10))[..] else fail Mistake.not_four_figures(supply)
+
+  Figures {
+    received: Count.of(received) else fail Mistake.count_too_large(supply),
+    used: Count.of(used) else fail Mistake.count_too_large(supply),
+    remaining: Count.of(remaining) else fail Mistake.count_too_large(supply),
+    days_out: Days.of(days_out) else fail Mistake.too_many_days(supply),
+  }
+}

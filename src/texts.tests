@@ -1,0 +1,44 @@
+import time
+
+// This is in 2027-W10.
+fn now() -> Moment { time.parse("2027-03-10T09:00:00Z") else panic("not a time") }
+
+test "case, spacing and punctuation don't matter" {
+  message = parse(
+    each(
+      "W9 SOAP 10 4 26 0, NETS 0 2 0 3",
+      " w09 soap 10,4,26,0;nets 0,2,0,3. ",
+      "2027-W09  Soap 10 04 26 0 Nets 0 2 0 3",
+    ),
+    now(),
+  )
+  expect "{message.week}" == "2027-W09"
+  expect message.items == [
+    Item { supply: "SOAP", figures: Figures { received: 10, used: 4, remaining: 26, days_out: 0 } },
+    Item { supply: "NETS", figures: Figures { received: 0, used: 2, remaining: 0, days_out: 3 } },
+  ]
+}
+
+test "a mistake is named" {
+  expect parse(each("", "habari", "SOAP 1 1 1 0", "W54 SOAP 1 1 1 0"), now()) fails :no_week
+  expect parse(each("W10 SOAP 1 1 1 0", "W30 SOAP 1 1 1 0"), now()) fails :week_not_over(_)
+  expect parse(each("W9", "W9 1 1 1 0"), now()) fails :no_supply
+  expect parse("W9 SOAP 1 1000001 1 0", now()) fails :count_too_large("SOAP")
+  expect parse("W9 SOAP 1 1 1 8", now()) fails :too_many_days("SOAP")
+  expect parse("W9 SOAP 1 1 1 0 soap 2 2 2 0", now()) fails :repeated("SOAP")
+}
+
+test "figures are never guessed at" {
+  figures = each("1 1 1", "1 1 1 0 0", "1,000 1 1 0", "1.5 1 1 0", "-1 1 1 0", "1O 1 1 0")
+  rest = each("", ", NETS 1 1 1 0")
+  expect parse("W9 SOAP {figures}{rest}", now()) fails :not_four_figures("SOAP")
+}
+
+test "any figures read back as they were written" (figures: Figures) {
+  text = "W9 SOAP {figures.received} {figures.used} {figures.remaining} {figures.days_out}"
+  expect parse(text, now()).items == [Item { supply: "SOAP", figures }]
+}
+
+test "no text causes a panic" (text: Text, sent: Moment) {
+  _ = parse("{each("", "W9 ", "W9 SOAP ")}{text}", sent) catch _ { return }
+}
