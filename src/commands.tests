@@ -30,3 +30,66 @@ test "a full roster can still be edited" {
   expect here.ask("TRACK 0700000000 W1 SOAP") == "ERR full"
   expect here.ask("TRACK 0700000000 W2 S0") == "OK"
 }
+
+test "each report is checked against the week before" {
+  var here = with_achieng()
+  expect here.text("W1 SOAP 25 5 20 0, NETS 9 1 5 0")
+    == "REPLY 2027-W01: SOAP saved, has no week before to check against. NETS saved, is at least 3 short."
+  expect here.text("W2 SOAP 10 4 23 0, NETS 0 1 4 0")
+    == "REPLY 2027-W02: SOAP saved, is 3 short (20+10-4 is 26, not 23). NETS saved, adds up."
+  expect here.text("W3 SOAP 0 3 20 2, NETS 0 6 0 1")
+    == "REPLY 2027-W03: SOAP saved, adds up, but check its days without stock. NETS saved, is 2 over (4+0-6 is -2, not 0)."
+}
+
+test "a report isn't checked across a gap, until a late one fills it" {
+  var here = with_achieng()
+  _ = here.text("W1 SOAP 20 0 20 0")
+  expect here.text("W3 SOAP 0 5 9 0").ends_with("has no week before to check against.")
+  expect here.text("W2 SOAP 0 5 15 0")
+    == "REPLY 2027-W02: SOAP saved, adds up. 2027-W03 now is 1 short (15+0-5 is 10, not 9)."
+}
+
+test "the first week of a year is checked against the last week of the year before" {
+  var here = with_achieng()
+  expect here.ask("TRACK 0711000000 W53 SOAP") == "OK"
+  _ = here.text("W53 SOAP 20 0 20 0")
+  expect here.text("W1 SOAP 0 5 15 0") == "REPLY 2027-W01: SOAP saved, adds up."
+}
+
+test "a repeat gets the same reply, and other figures for the same week are refused" {
+  var here = with_achieng()
+  first = here.text("W1 SOAP 25 5 20 0")
+  expect here.text("W1 SOAP 1 1 1 0").contains("SOAP NOT saved: you already sent 25 5 20 0.")
+  expect here.text("W1 SOAP 25 5 20 0") == first
+}
+
+test "a supply or a week that isn't due is refused, and the rest of the text is saved" {
+  var here = with_achieng()
+  expect here.ask("STOP 0711000000 NETS") == "OK"
+  expect here.text("W53 SOAP 1 1 1 0")
+    == "REPLY 2026-W53: SOAP NOT saved: your reports start at 2027-W01."
+  expect here.text("W1 SOPA 1 1 1 0 NETS 1 1 1 0 SOAP 1 1 1 0").starts_with(
+    "REPLY 2027-W01: SOPA NOT saved: it is not on your list. NETS NOT saved: it is not on your list. SOAP saved"
+  )
+}
+
+test "advice on a mistake fits in one text" {
+  var here = with_achieng()
+  reply = here.text(each("", "W9", "W10 SOAP 1 1 1 0", "W9 SOAP 1 1 1 8", "W9 {"S".repeat(20)} 1"))
+  expect reply.strip_prefix("REPLY ") is some(text)
+    and text.starts_with("Nothing saved. ")
+    and text.size <= 160
+}
+
+test "a text from a stranger, or with a bad time, gets no reply to send" {
+  var here = with_achieng()
+  for (line, reason) in [
+    ("SMS 0722000000 2027-03-10T09:00:00Z W1 SOAP 1 1 1 0", "unknown_worker"),
+    ("SMS SAFARICOM 2027-03-10T09:00:00Z Top up now", "bad_phone"),
+    ("SMS 0711000000 yesterday W1 SOAP 1 1 1 0", "bad_time"),
+    ("SMS 0711000000 2027-03-10T09:06:00Z W1 SOAP 1 1 1 0", "bad_time"),
+    ("SMS 0711000000", "bad_arguments"),
+  ] {
+    expect here.ask(line, :gateway) == "ERR {reason}"
+  }
+}

@@ -28,6 +28,15 @@ fn send(connection: Str, line: Str) -> Text {
   write_bytes(connection, "{line}\n", 10s).bytes().utf8_lossy().trim_end()
 }
 
+fn enroll_achieng() {
+  expect send("office", "ENROLL 0711000000 Achieng\nTRACK 0711000000 W1 SOAP NETS") == "OK\nOK"
+}
+
+// The line for a text that Achieng sent shortly before the scene, which starts in 2027-W09.
+fn sms(minute: Int, text: Str) -> Text {
+  "SMS 0711000000 2027-03-01T11:{minute.zero_pad(2)}:00+03:00 {text}"
+}
+
 test "a worker is enrolled by phone number and name" {
   with_server(() => {
     expect send("office", "ENROLL 0712345678 Achieng Otieno") == "OK"
@@ -59,6 +68,16 @@ test "a command that's rejected partway changes nothing" {
   })
 }
 
+test "a text gets its reply, and one that isn't UTF-8 gets advice" {
+  with_server(() => {
+    enroll_achieng()
+    expect send("gateway", sms(0, "W1 SOAP 9 1 5 0"))
+      == "REPLY 2027-W01: SOAP saved, is at least 3 short."
+    garbled = write_bytes("gateway", concat([sms(1, "W2 "), [0xff, 0xfe, '\n']]), 1s)
+    expect garbled.bytes().starts_with("REPLY Nothing saved.") and not garbled.is_closed()
+  })
+}
+
 test "a connection that doesn't begin with the right token is closed" {
   with_server(() => {
     first = each(
@@ -73,8 +92,9 @@ test "a connection that doesn't begin with the right token is closed" {
   })
 }
 
-test "the gateway can't send a coordinator's commands" {
+test "neither role can send the other's commands" {
   with_server(() => {
+    expect send("office", sms(0, "W1 SOAP 1 1 1 0")) == "ERR forbidden"
     for line in [
       "ENROLL 0712345678 Achieng",
       "TRACK 0712345678 W1 SOAP",

@@ -1,14 +1,19 @@
 // Parses a line into a request. README.md lists the commands.
+import time
 import ./access { Role }
 import ./listings { Listing }
 import ./names { Phone, Supply, WorkerName }
 import ./rejection { Rejection }
 import ./weeks { Week }
 
+// How far the gateway's clock may be ahead of ours.
+const max_clock_skew = 5m
+
 pub type Request = command(Command) | list(Listing)
 
 // The requests that write.
 pub type Command =
+  | text(phone: Phone, sent: Moment, text: Text)
   | enroll(phone: Phone, name: WorkerName)
   | track(phone: Phone, first_week: Week, supplies: List<Supply>)
   | stop(phone: Phone, supplies: List<Supply>)
@@ -21,6 +26,7 @@ pub fn parse_login(line: Str) -> (Role, Text) {
 }
 
 table Verb | role: Role {
+  sms      | :gateway
   enroll   | :coordinator
   track    | :coordinator
   stop     | :coordinator
@@ -35,6 +41,8 @@ pub fn parse(line: Str, role: Role, now: Moment) -> Request {
   if role != verb.role { fail Rejection.forbidden }
 
   match (verb, words[1..]) {
+    (:sms, [phone, sent, ..]) =>
+      :command(:text(parse_phone(phone), parse_time(sent, now), words[3..].join(" ")))
     (:enroll, [phone, ..]) => :command(:enroll(parse_phone(phone), parse_name(words[2..])))
     (:track, [phone, week, _, ..]) =>
       :command(:track(parse_phone(phone), parse_week(week, now), words[3..].map(parse_supply)))
@@ -54,4 +62,10 @@ fn parse_supply(word: Str) -> Supply { names.parse_supply(word) else fail Reject
 
 fn parse_week(word: Str, now: Moment) -> Week {
   weeks.parse(word, now) else fail Rejection.bad_week
+}
+
+fn parse_time(word: Str, now: Moment) -> Moment {
+  sent = time.parse(word) else fail Rejection.bad_time
+  if sent > now + max_clock_skew { fail Rejection.bad_time }
+  sent
 }

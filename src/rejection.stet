@@ -10,6 +10,7 @@ pub type Rejection =
   | bad_name
   | bad_supply
   | bad_week
+  | bad_time  // It isn't an RFC 3339 time, or it's in the future.
   | unknown_worker
   | unknown_supply  // The supply has never been tracked for this worker.
   | full            // The roster has no more room.

@@ -1,6 +1,7 @@
 // The stored data, and the rules that every change to it has to follow.
 import server/saved_state
 import server/store
+import ./figures { Figures, Tally }
 import ./names { Phone, Supply, WorkerName }
 import ./rejection { Rejection }
 import ./weeks { Week }
@@ -14,9 +15,16 @@ pub data Worker { name: WorkerName }
 // from the first.
 pub data Card { first_week: Week, is_tracked: Bool }
 
+pub type ReportKey = (Phone, Supply, Week)
+
+// No verdict is stored with a report. It's worked out on each read, so it can't go stale when the
+// week before changes.
+pub data Report { figures: Figures, sent: Moment }
+
 pub type State {
   pub readonly workers: store.Table<Phone, Worker> = store.Table(),
   cards: store.Table<(Phone, Supply), Card> = store.Table(),
+  pub readonly reports: store.Table<ReportKey, Report> = store.Table(),
 }
 
 pub State is store.Tables
@@ -26,7 +34,11 @@ pub const database = saved_state.Database<State>.new()
 pub fn State.new() -> State { State {} }
 
 pub State is saved_state.Stored {
-  fn rules(_before: State, _after: State, edit _tx: saved_state.Tx) {}
+  fn rules(before: State, after: State, edit tx: saved_state.Tx) {
+    none_removed = after.reports.all_changes(before.reports, (_, _, report) => report is not none)
+    kept_reports = tx.keeps_rule("a report is never removed", none_removed)
+    proved require kept_reports
+  }
 }
 
 // ## The roster
@@ -65,4 +77,52 @@ pub fn State.all_cards(self, phone: Phone) -> List<(Supply, Card)> {
 
 pub fn State.tracked_cards(self, phone: Phone) -> List<(Supply, Card)> {
   @all_cards(phone).filter(((_, card)) => card.is_tracked)
+}
+
+// ## Reports
+
+pub type Filing =
+  | saved                      // The report now has these figures.
+  | already_reported(Figures)  // It keeps these other figures.
+  | not_tracked
+  | before_first_week(Week)
+
+pub fn State.file(edit self, key: ReportKey, report: Report) -> Filing {
+  // A report that's said to be saved has the figures that were sent, and no other is touched.
+  claim if result is :saved { @reports.row(key)?.figures == some(report.figures) }
+  claim if result is not :saved { identical(self, old self) }
+  claim identical(self, State { ..old self, reports: @reports })
+  claim @reports.differs_only_at(old @reports, key)
+
+  if @reports.get(key) is some(existing) {
+    // The gateway may deliver a text twice.
+    return if existing.figures == report.figures {
+      :saved
+    } else {
+      :already_reported(existing.figures)
+    }
+  }
+
+  (phone, supply, week) = key
+  card = @cards.get((phone, supply)) else return :not_tracked
+  if not card.is_tracked { return :not_tracked }
+  if week < card.first_week { return :before_first_week(card.first_week) }
+  @reports.insert(key, report)
+  :saved
+}
+
+// Returns none if that week has no report.
+pub fn State.tally(self, phone: Phone, supply: Supply, week: Week) -> Tally? {
+  // **Opening stock.** A week opens with what the week before now says was left.
+  claim result?.figures == @reports.row((phone, supply, week))?.figures
+  claim if result is some(tally) {
+    match @reports.row((phone, supply, week - 1)) {
+      some(earlier) => tally.opening == some(earlier.figures.remaining)
+      none => tally.opening is none
+    }
+  }
+
+  report = try @reports.get((phone, supply, week))
+  opening = @reports.get((phone, supply, week - 1))?.figures.remaining
+  Tally { opening, figures: report.figures }
 }

@@ -29,6 +29,9 @@ pub fn Village.ask(edit self, line: Str, role: Role = :coordinator) -> Text {
   reply
 }
 
+// Achieng sends a text.
+pub fn Village.text(edit self, text: Str) -> Text { @ask("SMS 0711000000 {@now} {text}", :gateway) }
+
 fn respond(edit state: State, line: Str, role: Role, now: Moment) -> Text {
   match protocol.parse(line, role, now) {
     :command(command) => commands.run(edit state, command)
