@@ -2,7 +2,7 @@
 import ./names { Phone }
 import ./protocol { Command }
 import ./replies
-import ./state { Report, ReportKey, State }
+import ./state { may_become, Report, ReportKey, State }
 import ./texts { Item, Message }
 
 // Returns the reply.
@@ -32,7 +32,7 @@ fn receive_text(edit state: State, phone: Phone, sent: Moment, text: Str) -> Tex
   var reply = "{message.week}:"
   for item in message.items {
     invariant every key: ReportKey {
-      if (old state).reports.row(key) is not none { state.reports.row(key) is not none }
+      may_become((old state).reports.row(key), state.reports.row(key))
     }
 
     reply.add(" {item.supply} {file_item(edit state, phone, message, item)}")
@@ -44,7 +44,7 @@ fn receive_text(edit state: State, phone: Phone, sent: Moment, text: Str) -> Tex
 // Each supply in a text is saved or refused by itself.
 fn file_item(edit state: State, phone: Phone, message: Message, item: Item) -> Text {
   report = Report { figures: item.figures, sent: message.sent }
-  match state.file((phone, item.supply, message.week), report) {
+  match state.file((phone, item.supply, message.week), report, message.is_correction) {
     :saved => {
       tally = state.tally(phone, item.supply, message.week) else panic("it was just saved")
       var reply = "saved, {replies.verdict(tally)}."
@@ -54,7 +54,9 @@ fn file_item(edit state: State, phone: Phone, message: Message, item: Item) -> T
 
       reply
     }
-    :already_reported(kept) => "NOT saved: you already sent {replies.as_texted(kept)}."
+    :already_reported(kept) =>
+      "NOT saved: you already sent {replies.as_texted(kept)}. To change it, start with FIX."
+    :outdated(kept) => "NOT saved: your newest figures are {replies.as_texted(kept)}."
     :not_tracked => "NOT saved: it is not on your list."
     :before_first_week(first) => "NOT saved: your reports start at {first}."
   }

@@ -93,3 +93,45 @@ test "a text from a stranger, or with a bad time, gets no reply to send" {
     expect here.ask(line, :gateway) == "ERR {reason}"
   }
 }
+
+test "a correction replaces its original and rechecks the following week" {
+  var here = with_achieng()
+  _ = here.text("W1 SOAP 20 0 20 0")
+  expect here.text("W2 SOAP 0 5 51 0").contains("is 36 over")
+  expect here.text("W3 SOAP 0 5 10 0").contains("is 36 short")
+  expect here.text("FIX W2 SOAP 0 5 15 0")
+    == "REPLY 2027-W02: SOAP saved, adds up. 2027-W03 now adds up."
+  expect here.text("FIX W2 SOAP 0 6 14 0")
+    == "REPLY 2027-W02: SOAP saved, adds up. 2027-W03 now is 1 over (14+0-5 is 9, not 10)."
+}
+
+test "a coordinator can enter a correction, even for a supply that has been stopped" {
+  var here = with_achieng()
+  _ = here.text("W1 SOAP 20 0 20 0")
+  _ = here.text("W2 SOAP 0 5 51 0")
+  expect here.ask("STOP 0711000000 SOAP") == "OK"
+  expect here.ask("ENTER 0711000000 FIX W2 SOAP 0 5 15 0") == "REPLY 2027-W02: SOAP saved, adds up."
+}
+
+// The second correction is a mistake, which the third undoes.
+test "the last correction stands, in whatever order the texts arrive and repeat" {
+  sent = ["W1 SOAP 1 0 1 0", "FIX W1 SOAP 2 0 2 0", "FIX W1 SOAP 3 0 3 0", "FIX W1 SOAP 2 0 2 0"]
+  for order in 0..4.pow(5) {
+    arrivals = List.filled_by(5, place => order / 4.pow(place) % 4)
+    var here = with_achieng()
+    for i in arrivals {
+      _ = here.ask("SMS 0711000000 2027-03-10T08:0{i}:00Z {sent[i]}", :gateway)
+    }
+
+    newest = sent[arrivals.max() else panic("there are five")]
+    expect here.text("W1 SOAP 9 9 9 0").contains("you already sent {newest.last_bytes(7)}.")
+  }
+}
+
+test "of two corrections with the same time, the first stands and the second is told so" {
+  var here = with_achieng()
+  sms = "SMS 0711000000 2027-03-10T08:00:00Z FIX W1 SOAP"
+  expect here.ask("{sms} 1 0 1 0", :gateway).contains("SOAP saved")
+  expect here.ask("{sms} 2 0 2 0", :gateway)
+    == "REPLY 2027-W01: SOAP NOT saved: your newest figures are 1 0 1 0."
+}

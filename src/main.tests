@@ -99,6 +99,7 @@ test "neither role can send the other's commands" {
       "ENROLL 0712345678 Achieng",
       "TRACK 0712345678 W1 SOAP",
       "STOP 0712345678 SOAP",
+      "ENTER 0712345678 W1 SOAP 1 1 1 0",
       "ROSTER",
     ] {
       expect send("gateway", line) == "ERR forbidden"

@@ -27,6 +27,7 @@ pub fn parse_login(line: Str) -> (Role, Text) {
 
 table Verb | role: Role {
   sms      | :gateway
+  enter    | :coordinator
   enroll   | :coordinator
   track    | :coordinator
   stop     | :coordinator
@@ -43,6 +44,7 @@ pub fn parse(line: Str, role: Role, now: Moment) -> Request {
   match (verb, words[1..]) {
     (:sms, [phone, sent, ..]) =>
       :command(:text(parse_phone(phone), parse_time(sent, now), words[3..].join(" ")))
+    (:enter, [phone, _, ..]) => :command(:text(parse_phone(phone), now, words[2..].join(" ")))
     (:enroll, [phone, ..]) => :command(:enroll(parse_phone(phone), parse_name(words[2..])))
     (:track, [phone, week, _, ..]) =>
       :command(:track(parse_phone(phone), parse_week(week, now), words[3..].map(parse_supply)))

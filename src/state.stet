@@ -35,10 +35,16 @@ pub fn State.new() -> State { State {} }
 
 pub State is saved_state.Stored {
   fn rules(before: State, after: State, edit tx: saved_state.Tx) {
-    none_removed = after.reports.all_changes(before.reports, (_, _, report) => report is not none)
-    kept_reports = tx.keeps_rule("a report is never removed", none_removed)
+    only_corrected =
+      after.reports.all_changes(before.reports, (_, earlier, later) => may_become(earlier, later))
+    kept_reports = tx.keeps_rule("a report is only ever replaced by a later one", only_corrected)
     proved require kept_reports
   }
+}
+
+pub fn may_become(before: Report?, after: Report?) -> Bool {
+  original = before else return true
+  after is some(report) and (report == original or report.sent > original.sent)
 }
 
 // ## The roster
@@ -83,23 +89,46 @@ pub fn State.tracked_cards(self, phone: Phone) -> List<(Supply, Card)> {
 
 pub type Filing =
   | saved                      // The report now has these figures.
-  | already_reported(Figures)  // It keeps these other figures.
+  | already_reported(Figures)  // It keeps these other figures, since the text isn't a correction.
+  | outdated(Figures)          // It keeps these other figures, which were sent no earlier.
   | not_tracked
   | before_first_week(Week)
 
-pub fn State.file(edit self, key: ReportKey, report: Report) -> Filing {
+// The gateway may deliver texts twice, or out of order. So corrections go by when they were sent,
+// and one that arrives ahead of its original stands in for it.
+pub fn State.file(edit self, key: ReportKey, report: Report, is_correction: Bool) -> Filing {
   // A report that's said to be saved has the figures that were sent, and no other is touched.
   claim if result is :saved { @reports.row(key)?.figures == some(report.figures) }
   claim if result is not :saved { identical(self, old self) }
   claim identical(self, State { ..old self, reports: @reports })
   claim @reports.differs_only_at(old @reports, key)
 
-  if @reports.get(key) is some(existing) {
-    // The gateway may deliver a text twice.
-    return if existing.figures == report.figures {
-      :saved
+  // **Corrections.** A later correction always replaces a report, and nothing else does.
+  claim if (old @reports).row(key) is some(original) {
+    if is_correction and report.sent > original.sent {
+      result is :saved and @reports.row(key) == some(report)
     } else {
-      :already_reported(existing.figures)
+      @reports.row(key) == some(original)
+    }
+  }
+
+  // A week's first report is saved exactly when it's due.
+  claim if (old @reports).row(key) is none {
+    (result is :saved)
+      == (@cards.row((key.0, key.1)) is some(card) and card.is_tracked and card.first_week <= key.2)
+  }
+
+  if @reports.get(key) is some(original) {
+    if is_correction and report.sent > original.sent {
+      @reports.put(key, report)
+      return :saved
+    }
+
+    if report.figures == original.figures { return :saved }
+    return if is_correction {
+      :outdated(original.figures)
+    } else {
+      :already_reported(original.figures)
     }
   }
 

@@ -1,4 +1,5 @@
-// Reads what a worker texts, such as "W52 SOAP 10 4 26 0, NETS 0 2 0 3".
+// Reads what a worker texts, such as "W52 SOAP 10 4 26 0, NETS 0 2 0 3". A correction is the
+// same, after the word FIX.
 import ./figures { Count, Days, Figures }
 import ./names { Supply }
 import ./weeks { Week }
@@ -7,7 +8,7 @@ const separators = ascii_set(" \t,;")
 const words_per_item = 5
 
 pub data Item { supply: Supply, figures: Figures }
-pub data Message { week: Week, sent: Moment, items: List<Item> }
+pub data Message { is_correction: Bool, week: Week, sent: Moment, items: List<Item> }
 
 pub type Mistake =
   | no_week
@@ -21,9 +22,12 @@ pub type Mistake =
 // A mistake anywhere refuses the whole text, since the words after it may be out of step.
 pub fn parse(text: Str, sent: Moment) -> Message fails Mistake {
   words = text.trim().trim_suffix(".").split_in(separators).filter(word => not word.is_empty())
-  week = weeks.parse(words.first() else fail Mistake.no_week, sent) else fail Mistake.no_week
+  is_correction = words.first() is some(first) and first.equals_no_case_ascii("fix")
+  rest = words[if is_correction { 1 } else { 0 }..]
+
+  week = weeks.parse(rest.first() else fail Mistake.no_week, sent) else fail Mistake.no_week
   if week > weeks.last_reportable(sent) { fail Mistake.week_not_over(week) }
-  Message { week, sent, items: parse_items(words[1..]) }
+  Message { is_correction, week, sent, items: parse_items(rest[1..]) }
 }
 
 fn parse_items(words: [Str]) -> List<Item> {

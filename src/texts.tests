@@ -19,8 +19,13 @@ test "case, spacing and punctuation don't matter" {
   ]
 }
 
+test "a correction begins with FIX" {
+  expect parse(each("FIX W9 SOAP 1 1 1 0", "fix, w9 soap 1 1 1 0"), now()).is_correction
+  expect not parse("W9 SOAP 1 1 1 0", now()).is_correction
+}
+
 test "a mistake is named" {
-  expect parse(each("", "habari", "SOAP 1 1 1 0", "W54 SOAP 1 1 1 0"), now()) fails :no_week
+  expect parse(each("", "FIX", "habari", "SOAP 1 1 1 0", "W54 SOAP 1 1 1 0"), now()) fails :no_week
   expect parse(each("W10 SOAP 1 1 1 0", "W30 SOAP 1 1 1 0"), now()) fails :week_not_over(_)
   expect parse(each("W9", "W9 1 1 1 0"), now()) fails :no_supply
   expect parse("W9 SOAP 1 1000001 1 0", now()) fails :count_too_large("SOAP")

@@ -1,0 +1,26 @@
+// This breaks the rule in `State.rules` on purpose, which the commands never do.
+
+fn key() -> ReportKey { ("+254711000000", "SOAP", Week(1)) }
+
+fn report(used: Int, second: Int) -> Report {
+  Report {
+    figures: Figures { received: 0, used, remaining: 0, days_out: 0 },
+    sent: Moment.from_seconds(second),
+  }
+}
+
+fn is_allowed(make_edit: fn(edit State)) -> Bool {
+  var before = State {}
+  before.reports.put(key(), report(1, 10))
+
+  var after = copy before, tx = saved_state.fake_tx("", Moment.epoch())
+  make_edit(edit after)
+  saved_state.run_rules(before, after, edit tx)
+  tx.broken_rule is none
+}
+
+test "a report can't be removed, or replaced by one that isn't later" {
+  expect is_allowed(state => state.reports.put(key(), report(2, 11)))
+  expect not is_allowed(state => state.reports.put(key(), report(2, each(9, 10))))
+  expect not is_allowed(state => state.reports.remove(key()))
+}
