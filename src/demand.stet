@@ -96,3 +96,71 @@ spec fn used_in(history: [Figures], room: Int) -> Int {
   if stocked > room { return (week.used * room).ceil_div(stocked) }
   week.used + used_in(history[1..], room - stocked)
 }
+
+// ## Empty shelves never lower demand
+
+// Whether `b` is at least as high a rate as `a`. An unknown demand counts as zero.
+spec fn is_no_lower(b: Demand?, a: Demand?) -> Bool {
+  (b?.used else 0) * (a?.days else 1) >= (a?.used else 0) * (b?.days else 1)
+}
+
+// Whether the two have the same counts, and each week of `emptier` has at least as many days out.
+spec fn has_more_days_out(emptier: [Figures], history: [Figures]) -> Bool {
+  emptier.size == history.size and every i in 0..history.size {
+    emptier[i].used == history[i].used
+      and emptier[i].remaining == history[i].remaining
+      and emptier[i].days_out >= history[i].days_out
+  }
+}
+
+pub proof fn more_days_out_never_lower_demand(history: [Figures], emptier: [Figures]) {
+  require has_more_days_out(emptier, history)
+  claim is_no_lower(estimate(emptier), estimate(history))
+
+  window_reaches_further(history, emptier, 28, 28)
+}
+
+// A week with nothing on the shelf can go anywhere in a history, and the estimate stays the same.
+pub proof fn an_empty_week_changes_nothing(history: [Figures], longer: [Figures], at: Size) {
+  require at < longer.size and history == longer[..at] + longer[at + 1..]
+  require longer[at].used == 0 and (longer[at].days_out == 7 or longer[at].remaining == 0)
+  claim estimate(longer) == estimate(history)
+
+  empty_week_is_skipped(history, longer, at, 28)
+}
+
+// So the coordinator never sees a lower figure, or sends less, because of empty shelves.
+pub proof fn more_demand_never_gets_less(a: Demand, b: Demand, on_hand: Count, cover: CoverWeeks) {
+  require is_no_lower(b, a)
+  claim b.tenths_per_week() >= a.tenths_per_week()
+  claim b.resupply(on_hand, cover) >= a.resupply(on_hand, cover)
+}
+
+// Each week takes up no more of the window than it did, so at least as much use falls inside it.
+proof fn window_reaches_further(history: [Figures], emptier: [Figures], room: Int, more_room: Int) {
+  require has_more_days_out(emptier, history) and room <= more_room
+  claim used_in(emptier, more_room) >= used_in(history, room)
+  claim if room >= 0 {
+    days_in(emptier, more_room) - days_in(history, room) <= more_room - room
+  }
+
+  if history.size > 0 {
+    window_reaches_further(
+      history[1..],
+      emptier[1..],
+      room - days_with_stock(history[0]),
+      more_room - days_with_stock(emptier[0]),
+    )
+  }
+}
+
+proof fn empty_week_is_skipped(history: [Figures], longer: [Figures], at: Size, room: Int) {
+  require at < longer.size and history == longer[..at] + longer[at + 1..]
+  require longer[at].used == 0 and days_with_stock(longer[at]) == 0 and room >= 0
+  claim days_in(longer, room) == days_in(history, room)
+  claim used_in(longer, room) == used_in(history, room)
+
+  if at > 0 and days_with_stock(longer[0]) <= room {
+    empty_week_is_skipped(history[1..], longer[1..], at - 1, room - days_with_stock(longer[0]))
+  }
+}
