@@ -1,4 +1,5 @@
 // The commands that write. Each edits a draft of the State, which is discarded if it's rejected.
+import ./listings
 import ./names { Phone }
 import ./protocol { Command }
 import ./replies
@@ -21,6 +22,9 @@ pub fn run(edit state: State, command: Command) -> Text {
       for supply in supplies { state.stop_tracking(phone, supply) }
       "OK"
     }
+    // The reply has the figures, since the worker may have changed them during the call.
+    :called(phone, supply, week) =>
+      "OK {listings.report_entry(supply, state.record_call(phone, supply, week))}"
   }
 }
 

@@ -1,14 +1,24 @@
 // The lists that a coordinator reads. Each line ends with the worker's name, which may have spaces.
-import ./names { Phone }
-import ./state { State }
+import ./figures { Balance, Figures }
+import ./names { Phone, Supply }
+import ./state { Standing, State }
 
-pub type Listing = | roster
+pub type Listing = roster | calls | history(phone: Phone, supply: Supply)
+
+// Returns the workers that a list is about.
+pub fn workers_in(state: State, listing: Listing) -> List<Phone> {
+  :history(phone, supply) = listing else return state.workers.all().keys()
+  _ = state.card(phone, supply)
+  [phone]
+}
 
 // Returns one worker's part of a list.
 pub fn lines(state: State, listing: Listing, phone: Phone) -> List<Text> {
   name = state.worker(phone).name
   entries = match listing {
     :roster => [roster_entry(state, phone)]
+    :calls => call_entries(state, phone)
+    :history(_, supply) => state.history(phone, supply).map(report => report_entry(supply, report))
   }
 
   entries.map(entry => "{phone} {entry} name={name}")
@@ -17,4 +27,37 @@ pub fn lines(state: State, listing: Listing, phone: Phone) -> List<Text> {
 fn roster_entry(state: State, phone: Phone) -> Text {
   supplies = state.tracked_cards(phone).map(((supply, card)) => "{supply}:{card.first_week}")
   "supplies={supplies.join(",")}"
+}
+
+// Stopping a supply doesn't settle what went wrong with it, so this covers every card.
+fn call_entries(state: State, phone: Phone) -> List<Text> {
+  var entries = List<Text>()
+  for (supply, _) in state.all_cards(phone) {
+    for report in state.history(phone, supply) {
+      if report.call is :needed { entries.push(report_entry(supply, report)) }
+    }
+  }
+
+  entries
+}
+
+pub fn report_entry(supply: Supply, report: Standing) -> Text {
+  tally = report.tally
+  Figures { received, used, remaining, days_out } = tally.figures
+  opening: Text = if tally.opening is some(count) { "{count}" } else { "unknown" }
+  counts =
+    "opening={opening} received={received} used={used} remaining={remaining} days_out={days_out}"
+  checks =
+    "balance={balance_word(tally.balance())} oddity={tally.figures.oddity()?.name else "none"}"
+  "{supply} {report.week} {counts} {checks} call={report.call.name}"
+}
+
+fn balance_word(balance: Balance) -> Text {
+  match balance {
+    :balanced => "ok"
+    :unchecked => "unchecked"
+    :off(difference) if difference < 0 => "short:{-difference}"
+    :off(difference) => "over:{difference}"
+    :short_by_at_least(lost) => "short_at_least:{lost}"
+  }
 }

@@ -100,7 +100,10 @@ test "neither role can send the other's commands" {
       "TRACK 0712345678 W1 SOAP",
       "STOP 0712345678 SOAP",
       "ENTER 0712345678 W1 SOAP 1 1 1 0",
+      "CALLED 0712345678 SOAP W1",
       "ROSTER",
+      "CALLS",
+      "HISTORY 0712345678 SOAP",
     ] {
       expect send("gateway", line) == "ERR forbidden"
     }

@@ -17,6 +17,7 @@ pub type Command =
   | enroll(phone: Phone, name: WorkerName)
   | track(phone: Phone, first_week: Week, supplies: List<Supply>)
   | stop(phone: Phone, supplies: List<Supply>)
+  | called(phone: Phone, supply: Supply, week: Week)
 
 // Reads a connection's first line, and returns the role that it asks for and its token.
 pub fn parse_login(line: Str) -> (Role, Text) {
@@ -32,6 +33,9 @@ table Verb | role: Role {
   track    | :coordinator
   stop     | :coordinator
   roster   | :coordinator
+  calls    | :coordinator
+  called   | :coordinator
+  history  | :coordinator
 }
 
 // This is the only source of requests, so no command can skip the check of its role.
@@ -49,7 +53,11 @@ pub fn parse(line: Str, role: Role, now: Moment) -> Request {
     (:track, [phone, week, _, ..]) =>
       :command(:track(parse_phone(phone), parse_week(week, now), words[3..].map(parse_supply)))
     (:stop, [phone, _, ..]) => :command(:stop(parse_phone(phone), words[2..].map(parse_supply)))
+    (:called, [phone, supply, week]) =>
+      :command(:called(parse_phone(phone), parse_supply(supply), parse_week(week, now)))
     (:roster, []) => :list(:roster)
+    (:calls, []) => :list(:calls)
+    (:history, [phone, supply]) => :list(:history(parse_phone(phone), parse_supply(supply)))
     else => fail Rejection.bad_arguments
   }
 }

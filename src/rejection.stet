@@ -13,4 +13,6 @@ pub type Rejection =
   | bad_time  // It isn't an RFC 3339 time, or it's in the future.
   | unknown_worker
   | unknown_supply  // The supply has never been tracked for this worker.
-  | full            // The roster has no more room.
+  | no_report
+  | not_flagged
+  | full  // The roster has no more room.

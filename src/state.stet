@@ -25,6 +25,9 @@ pub type State {
   pub readonly workers: store.Table<Phone, Worker> = store.Table(),
   cards: store.Table<(Phone, Supply), Card> = store.Table(),
   pub readonly reports: store.Table<ReportKey, Report> = store.Table(),
+
+  // What a flagged report looked like when the coordinator phoned about it.
+  calls_made: store.Table<ReportKey, Tally> = store.Table(),
 }
 
 pub State is store.Tables
@@ -154,4 +157,42 @@ pub fn State.tally(self, phone: Phone, supply: Supply, week: Week) -> Tally? {
   report = try @reports.get((phone, supply, week))
   opening = @reports.get((phone, supply, week - 1))?.figures.remaining
   Tally { opening, figures: report.figures }
+}
+
+// ## Phone calls
+
+pub type Call = not_needed | needed | made
+
+// A report as it now stands.
+pub data Standing { week: Week, tally: Tally, call: Call }
+
+pub fn State.standing(self, phone: Phone, supply: Supply, week: Week) -> Standing? {
+  claim result?.tally == @tally(phone, supply, week)
+
+  // **Calls.** A flagged report needs one, unless one was made about exactly these figures.
+  claim if result is some(standing) {
+    (standing.call is :needed)
+      == (standing.tally.is_flagged()
+        and @calls_made.row((phone, supply, week)) != some(standing.tally))
+  }
+
+  tally = try @tally(phone, supply, week)
+  if not tally.is_flagged() { return Standing { week, tally, call: :not_needed } }
+  was_called = @calls_made.get((phone, supply, week)) == some(tally)
+  Standing { week, tally, call: if was_called { :made } else { :needed } }
+}
+
+// Returns a card's reports, oldest first.
+pub fn State.history(self, phone: Phone, supply: Supply) -> List<Standing> {
+  @reports.all().under((phone, supply)).keys().map(((_, _, week)) => {
+    @standing(phone, supply, week) else panic("the report was just found")
+  })
+}
+
+pub fn State.record_call(edit self, phone: Phone, supply: Supply, week: Week) -> Standing {
+  _ = @card(phone, supply)
+  tally = @tally(phone, supply, week) else fail Rejection.no_report
+  if not tally.is_flagged() { fail Rejection.not_flagged }
+  @calls_made.put((phone, supply, week), tally)
+  Standing { week, tally, call: :made }
 }

@@ -83,7 +83,7 @@ fn respond(edit connection: listener.Connection, role: Role) {
 // Sends one worker's lines at a time, so that a long list or a slow reader doesn't hold up the
 // texts.
 fn send_listing(edit connection: listener.Connection, listing: Listing) {
-  phones = database.state().workers.all().keys()
+  phones = listings.workers_in(database.state(), listing)
   for phone in phones {
     lines = listings.lines(database.state(), listing, phone)
     for line in lines { connection.send("{line}\n") }

@@ -35,7 +35,8 @@ pub fn Village.text(edit self, text: Str) -> Text { @ask("SMS 0711000000 {@now} 
 fn respond(edit state: State, line: Str, role: Role, now: Moment) -> Text {
   match protocol.parse(line, role, now) {
     :command(command) => commands.run(edit state, command)
-    :list(listing) =>
-      state.workers.all().keys().flat_map(phone => listings.lines(state, listing, phone)).join("\n")
+    :list(listing) => listings.workers_in(state, listing)
+      .flat_map(phone => listings.lines(state, listing, phone))
+      .join("\n")
   }
 }
