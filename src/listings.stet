@@ -1,9 +1,10 @@
 // The lists that a coordinator reads. Each line ends with the worker's name, which may have spaces.
+import ./demand { CoverWeeks }
 import ./figures { Balance, Figures }
 import ./names { Phone, Supply }
 import ./state { Standing, State }
 
-pub type Listing = roster | calls | history(phone: Phone, supply: Supply)
+pub type Listing = roster | resupply(CoverWeeks) | calls | history(phone: Phone, supply: Supply)
 
 // Returns the workers that a list is about.
 pub fn workers_in(state: State, listing: Listing) -> List<Phone> {
@@ -17,6 +18,8 @@ pub fn lines(state: State, listing: Listing, phone: Phone) -> List<Text> {
   name = state.worker(phone).name
   entries = match listing {
     :roster => [roster_entry(state, phone)]
+    :resupply(cover) => state.tracked_cards(phone)
+      .map(((supply, _)) => { resupply_entry(supply, state.history(phone, supply), cover) })
     :calls => call_entries(state, phone)
     :history(_, supply) => state.history(phone, supply).map(report => report_entry(supply, report))
   }
@@ -27,6 +30,22 @@ pub fn lines(state: State, listing: Listing, phone: Phone) -> List<Text> {
 fn roster_entry(state: State, phone: Phone) -> Text {
   supplies = state.tracked_cards(phone).map(((supply, card)) => "{supply}:{card.first_week}")
   "supplies={supplies.join(",")}"
+}
+
+fn resupply_entry(supply: Supply, history: [Standing], cover: CoverWeeks) -> Text {
+  unknown = "send=unknown per_week=unknown stocked_days=0"
+  latest = history.last() else return "{supply} {unknown} on_hand=unknown as_of=never calls=0"
+  on_hand = latest.tally.figures.remaining
+  suggestion: Text = match demand.estimate(history.map(report => report.tally.figures).reversed()) {
+    some(rate) => {
+      tenths = rate.tenths_per_week()
+      "send={rate.resupply(on_hand, cover)} per_week={tenths / 10}.{tenths % 10} stocked_days={rate.days}"
+    }
+    none => unknown
+  }
+
+  calls = history.count(report => report.call is :needed)
+  "{supply} {suggestion} on_hand={on_hand} as_of={latest.week} calls={calls}"
 }
 
 // Stopping a supply doesn't settle what went wrong with it, so this covers every card.

@@ -62,3 +62,40 @@ test "a history has one supply's reports, oldest first" {
     """
   expect here.ask("HISTORY 0711000000 GLOVES") == "ERR unknown_supply"
 }
+
+test "a resupply allows for the days without stock" {
+  var here = with_achieng()
+  for text in ["W1 SOAP 20 14 6 0", "W2 SOAP 0 6 0 4", "W3 SOAP 0 0 0 7"] { _ = here.text(text) }
+
+  expect here.ask("RESUPPLY") == """
+    +254711000000 NETS send=unknown per_week=unknown stocked_days=0 on_hand=unknown as_of=never calls=0 name=Achieng
+    +254711000000 SOAP send=56 per_week=14.0 stocked_days=10 on_hand=0 as_of=2027-W03 calls=0 name=Achieng
+    """
+  expect here.ask("RESUPPLY 1").contains("SOAP send=14 ")
+  expect here.ask("RESUPPLY {each("0", "53", "soon")}") == "ERR bad_cover"
+}
+
+test "a worker who has never had stock isn't said to need none" {
+  var here = with_achieng()
+  _ = here.text("W1 NETS 0 0 0 7")
+  expect here.ask("STOP 0711000000 SOAP") == "OK"
+  expect here.ask("RESUPPLY")
+    == "+254711000000 NETS send=unknown per_week=unknown stocked_days=0 on_hand=0 as_of=2027-W01 calls=0 name=Achieng"
+}
+
+test "a resupply shows the calls that are open, and follows a correction" {
+  var here = with_a_slip()
+  expect here.ask("RESUPPLY")
+    .contains("SOAP send=4 per_week=3.4 stocked_days=21 on_hand=10 as_of=2027-W03 calls=2")
+  _ = here.text("FIX W2 SOAP 6 11 15 0")
+  expect here.ask("RESUPPLY")
+    .contains("SOAP send=12 per_week=5.4 stocked_days=21 on_hand=10 as_of=2027-W03 calls=0")
+}
+
+test "a resupply goes by the latest weeks, and not by the last text to arrive" {
+  var here = with_achieng()
+  for week in reverse 2..=5 { _ = here.text("W{week} SOAP 7 7 3 0") }
+  _ = here.text("W1 SOAP 0 700 99 0")
+  expect here.ask("RESUPPLY")
+    .contains("SOAP send=25 per_week=7.0 stocked_days=28 on_hand=3 as_of=2027-W05")
+}

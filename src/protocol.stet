@@ -1,6 +1,7 @@
 // Parses a line into a request. README.md lists the commands.
 import time
 import ./access { Role }
+import ./demand { CoverWeeks }
 import ./listings { Listing }
 import ./names { Phone, Supply, WorkerName }
 import ./rejection { Rejection }
@@ -8,6 +9,8 @@ import ./weeks { Week }
 
 // How far the gateway's clock may be ahead of ours.
 const max_clock_skew = 5m
+
+const usual_cover_weeks = 4
 
 pub type Request = command(Command) | list(Listing)
 
@@ -36,6 +39,7 @@ table Verb | role: Role {
   calls    | :coordinator
   called   | :coordinator
   history  | :coordinator
+  resupply | :coordinator
 }
 
 // This is the only source of requests, so no command can skip the check of its role.
@@ -56,6 +60,8 @@ pub fn parse(line: Str, role: Role, now: Moment) -> Request {
     (:called, [phone, supply, week]) =>
       :command(:called(parse_phone(phone), parse_supply(supply), parse_week(week, now)))
     (:roster, []) => :list(:roster)
+    (:resupply, []) => :list(:resupply(usual_cover_weeks))
+    (:resupply, [cover]) => :list(:resupply(parse_cover(cover)))
     (:calls, []) => :list(:calls)
     (:history, [phone, supply]) => :list(:history(parse_phone(phone), parse_supply(supply)))
     else => fail Rejection.bad_arguments
@@ -78,4 +84,8 @@ fn parse_time(word: Str, now: Moment) -> Moment {
   sent = time.parse(word) else fail Rejection.bad_time
   if sent > now + max_clock_skew { fail Rejection.bad_time }
   sent
+}
+
+fn parse_cover(word: Str) -> CoverWeeks {
+  CoverWeeks.of(word.parse_digits(10) else fail Rejection.bad_cover) else fail Rejection.bad_cover
 }

@@ -10,7 +10,8 @@ pub type Rejection =
   | bad_name
   | bad_supply
   | bad_week
-  | bad_time  // It isn't an RFC 3339 time, or it's in the future.
+  | bad_cover  // The weeks of cover aren't from 1 to 52.
+  | bad_time   // It isn't an RFC 3339 time, or it's in the future.
   | unknown_worker
   | unknown_supply  // The supply has never been tracked for this worker.
   | no_report
