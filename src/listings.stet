@@ -1,10 +1,17 @@
 // The lists that a coordinator reads. Each line ends with the worker's name, which may have spaces.
 import ./demand { CoverWeeks }
 import ./figures { Balance, Figures }
+import ./gaps
 import ./names { Phone, Supply }
 import ./state { Standing, State }
+import ./weeks { Week }
 
-pub type Listing = roster | resupply(CoverWeeks) | calls | history(phone: Phone, supply: Supply)
+pub type Listing =
+  | roster
+  | resupply(CoverWeeks)
+  | missing(since: Week?, through: Week)
+  | calls
+  | history(phone: Phone, supply: Supply)
 
 // Returns the workers that a list is about.
 pub fn workers_in(state: State, listing: Listing) -> List<Phone> {
@@ -20,6 +27,7 @@ pub fn lines(state: State, listing: Listing, phone: Phone) -> List<Text> {
     :roster => [roster_entry(state, phone)]
     :resupply(cover) => state.tracked_cards(phone)
       .map(((supply, _)) => { resupply_entry(supply, state.history(phone, supply), cover) })
+    :missing(since, through) => missing_entries(state, phone, since, through)
     :calls => call_entries(state, phone)
     :history(_, supply) => state.history(phone, supply).map(report => report_entry(supply, report))
   }
@@ -46,6 +54,18 @@ fn resupply_entry(supply: Supply, history: [Standing], cover: CoverWeeks) -> Tex
 
   calls = history.count(report => report.call is :needed)
   "{supply} {suggestion} on_hand={on_hand} as_of={latest.week} calls={calls}"
+}
+
+fn missing_entries(state: State, phone: Phone, since: Week?, through: Week) -> List<Text> {
+  var entries = List<Text>()
+  for (supply, card) in state.tracked_cards(phone) {
+    first = max(card.first_week, since else card.first_week)
+    for gap in gaps.find(state.reported_weeks(phone, supply), first, through) {
+      entries.push("{supply} {gap}")
+    }
+  }
+
+  entries
 }
 
 // Stopping a supply doesn't settle what went wrong with it, so this covers every card.

@@ -99,3 +99,37 @@ test "a resupply goes by the latest weeks, and not by the last text to arrive" {
   expect here.ask("RESUPPLY")
     .contains("SOAP send=25 per_week=7.0 stocked_days=28 on_hand=3 as_of=2027-W05")
 }
+
+test "the missing reports are the weeks that have ended without one" {
+  var here = with_achieng()
+  for week in [2, 3, 5, 9] { _ = here.text("W{week} SOAP 1 1 1 0") }
+
+  expect here.ask("MISSING") == """
+    +254711000000 NETS 2027-W01..2027-W09 name=Achieng
+    +254711000000 SOAP 2027-W01 name=Achieng
+    +254711000000 SOAP 2027-W04 name=Achieng
+    +254711000000 SOAP 2027-W06..2027-W08 name=Achieng
+    """
+  expect here.ask("MISSING W9") == "+254711000000 NETS 2027-W09 name=Achieng"
+  expect here.ask("MISSING 2020-W01") == here.ask("MISSING")
+  expect here.ask("MISSING W10") == ""
+  expect here.ask("MISSING soon") == "ERR bad_week"
+}
+
+test "a report can be sent on Sunday, and is missing from Monday" {
+  var here = with_achieng()
+  here.now += 24h * 4
+  expect here.text("W10 SOAP 1 1 1 0").contains("SOAP saved")
+  expect here.ask("MISSING W10") == ""
+  here.now += 24h
+  expect here.ask("MISSING W10") == "+254711000000 NETS 2027-W10 name=Achieng"
+}
+
+test "nothing is missing while a supply is stopped, or from before it's tracked again" {
+  var here = with_achieng()
+  _ = here.text("W1 SOAP 1 1 1 0")
+  expect here.ask("STOP 0711000000 SOAP NETS") == "OK"
+  expect here.ask("MISSING") == ""
+  expect here.ask("TRACK 0711000000 W8 SOAP") == "OK"
+  expect here.ask("MISSING") == "+254711000000 SOAP 2027-W08..2027-W09 name=Achieng"
+}

@@ -102,6 +102,7 @@ test "neither role can send the other's commands" {
       "ENTER 0712345678 W1 SOAP 1 1 1 0",
       "CALLED 0712345678 SOAP W1",
       "ROSTER",
+      "MISSING",
       "RESUPPLY",
       "CALLS",
       "HISTORY 0712345678 SOAP",

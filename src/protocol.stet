@@ -40,6 +40,7 @@ table Verb | role: Role {
   called   | :coordinator
   history  | :coordinator
   resupply | :coordinator
+  missing  | :coordinator
 }
 
 // This is the only source of requests, so no command can skip the check of its role.
@@ -62,6 +63,8 @@ pub fn parse(line: Str, role: Role, now: Moment) -> Request {
     (:roster, []) => :list(:roster)
     (:resupply, []) => :list(:resupply(usual_cover_weeks))
     (:resupply, [cover]) => :list(:resupply(parse_cover(cover)))
+    (:missing, []) => :list(:missing(none, weeks.last_ended(now)))
+    (:missing, [since]) => :list(:missing(parse_week(since, now), weeks.last_ended(now)))
     (:calls, []) => :list(:calls)
     (:history, [phone, supply]) => :list(:history(parse_phone(phone), parse_supply(supply)))
     else => fail Rejection.bad_arguments

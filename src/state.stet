@@ -159,6 +159,11 @@ pub fn State.tally(self, phone: Phone, supply: Supply, week: Week) -> Tally? {
   Tally { opening, figures: report.figures }
 }
 
+// Returns the weeks that a card has reports for, oldest first.
+pub fn State.reported_weeks(self, phone: Phone, supply: Supply) -> List<Week> {
+  @reports.all().under((phone, supply)).map(row => row.key().2)
+}
+
 // ## Phone calls
 
 pub type Call = not_needed | needed | made
@@ -184,7 +189,7 @@ pub fn State.standing(self, phone: Phone, supply: Supply, week: Week) -> Standin
 
 // Returns a card's reports, oldest first.
 pub fn State.history(self, phone: Phone, supply: Supply) -> List<Standing> {
-  @reports.all().under((phone, supply)).keys().map(((_, _, week)) => {
+  @reported_weeks(phone, supply).map(week => {
     @standing(phone, supply, week) else panic("the report was just found")
   })
 }
