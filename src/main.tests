@@ -1,5 +1,6 @@
 // These tests run the real main on a simulated network, disk and clock.
-import server/scenarios { checkpoint, send_sigterm, write_bytes }
+import tasks
+import server/scenarios { checkpoint, power_loss, send_sigterm, set_disk_fault, start, write_bytes }
 
 with scenarios
 
@@ -136,5 +137,85 @@ test "a shutdown doesn't wait for an idle client" {
     send_sigterm()
     expect since.exit_codes() == [0]
     expect checkpoint().at - since.at < 1000
+  })
+}
+
+// Returns Achieng's reports of a supply, with each one's week and its balance.
+fn balances(connection: Str, supply: Str) -> List<Text> {
+  lines = send(connection, "HISTORY 0711000000 {supply}").lines().map(line => Text(line))
+  expect lines.last() == "END"
+  lines[..lines.size - 1].map(line => {
+    words = line.words().list()
+    "{words[2]} {words[8]}"
+  })
+}
+
+test "reports, corrections and calls survive a power failure" {
+  with_server(() => {
+    enroll_achieng()
+    for minute, text in ["W1 SOAP 9 0 9 0", "W2 SOAP 0 1 5 0", "FIX W1 SOAP 8 0 8 0"] {
+      expect send("gateway", sms(minute, text)).contains("SOAP saved")
+    }
+
+    expect send("office", "CALLED 0711000000 SOAP W2").starts_with("OK")
+
+    power_loss()
+    start([])
+    log_in("later", "coordinator")
+    expect balances("later", "SOAP") == ["2027-W01 balance=unchecked", "2027-W02 balance=short:2"]
+    expect send("later", "CALLS") == "END"
+  })
+}
+
+test "a text that can't be saved isn't confirmed, and can be sent again" {
+  with_server(() => {
+    enroll_achieng()
+    set_disk_fault(:full)
+    expect send("gateway", sms(0, "W1 SOAP 9 0 9 0")) == "ERR retry"
+    expect balances("office", "SOAP").is_empty()
+
+    set_disk_fault(:ok)
+    expect send("gateway", sms(0, "W1 SOAP 9 0 9 0")).contains("SOAP saved")
+  })
+}
+
+test "whatever fails, a text is saved whole or not at all, and a confirmed one is kept" {
+  with_server(() => {
+    enroll_achieng()
+    line = sms(0, "W1 SOAP 9 0 9 0, NETS 2 0 2 0")
+    reply = simulate(() => send("gateway", line))
+
+    log_in("later", "coordinator")
+    saved = (balances("later", "SOAP").size, balances("later", "NETS").size)
+    expect saved == (1, 1) or (saved == (0, 0) and not reply.starts_with("REPLY"))
+
+    log_in("again", "gateway")
+    expect send("again", line).count(" saved, ") == 2
+  })
+}
+
+test "of two different reports of a week that arrive at once, one is saved and one refused" {
+  with_server(() => {
+    enroll_achieng()
+    for i in 0..2 { log_in("link-{i}", "gateway") }
+    replies = simulate(only: [], () => {
+      tasks.map_index(2, i => send("link-{i}", sms(i, "W1 SOAP 0 1 {i} 0")))
+    })
+
+    winner = replies.find_where(reply => reply.contains("SOAP saved")) else panic("none was saved")
+    expect replies[1 - winner].contains("NOT saved: you already sent 0 1 {winner} 0.")
+  })
+}
+
+test "when corrections and the following week arrive at once, the last correction opens it" {
+  with_server(() => {
+    enroll_achieng()
+    sent = ["FIX W1 SOAP 7 0 7 0", "W2 SOAP 0 1 8 0", "FIX W1 SOAP 9 0 9 0"]
+    for i in 0..3 { log_in("link-{i}", "gateway") }
+    simulate(only: [], () => {
+      _ = tasks.map_index(3, i => send("link-{i}", sms(i, sent[i])))
+    })
+
+    expect balances("office", "SOAP") == ["2027-W01 balance=unchecked", "2027-W02 balance=ok"]
   })
 }
