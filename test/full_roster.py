@@ -1,0 +1,115 @@
+#!/usr/bin/env python3
+# Runs the built server with a full roster. One worker has as many supplies as are allowed, and ten
+# years of reports. It's killed once they're confirmed, and every list has to be the same afterward.
+# The test runner sets PROGRAM and PORT. For a larger run, raise SUPPLIES (up to 100) or WEEKS.
+import datetime
+import os
+import socket
+import subprocess
+import time
+from concurrent.futures import ThreadPoolExecutor
+
+PORT = int(os.environ["PORT"])
+WORKERS, MOST_SUPPLIES, TEN_YEARS = 5000, 100, 520
+SUPPLIES, WEEKS = int(os.environ.get("SUPPLIES", 3)), int(os.environ.get("WEEKS", 2))
+LINKS = 32
+
+
+def start():
+    tokens = {f"{role.upper()}_TOKENS": f"test:{role}-token-for-tests" for role in ("gateway", "coordinator")}
+    command = [os.environ["PROGRAM"], "--listen", f"127.0.0.1:{PORT}"]
+    server = subprocess.Popen(command, env={**os.environ, **tokens}, stdout=subprocess.PIPE)
+    assert server.stdout.readline().startswith(b"listening on"), "the server didn't start"
+    return server
+
+
+class Client:
+    def __init__(self, role):
+        self.stream = socket.create_connection(("127.0.0.1", PORT), timeout=120).makefile("rw")
+        assert self.ask(f"LOGIN {role} {role}-token-for-tests") == "OK"
+
+    def ask(self, line):
+        print(line, file=self.stream, flush=True)
+        return self.stream.readline().rstrip("\n")
+
+    def listing(self, line):
+        began, lines = time.monotonic(), [self.ask(line)]
+        while lines[-1] != "END":
+            assert lines[-1].startswith("+"), lines[-1]
+            lines.append(self.stream.readline().rstrip("\n"))
+        print(f"{line}: {len(lines) - 1} lines in {time.monotonic() - began:.2f} s")
+        return lines[:-1]
+
+
+def send_all(role, lines, is_expected):
+    def send_share(link):
+        client = Client(role)
+        for line in lines[link::LINKS]:
+            reply = client.ask(line)
+            assert is_expected(reply), f"{line} gave {reply}"
+
+    with ThreadPoolExecutor(LINKS) as pool:
+        list(pool.map(send_share, range(LINKS)))
+
+
+def phone(worker):
+    return f"+2547{worker:08}"
+
+
+def week(index):
+    year, number, _ = (datetime.date(2015, 1, 5) + datetime.timedelta(weeks=index)).isocalendar()
+    return f"{year}-W{number:02}"
+
+
+def supplies(worker):
+    return [f"SUPPLY-{n:03}" for n in range(MOST_SUPPLIES if worker == 0 else SUPPLIES)]
+
+
+# Each week, 10 are used in five days, and one more goes missing.
+def texts(worker):
+    items = ", ".join(f"{supply} 11 10 0 2" for supply in supplies(worker))
+    count = TEN_YEARS if worker == 0 else WEEKS
+    return [f"SMS {phone(worker)} 2025-06-01T09:00:00Z {week(n)} {items}" for n in range(count)]
+
+
+def read_lists():
+    office = Client("coordinator")
+    commands = ["ROSTER", "RESUPPLY", "MISSING", "CALLS", f"HISTORY {phone(0)} SUPPLY-099"]
+    return [office.listing(command) for command in commands]
+
+
+def without_last_weeks(missing):
+    return [line.split("..")[0] for line in missing]  # A week may end while this runs.
+
+
+server = start()
+try:
+    everyone = range(WORKERS)
+    is_ok = lambda reply: reply == "OK"
+    send_all("coordinator", [f"ENROLL {phone(n)} Worker {n}" for n in everyone], is_ok)
+    send_all("coordinator", [f"TRACK {phone(n)} {week(0)} {' '.join(supplies(n))}" for n in everyone], is_ok)
+    assert Client("coordinator").ask(f"ENROLL {phone(WORKERS)} One more") == "ERR full"
+
+    lines = [line for n in everyone for line in texts(n)]
+    began = time.monotonic()
+    send_all("gateway", lines, lambda reply: " saved, " in reply and "NOT" not in reply)
+    print(f"{len(lines)} texts in {time.monotonic() - began:.2f} s")
+
+    roster, resupply, missing, calls, history = read_lists()
+    cards = MOST_SUPPLIES + (WORKERS - 1) * SUPPLIES
+    assert (len(roster), len(resupply), len(missing), len(history)) == (WORKERS, cards, cards, TEN_YEARS)
+    assert len(calls) == MOST_SUPPLIES * TEN_YEARS + (WORKERS - 1) * SUPPLIES * WEEKS
+    assert all(" send=56 per_week=14.0 " in line for line in resupply)
+    assert all(" balance=short:1 " in line or " balance=short_at_least:1 " in line for line in calls)
+
+    server.kill()
+    server.wait()
+    server = start()
+    after = read_lists()
+    assert without_last_weeks(after.pop(2)) == without_last_weeks(missing)
+    assert after == [roster, resupply, calls, history]
+
+    server.terminate()
+    assert server.wait(20) == 0, "the server didn't stop cleanly"
+finally:
+    server.kill()
