@@ -16,3 +16,20 @@ SPEC.md is a short brief, so these were decided here. The owner may want them ot
 5. A report that was confirmed to its sender is never lost.
 6. A suggested resupply brings a worker up to the stock that they need, and no further.
 7. Only the gateway and the coordinators can send figures, and only coordinators can read the lists.
+
+## Other rules
+- A mistake in a text's form refuses all of it. Otherwise each supply in it is saved or refused by itself.
+- A second report of a week with other figures is refused unless it says FIX. A FIX with no original is saved as the report.
+- Corrections go by when they were sent. Of two with the same time, the first to arrive stands.
+- A text whose time is over five minutes ahead of the server's clock is rejected, since it would block later corrections.
+- A text from a number that isn't enrolled gets no reply to send back.
+- A report can be corrected but never withdrawn, even one that was filed under the wrong week.
+- A new report is refused for a supply that isn't tracked, or a week before its first. An existing one can always be corrected.
+- A stopped supply is left out of RESUPPLY and MISSING, but its flagged reports stay in CALLS. Tracking a supply again sets a new first week.
+- For demand, a week with any use had stock on at least one day, and a week with nothing used and nothing left had stock on none, whatever its days without stock say.
+- A week that only partly fits in the 28 days counts in proportion. That share, the weekly demand and the resupply are rounded up.
+- A worker is their phone number. 0712345678, 254712345678 and +254712345678 are the same worker, and a new number starts a new history.
+- A count is at most 1,000,000, and cover is 1 to 52 weeks. There's room for 5,000 workers, with 100 supplies each, including stopped ones.
+- A name has up to 100 bytes. A supply has up to 20 letters, digits and hyphens, and begins with a letter.
+- Each worker's lines in a list are from one moment, but texts may arrive between one worker's and the next's.
+- A bad login, a line that isn't a command, or ten minutes of silence closes the connection.

@@ -1,3 +1,87 @@
 # Village Supply Report Collector
 
-A line server that collects community health workers' weekly stock reports. SPEC.md says what it's for.
+A TCP line server for community health workers' weekly stock reports. An SMS gateway forwards each text, and the server checks it against the week before and words the reply. It estimates demand from the days that had stock. A coordinator reads what to send to whom, which reports are missing, and who needs a phone call.
+
+## Running it
+
+    stet build
+    export GATEWAY_TOKENS=sms:change-this-gateway-token
+    export COORDINATOR_TOKENS=amina:change-this-coordinator-token
+    tmp/main --listen 127.0.0.1:7400 --data data
+
+Each variable holds `name:token` pairs, separated by commas. Use 16 random bytes or more for a real token. The connection isn't encrypted, so put a tunnel in front of it for callers on another machine.
+
+Here is a session, such as you could type into `nc 127.0.0.1 7400`. Lines with `>` are sent.
+
+    > LOGIN coordinator change-this-coordinator-token
+    OK
+    > ENROLL 0712345678 Achieng Otieno
+    OK
+    > TRACK 0712345678 2026-W50 SOAP
+    OK
+
+The gateway forwards three texts on a connection of its own. In the second, 60 is a slip for 6.
+
+    > LOGIN gateway change-this-gateway-token
+    OK
+    > SMS +254712345678 2026-12-14T08:00:00+03:00 W50 SOAP 20 14 6 0
+    REPLY 2026-W50: SOAP saved, has no week before to check against.
+    > SMS +254712345678 2026-12-21T08:00:00+03:00 W51 SOAP 14 14 60 0
+    REPLY 2026-W51: SOAP saved, is 54 over (6+14-14 is 6, not 60).
+    > SMS +254712345678 2026-12-28T08:00:00+03:00 W52 SOAP 0 6 0 4
+    REPLY 2026-W52: SOAP saved, is 54 short (60+0-6 is 54, not 0).
+    > SMS +254712345678 2026-12-28T08:10:00+03:00 FIX W51 SOAP 14 14 6 0
+    REPLY 2026-W51: SOAP saved, adds up. 2026-W52 now adds up.
+
+She used 34 bars in three weeks, but had soap on only 17 days. So her demand is 14 a week, and not 11.
+
+    > LOGIN coordinator change-this-coordinator-token
+    OK
+    > RESUPPLY
+    +254712345678 SOAP send=56 per_week=14.0 stocked_days=17 on_hand=0 as_of=2026-W52 calls=0 name=Achieng Otieno
+    END
+
+## What a worker texts
+
+    W52 SOAP 10 4 26 0, NETS 0 2 0 3
+
+That's the week, and then each supply with the amounts **received**, **used** and **remaining**, and the **days without stock**. To correct a report, send it again with `FIX` in front. Case doesn't matter, and commas are optional.
+
+Weeks are ISO weeks, Monday to Sunday, in Kenya's time. A week can be reported from its Sunday on. `W52` is the nearest week with that number, and `2026-W52` names any.
+
+## The protocol
+A request is one line, of up to 4,096 bytes. The first is `LOGIN gateway token` or `LOGIN coordinator token`. A request that's rejected gets `ERR word` (src/rejection.stet has the words) and changes nothing. The exception is `ERR retry`: after that, or after no reply, a write may or may not have been saved, so send it again.
+
+**The gateway** has one command, `SMS phone time text`, where `time` is when the worker sent the text, in RFC 3339. The answer is `REPLY` and the text to send back. It's safe to deliver a text again, with the same time. The gateway must replace any line breaks in a text with spaces, or a sender could write commands of their own.
+
+**A coordinator** has the rest. A list has a line for each entry, and then `END`.
+
+| Command | What it does |
+|-|-|
+| `ENROLL phone name` | Adds a worker, or renames one |
+| `TRACK phone week supply…` | Expects reports of these supplies from that week on |
+| `STOP phone supply…` | Stops expecting them |
+| `ENTER phone text` | Takes a report or a `FIX` by hand, as if the worker had just texted it |
+| `CALLED phone supply week` | Takes a report off `CALLS`, until its figures or its opening stock change |
+| `RESUPPLY [weeks]` | Lists what to send, so that each worker has 4 weeks of stock, or as many as are given |
+| `MISSING [week]` | Lists the weeks that have ended with no report, optionally from this one on |
+| `CALLS` | Lists the flagged reports |
+| `HISTORY phone supply` | Lists all of a worker's reports of one supply |
+| `ROSTER` | Lists the workers and their supplies |
+
+In `RESUPPLY`, `on_hand` is from the latest report, whose week is `as_of`, and `calls` counts that supply's open calls. `send=unknown` means that no day with stock has been reported, so someone has to choose a first delivery.
+
+A report is flagged if its `balance` is `short:N`, `over:N` or `short_at_least:N`. The last is for one with no week before, which couldn't add up even from an empty shelf. It's also flagged if its days without stock contradict its counts, which shows as an `oddity`: `used_without_stock`, `never_had_stock` or `never_ran_out`.
+
+## What's proved
+- A report balances exactly when opening stock plus receipts minus use is what remains. Otherwise it's flagged, with the exact difference. Its opening stock is what the week before says now, so a correction always rechecks the following week.
+- A correction that was sent later replaces its original, and touches no other report. No command removes a report, or replaces it with one that was sent earlier or at the same time.
+- A flagged report needs a call, unless one was recorded for exactly those figures.
+- Demand is the use on the latest 28 days with stock. More days without stock, in any reports, never lower a known demand or its resupply, and a week of empty shelves leaves demand as it was. Extra empty days can make it unknown only where it was zero.
+- A resupply is the least that lasts the weeks asked for at that demand.
+- Given the weeks that were reported, a week is missing exactly when it's due and isn't one of them.
+
+These take the store's library at its word. The rest is only tested: reading texts and weeks, spotting oddities, gathering each worker's reports into the lists, the wording of replies and lists, logins and roles, and that a confirmed report survives a crash or a power failure. The lists are compared with a plain model, and test/full_roster.py runs the built server with 5,000 workers.
+
+## The code
+In src/, **figures** has the checks, **demand** the estimate, **gaps** the missing weeks, and **state** the stored tables and corrections. **texts** and **replies** are what workers write and read. **protocol** parses a line, **commands** and **listings** carry it out, and **talk** runs a connection.
