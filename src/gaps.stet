@@ -22,7 +22,6 @@ pub fn find(reported: [Week], first: Week, last: Week) -> List<Gap> {
   var gaps = List<Gap>(), next = first
   for at, week in reported {
     invariant first <= next and every earlier in reported[..at] { earlier < next or earlier > last }
-    invariant next == first or (next <= last + 1 and reported[..at].has(next - 1))
     invariant every other: Week {
       is_listed(gaps, other) == (first <= other < next and not reported.has(other))
     }
