@@ -74,14 +74,14 @@ In `RESUPPLY`, `on_hand` is from the latest report, whose week is `as_of`, and `
 A report is flagged if its `balance` is `short:N`, `over:N` or `short_at_least:N`. The last is for one with no week before, which couldn't add up even from an empty shelf. It's also flagged if its days without stock contradict its counts, which shows as an `oddity`: `used_without_stock`, `never_had_stock` or `never_ran_out`.
 
 ## What's proved
-- A report balances exactly when opening stock plus receipts minus use is what remains. Otherwise it's flagged, with the exact difference. Its opening stock is what the week before says now, so a correction always rechecks the following week.
+- If the week before has a report, a report balances exactly when opening stock plus receipts minus use is what remains. Otherwise it's flagged, with the exact difference. Its opening stock is what the week before says now, so a correction always rechecks the following week.
 - A correction that was sent later replaces its original, and touches no other report. No command removes a report, or replaces it with one that was sent earlier or at the same time.
 - A flagged report needs a call, unless one was recorded for exactly those figures.
 - Demand is the use on the latest 28 days with stock. More days without stock, in any reports, never lower a known demand or its resupply, and a week of empty shelves leaves demand as it was. Extra empty days can make it unknown only where it was zero.
 - A resupply is the least that lasts the weeks asked for at that demand.
 - Given the weeks that were reported, a week is missing exactly when it's due and isn't one of them.
 
-These take the store's library at its word. The rest is only tested: reading texts and weeks, spotting oddities, gathering each worker's reports into the lists, the wording of replies and lists, logins and roles, and that a confirmed report survives a crash or a power failure. The lists are compared with a plain model, and test/full_roster.py runs the built server with 5,000 workers.
+These take the store's library at its word. The rest is only tested: reading texts and weeks and passing them to those rules, spotting oddities, gathering each worker's reports into the lists, the wording of replies and lists, logins and roles, and that a confirmed report survives a crash or a power failure. The lists are compared with a plain model, and test/full_roster.py runs the built server with 5,000 workers.
 
 ## The code
 In src/, **figures** has the checks, **demand** the estimate, **gaps** the missing weeks, and **state** the stored tables and corrections. **texts** and **replies** are what workers write and read. **protocol** parses a line, **commands** and **listings** carry it out, and **talk** runs a connection.
