@@ -93,6 +93,15 @@ test "a connection that doesn't begin with the right token is closed" {
   })
 }
 
+test "the server won't start if both roles have the same token" {
+  with_server(() => {
+    send_sigterm()
+    since = checkpoint()
+    start(["GATEWAY_TOKENS=sms:coordinator-token-for-tests"])
+    expect since.exit_codes() == [2]
+  })
+}
+
 test "neither role can send the other's commands" {
   with_server(() => {
     expect send("office", sms(0, "W1 SOAP 1 1 1 0")) == "ERR forbidden"
