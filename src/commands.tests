@@ -135,3 +135,45 @@ test "of two corrections with the same time, the first stands and the second is 
   expect here.ask("{sms} 2 0 2 0", :gateway)
     == "REPLY 2027-W01: SOAP NOT saved: your newest figures are 1 0 1 0."
 }
+
+test "a correction of several supplies replaces each, and rechecks each one's following week" {
+  var here = with_achieng()
+  _ = here.text("W1 SOAP 20 0 20 0, NETS 9 0 9 0")
+  _ = here.text("W2 SOAP 0 5 10 0, NETS 0 1 8 0")
+  expect here.text("FIX W1 SOAP 15 0 15 0, NETS 7 0 7 0")
+    == [
+      "REPLY 2027-W01:",
+      "SOAP saved, has no week before to check against. 2027-W02 now adds up.",
+      "NETS saved, has no week before to check against. 2027-W02 now is 2 over (7+0-1 is 6, not 8).",
+    ].join(" ")
+}
+
+test "what a coordinator enters counts as sent at that moment" {
+  var here = with_achieng()
+  _ = here.ask("ENTER 0711000000 W1 SOAP 1 0 1 0")
+  entered = here.now
+
+  expect here.ask("SMS 0711000000 {entered} FIX W1 SOAP 2 0 2 0", :gateway)
+    == "REPLY 2027-W01: SOAP NOT saved: your newest figures are 1 0 1 0."
+  expect here.ask("SMS 0711000000 {entered + 1us} FIX W1 SOAP 2 0 2 0", :gateway)
+    == "REPLY 2027-W01: SOAP saved, has no week before to check against."
+}
+
+test "the gateway's clock may be five minutes fast, and no more" {
+  var here = with_achieng()
+  (ahead, reply) = each(
+    (2s, "REPLY 2027-W01: SOAP saved, has no week before to check against."),
+    (5m, "REPLY 2027-W01: SOAP saved, has no week before to check against."),
+    (5m + 1us, "ERR bad_time"),
+  )
+  arrival = here.now + 1s
+  expect here.ask("SMS 0711000000 {arrival + ahead} W1 SOAP 1 0 1 0", :gateway) == reply
+}
+
+test "a text that's a year late is filed under the week that it meant when it was sent" {
+  var here = with_achieng()
+  sent = here.now
+  here.now += 24h * 365
+  expect here.ask("SMS 0711000000 {sent} W9 SOAP 1 0 1 0", :gateway)
+    == "REPLY 2027-W09: SOAP saved, has no week before to check against."
+}

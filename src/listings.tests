@@ -75,6 +75,21 @@ test "a resupply allows for the days without stock" {
   expect here.ask("RESUPPLY {each("0", "53", "soon")}") == "ERR bad_cover"
 }
 
+test "three years of empty shelves leave a resupply as it was" {
+  var here = with_achieng()
+  expect here.ask("STOP 0711000000 NETS") == "OK"
+  expect here.ask("TRACK 0711000000 2023-W52 SOAP") == "OK"
+  _ = here.text("2023-W52 SOAP 14 14 0 0")
+  for year in 2024..=2026 {
+    for number in 1..=52 {
+      week = "{year}-W{number.zero_pad(2)}"
+      _ = here.text("{week} SOAP 0 0 0 7")
+      expect here.ask("RESUPPLY")
+        == "+254711000000 SOAP send=56 per_week=14.0 stocked_days=7 on_hand=0 as_of={week} calls=0 name=Achieng"
+    }
+  }
+}
+
 test "a worker who has never had stock isn't said to need none" {
   var here = with_achieng()
   _ = here.text("W1 NETS 0 0 0 7")
