@@ -1,124 +1,265 @@
-// Compares the server's lists with a plain model, which is written from SPEC.md and README.md and
-// calls none of the server's code.
-import ./village { with_achieng }
+// A plain model of the server, which is written from SPEC.md, README.md and NOTES.md and calls none
+// of the server's code. sessions.tests compares the two.
+import time
 
-type WeekNumber = Int where 1 <= it <= 9
-type Few = Int where 0 <= it <= 6
-type DaysOut = Int where 0 <= it <= 7
+// The first number begins the second, and so does the first supply, so that a lookup by prefix
+// would mix them up.
+pub table Person | phone: Str {
+  achieng        | "+25471100000"
+  baraka         | "+254711000000"
+  chebet         | "+254722000000"
+}
 
-data Sent { minute: Few, received: Few, used: Few, left: Few, days_out: DaysOut }
-type Step = report(WeekNumber, Sent) | fix(WeekNumber, Sent) | called(WeekNumber)
+pub table Goods | word: Str {
+  nets          | "NETS"
+  nets2         | "NETS2"
+  soap          | "SOAP"
+}
 
-type Model { reports: Map<Int, Sent> = Map(), called_about: Map<Int, Text> = Map() }
+pub type Few = Int where 0 <= it <= 6
+pub type DaysOut = Int where 0 <= it <= 7
 
-fn Sent.text(self) -> Text { "{@received} {@used} {@left} {@days_out}" }
+pub data Counts { received: Few, used: Few, left: Few, days_out: DaysOut }
 
-// Returns the week's line in CALLS, or none if nothing is wrong with it.
-fn Model.flag(self, week: Int) -> Text? {
-  report = try @reports.get(week)
-  opening = @reports.get(week - 1)?.left
-  expected = (opening else 0) + report.received - report.used
-  balance: Text = if report.left < expected {
-    "{if opening is none { "short_at_least" } else { "short" }}:{expected - report.left}"
-  } else if opening is none {
-    "unchecked"
-  } else if report.left > expected {
-    "over:{report.left - expected}"
-  } else {
-    "ok"
+pub fn Counts.text(self) -> Text { "{@received} {@used} {@left} {@days_out}" }
+
+// Week 0 is 2026-W01.
+pub fn week_name(week: Int) -> Text {
+  var year = 2026, number = week + 1
+  for weeks_in_year in [53, 52, 52, 52, 52, 52] {
+    if number <= weeks_in_year { return "{year}-W{number.zero_pad(2)}" }
+    number -= weeks_in_year
+    year += 1
   }
 
-  oddity = match (report.used, report.left, report.days_out) {
+  panic("the model's calendar ends with 2031")
+}
+
+fn week_at(moment: Moment) -> Int {
+  start = time.parse("2025-12-29T00:00:00+03:00") else panic("not a time")
+  (moment - start).seconds() / (7 * 86_400)
+}
+
+// ## One worker's reports of one supply
+
+data Kept { counts: Counts, sent: Moment }
+
+type Card {
+  first_week: Int = 0,
+  is_tracked: Bool = false,
+  reports: Map<Int, Kept> = Map(),
+  called_about: Map<Int, Text> = Map(),
+}
+
+// What's said about a report, in a list and in a reply.
+data Check { listed: Text, texted: Text, is_flagged: Bool }
+
+fn Card.check(self, week: Int) -> Check? {
+  Counts { received, used, left, days_out } = (try @reports.get(week)).counts
+  opening = @reports.get(week - 1)?.counts.left
+  expected = (opening else 0) + received - used
+  sum = "({opening else 0}+{received}-{used} is {expected}, not {left})"
+  (balance, verdict): (Text, Text) = if opening is none and left < expected {
+    ("short_at_least:{expected - left}", "is at least {expected - left} short")
+  } else if opening is none {
+    ("unchecked", "has no week before to check against")
+  } else if left < expected {
+    ("short:{expected - left}", "is {expected - left} short {sum}")
+  } else if left > expected {
+    ("over:{left - expected}", "is {left - expected} over {sum}")
+  } else {
+    ("ok", "adds up")
+  }
+
+  oddity = match (used, left, days_out) {
     (1..=6, _, 7) => "used_without_stock"
     (0, 0, 0..=6) => "never_had_stock"
-    (_, left, 1..=7) if left > report.received => "never_ran_out"
+    (_, _, 1..=7) if left > received => "never_ran_out"
     else => "none"
   }
 
-  if balance is "ok" | "unchecked" and oddity == "none" { return none }
   shown: Text = if opening is some(count) { "{count}" } else { "unknown" }
-  counts = "received={report.received} used={report.used} remaining={report.left}"
-  "2027-W0{week} opening={shown} {counts} days_out={report.days_out} balance={balance} oddity={oddity}"
+  counts = "received={received} used={used} remaining={left} days_out={days_out}"
+  Check {
+    listed: "{week_name(week)} opening={shown} {counts} balance={balance} oddity={oddity}",
+    texted: if oddity == "none" { verdict } else { "{verdict}, but check its days without stock" },
+    is_flagged: balance is not "ok" | "unchecked" or oddity != "none",
+  }
 }
 
-fn Model.calls(self) -> List<Text> {
-  var lines = List<Text>()
-  for week in 1..=9 {
-    if @flag(week) is some(flag) and @called_about.get(week) != some(flag) {
-      lines.push("+254711000000 SOAP {flag} call=needed name=Achieng")
+fn Card.file(edit self, week: Int, report: Kept, is_fix: Bool) -> Text {
+  match @reports.get(week) {
+    none if not @is_tracked => return "NOT saved: it is not on your list."
+    none if week < @first_week =>
+      return "NOT saved: your reports start at {week_name(@first_week)}."
+    some(kept) if not is_fix or report.sent <= kept.sent => if kept.counts != report.counts {
+      if is_fix {
+        return "NOT saved: your newest figures are {kept.counts.text()}."
+      }
+
+      return "NOT saved: you already sent {kept.counts.text()}. To change it, start with FIX."
     }
+    else => @reports[week] = report
   }
 
-  lines
+  reply = "saved, {@check(week)?.texted else panic("it's there")}."
+  following = @check(week + 1) else return reply
+  "{reply} {week_name(week + 1)} now {following.texted}."
 }
 
-fn Model.missing(self) -> List<Text> {
-  var lines = List<Text>()
-  for first in 1..=9 {
-    if @reports.has(first) or (first > 1 and not @reports.has(first - 1)) { continue }
-    var last = first
-    while last < 9 and not @reports.has(last + 1) { last += 1 }
-    through: Text = if last > first { "..2027-W0{last}" } else { "" }
-    lines.push("+254711000000 SOAP 2027-W0{first}{through} name=Achieng")
+fn Card.history(self) -> List<Text> {
+  @reports.keys().sorted().map(week => {
+    check = @check(week) else panic("it's a key")
+    was_called = @called_about.get(week) == some(check.listed)
+    call = if not check.is_flagged { "not_needed" } else if was_called { "made" } else { "needed" }
+    "{check.listed} call={call}"
+  })
+}
+
+fn Card.calls(self) -> List<Text> { @history().filter(line => line.ends_with("call=needed")) }
+
+fn Card.missing(self, since: Int, now: Moment) -> List<Text> {
+  var runs = List<(Int, Int)>()
+  for week in max(since, @first_week)..week_at(now) {
+    if @reports.has(week) { continue }
+    if runs.last()?.1 == week - 1 { runs[runs.size - 1].1 = week } else { runs.push((week, week)) }
   }
 
-  lines
+  runs.map(((first, last)) => {
+    if first == last { week_name(first) } else { "{week_name(first)}..{week_name(last)}" }
+  })
 }
 
 // Lists each day with stock, newest first, with its share of the week's use in 420ths.
-fn Model.daily_use(self) -> List<Int> {
+fn Card.daily_use(self) -> List<Int> {
   var days = List<Int>()
-  for week in reverse 1..=9 {
-    report = @reports.get(week) else continue
-    var stocked: Int = 7 - report.days_out
-    if report.used > 0 and stocked == 0 { stocked = 1 }
-    if report.used == 0 and report.left == 0 { stocked = 0 }
-    for _ in 0..stocked { days.push(420 * report.used / stocked) }
+  for week in @reports.keys().sorted().reversed() {
+    counts = @reports[week].counts
+    var stocked: Int = 7 - counts.days_out
+    if counts.used > 0 and stocked == 0 { stocked = 1 }
+    if counts.used == 0 and counts.left == 0 { stocked = 0 }
+    for _ in 0..stocked { days.push(420 * counts.used / stocked) }
   }
 
   days
 }
 
-fn Model.resupply(self) -> Text? {
+fn Card.resupply(self, cover: Int) -> Text {
+  unknown = "send=unknown per_week=unknown stocked_days=0"
+  latest = @reports.keys().max() else return "{unknown} on_hand=unknown as_of=never calls=0"
+  left = @reports[latest].counts.left
+  ending = "on_hand={left} as_of={week_name(latest)} calls={@calls().size}"
   days = copy @daily_use().first_items(28)
-  if days.is_empty() { return none }
-  used = days.sum().ceil_div(420)
-  left = @reports.get(try @reports.keys().max())?.left else panic("it's a key")
+  if days.is_empty() { return "{unknown} {ending}" }
 
+  used = days.sum().ceil_div(420)
   var send = 0
-  while (left + send) * days.size < 28 * used { send += 1 }
+  while (left + send) * days.size < 7 * cover * used { send += 1 }
   per_week = (F64((70 * used).ceil_div(days.size)) / 10.0).to_fixed(1)
-  "send={send} per_week={per_week} stocked_days={days.size} on_hand={left} "
+  "send={send} per_week={per_week} stocked_days={days.size} {ending}"
 }
 
-test "the lists agree with the model after every step" (steps: List<Step>) {
-  var here = with_achieng(), model = Model {}
-  expect here.ask("STOP 0711000000 NETS") == "OK"
-  for step in steps {
-    match step {
-      :report(week, sent) | :fix(week, sent) => {
-        is_fix = step is :fix(_, _)
-        text = "{if is_fix { "FIX" } else { "" }} W{week} SOAP {sent.text()}"
-        reply = here.ask("SMS 0711000000 2027-03-10T08:0{sent.minute}:00Z {text}", :gateway)
+// ## The server. Each method returns the reply to its command.
 
-        kept_minute = model.reports.get(week)?.minute
-        if kept_minute is none or (is_fix and kept_minute is some(kept) and kept < sent.minute) {
-          model.reports[week] = sent
-        }
+pub type Model { names: Map<Person, Text> = Map(), cards: Map<(Person, Goods), Card> = Map() }
 
-        expect reply.contains("SOAP saved") == (model.reports.get(week)?.text() == sent.text())
-      }
-      :called(week) => {
-        flag = model.flag(week)
-        expect here.ask("CALLED 0711000000 SOAP W{week}").starts_with("OK") == (flag is not none)
-        if flag is some(line) { model.called_about[week] = line }
-      }
+pub data Texted { is_fix: Bool, week: Int, items: List<(Goods, Counts)> }
+
+pub fn Model.new() -> Model { Model {} }
+
+pub fn Model.enroll(edit self, person: Person, name: Str) -> Text {
+  @names[person] = name
+  "OK"
+}
+
+pub fn Model.track(edit self, person: Person, week: Int, supplies: [Goods]) -> Text {
+  if not @names.has(person) { return "ERR unknown_worker" }
+  for goods in supplies {
+    edit card = @cards.get_or_insert((person, goods), Card {})
+    (card.first_week, card.is_tracked) = (week, true)
+  }
+
+  "OK"
+}
+
+pub fn Model.stop(edit self, person: Person, supplies: [Goods]) -> Text {
+  if not @names.has(person) { return "ERR unknown_worker" }
+  if not supplies.all(goods => @cards.has((person, goods))) { return "ERR unknown_supply" }
+  for goods in supplies { @cards[(person, goods)].is_tracked = false }
+  "OK"
+}
+
+pub fn Model.text(edit self, person: Person, text: Texted, sent: Moment, now: Moment) -> Text {
+  if sent - now > 300s { return "ERR bad_time" }
+  if not @names.has(person) { return "ERR unknown_worker" }
+  week = week_name(text.week)
+  if text.week >= week_at(sent + 24h) {
+    return "REPLY Nothing saved. {week} is not over. Report it on its Sunday or later."
+  }
+
+  var reply = "REPLY {week}:"
+  for (goods, counts) in text.items {
+    outcome: Text = if edit @cards.get((person, goods)) is some(card) {
+      card.file(text.week, Kept { counts, sent }, text.is_fix)
+    } else {
+      "NOT saved: it is not on your list."
     }
 
-    expect here.ask("CALLS") == model.calls().join("\n")
-    expect here.ask("MISSING") == model.missing().join("\n")
-    resupply = here.ask("RESUPPLY")
-    expect resupply.contains(model.resupply() else "send=unknown ")
-    expect resupply.contains(" calls={model.calls().size} ")
+    reply.add(" {goods.word} {outcome}")
   }
+
+  reply
+}
+
+pub fn Model.called(edit self, person: Person, goods: Goods, week: Int) -> Text {
+  if not @names.has(person) { return "ERR unknown_worker" }
+  edit card = @cards.get((person, goods)) else return "ERR unknown_supply"
+  check = card.check(week) else return "ERR no_report"
+  if not check.is_flagged { return "ERR not_flagged" }
+  card.called_about[week] = check.listed
+  "OK {goods.word} {check.listed} call=made"
+}
+
+fn Model.list(self, entries: fn(Person, Goods, Card) -> List<Text>) -> Text {
+  var lines = List<Text>()
+  for person in Person.all {
+    for goods in Goods.all {
+      card = @cards.get((person, goods)) else continue
+      for entry in entries(person, goods, card) {
+        lines.push("{person.phone} {goods.word} {entry} name={@names[person]}")
+      }
+    }
+  }
+
+  lines.join("\n")
+}
+
+pub fn Model.calls(self) -> Text { @list((_, _, card) => card.calls()) }
+
+pub fn Model.missing(self, since: Int, now: Moment) -> Text {
+  @list((_, _, card) => if card.is_tracked { card.missing(since, now) } else { [] })
+}
+
+pub fn Model.resupply(self, cover: Int) -> Text {
+  @list((_, _, card) => if card.is_tracked { [card.resupply(cover)] } else { [] })
+}
+
+pub fn Model.history(self, person: Person, goods: Goods) -> Text {
+  if not @names.has(person) { return "ERR unknown_worker" }
+  if not @cards.has((person, goods)) { return "ERR unknown_supply" }
+  @list((owner, held, card) => if (owner, held) == (person, goods) { card.history() } else { [] })
+}
+
+pub fn Model.roster(self) -> Text {
+  Person.all
+    .filter(person => @names.has(person))
+    .map(person => {
+      supplies = Goods.all.filter_map(goods => {
+        card = try @cards.get((person, goods))
+        if card.is_tracked { some("{goods.word}:{week_name(card.first_week)}") } else { none }
+      })
+
+      "{person.phone} supplies={supplies.join(",")} name={@names[person]}"
+    })
+    .join("\n")
 }

@@ -1,0 +1,176 @@
+// Generates sessions of every command, and compares each whole reply with the model's.
+import time
+import ./access { Role }
+import ./model { Counts, Few, Goods, Model, Person, Texted, week_name }
+import ./village { Village }
+
+// A session starts in week 62. Most steps name one of a few weeks around New Year, so that they
+// meet each other.
+type AnyWeek = Int where 0 <= it <= 64
+type When = new_year(Few) | recent(Few) | week(AnyWeek)
+
+fn When.number(self) -> Int {
+  match self {
+    :new_year(n) => 52 + n % 3
+    :recent(n) => 60 + n % 4
+    :week(n) => n
+  }
+}
+
+// The gateway gives a time on the half minute, from 6.5 minutes ago to 5.5 minutes ahead.
+type Minutes = Int where -7 <= it <= 5
+type Route = gateway(Minutes) | days_late(Few) | by_hand
+
+type Items = List<(Goods, Counts)> where 1 <= it.size <= 4
+type Supplies = List<Goods> where 1 <= it.size <= 3
+type Cover = Int where 1 <= it <= 52
+
+pub type Step =
+  | report(Person, Route, When, Items)
+  | fix(Person, Route, When, Items)
+  | same_every_week(Person, Goods, Counts, after: AnyWeek)
+  | empty_every_week(Person, Goods, after: AnyWeek)
+  | deliver_again(Few)
+  | called(Person, Goods, When)
+  | enroll(Person, Few)
+  | track(Person, When, Supplies)
+  | stop(Person, Supplies)
+  | read(Cover, When)
+  | wait_days(Few)
+
+// A line to send at some moment, and the reply that it should get.
+pub data Exchange { at: Moment, role: Role, line: Text, reply: Text }
+
+data Forwarded { person: Person, text: Texted, sent: Moment }
+
+type Session {
+  model: Model = Model.new(),
+  now: Moment = time.parse("2027-03-10T09:00:00Z") else panic("not a time"),
+  forwarded: List<Forwarded> = [],
+  exchanges: List<Exchange> = [],
+}
+
+// Achieng and Baraka start on the roster, and Chebet is a stranger. The lists are read after each
+// step, and every history at the end.
+pub fn script(steps: [Step]) -> List<Exchange> {
+  var session = Session {}
+  for person in [Person.achieng, :baraka] {
+    session.play(:enroll(person, 0))
+    session.play(:track(person, :week(1), Goods.all))
+  }
+
+  for step in steps {
+    session.now += 1m
+    session.play(step)
+    session.ask("CALLS", session.model.calls())
+    session.ask("MISSING", session.model.missing(0, session.now))
+    session.ask("RESUPPLY", session.model.resupply(4))
+  }
+
+  session.ask("ROSTER", session.model.roster())
+  for person in Person.all {
+    for goods in Goods.all {
+      session.ask("HISTORY {person.phone} {goods.word}", session.model.history(person, goods))
+    }
+  }
+
+  session.exchanges
+}
+
+fn Session.play(edit self, step: Step) {
+  match step {
+    :report(person, route, week, items) | :fix(person, route, week, items) => {
+      text = Texted { is_fix: step is :fix(..), week: week.number(), items: without_repeats(items) }
+      @send(person, route, text)
+    }
+    :same_every_week(person, goods, counts, after) => for week in after + 1..62 {
+      @send(person, :gateway(-1), Texted { is_fix: true, week, items: [(goods, counts)] })
+    }
+    :empty_every_week(person, goods, after) => {
+      some_use = Counts { received: 6, used: 6, left: 0, days_out: 0 }
+      @send(person, :by_hand, Texted { is_fix: true, week: after, items: [(goods, some_use)] })
+      @play(
+        :same_every_week(
+          person,
+          goods,
+          Counts { received: 0, used: 0, left: 0, days_out: 7 },
+          after,
+        )
+      )
+    }
+    :deliver_again(ago) => if @forwarded.get(@forwarded.size - 1 - ago) is some(text) {
+      @forward(text)
+    }
+    :called(person, goods, week) => @ask(
+      "CALLED {person.phone} {goods.word} {week_name(week.number())}",
+      @model.called(person, goods, week.number()),
+    )
+    :enroll(person, n) => {
+      name = "{person.name} {n}"
+      @ask("ENROLL {person.phone} {name}", @model.enroll(person, name))
+    }
+    :track(person, week, supplies) => @ask(
+      "TRACK {person.phone} {week_name(week.number())} {words(supplies)}",
+      @model.track(person, week.number(), supplies),
+    )
+    :stop(person, supplies) =>
+      @ask("STOP {person.phone} {words(supplies)}", @model.stop(person, supplies))
+    :read(cover, since) => {
+      @ask("RESUPPLY {cover}", @model.resupply(cover))
+      @ask("MISSING {week_name(since.number())}", @model.missing(since.number(), @now))
+      @ask("ROSTER", @model.roster())
+    }
+    :wait_days(days) => @now += 24h * days
+  }
+}
+
+fn Session.send(edit self, person: Person, route: Route, text: Texted) {
+  match route {
+    :gateway(minutes) => @forward(Forwarded { person, text, sent: @now + 1m * minutes + 30s })
+    :days_late(days) => @forward(Forwarded { person, text, sent: @now - 24h * days - 30s })
+    :by_hand => @ask("ENTER {person.phone} {written(text)}", @model.text(person, text, @now, @now))
+  }
+}
+
+fn Session.forward(edit self, forwarded: Forwarded) {
+  Forwarded { person, text, sent } = forwarded
+  @ask("SMS {person.phone} {sent} {written(text)}", @model.text(person, text, sent, @now), :gateway)
+  @forwarded.push(forwarded)
+}
+
+fn Session.ask(edit self, line: Str, reply: Str, role: Role = :coordinator) {
+  @exchanges.push(Exchange { at: @now, role, line, reply })
+}
+
+fn without_repeats(items: [(Goods, Counts)]) -> List<(Goods, Counts)> {
+  Map.of_pairs(items).map((goods, counts) => (goods, counts))
+}
+
+fn words(supplies: [Goods]) -> Text { supplies.map(goods => goods.word).join(" ") }
+
+fn written(text: Texted) -> Text {
+  items = text.items.map(((goods, counts)) => "{goods.word} {counts.text()}").join(", ")
+  "{if text.is_fix { "FIX " } else { "" }}{week_name(text.week)} {items}"
+}
+
+fn compare(steps: [Step]) {
+  var here = Village {}
+  for Exchange { at, role, line, reply } in script(steps) {
+    here.now = at - 1s
+    expect (line, here.ask(line, role)) == (line, reply)
+  }
+}
+
+test "every reply and list agrees with the model" (steps: List<Step>) { compare(steps) }
+
+// These steps are all about nine weeks of one card, so they often meet.
+type NineWeeks = Int where 53 <= it <= 61
+type CardStep = report(Route, NineWeeks, Counts) | fix(Route, NineWeeks, Counts) | called(NineWeeks)
+
+test "a busy card agrees with the model" (steps: List<CardStep>) {
+  compare(steps.map(step => match step {
+    :report(route, week, counts) => Step.report(:achieng, route, :week(week), [(:soap, counts)])
+    :fix(route, week, counts) => Step.fix(:achieng, route, :week(week), [(:soap, counts)])
+    :called(week) => Step.called(:achieng, :soap, :week(week))
+  }))
+}
