@@ -1,6 +1,9 @@
 // These tests run the real main on a simulated network, disk and clock.
 import tasks
-import server/scenarios { checkpoint, power_loss, send_sigterm, set_disk_fault, start, write_bytes }
+import server/scenarios {
+  checkpoint, move_clock, power_loss, send_sigterm, set_disk_fault, start, write_bytes,
+}
+import ./sessions { Step }
 
 with scenarios
 
@@ -27,6 +30,15 @@ fn log_in(connection: Str, role: Str) {
 // there wasn't one.
 fn send(connection: Str, line: Str) -> Text {
   write_bytes(connection, "{line}\n", 10s).bytes().utf8_lossy().trim_end()
+}
+
+// Starts a server that has ended, and logs both connections in again.
+fn restart() {
+  start([])
+  for (connection, role) in [("office", "coordinator"), ("gateway", "gateway")] {
+    scenarios.close(connection)
+    log_in(connection, role)
+  }
 }
 
 fn enroll_achieng() {
@@ -226,5 +238,59 @@ test "when corrections and the following week arrive at once, the last correctio
     })
 
     expect balances("office", "SOAP") == ["2027-W01 balance=unchecked", "2027-W02 balance=ok"]
+  })
+}
+
+test "when a coordinator and a worker correct two supplies at once, the later text has both" {
+  with_server(() => {
+    enroll_achieng()
+    lines = [
+      ("gateway", sms(0, "FIX W1 SOAP 1 0 1 0, NETS 1 0 1 0")),
+      ("office", "ENTER 0711000000 FIX W1 NETS 2 0 2 0, SOAP 2 0 2 0"),
+      ("reader", "RESUPPLY"),
+    ]
+    log_in("reader", "coordinator")
+    replies = simulate(only: [], () => tasks.map(lines, ((name, line)) => send(name, line)))
+
+    expect replies[0].count(" saved, ") == 2 or replies[0].count("figures are 2 0 2 0.") == 2
+    expect replies[1].count(" saved, ") == 2
+    expect ["unknown", "1", "2"].any(left => replies[2].count(" on_hand={left} ") == 2)
+    expect send("office", "RESUPPLY").count(" on_hand=2 ") == 2
+  })
+}
+
+test "a correction's exact time survives a restart, so an older one still can't undo it" {
+  with_server(() => {
+    enroll_achieng()
+    second = "SMS 0711000000 2027-03-01T08:00:00"
+    expect send("gateway", "{second}.000002Z FIX W1 SOAP 2 0 2 0").contains("SOAP saved")
+
+    power_loss()
+    restart()
+    expect send("gateway", "{second}.000001Z FIX W1 SOAP 1 0 1 0").ends_with("are 2 0 2 0.")
+    expect send("gateway", "{second}.000003Z FIX W1 SOAP 3 0 3 0").contains("SOAP saved")
+  })
+}
+
+type FewSteps = List<Step> where it.size <= 8
+type Period = Int where 3 <= it <= 20
+
+test "the real server agrees with the model, and a crash loses nothing that it confirmed" (
+  steps: FewSteps,
+  lines_per_crash: Period,
+) {
+  script = sessions.script(steps)
+  with_server(() => {
+    for i, exchange in script {
+      move_clock(exchange.at - Clock.now())
+      connection = if exchange.role is :gateway { "gateway" } else { "office" }
+      reply = send(connection, exchange.line).trim_suffix("END").trim_end()
+      expect (exchange.line, reply) == (exchange.line, exchange.reply)
+
+      if i % lines_per_crash == 0 {
+        power_loss()
+        restart()
+      }
+    }
   })
 }

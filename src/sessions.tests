@@ -21,20 +21,19 @@ fn When.number(self) -> Int {
 type Minutes = Int where -7 <= it <= 5
 type Route = gateway(Minutes) | days_late(Few) | by_hand
 
-type Items = List<(Goods, Counts)> where 1 <= it.size <= 4
-type Supplies = List<Goods> where 1 <= it.size <= 3
+type Item = (Goods, Counts)
 type Cover = Int where 1 <= it <= 52
 
 pub type Step =
-  | report(Person, Route, When, Items)
-  | fix(Person, Route, When, Items)
+  | report(Person, Route, When, Item, others: List<Item>)
+  | fix(Person, Route, When, Item, others: List<Item>)
   | same_every_week(Person, Goods, Counts, after: AnyWeek)
   | empty_every_week(Person, Goods, after: AnyWeek)
   | deliver_again(Few)
   | called(Person, Goods, When)
   | enroll(Person, Few)
-  | track(Person, When, Supplies)
-  | stop(Person, Supplies)
+  | track(Person, When, Goods, others: List<Goods>)
+  | stop(Person, Goods, others: List<Goods>)
   | read(Cover, When)
   | wait_days(Few)
 
@@ -56,7 +55,7 @@ pub fn script(steps: [Step]) -> List<Exchange> {
   var session = Session {}
   for person in [Person.achieng, :baraka] {
     session.play(:enroll(person, 0))
-    session.play(:track(person, :week(1), Goods.all))
+    session.play(:track(person, :week(1), :nets, [:nets2, :soap]))
   }
 
   for step in steps {
@@ -79,9 +78,9 @@ pub fn script(steps: [Step]) -> List<Exchange> {
 
 fn Session.play(edit self, step: Step) {
   match step {
-    :report(person, route, week, items) | :fix(person, route, week, items) => {
-      text = Texted { is_fix: step is :fix(..), week: week.number(), items: without_repeats(items) }
-      @send(person, route, text)
+    :report(person, route, week, first, others) | :fix(person, route, week, first, others) => {
+      items = without_repeats([first] + others)
+      @send(person, route, Texted { is_fix: step is :fix(..), week: week.number(), items })
     }
     :same_every_week(person, goods, counts, after) => for week in after + 1..62 {
       @send(person, :gateway(-1), Texted { is_fix: true, week, items: [(goods, counts)] })
@@ -109,12 +108,15 @@ fn Session.play(edit self, step: Step) {
       name = "{person.name} {n}"
       @ask("ENROLL {person.phone} {name}", @model.enroll(person, name))
     }
-    :track(person, week, supplies) => @ask(
-      "TRACK {person.phone} {week_name(week.number())} {words(supplies)}",
-      @model.track(person, week.number(), supplies),
-    )
-    :stop(person, supplies) =>
+    :track(person, week, first, others) => {
+      supplies = [first] + others.first_items(2)
+      line = "TRACK {person.phone} {week_name(week.number())} {words(supplies)}"
+      @ask(line, @model.track(person, week.number(), supplies))
+    }
+    :stop(person, first, others) => {
+      supplies = [first] + others.first_items(2)
       @ask("STOP {person.phone} {words(supplies)}", @model.stop(person, supplies))
+    }
     :read(cover, since) => {
       @ask("RESUPPLY {cover}", @model.resupply(cover))
       @ask("MISSING {week_name(since.number())}", @model.missing(since.number(), @now))
@@ -142,7 +144,7 @@ fn Session.ask(edit self, line: Str, reply: Str, role: Role = :coordinator) {
   @exchanges.push(Exchange { at: @now, role, line, reply })
 }
 
-fn without_repeats(items: [(Goods, Counts)]) -> List<(Goods, Counts)> {
+fn without_repeats(items: [Item]) -> List<Item> {
   Map.of_pairs(items).map((goods, counts) => (goods, counts))
 }
 
@@ -169,8 +171,8 @@ type CardStep = report(Route, NineWeeks, Counts) | fix(Route, NineWeeks, Counts)
 
 test "a busy card agrees with the model" (steps: List<CardStep>) {
   compare(steps.map(step => match step {
-    :report(route, week, counts) => Step.report(:achieng, route, :week(week), [(:soap, counts)])
-    :fix(route, week, counts) => Step.fix(:achieng, route, :week(week), [(:soap, counts)])
+    :report(route, week, counts) => Step.report(:achieng, route, :week(week), (:soap, counts), [])
+    :fix(route, week, counts) => Step.fix(:achieng, route, :week(week), (:soap, counts), [])
     :called(week) => Step.called(:achieng, :soap, :week(week))
   }))
 }
