@@ -9,7 +9,7 @@ A TCP line server for community health workers' weekly stock reports. An SMS gat
     export COORDINATOR_TOKENS=amina:change-this-coordinator-token
     tmp/main --listen 127.0.0.1:7400 --data data
 
-Each variable holds `name:token` pairs, separated by commas. Use 16 random bytes or more for a real token. The connection isn't encrypted, so put a tunnel in front of it for callers on another machine.
+Each variable holds `name:token` pairs, separated by commas. Use 16 random bytes or more for a real token, since guesses from a local or private address, such as a tunnel's, aren't slowed down. The connection isn't encrypted, so put a tunnel in front of it for callers on another machine.
 
 Here is a session, such as you could type into `nc 127.0.0.1 7400`. Lines with `>` are sent.
 

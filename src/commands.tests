@@ -31,6 +31,18 @@ test "a full roster can still be edited" {
   expect here.ask("TRACK 0700000000 W2 S0") == "OK"
 }
 
+test "stopped supplies count toward a worker's limit, and other workers' don't" {
+  var here = with_achieng()
+  expect here.ask("ENROLL 0722000000 Baraka") == "OK"
+  for n in 0..100 {
+    expect here.ask("TRACK 0722000000 W1 S{n}") == "OK"
+    expect here.ask("STOP 0722000000 S{n}") == "OK"
+  }
+
+  expect here.ask("TRACK 0722000000 W1 SOAP") == "ERR full"
+  expect here.ask("TRACK 0711000000 W1 GLOVES") == "OK"
+}
+
 test "each report is checked against the week before" {
   var here = with_achieng()
   expect here.text("W1 SOAP 25 5 20 0, NETS 9 1 5 0")
@@ -79,6 +91,17 @@ test "advice on a mistake fits in one text" {
   expect reply.strip_prefix("REPLY ") is some(text)
     and text.starts_with("Nothing saved. ")
     and text.size <= 160
+}
+
+test "a mistake in one supply saves none of the text, and says which" {
+  var here = with_achieng()
+  (nets, advice) = each(
+    ("NETS 1 1000001 1 0", "NETS has a number over 1000000."),
+    ("NETS 1 1 1 8", "The last number for NETS is days without stock, from 0 to 7."),
+    ("NETS 1 1 1 0, NETS 1 1 1 0", "NETS is there twice."),
+  )
+  expect here.text("W1 SOAP 1 1 1 0, {nets}") == "REPLY Nothing saved. {advice}"
+  expect here.ask("HISTORY 0711000000 SOAP") == ""
 }
 
 test "a text from a stranger, or with a bad time, gets no reply to send" {

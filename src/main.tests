@@ -96,6 +96,10 @@ test "a connection that doesn't begin with the right token is closed" {
     first = each(
       "ENROLL 0712345678 Achieng",
       "LOGIN coordinator",
+      "LOGIN admin coordinator-token-for-tests",
+      "LOGON coordinator coordinator-token-for-tests",
+      "LOGIN coordinator coordinator-token-for-test",
+      "LOGIN coordinator COORDINATOR-TOKEN-FOR-TESTS",
       "LOGIN coordinator a-guess-at-the-token",
       "LOGIN coordinator gateway-token-for-tests",
       "LOGIN gateway coordinator-token-for-tests",
@@ -136,7 +140,8 @@ test "neither role can send the other's commands" {
 
 test "a line that isn't a command closes the connection" {
   with_server(() => {
-    unknown = write_bytes("office", "HELLO\nENROLL 0712345678 Achieng\n", 1s)
+    line = each("HELLO", "", "LOGIN gateway gateway-token-for-tests")
+    unknown = write_bytes("office", "{line}\nENROLL 0712345678 Achieng\n", 1s)
     expect unknown.bytes() == "ERR unknown_command\n" and unknown.is_closed()
   })
 }
@@ -148,6 +153,33 @@ test "a line that's too long is skipped after a login, and closes the connection
 
     reply = write_bytes("stranger", "{long}\n", 1s)
     expect reply.bytes() == "ERR too_long\n" and reply.is_closed()
+  })
+}
+
+test "a line can have 4,096 bytes, and no more" {
+  with_server(() => {
+    expect send("office", "ROSTER".pad_end(4_096)) == "END"
+    expect send("office", "ROSTER".pad_end(4_097)) == "ERR too_long"
+  })
+}
+
+test "ten minutes of silence closes a connection" {
+  with_server(() => {
+    scenarios.wait(9m + 50s)
+    expect send("office", "ROSTER") == "END"
+    scenarios.wait(20s)
+    expect write_bytes("gateway", "", 1s).is_closed()
+    expect send("office", "ROSTER") == "END"
+  })
+}
+
+test "a stranger's guesses don't lock out a coordinator" {
+  with_server(() => {
+    for i in 0..100 {
+      expect send("guess-{i}", "LOGIN coordinator guess-{i}") == "ERR bad_login"
+    }
+
+    log_in("later", "coordinator")
   })
 }
 

@@ -35,3 +35,12 @@ test "every spelling of a Kenyan number names the same worker" {
 }
 
 expect parse_phone(each("", "+", "712345678", "071234567x", "+0712345678", "SAFARICOM")) is none
+
+test "a number has 8 to 15 digits, a name up to 100 bytes, and a supply up to 20" {
+  size = each(0..=101)
+  expect (parse_phone("+{"1".repeat(size)}") is not none) == (8 <= size <= 15)
+  expect (WorkerName.of("a".repeat(size)) is not none) == (1 <= size <= 100)
+  expect (parse_supply("a".repeat(size)) is not none) == (1 <= size <= 20)
+}
+
+expect parse_supply(each("5KG", "-A", "A_B", "A=B", "A:B", "SABUNÍ")) is none

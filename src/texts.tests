@@ -28,9 +28,11 @@ test "a mistake is named" {
   expect parse(each("", "FIX", "habari", "SOAP 1 1 1 0", "W54 SOAP 1 1 1 0"), now()) fails :no_week
   expect parse(each("W10 SOAP 1 1 1 0", "W30 SOAP 1 1 1 0"), now()) fails :week_not_over(_)
   expect parse(each("W9", "W9 1 1 1 0"), now()) fails :no_supply
-  expect parse("W9 SOAP 1 1000001 1 0", now()) fails :count_too_large("SOAP")
+  too_large = each("1000001 1 1 0", "1 1000001 1 0", "1 1 1000001 0")
+  expect parse("W9 SOAP {too_large}", now()) fails :count_too_large("SOAP")
   expect parse("W9 SOAP 1 1 1 8", now()) fails :too_many_days("SOAP")
   expect parse("W9 SOAP 1 1 1 0 soap 2 2 2 0", now()) fails :repeated("SOAP")
+  expect parse("W9 SOAP 1 1 1 0 NETS 1 1 1 0 SOAP 2 2 2 0", now()) fails :repeated("SOAP")
 }
 
 test "figures are never guessed at" {
@@ -43,6 +45,8 @@ test "any figures read back as they were written" (figures: Figures) {
   text = "W9 SOAP {figures.received} {figures.used} {figures.remaining} {figures.days_out}"
   expect parse(text, now()).items == [Item { supply: "SOAP", figures }]
 }
+
+expect parse("W9 SOAP 1000000 1000000 1000000 7", now()) succeeds
 
 test "no text causes a panic" (text: Text, sent: Moment) {
   _ = parse("{each("", "W9 ", "W9 SOAP ")}{text}", sent) catch _ { return }

@@ -13,11 +13,12 @@ PORT = int(os.environ["PORT"])
 WORKERS, MOST_SUPPLIES, TEN_YEARS = 5000, 100, 520
 SUPPLIES, WEEKS = int(os.environ.get("SUPPLIES", 3)), int(os.environ.get("WEEKS", 2))
 LINKS = 32
+FOLDER = "reports"
 
 
 def start():
     tokens = {f"{role.upper()}_TOKENS": f"test:{role}-token-for-tests" for role in ("gateway", "coordinator")}
-    command = [os.environ["PROGRAM"], "--listen", f"127.0.0.1:{PORT}"]
+    command = [os.environ["PROGRAM"], "--listen", f"127.0.0.1:{PORT}", "--data", FOLDER]
     server = subprocess.Popen(command, env={**os.environ, **tokens}, stdout=subprocess.PIPE)
     assert server.stdout.readline().startswith(b"listening on"), "the server didn't start"
     return server
@@ -101,6 +102,10 @@ try:
     assert len(calls) == MOST_SUPPLIES * TEN_YEARS + (WORKERS - 1) * SUPPLIES * WEEKS
     assert all(" send=56 per_week=14.0 " in line for line in resupply)
     assert all(" balance=short:1 " in line or " balance=short_at_least:1 " in line for line in calls)
+
+    # Someone who can read the files doesn't need a coordinator's token.
+    files = [os.path.join(FOLDER, name) for name in os.listdir(FOLDER)]
+    assert files and all(os.stat(file).st_mode & 0o077 == 0 for file in files), "others can read the data"
 
     server.kill()
     server.wait()
