@@ -2,12 +2,31 @@
 import ./listings
 import ./names { Phone }
 import ./protocol { Command }
-import ./replies
-import ./state { may_become, Report, ReportKey, State }
+import ./replies { Receipt }
+import ./state { Filing, Report, ReportKey, State }
 import ./texts { Item, Message }
 
 // Returns the reply.
 pub fn run(edit state: State, command: Command) -> Text {
+  // A text is only rejected if it's from a stranger.
+  claim if command is :text(phone, _, _) { fails == ((old state).workers.row(phone) is none) }
+
+  // **Texts.** Every supply in a text is filed, however many it has, and the reply tells of each.
+  claim if succeeds
+      and command is :text(phone, sent, text)
+      and texts.parse(text, sent) returns message {
+    has_filed(state, old state, phone, message, message.items)
+      and result
+        == "REPLY {replies.for_receipts(message.week, receipts_due(state, phone, message))}"
+  }
+
+  // A text with a mistake changes nothing, and no other command touches a report.
+  claim if command is :text(_, sent, text) {
+    if texts.parse(text, sent) fails _ { identical(state, old state) }
+  } else {
+    identical(state.reports, (old state).reports)
+  }
+
   match command {
     :text(phone, sent, text) => "REPLY {receive_text(edit state, phone, sent, text)}"
     :enroll(phone, name) => {
@@ -33,35 +52,100 @@ fn receive_text(edit state: State, phone: Phone, sent: Moment, text: Str) -> Tex
   _ = state.worker(phone)
   message = texts.parse(text, sent) catch mistake { return replies.for_mistake(mistake) }
 
-  var reply = "{message.week}:"
-  for item in message.items {
-    invariant every key: ReportKey {
-      may_become((old state).reports.row(key), state.reports.row(key))
+  replies.for_receipts(message.week, file_message(edit state, phone, message))
+}
+
+fn file_message(edit state: State, phone: Phone, message: Message) -> List<Receipt> {
+  proved require texts.has_no_repeats(message.items)
+  claim has_filed(state, old state, phone, message, message.items)
+  claim result == receipts_due(state, phone, message)
+
+  var receipts = List<Receipt>()
+  for done, item in message.items {
+    invariant has_filed(state, old state, phone, message, message.items[..done])
+    invariant receipts.size == done
+    invariant every i in 0..done {
+      receipts[i] == receipt_due(state, phone, message, message.items[i])
     }
 
-    reply.add(" {item.supply} {file_item(edit state, phone, message, item)}")
+    receipts.push(file_item(edit state, phone, message, item))
   }
 
-  reply
+  receipts
 }
 
 // Each supply in a text is saved or refused by itself.
-fn file_item(edit state: State, phone: Phone, message: Message, item: Item) -> Text {
-  report = Report { figures: item.figures, sent: message.sent }
-  match state.file((phone, item.supply, message.week), report, message.is_correction) {
-    :saved => {
-      tally = state.tally(phone, item.supply, message.week) else panic("it was just saved")
-      var reply = "saved, {replies.verdict(tally)}."
-      if state.tally(phone, item.supply, message.week + 1) is some(following) {
-        reply.add(" {message.week + 1} now {replies.verdict(following)}.")
-      }
+fn file_item(edit state: State, phone: Phone, message: Message, item: Item) -> Receipt {
+  claim result == receipt_due(state, phone, message, item)
 
-      reply
+  report = Report { figures: item.figures, sent: message.sent }
+  filing = state.file((phone, item.supply, message.week), report, message.is_correction)
+  Receipt {
+    supply: item.supply,
+    filing,
+    tally: state.tally(phone, item.supply, message.week),
+    following: state.tally(phone, item.supply, message.week + 1),
+  }
+}
+
+// ## What a text has to do
+
+// Whether `after` is `before` with these items of a text filed, and nothing else changed.
+spec fn has_filed(
+  after: State,
+  before: State,
+  phone: Phone,
+  message: Message,
+  items: [Item],
+) -> Bool {
+  after.has_same_roster_and_calls(before)
+    and every item in items {
+      after.reports.row((phone, item.supply, message.week))
+        == report_due(before, phone, message, item)
     }
-    :already_reported(kept) =>
-      "NOT saved: you already sent {replies.as_texted(kept)}. To change it, start with FIX."
-    :outdated(kept) => "NOT saved: your newest figures are {replies.as_texted(kept)}."
-    :not_tracked => "NOT saved: it is not on your list."
-    :before_first_week(first) => "NOT saved: your reports start at {first}."
+    and every key: ReportKey {
+      after.reports.row(key) == before.reports.row(key)
+        or (key.0 == phone and key.2 == message.week and any item in items { item.supply == key.1 })
+    }
+}
+
+// A correction replaces a report that was sent before it, and a week's first report is saved if
+// it's due.
+spec fn report_due(before: State, phone: Phone, message: Message, item: Item) -> Report? {
+  report = Report { figures: item.figures, sent: message.sent }
+  match before.reports.row((phone, item.supply, message.week)) {
+    some(original) => if message.is_correction and message.sent > original.sent {
+      report
+    } else {
+      original
+    }
+    none => {
+      card = try before.cards.row((phone, item.supply))
+      if card.is_tracked and card.first_week <= message.week { report } else { none }
+    }
+  }
+}
+
+spec fn receipts_due(after: State, phone: Phone, message: Message) -> [Receipt] {
+  message.items.map(item => receipt_due(after, phone, message, item))
+}
+
+// A sender is told "saved" exactly when their figures are the ones that are kept. They're told how
+// that week and the following one stand once the whole text has been filed.
+spec fn receipt_due(after: State, phone: Phone, message: Message, item: Item) -> Receipt {
+  filing: Filing = match after.reports.row((phone, item.supply, message.week))?.figures {
+    some(kept) if kept == item.figures => :saved
+    some(kept) => if message.is_correction { :outdated(kept) } else { :already_reported(kept) }
+    none => match after.cards.row((phone, item.supply)) {
+      some(card) if card.is_tracked => :before_first_week(card.first_week)
+      else => :not_tracked
+    }
+  }
+
+  Receipt {
+    supply: item.supply,
+    filing,
+    tally: after.tally_due(phone, item.supply, Int(message.week)),
+    following: after.tally_due(phone, item.supply, Int(message.week) + 1),
   }
 }

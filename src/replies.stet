@@ -1,6 +1,9 @@
 // The wording of the texts that go back to workers. It's short, and keeps to the SMS alphabet.
 import ./figures { Figures, Tally }
+import ./names { Supply }
+import ./state { Filing }
 import ./texts { Mistake }
+import ./weeks { Week }
 
 const example =
   "Example: W12 SOAP 10 4 26 0 (week, supply, received, used, left, days without stock)"
@@ -19,13 +22,37 @@ pub fn for_mistake(mistake: Mistake) -> Text {
   "Nothing saved. {advice}"
 }
 
+// What became of one supply in a text, and how its week and the following one now stand.
+pub data Receipt { supply: Supply, filing: Filing, tally: Tally?, following: Tally? }
+
+pub fn for_receipts(week: Week, receipts: [Receipt]) -> Text {
+  var reply = "{week}:"
+  for receipt in receipts { reply.add(" {receipt.supply} {outcome(week, receipt)}") }
+  reply
+}
+
+fn outcome(week: Week, receipt: Receipt) -> Text {
+  match receipt.filing {
+    :saved => {
+      saved = "saved, {verdict(receipt.tally else panic("it was just saved"))}."
+      following = receipt.following else return saved
+      "{saved} {week + 1} now {verdict(following)}."
+    }
+    :already_reported(kept) =>
+      "NOT saved: you already sent {as_texted(kept)}. To change it, start with FIX."
+    :outdated(kept) => "NOT saved: your newest figures are {as_texted(kept)}."
+    :not_tracked => "NOT saved: it is not on your list."
+    :before_first_week(first) => "NOT saved: your reports start at {first}."
+  }
+}
+
 // Writes figures as a worker texts them.
-pub fn as_texted(week: Figures) -> Text {
+fn as_texted(week: Figures) -> Text {
   "{week.received} {week.used} {week.remaining} {week.days_out}"
 }
 
 // Says how a report stands, as in "is 3 short (20+10-4 is 26, not 23)".
-pub fn verdict(tally: Tally) -> Text {
+fn verdict(tally: Tally) -> Text {
   Figures { received, used, remaining, .. } = tally.figures
   balance: Text = match tally.balance() {
     :balanced => "adds up"

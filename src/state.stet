@@ -23,11 +23,11 @@ pub data Report { figures: Figures, sent: Moment }
 
 pub type State {
   pub readonly workers: store.Table<Phone, Worker> = store.Table(),
-  cards: store.Table<(Phone, Supply), Card> = store.Table(),
+  pub readonly cards: store.Table<(Phone, Supply), Card> = store.Table(),
   pub readonly reports: store.Table<ReportKey, Report> = store.Table(),
 
   // What a flagged report looked like when the coordinator phoned about it.
-  calls_made: store.Table<ReportKey, Tally> = store.Table(),
+  pub readonly calls_made: store.Table<ReportKey, Tally> = store.Table(),
 }
 
 pub State is store.Tables
@@ -48,6 +48,10 @@ pub State is saved_state.Stored {
 pub fn may_become(before: Report?, after: Report?) -> Bool {
   original = before else return true
   after is some(report) and (report == original or report.sent > original.sent)
+}
+
+pub spec fn State.has_same_roster_and_calls(self, other: State) -> Bool {
+  identical(self, State { ..other, reports: @reports })
 }
 
 // ## The roster
@@ -157,6 +161,17 @@ pub fn State.tally(self, phone: Phone, supply: Supply, week: Week) -> Tally? {
   report = try @reports.get((phone, supply, week))
   opening = @reports.get((phone, supply, week - 1))?.figures.remaining
   Tally { opening, figures: report.figures }
+}
+
+// The same, for claims. Its week is a plain number, so that the next one can't overflow.
+pub spec fn State.tally_due(self, phone: Phone, supply: Supply, week: Int) -> Tally? {
+  figures = try @figures_in(phone, supply, week)
+  Tally { opening: @figures_in(phone, supply, week - 1)?.remaining, figures }
+}
+
+spec fn State.figures_in(self, phone: Phone, supply: Supply, week: Int) -> Figures? {
+  if not (Int.min_value() <= week <= Int.max_value()) { return none }
+  @reports.row((phone, supply, Week(week)))?.figures
 }
 
 // Returns the weeks that a card has reports for, oldest first.

@@ -21,6 +21,8 @@ pub type Mistake =
 
 // A mistake anywhere refuses the whole text, since the words after it may be out of step.
 pub fn parse(text: Str, sent: Moment) -> Message fails Mistake {
+  claim if succeeds { result.sent == sent and has_no_repeats(result.items) }
+
   words = text.trim().trim_suffix(".").split_in(separators).filter(word => not word.is_empty())
   is_correction = words.first() is some(first) and first.equals_no_case_ascii("fix")
   rest = words[if is_correction { 1 } else { 0 }..]
@@ -30,7 +32,15 @@ pub fn parse(text: Str, sent: Moment) -> Message fails Mistake {
   Message { is_correction, week, sent, items: parse_items(rest[1..]) }
 }
 
+pub spec fn has_no_repeats(items: [Item]) -> Bool {
+  every j in 0..items.size {
+    every i in 0..j { items[i].supply != items[j].supply }
+  }
+}
+
 fn parse_items(words: [Str]) -> List<Item> {
+  claim if succeeds { has_no_repeats(result) }
+
   if words.is_empty() { fail Mistake.no_supply }
 
   var items = List<Item>()
