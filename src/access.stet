@@ -19,6 +19,14 @@ pub fn read_tokens() -> Tokens {
 }
 
 pub fn Tokens.verify(self, socket: net.Conn, role: Role, token: Str) {
+  // It only returns if the token is one of that role's own.
+  claim if succeeds {
+    any auth_throttle.verify_token_text(_, checked, against) returned :valid(_) {
+      checked == token
+        and identical(against, if role is :gateway { @gateways } else { @coordinators })
+    }
+  }
+
   accepted = match role {
     :gateway => @gateways
     :coordinator => @coordinators

@@ -11,6 +11,17 @@ import ./access
 import ./state { database }
 import ./talk
 
+// **Logins.** A request is only answered in a role whose token its own connection has given, and
+// nothing else calls the database's `change` or `state`.
+claim before talk.respond(_, role) inside talk.handle_connection {
+  access.Tokens.verify(role: role) returned _
+}
+
+claim never uses talk.carry_out except [talk.respond]
+claim never uses talk.send_listing except [talk.respond]
+claim never uses saved_state.Database.change except [talk.carry_out]
+claim never uses saved_state.Database.state except [talk.send_listing]
+
 data Options is cli.Cli {
   listen: net.Address,  // where the gateway and the coordinators connect
   data: cli.File?,      // the folder that holds the reports (data by default)

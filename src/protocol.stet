@@ -45,6 +45,34 @@ table Verb | role: Role {
 
 // This is the only source of requests, so no command can skip the check of its role.
 pub fn parse(line: Str, role: Role, now: Moment) -> Request {
+  spec given = line.word_list()
+
+  // **Roles.** All that the gateway can do is forward a text.
+  claim if succeeds and role is :gateway { result is :command(:text(..)) }
+
+  // **Times.** A forwarded text has the time that the gateway gave, and is never over five minutes
+  // ahead. One that a coordinator enters has the time now.
+  claim if succeeds and result is :command(:text(phone, sent, _)) {
+    names.parse_phone(given[1]) == some(phone) and match role {
+      :gateway => time.parse(given[2]) == some(sent) and sent <= now + 5m
+      :coordinator => sent == now
+    }
+  }
+
+  // A text is accepted however late it is, and from a clock that's up to five minutes fast.
+  claim if role is :gateway
+      and given.size >= 3
+      and given[0] == "SMS"
+      and names.parse_phone(given[1]) is not none
+      and time.parse(given[2]) is some(sent) {
+    succeeds == (sent <= now + 5m)
+  }
+
+  // A coordinator can always enter a text.
+  claim if role is :coordinator and given.size >= 3 and given[0] == "ENTER" {
+    succeeds == (names.parse_phone(given[1]) is not none)
+  }
+
   words = line.words().list()
   first = words.first() else fail Rejection.unknown_command
   verb = Verb.from_name(first.lower_ascii()) else fail Rejection.unknown_command

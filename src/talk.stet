@@ -4,12 +4,13 @@ import net
 import tasks
 import server/listener
 import server/rules
+import server/saved_state
 import ./access { Role }
 import ./commands
 import ./listings { Listing }
-import ./protocol
+import ./protocol { Command }
 import ./rejection { Rejection }
-import ./state { database }
+import ./state { database, State }
 
 // This is room for a text of twenty parts.
 const max_line_size = 4_096
@@ -70,14 +71,27 @@ fn read_line(edit connection: listener.Connection) -> Text {
 }
 
 fn respond(edit connection: listener.Connection, role: Role) {
+  // Only a coordinator is sent a list.
+  claim before send_listing(_, _) { role is :coordinator }
+
+  // A line is read in the connection's own role.
+  claim before protocol.parse(_, as_role, _) { as_role == role }
+
   line = read_line(edit connection)
   match protocol.parse(line, role, Clock.now()) {
-    :command(command) => {
-      reply = database.change(rules.no_caller(), (state, _) => commands.run(edit state, command))
-      connection.send("{reply}\n")
-    }
+    :command(command) => carry_out(edit connection, command)
     :list(listing) => send_listing(edit connection, listing)
   }
+}
+
+fn carry_out(edit connection: listener.Connection, command: Command) {
+  // **Confirmed means saved.** The reply is that of a change which the store has synced.
+  claim before listener.Connection.send(_, bytes) {
+    any saved_state.Database<State>.change<Text>(_, _) returned saved { bytes == "{saved}\n" }
+  }
+
+  reply = database.change(rules.no_caller(), (state, _) => commands.run(edit state, command))
+  connection.send("{reply}\n")
 }
 
 // Sends one worker's lines at a time, so that a long list or a slow reader doesn't hold up the
