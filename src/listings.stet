@@ -1,6 +1,7 @@
 // The lists that a coordinator reads. Each line ends with the worker's name, which may have spaces.
 import ./demand { CoverWeeks }
 import ./figures { Balance, Figures }
+import ./findings { Resupply, Shelf, Suggestion }
 import ./gaps
 import ./names { Phone, Supply }
 import ./state { Standing, State }
@@ -25,8 +26,7 @@ pub fn lines(state: State, listing: Listing, phone: Phone) -> List<Text> {
   name = state.worker(phone).name
   entries = match listing {
     :roster => [roster_entry(state, phone)]
-    :resupply(cover) => state.tracked_cards(phone)
-      .map(((supply, _)) => { resupply_entry(supply, state.history(phone, supply), cover) })
+    :resupply(cover) => findings.resupplies(state, phone, cover).map(resupply_entry)
     :missing(since, through) => missing_entries(state, phone, since, through)
     :calls => call_entries(state, phone)
     :history(_, supply) => state.history(phone, supply).map(report => report_entry(supply, report))
@@ -40,20 +40,21 @@ fn roster_entry(state: State, phone: Phone) -> Text {
   "supplies={supplies.join(",")}"
 }
 
-fn resupply_entry(supply: Supply, history: [Standing], cover: CoverWeeks) -> Text {
-  unknown = "send=unknown per_week=unknown stocked_days=0"
-  latest = history.last() else return "{supply} {unknown} on_hand=unknown as_of=never calls=0"
-  on_hand = latest.tally.figures.remaining
-  suggestion: Text = match demand.estimate(history.map(report => report.tally.figures).reversed()) {
-    some(rate) => {
+fn resupply_entry(entry: Resupply) -> Text {
+  suggestion: Text = match entry.suggestion {
+    some(Suggestion { demand: rate, send }) => {
       tenths = rate.tenths_per_week()
-      "send={rate.resupply(on_hand, cover)} per_week={tenths / 10}.{tenths % 10} stocked_days={rate.days}"
+      "send={send} per_week={tenths / 10}.{tenths % 10} stocked_days={rate.days}"
     }
-    none => unknown
+    none => "send=unknown per_week=unknown stocked_days=0"
   }
 
-  calls = history.count(report => report.call is :needed)
-  "{supply} {suggestion} on_hand={on_hand} as_of={latest.week} calls={calls}"
+  shelf: Text = match entry.shelf {
+    some(Shelf { as_of, on_hand }) => "on_hand={on_hand} as_of={as_of}"
+    none => "on_hand=unknown as_of=never"
+  }
+
+  "{entry.supply} {suggestion} {shelf} calls={entry.open_calls}"
 }
 
 fn missing_entries(state: State, phone: Phone, since: Week?, through: Week) -> List<Text> {

@@ -85,7 +85,20 @@ pub fn State.card(self, phone: Phone, supply: Supply) -> Card {
 }
 
 pub fn State.all_cards(self, phone: Phone) -> List<(Supply, Card)> {
-  @cards.all().under(phone).map(row => (row.key().1, row.value()))
+  claim every entry in result { @cards.row((phone, entry.0)) == some(entry.1) }
+  claim every supply: Supply {
+    if @cards.row((phone, supply)) is some(card) { result.has((supply, card)) }
+  }
+
+  rows = @cards.all().under(phone).to_list()
+  prove every row in rows { row.0.0 == phone and @cards.row(row.0) == some(row.1) }
+  prove every supply: Supply {
+    if @cards.row((phone, supply)) is not none {
+      any row in rows { row.0 == (phone, supply) }
+    }
+  }
+
+  rows.map(((key, card)) => (key.1, card))
 }
 
 pub fn State.tracked_cards(self, phone: Phone) -> List<(Supply, Card)> {
@@ -176,7 +189,28 @@ spec fn State.figures_in(self, phone: Phone, supply: Supply, week: Int) -> Figur
 
 // Returns the weeks that a card has reports for, oldest first.
 pub fn State.reported_weeks(self, phone: Phone, supply: Supply) -> List<Week> {
-  @reports.all().under((phone, supply)).map(row => row.key().2)
+  claim every week: Week {
+    result.has(week) == (@reports.row((phone, supply, week)) is not none)
+  }
+
+  claim every j in 0..result.size {
+    every i in 0..j { result[i] < result[j] }
+  }
+
+  keys = @reports.keys_in(:under((phone, supply)))
+  prove every key in keys { key.0 == phone and key.1 == supply }
+  prove every week: Week {
+    if @reports.row((phone, supply, week)) is not none { keys.has((phone, supply, week)) }
+  }
+
+  prove every i in 1..keys.size { keys[i - 1].2 < keys[i].2 }
+  keys.map(key => key.2)
+}
+
+pub spec fn State.figures_newest_first(self, phone: Phone, supply: Supply) -> [Figures] {
+  @reported_weeks(phone, supply)
+    .filter_map(week => @reports.row((phone, supply, week))?.figures)
+    .reversed()
 }
 
 // ## Phone calls
@@ -204,6 +238,12 @@ pub fn State.standing(self, phone: Phone, supply: Supply, week: Week) -> Standin
 
 // Returns a card's reports, oldest first.
 pub fn State.history(self, phone: Phone, supply: Supply) -> List<Standing> {
+  spec reported = @reported_weeks(phone, supply)
+  claim result.size == reported.size
+  claim every i, week in reported {
+    result[i].week == week and some(result[i]) == @standing(phone, supply, week)
+  }
+
   @reported_weeks(phone, supply).map(week => {
     @standing(phone, supply, week) else panic("the report was just found")
   })
