@@ -1,8 +1,9 @@
 // What the coordinator's lists have to say about one worker. listings.stet words it.
 import ./demand { CoverWeeks, Demand }
 import ./figures { Count }
+import ./gaps { Gap }
 import ./names { Phone, Supply }
-import ./state { State }
+import ./state { Standing, State }
 import ./weeks { Week }
 
 // ## Resupplies
@@ -56,7 +57,11 @@ fn resupply(state: State, phone: Phone, supply: Supply, cover: CoverWeeks) -> Re
   latest = history.last()
     else return Resupply { supply, shelf: none, suggestion: none, open_calls: 0 }
   on_hand = latest.tally.figures.remaining
-  estimate = demand.estimate(history.map(report => report.tally.figures).reversed())
+  newest_first = history.map(report => report.tally.figures).reversed()
+
+  // Without this step, the proof of demand needs a long search.
+  prove identical(newest_first[..], state.figures_newest_first(phone, supply))
+  estimate = demand.estimate(newest_first)
   Resupply {
     supply,
     shelf: Shelf { as_of: latest.week, on_hand },
@@ -65,5 +70,115 @@ fn resupply(state: State, phone: Phone, supply: Supply, cover: CoverWeeks) -> Re
       send: rate.resupply(on_hand, cover),
     }),
     open_calls: history.count(report => report.call is :needed),
+  }
+}
+
+// ## Missing reports
+
+pub data Overdue { supply: Supply, gap: Gap }
+
+pub fn missing(state: State, phone: Phone, since: Week?, through: Week) -> List<Overdue> {
+  // **Missing reports.** A week is listed exactly when it's due and has no report.
+  claim every supply: Supply {
+    every week: Week {
+      is_listed(result, supply, week)
+        == (is_missing(state, phone, supply, week) and (since else week) <= week <= through)
+    }
+  }
+
+  var entries = List<Overdue>()
+  cards = state.tracked_cards(phone)
+  for done, (supply, card) in cards {
+    invariant every other: Supply {
+      every week: Week {
+        is_listed(entries, other, week)
+          == ((any i in 0..done { cards[i].0 == other })
+            and is_missing(state, phone, other, week)
+            and (since else week) <= week <= through)
+      }
+    }
+
+    first = max(card.first_week, since else card.first_week)
+    entries.append(missing_from_card(state, phone, supply, first, through))
+  }
+
+  entries
+}
+
+fn missing_from_card(
+  state: State,
+  phone: Phone,
+  supply: Supply,
+  first: Week,
+  last: Week,
+) -> List<Overdue> {
+  claim every entry in result { entry.supply == supply }
+  claim every week: Week {
+    is_listed(result, supply, week)
+      == (first <= week <= last and state.reports.row((phone, supply, week)) is none)
+  }
+
+  gaps.find(state.reported_weeks(phone, supply), first, last).map(gap => Overdue { supply, gap })
+}
+
+spec fn is_missing(state: State, phone: Phone, supply: Supply, week: Week) -> Bool {
+  state.cards.row((phone, supply)) is some(card)
+    and card.is_tracked
+    and card.first_week <= week
+    and state.reports.row((phone, supply, week)) is none
+}
+
+spec fn is_listed(entries: [Overdue], supply: Supply, week: Week) -> Bool {
+  any entry in entries {
+    entry.supply == supply and entry.gap.first <= week <= entry.gap.last
+  }
+}
+
+// ## Phone calls
+
+pub data OpenCall { supply: Supply, report: Standing }
+
+// Stopping a supply doesn't settle what went wrong with it, so this covers every card.
+pub fn open_calls(state: State, phone: Phone) -> List<OpenCall> {
+  // **Calls.** Each entry is a report as it now stands, and needs a call.
+  claim every entry in result {
+    entry.report.call is :needed and state.is_standing(phone, entry.supply, entry.report)
+  }
+
+  // A flagged report is never left out, unless a call was made about exactly those figures.
+  claim every supply: Supply {
+    if state.cards.row((phone, supply)) is not none { has_calls(result, state, phone, supply) }
+  }
+
+  var entries = List<OpenCall>()
+  cards = state.all_cards(phone)
+  for done, (supply, _) in cards {
+    invariant every i in 0..done { has_calls(entries, state, phone, cards[i].0) }
+
+    entries.append(calls_from_card(state, phone, supply))
+  }
+
+  entries
+}
+
+fn calls_from_card(state: State, phone: Phone, supply: Supply) -> List<OpenCall> {
+  claim every entry in result {
+    entry.report.call is :needed and state.is_standing(phone, entry.supply, entry.report)
+  }
+
+  claim has_calls(result, state, phone, supply)
+
+  state.history(phone, supply)
+    .filter(report => report.call is :needed)
+    .map(report => OpenCall { supply, report })
+}
+
+spec fn has_calls(entries: [OpenCall], state: State, phone: Phone, supply: Supply) -> Bool {
+  every week: Week {
+    if state.tally_due(phone, supply, Int(week)) is some(tally)
+        and tally.is_flagged()
+        and state.calls_made.row((phone, supply, week)) != some(tally) {
+      entries.has(OpenCall { supply, report: Standing { week, tally, call: :needed } })
+    }
   }
 }

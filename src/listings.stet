@@ -2,7 +2,6 @@
 import ./demand { CoverWeeks }
 import ./figures { Balance, Figures }
 import ./findings { Resupply, Shelf, Suggestion }
-import ./gaps
 import ./names { Phone, Supply }
 import ./state { Standing, State }
 import ./weeks { Week }
@@ -27,8 +26,10 @@ pub fn lines(state: State, listing: Listing, phone: Phone) -> List<Text> {
   entries = match listing {
     :roster => [roster_entry(state, phone)]
     :resupply(cover) => findings.resupplies(state, phone, cover).map(resupply_entry)
-    :missing(since, through) => missing_entries(state, phone, since, through)
-    :calls => call_entries(state, phone)
+    :missing(since, through) =>
+      findings.missing(state, phone, since, through).map(entry => "{entry.supply} {entry.gap}")
+    :calls =>
+      findings.open_calls(state, phone).map(entry => report_entry(entry.supply, entry.report))
     :history(_, supply) => state.history(phone, supply).map(report => report_entry(supply, report))
   }
 
@@ -55,30 +56,6 @@ fn resupply_entry(entry: Resupply) -> Text {
   }
 
   "{entry.supply} {suggestion} {shelf} calls={entry.open_calls}"
-}
-
-fn missing_entries(state: State, phone: Phone, since: Week?, through: Week) -> List<Text> {
-  var entries = List<Text>()
-  for (supply, card) in state.tracked_cards(phone) {
-    first = max(card.first_week, since else card.first_week)
-    for gap in gaps.find(state.reported_weeks(phone, supply), first, through) {
-      entries.push("{supply} {gap}")
-    }
-  }
-
-  entries
-}
-
-// Stopping a supply doesn't settle what went wrong with it, so this covers every card.
-fn call_entries(state: State, phone: Phone) -> List<Text> {
-  var entries = List<Text>()
-  for (supply, _) in state.all_cards(phone) {
-    for report in state.history(phone, supply) {
-      if report.call is :needed { entries.push(report_entry(supply, report)) }
-    }
-  }
-
-  entries
 }
 
 pub fn report_entry(supply: Supply, report: Standing) -> Text {

@@ -208,6 +208,12 @@ pub fn State.reported_weeks(self, phone: Phone, supply: Supply) -> List<Week> {
 }
 
 pub spec fn State.figures_newest_first(self, phone: Phone, supply: Supply) -> [Figures] {
+  spec reported = @reported_weeks(phone, supply)
+  claim result.size == reported.size
+  claim every i, figures in result {
+    some(figures) == @reports.row((phone, supply, reported[reported.size - 1 - i]))?.figures
+  }
+
   @reported_weeks(phone, supply)
     .filter_map(week => @reports.row((phone, supply, week))?.figures)
     .reversed()
@@ -236,12 +242,24 @@ pub fn State.standing(self, phone: Phone, supply: Supply, week: Week) -> Standin
   Standing { week, tally, call: if was_called { :made } else { :needed } }
 }
 
+// Whether `report` is how that week stands now.
+pub spec fn State.is_standing(self, phone: Phone, supply: Supply, report: Standing) -> Bool {
+  some(report.tally) == @tally_due(phone, supply, Int(report.week))
+    and (report.call is :needed)
+      == (report.tally.is_flagged()
+        and @calls_made.row((phone, supply, report.week)) != some(report.tally))
+}
+
 // Returns a card's reports, oldest first.
 pub fn State.history(self, phone: Phone, supply: Supply) -> List<Standing> {
   spec reported = @reported_weeks(phone, supply)
   claim result.size == reported.size
-  claim every i, week in reported {
-    result[i].week == week and some(result[i]) == @standing(phone, supply, week)
+  claim every i, week in reported { result[i].week == week }
+  claim every report in result { @is_standing(phone, supply, report) }
+  claim every week: Week {
+    if @reports.row((phone, supply, week)) is not none {
+      any report in result { report.week == week }
+    }
   }
 
   @reported_weeks(phone, supply).map(week => {
