@@ -73,6 +73,46 @@ fn resupply(state: State, phone: Phone, supply: Supply, cover: CoverWeeks) -> Re
   }
 }
 
+// **Empty shelves.** Storing a report of a week with nothing on the shelf leaves demand as it was,
+// wherever the week falls and however many there have been.
+pub proof fn an_empty_report_leaves_demand(
+  before: State,
+  after: State,
+  phone: Phone,
+  supply: Supply,
+  week: Week,
+  cover: CoverWeeks,
+) {
+  require after.reports.differs_only_at(before.reports, (phone, supply, week))
+  require before.reports.row((phone, supply, week)) is none
+  require after.reports.row((phone, supply, week))?.figures is some(empty)
+    and empty.used == 0
+    and (empty.days_out == 7 or empty.remaining == 0)
+  claim resupply(after, phone, supply, cover).suggestion?.demand
+    == resupply(before, phone, supply, cover).suggestion?.demand
+
+  spec earlier = before.reported_weeks(phone, supply)
+  spec later = after.reported_weeks(phone, supply)
+  prove later.has(week)
+  if later.find(week) is some(at) {
+    one_week_more(earlier, later, at)
+    spec shorter = before.figures_newest_first(phone, supply)
+    spec longer = after.figures_newest_first(phone, supply)
+    spec back = later.size - 1 - at
+    prove shorter == longer[..back] + longer[back + 1..]
+    demand.an_empty_week_changes_nothing(shorter, longer, back)
+  }
+}
+
+proof fn one_week_more(earlier: [Week], later: [Week], at: Size) {
+  require earlier.strictly_sorted((a, b) => a < b), later.strictly_sorted((a, b) => a < b)
+  require at < later.size
+  require every week: Week { earlier.has(week) == (later.has(week) and week != later[at]) }
+  claim identical(earlier, later.without(at))
+
+  same_members_sorted(earlier, later.without(at), (a, b) => a < b)
+}
+
 // ## Missing reports
 
 pub data Overdue { supply: Supply, gap: Gap }
