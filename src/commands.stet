@@ -1,10 +1,11 @@
 // The commands that write. Each edits a draft of the State, which is discarded if it's rejected.
 import ./listings
-import ./names { Phone }
+import ./names { Phone, Supply }
 import ./protocol { Command }
 import ./replies { Receipt }
-import ./state { Filing, Report, ReportKey, State }
+import ./state { Card, Filing, Report, ReportKey, State }
 import ./texts { Item, Message }
+import ./weeks { Week }
 
 // Returns the reply.
 pub fn run(edit state: State, command: Command) -> Text {
@@ -34,16 +35,40 @@ pub fn run(edit state: State, command: Command) -> Text {
       "OK"
     }
     :track(phone, first_week, supplies) => {
-      for supply in supplies { state.track(phone, supply, first_week) }
+      track_all(edit state, phone, first_week, supplies)
       "OK"
     }
     :stop(phone, supplies) => {
-      for supply in supplies { state.stop_tracking(phone, supply) }
+      stop_all(edit state, phone, supplies)
       "OK"
     }
     // The reply has the figures, since the worker may have changed them during the call.
     :called(phone, supply, week) =>
       "OK {listings.report_entry(supply, state.record_call(phone, supply, week))}"
+  }
+}
+
+fn track_all(edit state: State, phone: Phone, first_week: Week, supplies: [Supply]) {
+  claim state.differs_only_in_cards(old state)
+  claim if succeeds { has_tracked(state, old state, phone, first_week, supplies) }
+
+  for done, supply in supplies {
+    invariant state.differs_only_in_cards(old state)
+    invariant has_tracked(state, old state, phone, first_week, supplies[..done])
+
+    state.track(phone, supply, first_week)
+  }
+}
+
+fn stop_all(edit state: State, phone: Phone, supplies: [Supply]) {
+  claim state.differs_only_in_cards(old state)
+  claim if succeeds { has_stopped(state, old state, phone, supplies) }
+
+  for done, supply in supplies {
+    invariant state.differs_only_in_cards(old state)
+    invariant has_stopped(state, old state, phone, supplies[..done])
+
+    state.stop_tracking(phone, supply)
   }
 }
 
@@ -88,6 +113,36 @@ fn file_item(edit state: State, phone: Phone, message: Message, item: Item) -> R
   }
 }
 
+// ## What TRACK and STOP have to do
+
+spec fn has_tracked(
+  after: State,
+  before: State,
+  phone: Phone,
+  first_week: Week,
+  supplies: [Supply],
+) -> Bool {
+  every key: (Phone, Supply) {
+    if key.0 == phone and supplies.has(key.1) {
+      before.workers.row(phone) is not none
+        and after.cards.row(key) == some(Card { first_week, is_tracked: true })
+    } else {
+      after.cards.row(key) == before.cards.row(key)
+    }
+  }
+}
+
+spec fn has_stopped(after: State, before: State, phone: Phone, supplies: [Supply]) -> Bool {
+  every key: (Phone, Supply) {
+    if key.0 == phone and supplies.has(key.1) {
+      before.cards.row(key) is some(card)
+        and after.cards.row(key) == some(Card { ..card, is_tracked: false })
+    } else {
+      after.cards.row(key) == before.cards.row(key)
+    }
+  }
+}
+
 // ## What a text has to do
 
 // Whether `after` is `before` with these items of a text filed, and nothing else changed.
@@ -98,7 +153,7 @@ spec fn has_filed(
   message: Message,
   items: [Item],
 ) -> Bool {
-  after.has_same_roster_and_calls(before)
+  after.differs_only_in_reports(before)
     and every item in items {
       after.reports.row((phone, item.supply, message.week))
         == report_due(before, phone, message, item)

@@ -42,16 +42,37 @@ pub State is saved_state.Stored {
       after.reports.all_changes(before.reports, (_, earlier, later) => may_become(earlier, later))
     kept_reports = tx.keeps_rule("a report is only ever replaced by a later one", only_corrected)
     proved require kept_reports
+
+    // The lists reach a report through its worker and its card, so without them it would be lost.
+    none_removed = after.workers.all_changes(before.workers, (_, _, later) => later is not none)
+      and after.cards.all_changes(before.cards, (_, _, later) => later is not none)
+    kept_roster = tx.keeps_rule("a worker or a card is never removed", none_removed)
+    proved require kept_roster
+
+    has_owners = after.cards.all_changes(
+      before.cards,
+      (key, earlier, _) => earlier is not none or after.workers.has(key.0),
+    )
+      and after.reports.all_changes(
+        before.reports,
+        (key, earlier, _) => earlier is not none or after.cards.has((key.0, key.1)),
+      )
+    kept_owners = tx.keeps_rule("a new card has a worker, and a new report has a card", has_owners)
+    proved require kept_owners
   }
 }
 
-pub fn may_become(before: Report?, after: Report?) -> Bool {
+fn may_become(before: Report?, after: Report?) -> Bool {
   original = before else return true
   after is some(report) and (report == original or report.sent > original.sent)
 }
 
-pub spec fn State.has_same_roster_and_calls(self, other: State) -> Bool {
+pub spec fn State.differs_only_in_reports(self, other: State) -> Bool {
   identical(self, State { ..other, reports: @reports })
+}
+
+pub spec fn State.differs_only_in_cards(self, other: State) -> Bool {
+  identical(self, State { ..other, cards: @cards })
 }
 
 // ## The roster

@@ -1,4 +1,4 @@
-// This breaks the rule in `State.rules` on purpose, which the commands never do.
+// These break the rules in `State.rules` on purpose, which the commands never do.
 
 fn key() -> ReportKey { ("+254711000000", "SOAP", Week(1)) }
 
@@ -9,8 +9,12 @@ fn report(used: Int, second: Int) -> Report {
   }
 }
 
+fn stopped_card() -> Card { Card { first_week: Week(1), is_tracked: false } }
+
 fn is_allowed(make_edit: fn(edit State)) -> Bool {
   var before = State {}
+  before.enroll("+254711000000", "Achieng")
+  before.track("+254711000000", "SOAP", Week(1))
   before.reports.put(key(), report(1, 10))
 
   var after = copy before, tx = saved_state.fake_tx("", Moment.epoch())
@@ -23,4 +27,19 @@ test "a report can't be removed, or replaced by one that isn't later" {
   expect is_allowed(state => state.reports.put(key(), report(2, 11)))
   expect not is_allowed(state => state.reports.put(key(), report(2, each(9, 10))))
   expect not is_allowed(state => state.reports.remove(key()))
+}
+
+test "a report's worker or card can't be removed" {
+  expect is_allowed(state => state.cards.put(("+254711000000", "SOAP"), stopped_card()))
+  expect not is_allowed(state => state.cards.remove(("+254711000000", "SOAP")))
+  expect not is_allowed(state => state.workers.remove("+254711000000"))
+}
+
+test "a card or a report can't be saved where no list would find it" {
+  expect is_allowed(state => state.cards.put(("+254711000000", "NETS"), stopped_card()))
+  expect not is_allowed(state => state.cards.put(("+254722000000", "SOAP"), stopped_card()))
+  expect is_allowed(state => state.reports.put(("+254711000000", "SOAP", Week(2)), report(1, 10)))
+  expect not is_allowed(
+    state => state.reports.put(("+254711000000", "NETS", Week(2)), report(1, 10))
+  )
 }
