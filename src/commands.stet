@@ -1,7 +1,10 @@
 // The commands that write. Each edits a draft of the State, which is discarded if it's rejected.
+part privacy
+
 import ./listings
 import ./names { Phone, Supply }
 import ./protocol { Command }
+import ./rejection { Rejection }
 import ./replies { Receipt }
 import ./state { Card, Filing, Report, ReportKey, State }
 import ./texts { Item, Message }
@@ -10,7 +13,9 @@ import ./weeks { Week }
 // Returns the reply.
 pub fn run(edit state: State, command: Command) -> Text {
   // A text is only rejected if it's from a stranger.
-  claim if command is :text(phone, _, _) { fails == ((old state).workers.row(phone) is none) }
+  claim if command is :text(phone, _, _) {
+    if (old state).workers.row(phone) is none { fails :unknown_worker } else { succeeds }
+  }
 
   // **Texts.** Every supply in a text is filed, however many it has, and the reply tells of each.
   claim if succeeds

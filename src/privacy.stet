@@ -1,0 +1,62 @@
+// Proves that a text can't be used to read the lists. Nothing calls this code.
+part of commands
+
+type Outcome = replied(Text) | rejected(Rejection)
+
+fn outcome_of(edit state: State, phone: Phone, sent: Moment, text: Text) -> Outcome {
+  :replied(run(edit state, :text(phone, sent, text)) catch reason { return :rejected(reason) })
+}
+
+// The two may differ in all that's about other workers, in any name, and in the calls made.
+spec fn look_the_same_to(phone: Phone, a: State, b: State) -> Bool {
+  (a.workers.row(phone) is none) == (b.workers.row(phone) is none)
+    and every supply: Supply { a.cards.row((phone, supply)) == b.cards.row((phone, supply)) }
+    and every key: ReportKey {
+      if key.0 == phone { a.reports.row(key) == b.reports.row(key) }
+    }
+}
+
+// **Privacy.** The reply to a text, or its rejection, depends only on whether the sender is
+// enrolled, and on their own supplies and reports.
+pub fn a_reply_tells_only_of_its_sender(
+  edit a: State,
+  edit b: State,
+  phone: Phone,
+  sent: Moment,
+  text: Text,
+) -> ProofOnly<Bool> fails nothing {
+  claim result
+
+  spec look_the_same = look_the_same_to(phone, a, b)
+  first = outcome_of(edit a, phone, sent, text)
+  second = outcome_of(edit b, phone, sent, text)
+  proof if look_the_same and first is :replied(_) and texts.parse(text, sent) returns message {
+    filing_keeps_the_look(old a, old b, a, b, phone, message)
+    same_look_same_receipts(a, b, phone, message)
+  }
+
+  proof_only(if look_the_same { first == second })
+}
+
+proof fn filing_keeps_the_look(
+  a: State,
+  b: State,
+  new_a: State,
+  new_b: State,
+  phone: Phone,
+  message: Message,
+) {
+  require look_the_same_to(phone, a, b)
+  require has_filed(new_a, a, phone, message, message.items)
+  require has_filed(new_b, b, phone, message, message.items)
+  claim look_the_same_to(phone, new_a, new_b)
+}
+
+proof fn same_look_same_receipts(a: State, b: State, phone: Phone, message: Message) {
+  require look_the_same_to(phone, a, b)
+  claim identical(receipts_due(a, phone, message), receipts_due(b, phone, message))
+
+  prove every item in message.items {
+    receipt_due(a, phone, message, item) == receipt_due(b, phone, message, item)
+  }
+}
