@@ -33,6 +33,9 @@ pub fn run(edit state: State, command: Command) -> Text {
     identical(state.reports, (old state).reports)
   }
 
+  // Only CALLED records a call.
+  claim command is :called(..) or identical(state.calls_made, (old state).calls_made)
+
   match command {
     :text(phone, sent, text) => "REPLY {receive_text(edit state, phone, sent, text)}"
     :enroll(phone, name) => {

@@ -56,6 +56,14 @@ pub type Oddity =
   | never_ran_out  // More is left than arrived, so the old stock lasted, yet some days had none.
 
 pub fn Figures.oddity(self) -> Oddity? {
+  // **Oddities.** Figures are odd exactly when they can't all be true.
+  claim (result is none)
+    == if @used == 0 and @remaining == 0 {
+      @days_out == 7
+    } else {
+      (@used == 0 or @days_out < 7) and (@days_out == 0 or @remaining <= @received)
+    }
+
   if @days_out == 7 and @used > 0 { return :used_without_stock }
   if @days_out < 7 and @used == 0 and @remaining == 0 { return :never_had_stock }
   if @days_out > 0 and @remaining > @received { return :never_ran_out }
@@ -65,6 +73,10 @@ pub fn Figures.oddity(self) -> Oddity? {
 pub fn Tally.is_flagged(self) -> Bool {
   claim if @opening is some(opening) and @figures.oddity() is none {
     result == (opening + @figures.received - @figures.used != @figures.remaining)
+  }
+
+  claim if @opening is none and @figures.oddity() is none {
+    result == (@figures.received - @figures.used > @figures.remaining)
   }
 
   claim if @figures.oddity() is not none { result }

@@ -1,3 +1,4 @@
+import ./figures { Count }
 import ./village { Village, with_achieng }
 
 // The second week's 51 is a slip for 15, which flags the third week too.
@@ -19,6 +20,40 @@ test "the calls are the flagged reports, until they're corrected" {
     """
   _ = here.text("FIX W2 SOAP 0 5 15 0")
   expect here.ask("CALLS") == ""
+}
+
+// The model's figures are all small.
+test "a difference of any size is given exactly, to the worker and the coordinator" (
+  opening: Count,
+  received: Count,
+  used: Count,
+  left: Count,
+) {
+  var here = with_achieng()
+  _ = here.text("W1 SOAP 0 1 {opening} 0")
+  reply = here.text("W2 SOAP {received} {used} {left} 0")
+
+  expected = opening + received - used
+  sum = "({opening}+{received}-{used} is {expected}, not {left})"
+  (verdict, balance): (Text, Text) = if left < expected {
+    ("is {expected - left} short {sum}", "short:{expected - left}")
+  } else if left > expected {
+    ("is {left - expected} over {sum}", "over:{left - expected}")
+  } else {
+    ("adds up", "ok")
+  }
+
+  expect reply.starts_with("REPLY 2027-W02: SOAP saved, {verdict}")
+  expect here.ask("HISTORY 0711000000 SOAP").contains(
+    "W02 opening={opening} received={received} used={used} remaining={left} days_out=0 balance={balance} "
+  )
+}
+
+test "the largest resupply is written out in full" {
+  var here = with_achieng()
+  _ = here.text("W1 SOAP 0 1000000 999999 6")
+  expect here.ask("RESUPPLY 52")
+    .contains("SOAP send=363000001 per_week=7000000.0 stocked_days=1 on_hand=999999 ")
 }
 
 test "a call takes a report off the list, until it or the week before changes" {

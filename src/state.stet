@@ -289,6 +289,13 @@ pub fn State.history(self, phone: Phone, supply: Supply) -> List<Standing> {
 }
 
 pub fn State.record_call(edit self, phone: Phone, supply: Supply, week: Week) -> Standing {
+  // A call is recorded for that report as it now stands, and for no other.
+  claim if succeeds {
+    @calls_made.row((phone, supply, week)) == @tally_due(phone, supply, Int(week))
+  }
+
+  claim @calls_made.differs_only_at(old @calls_made, (phone, supply, week))
+
   _ = @card(phone, supply)
   tally = @tally(phone, supply, week) else fail Rejection.no_report
   if not tally.is_flagged() { fail Rejection.not_flagged }
