@@ -200,3 +200,23 @@ test "a text that's a year late is filed under the week that it meant when it wa
   expect here.ask("SMS 0711000000 {sent} W9 SOAP 1 0 1 0", :gateway)
     == "REPLY 2027-W09: SOAP saved, has no week before to check against."
 }
+
+// The model only has three supplies.
+test "one line can track, report, correct or stop as many supplies as a worker may have" {
+  var here = Village {}
+  supplies = List.filled_by(100, n => "S{n.zero_pad(2)}")
+  expect here.ask("ENROLL 0711000000 Achieng") == "OK"
+  expect here.ask("TRACK 0711000000 W1 {supplies.join(" ")}") == "OK"
+  _ = here.text("W1 {supplies.join(" 9 0 9 0, ")} 9 0 9 0")
+  _ = here.text("W2 {supplies.join(" 0 1 4 0, ")} 0 1 4 0")
+  expect here.ask("CALLS").count(" balance=short:4 ") == 100
+
+  fix = "FIX W1 {supplies.join(" 5 0 5 0, ")} 5 0 5 0"
+  reply = if each(true, false) { here.text(fix) } else { here.ask("ENTER 0711000000 {fix}") }
+  outcome = "saved, has no week before to check against. 2027-W02 now adds up."
+  expect reply == "REPLY 2027-W01: {supplies.map(supply => "{supply} {outcome}").join(" ")}"
+  expect here.ask("CALLS") == ""
+
+  expect here.ask("STOP 0711000000 {supplies.join(" ")}") == "OK"
+  expect here.ask("ROSTER") == "+254711000000 supplies= name=Achieng"
+}

@@ -49,7 +49,14 @@ test "a difference of any size is given exactly, to the worker and the coordinat
   )
 }
 
-test "the largest resupply is written out in full" {
+test "the largest shortage in a first report is written out in full" {
+  var here = with_achieng()
+  expect here.text("W1 SOAP 1000000 0 0 7")
+    == "REPLY 2027-W01: SOAP saved, is at least 1000000 short."
+  expect here.ask("CALLS").contains(" balance=short_at_least:1000000 ")
+}
+
+test "a very large resupply is written out in full" {
   var here = with_achieng()
   _ = here.text("W1 SOAP 0 1000000 999999 6")
   expect here.ask("RESUPPLY 52")
