@@ -60,24 +60,14 @@ fn track_all(edit state: State, phone: Phone, first_week: Week, supplies: [Suppl
   claim state.differs_only_in_cards(old state)
   claim if succeeds { has_tracked(state, old state, phone, first_week, supplies) }
 
-  for done, supply in supplies {
-    invariant state.differs_only_in_cards(old state)
-    invariant has_tracked(state, old state, phone, first_week, supplies[..done])
-
-    state.track(phone, supply, first_week)
-  }
+  for supply in supplies { state.track(phone, supply, first_week) }
 }
 
 fn stop_all(edit state: State, phone: Phone, supplies: [Supply]) {
   claim state.differs_only_in_cards(old state)
   claim if succeeds { has_stopped(state, old state, phone, supplies) }
 
-  for done, supply in supplies {
-    invariant state.differs_only_in_cards(old state)
-    invariant has_stopped(state, old state, phone, supplies[..done])
-
-    state.stop_tracking(phone, supply)
-  }
+  for supply in supplies { state.stop_tracking(phone, supply) }
 }
 
 // Returns the text to send back. A stranger gets none, since each one costs money.

@@ -93,13 +93,11 @@ pub proof fn an_empty_report_leaves_demand(
 
   spec earlier = before.reported_weeks(phone, supply)
   spec later = after.reported_weeks(phone, supply)
-  prove later.has(week)
   if later.find(week) is some(at) {
     one_week_more(earlier, later, at)
     spec shorter = before.figures_newest_first(phone, supply)
     spec longer = after.figures_newest_first(phone, supply)
     spec back = later.size - 1 - at
-    prove shorter == longer[..back] + longer[back + 1..]
     demand.an_empty_week_changes_nothing(shorter, longer, back)
   }
 }

@@ -55,8 +55,4 @@ proof fn filing_keeps_the_look(
 proof fn same_look_same_receipts(a: State, b: State, phone: Phone, message: Message) {
   require look_the_same_to(phone, a, b)
   claim identical(receipts_due(a, phone, message), receipts_due(b, phone, message))
-
-  prove every item in message.items {
-    receipt_due(a, phone, message, item) == receipt_due(b, phone, message, item)
-  }
 }

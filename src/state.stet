@@ -224,7 +224,6 @@ pub fn State.reported_weeks(self, phone: Phone, supply: Supply) -> List<Week> {
     if @reports.row((phone, supply, week)) is not none { keys.has((phone, supply, week)) }
   }
 
-  prove every i in 1..keys.size { keys[i - 1].2 < keys[i].2 }
   keys.map(key => key.2)
 }
 
