@@ -7,6 +7,8 @@ SPEC.md is a short brief, so these were decided here. The owner may want them ot
 - **Should a flagged report count toward demand?** It does, since leaving it out could starve a worker whose stock was lost or stolen. A suggestion that rests on one is marked until the call is made.
 - **How much history, and how much cover?** Demand comes from the latest 28 days that had stock, and a resupply covers four weeks unless the coordinator asks for another number.
 - **What opens a week when the week before has no report?** Nothing is guessed. The report is kept as unchecked, and is checked when the earlier one arrives. So a worker's first report stays unchecked.
+- **Whose clock orders a worker's correction against a coordinator's?** A text goes by the gateway's clock, and an ENTER by the server's. So rule 4 holds by those times, and if the clocks differ, two corrections made within that difference can be taken in the wrong order. An ENTER that's sent again after `ERR retry` counts as new, and replaces any correction made in between.
+- **May the gateway see a worker's figures?** It does, since a reply quotes them to their sender. So whoever has the gateway's token can learn a worker's figures by texting as that worker, though not their name or the lists.
 
 ## Rules that must always hold
 1. If opening stock plus receipts minus use isn't the closing stock, the report is flagged with the exact difference. One that adds up is never said to be off.
@@ -16,9 +18,11 @@ SPEC.md is a short brief, so these were decided here. The owner may want them ot
 5. A report that was confirmed to its sender is never lost.
 6. A suggested resupply brings a worker up to the stock that they need, and no further.
 7. Only the gateway and the coordinators can send figures, and only coordinators can read the lists.
+8. The reply to a text tells only of its sender's own supplies and reports.
 
 ## Other rules
 - A mistake in a text's form refuses all of it. Otherwise each supply in it is saved or refused by itself.
+- A comma always separates figures, so 1,000 is two of them.
 - A second report of a week with other figures is refused unless it says FIX. A FIX with no original is saved as the report.
 - Corrections go by when they were sent. Of two with the same time, the first to arrive stands.
 - A text whose time is over five minutes ahead of the server's clock is rejected, since it would block later corrections.

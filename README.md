@@ -74,14 +74,39 @@ In `RESUPPLY`, `on_hand` is from the latest report, whose week is `as_of`, and `
 A report is flagged if its `balance` is `short:N`, `over:N` or `short_at_least:N`. The last is for one with no week before, which couldn't add up even from an empty shelf. It's also flagged if its days without stock contradict its counts, which shows as an `oddity`: `used_without_stock`, `never_had_stock` or `never_ran_out`.
 
 ## What's proved
-- If the week before has a report, a report balances exactly when opening stock plus receipts minus use is what remains. Otherwise it's flagged, with the exact difference. Its opening stock is what the week before says now, so a correction always rechecks the following week.
-- A correction that was sent later replaces its original, and touches no other report. No command removes a report, or replaces it with one that was sent earlier or at the same time.
-- A flagged report needs a call, unless one was recorded for exactly those figures.
-- Demand is the use on the latest 28 days with stock. More days without stock, in any reports, never lower a known demand or its resupply, and a week of empty shelves leaves demand as it was. Extra empty days can make it unknown only where it was zero.
-- A resupply is the least that lasts the weeks asked for at that demand.
-- Given the weeks that were reported, a week is missing exactly when it's due and isn't one of them.
+**Checks**
+- If the week before has a report, a report balances exactly when opening stock plus receipts minus use is what remains. Otherwise it's flagged, with the exact difference. Its opening stock is what the week before says now.
+- A report is flagged for nothing else, except days without stock that contradict its counts or, with no week before, figures that couldn't add up even from an empty shelf.
 
-These take the store's library at its word. The rest is only tested: reading texts and weeks and passing them to those rules, spotting oddities, gathering each worker's reports into the lists, the wording of replies and lists, logins and roles, and that a confirmed report survives a crash or a power failure. The lists are compared with a plain model, and test/full_roster.py runs the built server with 5,000 workers.
+**Texts and corrections**
+- Once an enrolled worker's text has been read, each of its supplies is filed, however many it has. A week's first report is saved exactly when it's due, and a correction replaces its original exactly when it was sent later. Nothing else changes, and a text with a mistake changes nothing at all.
+- The reply is made from a result for each supply. That's "saved" exactly when the figures sent are the ones that are kept, and it comes with fresh checks of that week and the following one.
+- A forwarded text has the time that the gateway gave. That may be any time in the past, or up to five minutes ahead and no more. An `ENTER` has the time that the parser was told it is now.
+- No command removes a report, a worker or a worker's supply, or replaces a report with one that was sent earlier or at the same time. None saves a report for a supply that its worker has never had tracked.
+
+**Each worker's part of a list**
+- `RESUPPLY` has every tracked supply, and no other. Demand is the use on the latest 28 days with stock, however far back they are. The amount is the least that lasts the weeks asked for, on top of what the latest week's report says was left.
+- A new report of a week of empty shelves leaves that demand as it was. More days without stock, in any reports, never lower a known demand or its resupply. They can make it unknown only where it was zero.
+- `MISSING` has a week exactly when it's in the range asked for, is due, and has no report.
+- `CALLS` has exactly the flagged reports that have had no call about their present figures. Only `CALLED` records a call, and only for one report.
+
+**Access**
+- A request is only carried out in a role whose token its connection has given. Only a coordinator is sent a list, and all that the gateway can do is forward a text.
+- The reply to a text, or its rejection, depends on nothing that's stored except whether the sender is enrolled, and their own supplies and reports. This says nothing of timing, or of `ERR retry`.
+- A write is only confirmed after the store has said that it's on disk.
+
+The proofs take the libraries at their word, for the store's tables and syncing, for comparing tokens and for reading times.
+
+## What's checked at run time
+The store also tests every write against the rules about removing, replacing and saving reports, and refuses one that breaks them. Phone numbers, names, supplies and counts are checked against their types as they're read.
+
+## What's only tested
+- Reading the words of a text, a login or a command, the calendar of weeks, and reading the clock and the tokens.
+- The wording of replies and lists, including the numbers in them, and sending every worker's lines, once each and in order.
+- `ROSTER`, `HISTORY`, the `calls` count in `RESUPPLY`, and the limits on sizes and silence.
+- That a rejected command changes nothing, and that a confirmed report survives a crash or a power failure.
+
+src/sessions.tests generates sessions of every command, for three workers and three supplies over more than a year, and compares each whole reply with the plain model in src/model.tests. src/main.tests plays such sessions against the real server between simulated power failures, and tests races and a failing disk. test/full_roster.py runs the built server with 5,000 workers.
 
 ## The code
-In src/, **figures** has the checks, **demand** the estimate, **gaps** the missing weeks, and **state** the stored tables and corrections. **texts** and **replies** are what workers write and read. **protocol** parses a line, **commands** and **listings** carry it out, and **talk** runs a connection.
+In src/, **figures** has the checks, **demand** the estimate, **gaps** the missing weeks, and **state** the stored tables and corrections. **texts** and **replies** are what workers write and read. **protocol** parses a line, and **commands** carries out a write. **findings** works out what the lists say, and **listings** words them. **talk** runs a connection, and **privacy** is only a proof.
