@@ -232,19 +232,32 @@ test "a text that can't be saved isn't confirmed, and can be sent again" {
   })
 }
 
-test "whatever fails, a text is saved whole or not at all, and a confirmed one is kept" {
+fn check_whole_or_not_at_all(with_faults: fn(fn() -> Text) -> Text) {
   with_server(() => {
     enroll_achieng()
     line = sms(0, "W1 SOAP 9 0 9 0, NETS 2 0 2 0")
-    reply = simulate(() => send("gateway", line))
+    reply = with_faults(() => send("gateway", line))
 
+    // A text that got no reply may still be on its way to the disk, so one list has to show both
+    // supplies.
     log_in("later", "coordinator")
-    saved = (balances("later", "SOAP").size, balances("later", "NETS").size)
-    expect saved == (1, 1) or (saved == (0, 0) and not reply.starts_with("REPLY"))
+    listed = send("later", "RESUPPLY")
+    saved = (listed.count(" as_of=2027-W01 "), listed.count(" as_of=never "))
+    expect saved == (2, 0) or (saved == (0, 2) and not reply.starts_with("REPLY"))
 
     log_in("again", "gateway")
     expect send("again", line).count(" saved, ") == 2
+    expect (balances("later", "SOAP").size, balances("later", "NETS").size) == (1, 1)
   })
+}
+
+test "whatever fails, a text is saved whole or not at all, and a confirmed one is kept" {
+  check_whole_or_not_at_all(forward => simulate(() => forward()))
+}
+
+test "a text is saved whole if its connection is reset during a slow sync" {
+  faults = "random_fault(step, 1), random_fault(step, 2), random_fault(step, 3), order(4009868480), dice(1016225161310)"
+  check_whole_or_not_at_all(forward => simulate(replay: faults, () => forward()))
 }
 
 test "of two different reports of a week that arrive at once, one is saved and one refused" {
