@@ -324,6 +324,7 @@ test "the real server agrees with the model, and a crash loses nothing that it c
   steps: FewSteps,
   lines_per_crash: Period,
 ) {
+  set_time_limit(120s)
   script = sessions.script(steps)
   with_server(() => {
     for i, exchange in script {

@@ -163,7 +163,10 @@ fn compare(steps: [Step]) {
   }
 }
 
-test "every reply and list agrees with the model" (steps: List<Step>) { compare(steps) }
+test "every reply and list agrees with the model" (steps: List<Step>) {
+  set_time_limit(120s)
+  compare(steps)
+}
 
 // These steps are all about nine weeks of one card, so they often meet.
 type NineWeeks = Int where 53 <= it <= 61
