@@ -182,6 +182,25 @@ test "what a coordinator enters counts as sent at that moment" {
     == "REPLY 2027-W01: SOAP saved, has no week before to check against."
 }
 
+test "a coordinator can correct a text from a gateway whose clock is fast" {
+  var here = with_achieng()
+  slip = "SMS 0711000000 {here.now + 4m} FIX W1 SOAP 10 4 60 0"
+  expect here.ask(slip, :gateway).contains("SOAP saved")
+  expect here.ask("ENTER 0711000000 FIX W1 SOAP 10 4 6 0").contains("SOAP saved")
+
+  // A repeat of the slip doesn't undo that, and the worker can still correct it.
+  expect here.ask(slip, :gateway).ends_with("your newest figures are 10 4 6 0.")
+  expect here.ask("SMS 0711000000 {here.now + 4m} FIX W1 SOAP 10 3 7 0", :gateway)
+    .contains("SOAP saved")
+}
+
+test "a coordinator can correct a report after the server's clock is put back" {
+  var here = with_achieng()
+  _ = here.ask("ENTER 0711000000 W1 SOAP 10 4 60 0")
+  here.now -= each(1s, 3h)
+  expect here.ask("ENTER 0711000000 FIX W1 SOAP 10 4 6 0").contains("SOAP saved")
+}
+
 test "the gateway's clock may be five minutes fast, and no more" {
   var here = with_achieng()
   (ahead, reply) = each(
