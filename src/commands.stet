@@ -7,7 +7,7 @@ import ./protocol { Command }
 import ./rejection { Rejection }
 import ./replies { Receipt }
 import ./state { Card, Filing, Report, ReportKey, State }
-import ./texts { Item, Message }
+import ./texts { Item, Message, Sent }
 import ./weeks { Week }
 
 // Returns the reply.
@@ -24,6 +24,20 @@ pub fn run(edit state: State, command: Command) -> Text {
     has_filed(state, old state, phone, message, message.items)
       and result
         == "REPLY {replies.for_receipts(message.week, receipts_due(state, phone, message))}"
+  }
+
+  // **Corrections by hand** are never refused, whatever the clocks say. The exception is a report
+  // dated at the very end of time, which nothing can follow.
+  claim if succeeds
+      and command is :text(phone, :entered(now), text)
+      and texts.parse(text, :entered(now)) returns message
+      and message.is_correction {
+    every item in message.items {
+      spec key = (phone, item.supply, message.week)
+      if (old state).reports.row(key) is some(original) and original.sent < original.sent + 1us {
+        state.reports.row(key)?.figures == some(item.figures)
+      }
+    }
   }
 
   // A text with a mistake changes nothing, and no other command touches a report.
@@ -71,7 +85,7 @@ fn stop_all(edit state: State, phone: Phone, supplies: [Supply]) {
 }
 
 // Returns the text to send back. A stranger gets none, since each one costs money.
-fn receive_text(edit state: State, phone: Phone, sent: Moment, text: Str) -> Text {
+fn receive_text(edit state: State, phone: Phone, sent: Sent, text: Str) -> Text {
   _ = state.worker(phone)
   message = texts.parse(text, sent) catch mistake { return replies.for_mistake(mistake) }
 
@@ -101,7 +115,7 @@ fn file_message(edit state: State, phone: Phone, message: Message) -> List<Recei
 fn file_item(edit state: State, phone: Phone, message: Message, item: Item) -> Receipt {
   claim result == receipt_due(state, phone, message, item)
 
-  report = Report { figures: item.figures, sent: message.sent }
+  report = Report { figures: item.figures, sent: message.sent.moment() }
   filing = state.file((phone, item.supply, message.week), report, message.is_correction)
   Receipt {
     supply: item.supply,
@@ -165,9 +179,9 @@ spec fn has_filed(
 // A correction replaces a report that was sent before it, and a week's first report is saved if
 // it's due.
 spec fn report_due(before: State, phone: Phone, message: Message, item: Item) -> Report? {
-  report = Report { figures: item.figures, sent: message.sent }
+  report = Report { figures: item.figures, sent: message.sent.moment() }
   match before.reports.row((phone, item.supply, message.week)) {
-    some(original) => if message.is_correction and message.sent > original.sent {
+    some(original) => if message.is_correction and report.sent > original.sent {
       report
     } else {
       original

@@ -189,7 +189,9 @@ pub fn Model.stop(edit self, person: Person, supplies: [Goods]) -> Text {
   "OK"
 }
 
-pub fn Model.text(edit self, person: Person, text: Texted, sent: Moment, now: Moment) -> Text {
+// `given` is the gateway's time, or none if a coordinator enters the text.
+pub fn Model.text(edit self, person: Person, text: Texted, given: Moment?, now: Moment) -> Text {
+  sent = given else now
   if sent - now > 300s { return "ERR bad_time" }
   if not @names.has(person) { return "ERR unknown_worker" }
   week = week_name(text.week)
@@ -200,7 +202,13 @@ pub fn Model.text(edit self, person: Person, text: Texted, sent: Moment, now: Mo
   var reply = "REPLY {week}:"
   for (goods, counts) in text.items {
     outcome: Text = if edit @cards.get((person, goods)) is some(card) {
-      card.file(text.week, Kept { counts, sent }, text.is_fix)
+      // What's entered by hand comes after what's already there, whatever the clocks say.
+      var after = sent
+      if given is none and card.reports.get(text.week) is some(kept) and kept.sent >= now {
+        after = kept.sent + 1us
+      }
+
+      card.file(text.week, Kept { counts, sent: after }, text.is_fix)
     } else {
       "NOT saved: it is not on your list."
     }

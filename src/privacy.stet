@@ -3,7 +3,7 @@ part of commands
 
 type Outcome = replied(Text) | rejected(Rejection)
 
-fn outcome_of(edit state: State, phone: Phone, sent: Moment, text: Text) -> Outcome {
+fn outcome_of(edit state: State, phone: Phone, sent: Sent, text: Text) -> Outcome {
   :replied(run(edit state, :text(phone, sent, text)) catch reason { return :rejected(reason) })
 }
 
@@ -22,7 +22,7 @@ pub fn a_reply_tells_only_of_its_sender(
   edit a: State,
   edit b: State,
   phone: Phone,
-  sent: Moment,
+  sent: Sent,
   text: Text,
 ) -> ProofOnly<Bool> fails nothing {
   claim result

@@ -5,6 +5,7 @@ import ./demand { CoverWeeks }
 import ./listings { Listing }
 import ./names { Phone, Supply, WorkerName }
 import ./rejection { Rejection }
+import ./texts { Sent }
 import ./weeks { Week }
 
 // How far the gateway's clock may be ahead of ours.
@@ -16,7 +17,7 @@ pub type Request = command(Command) | list(Listing)
 
 // The requests that write.
 pub type Command =
-  | text(phone: Phone, sent: Moment, text: Text)
+  | text(phone: Phone, sent: Sent, text: Text)
   | enroll(phone: Phone, name: WorkerName)
   | track(phone: Phone, first_week: Week, supplies: List<Supply>)
   | stop(phone: Phone, supplies: List<Supply>)
@@ -54,8 +55,9 @@ pub fn parse(line: Str, role: Role, now: Moment) -> Request {
   // ahead. One that a coordinator enters has the time now.
   claim if succeeds and result is :command(:text(phone, sent, _)) {
     names.parse_phone(given[1]) == some(phone) and match role {
-      :gateway => time.parse(given[2]) == some(sent) and sent <= now + 5m
-      :coordinator => sent == now
+      :gateway =>
+        sent is :forwarded(moment) and time.parse(given[2]) == some(moment) and moment <= now + 5m
+      :coordinator => sent == :entered(now)
     }
   }
 
@@ -80,8 +82,9 @@ pub fn parse(line: Str, role: Role, now: Moment) -> Request {
 
   match (verb, words[1..]) {
     (:sms, [phone, sent, ..]) =>
-      :command(:text(parse_phone(phone), parse_time(sent, now), words[3..].join(" ")))
-    (:enter, [phone, _, ..]) => :command(:text(parse_phone(phone), now, words[2..].join(" ")))
+      :command(:text(parse_phone(phone), :forwarded(parse_time(sent, now)), words[3..].join(" ")))
+    (:enter, [phone, _, ..]) =>
+      :command(:text(parse_phone(phone), :entered(now), words[2..].join(" ")))
     (:enroll, [phone, ..]) => :command(:enroll(parse_phone(phone), parse_name(words[2..])))
     (:track, [phone, week, _, ..]) =>
       :command(:track(parse_phone(phone), parse_week(week, now), words[3..].map(parse_supply)))

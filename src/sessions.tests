@@ -130,7 +130,7 @@ fn Session.send(edit self, person: Person, route: Route, text: Texted) {
   match route {
     :gateway(minutes) => @forward(Forwarded { person, text, sent: @now + 1m * minutes + 30s })
     :days_late(days) => @forward(Forwarded { person, text, sent: @now - 24h * days - 30s })
-    :by_hand => @ask("ENTER {person.phone} {written(text)}", @model.text(person, text, @now, @now))
+    :by_hand => @ask("ENTER {person.phone} {written(text)}", @model.text(person, text, none, @now))
   }
 }
 

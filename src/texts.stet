@@ -7,8 +7,17 @@ import ./weeks { Week }
 const separators = ascii_set(" \t,;")
 const words_per_item = 5
 
+// A text comes from the gateway with the time that it gave, or a coordinator enters it now.
+pub type Sent = forwarded(Moment) | entered(now: Moment)
+
+pub fn Sent.moment(self) -> Moment {
+  match self {
+    :forwarded(moment) | :entered(moment) => moment
+  }
+}
+
 pub data Item { supply: Supply, figures: Figures }
-pub data Message { is_correction: Bool, week: Week, sent: Moment, items: List<Item> }
+pub data Message { is_correction: Bool, week: Week, sent: Sent, items: List<Item> }
 
 pub type Mistake =
   | no_week
@@ -20,15 +29,16 @@ pub type Mistake =
   | repeated(Supply)
 
 // A mistake anywhere refuses the whole text, since the words after it may be out of step.
-pub fn parse(text: Str, sent: Moment) -> Message fails Mistake {
+pub fn parse(text: Str, sent: Sent) -> Message fails Mistake {
   claim if succeeds { result.sent == sent and has_no_repeats(result.items) }
 
   words = text.trim().trim_suffix(".").split_in(separators).filter(word => not word.is_empty())
   is_correction = words.first() is some(first) and first.equals_no_case_ascii("fix")
   rest = words[if is_correction { 1 } else { 0 }..]
 
-  week = weeks.parse(rest.first() else fail Mistake.no_week, sent) else fail Mistake.no_week
-  if week > weeks.last_reportable(sent) { fail Mistake.week_not_over(week) }
+  moment = sent.moment()
+  week = weeks.parse(rest.first() else fail Mistake.no_week, moment) else fail Mistake.no_week
+  if week > weeks.last_reportable(moment) { fail Mistake.week_not_over(week) }
   Message { is_correction, week, sent, items: parse_items(rest[1..]) }
 }
 

@@ -1,7 +1,9 @@
 import time
 
 // This is in 2027-W10.
-fn now() -> Moment { time.parse("2027-03-10T09:00:00Z") else panic("not a time") }
+fn now() -> Sent {
+  :forwarded(time.parse("2027-03-10T09:00:00Z") else panic("not a time"))
+}
 
 test "case, spacing and punctuation don't matter" {
   message = parse(
@@ -48,6 +50,6 @@ test "any figures read back as they were written" (figures: Figures) {
 
 expect parse("W9 SOAP 1000000 1000000 1000000 7", now()) succeeds
 
-test "no text causes a panic" (text: Text, sent: Moment) {
+test "no text causes a panic" (text: Text, sent: Sent) {
   _ = parse("{each("", "W9 ", "W9 SOAP ")}{text}", sent) catch _ { return }
 }
