@@ -7,7 +7,7 @@ SPEC.md is a short brief, so these were decided here. The owner may want them ot
 - **Should a flagged report count toward demand?** It does, since leaving it out could starve a worker whose stock was lost or stolen. A suggestion that rests on one is marked until the call is made.
 - **How much history, and how much cover?** Demand comes from the latest 28 days that had stock, and a resupply covers four weeks unless the coordinator asks for another number.
 - **What opens a week when the week before has no report?** Nothing is guessed. The report is kept as unchecked, and is checked when the earlier one arrives. So a worker's first report stays unchecked.
-- **Whose clock orders a worker's correction against a coordinator's?** A text goes by the gateway's clock, and an ENTER by the server's. So rule 4 holds by those times, and if the clocks differ, two corrections made within that difference can be taken in the wrong order. An ENTER that's sent again after `ERR retry` counts as new, and replaces any correction made in between.
+- **Whose clock orders a worker's correction against a coordinator's?** A text goes by the gateway's clock, and an ENTER by the server's. An ENTER always replaces what has already arrived. But for a text that arrives after it, rule 4 only holds by those times: a fast gateway's delayed FIX can undo the ENTER, and a slow gateway's new FIX is refused, for as long as the clocks differ by. An ENTER that's sent again after `ERR retry` counts as new, and replaces any correction made in between. Closing those would take synchronized clocks, and a time in each ENTER.
 - **May the gateway see a worker's figures?** It does, since a reply quotes them to their sender. So whoever has the gateway's token can learn a worker's figures by texting as that worker, though not their name or the lists.
 
 ## Rules that must always hold
@@ -24,7 +24,7 @@ SPEC.md is a short brief, so these were decided here. The owner may want them ot
 - A mistake in a text's form refuses all of it. Otherwise each supply in it is saved or refused by itself.
 - A comma always separates figures, so 1,000 is two of them.
 - A second report of a week with other figures is refused unless it says FIX. A FIX with no original is saved as the report.
-- Corrections go by when they were sent. Of two with the same time, the first to arrive stands.
+- Forwarded corrections go by when they were sent. Of two with the same time, the first to arrive stands.
 - A text whose time is over five minutes ahead of the server's clock is rejected, since it would block later corrections.
 - A text from a number that isn't enrolled gets no reply to send back.
 - A report can be corrected but never withdrawn, even one that was filed under the wrong week.

@@ -61,7 +61,7 @@ A request is one line, of up to 4,096 bytes. The first is `LOGIN gateway token` 
 | `ENROLL phone name` | Adds a worker, or renames one |
 | `TRACK phone week supply…` | Expects reports of these supplies from that week on |
 | `STOP phone supply…` | Stops expecting them |
-| `ENTER phone text` | Takes a report or a `FIX` by hand, as if the worker had just texted it |
+| `ENTER phone text` | Takes a report or a `FIX` by hand, as if the worker had just texted it. Such a `FIX` always replaces the report |
 | `CALLED phone supply week` | Takes a report off `CALLS`, until its figures or its opening stock change |
 | `RESUPPLY [weeks]` | Lists what to send, so that each worker has 4 weeks of stock, or as many as are given |
 | `MISSING [week]` | Lists the weeks that have ended with no report, optionally from this one on |
@@ -79,9 +79,9 @@ A report is flagged if its `balance` is `short:N`, `over:N` or `short_at_least:N
 - A report is flagged for nothing else, except days without stock that contradict its counts or, with no week before, figures that couldn't add up even from an empty shelf.
 
 **Texts and corrections**
-- Once an enrolled worker's text has been read, each of its supplies is filed, however many it has. A week's first report is saved exactly when it's due, and a correction replaces its original exactly when it was sent later. Nothing else changes, and a text with a mistake changes nothing at all.
+- Once an enrolled worker's text has been read, each of its supplies is filed, however many it has. A week's first report is saved exactly when it's due, and a correction replaces its original exactly when it was sent later or a coordinator entered it. Nothing else changes, and a text with a mistake changes nothing at all.
 - The reply is made from a result for each supply. That's "saved" exactly when the figures sent are the ones that are kept, and it comes with fresh checks of that week and the following one.
-- A forwarded text has the time that the gateway gave. That may be any time in the past, or up to five minutes ahead and no more. An `ENTER` has the time that the parser was told it is now.
+- A forwarded text has the time that the gateway gave. That may be any time in the past, or up to five minutes ahead and no more. An `ENTER` has the time that the parser was told it is now, or a microsecond after the report that it replaces, if that's later.
 - No command removes a report, a worker or a worker's supply, or replaces a report with one that was sent earlier or at the same time. None saves a report for a supply that its worker has never had tracked.
 
 **Each worker's part of a list**

@@ -115,13 +115,23 @@ fn file_message(edit state: State, phone: Phone, message: Message) -> List<Recei
 fn file_item(edit state: State, phone: Phone, message: Message, item: Item) -> Receipt {
   claim result == receipt_due(state, phone, message, item)
 
-  report = Report { figures: item.figures, sent: message.sent.moment() }
-  filing = state.file((phone, item.supply, message.week), report, message.is_correction)
+  key = (phone, item.supply, message.week)
+  sent = time_to_file(message.sent, state.reports.get(key))
+  filing = state.file(key, Report { figures: item.figures, sent }, message.is_correction)
   Receipt {
     supply: item.supply,
     filing,
     tally: state.tally(phone, item.supply, message.week),
     following: state.tally(phone, item.supply, message.week + 1),
+  }
+}
+
+// What's entered now comes after the report that's already here, even if that one's clock was
+// ahead.
+fn time_to_file(sent: Sent, original: Report?) -> Moment {
+  match (sent, original) {
+    (:entered(now), some(report)) => max(now, report.sent + 1us)
+    else => sent.moment()
   }
 }
 
@@ -176,16 +186,19 @@ spec fn has_filed(
     }
 }
 
-// A correction replaces a report that was sent before it, and a week's first report is saved if
-// it's due.
+// A correction replaces a report that was sent before it, and one by hand is dated just after a
+// report that wasn't. A week's first report is saved if it's due.
 spec fn report_due(before: State, phone: Phone, message: Message, item: Item) -> Report? {
   report = Report { figures: item.figures, sent: message.sent.moment() }
   match before.reports.row((phone, item.supply, message.week)) {
-    some(original) => if message.is_correction and report.sent > original.sent {
-      report
-    } else {
-      original
-    }
+    some(original) if not message.is_correction => original
+    some(original) if report.sent > original.sent => report
+    some(original)
+      if message.sent is :entered(_) and original.sent + 1us > original.sent => Report {
+        ..report,
+        sent: original.sent + 1us,
+      }
+    some(original) => original
     none => {
       card = try before.cards.row((phone, item.supply))
       if card.is_tracked and card.first_week <= message.week { report } else { none }
