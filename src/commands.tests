@@ -104,6 +104,14 @@ test "a mistake in one supply saves none of the text, and says which" {
   expect here.ask("HISTORY 0711000000 SOAP") == ""
 }
 
+test "a number with a thousands comma isn't saved as two figures" {
+  var here = with_achieng()
+  figures = each("1,000 1 0", "1,200 300 0", "1,200 300 900 0", "5 1,000,000")
+  expect here.text("W1 SOAP {figures}")
+    == "REPLY Nothing saved. Write 1200, not 1,200, and put a space between numbers."
+  expect here.ask("HISTORY 0711000000 SOAP") == ""
+}
+
 test "a text from a stranger, or with a bad time, gets no reply to send" {
   var here = with_achieng()
   for (line, reason) in [
