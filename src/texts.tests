@@ -48,6 +48,46 @@ test "any figures read back as they were written" (figures: Figures) {
   expect parse(text, now()).items == [Item { supply: "SOAP", figures }]
 }
 
+type Separator = space | comma_and_space | semicolon
+
+fn Separator.text(self) -> Str {
+  match self {
+    :space => " "
+    :comma_and_space => ", "
+    :semicolon => ";"
+  }
+}
+
+type Amount = few(Days) | many(Count)
+
+fn Amount.number(self) -> Int {
+  match self {
+    :few(n) => n
+    :many(n) => n
+  }
+}
+
+test "however many numbers are written, with thousands commas, no others are read" (
+  amounts: [(Separator, Amount); 5],
+) {
+  written = amounts[..each(1..=5)]
+  numbers = written.map(((before, amount)) => "{before.text()}{amount.number().with_commas()}")
+  text = "W9 SOAP{numbers.join("")}{each("", ".", ",NETS 1,1,1,0")}"
+  message = parse(text, now()) catch _ { return }
+
+  Figures { received, used, remaining, days_out } = message.items[0].figures
+  read: List<Int> = [received, used, remaining, days_out]
+  expect read == written.map(((_, amount)) => amount.number())
+}
+
+test "any figures can be separated by commas" (figures: Figures) {
+  Figures { received, used, remaining, days_out } = figures
+  item = ["{received}", "{used}", "{remaining}", "{days_out}"].join(each(",", ", ", " ,", ";"))
+  between = each(" ", ",")
+  expect parse(["W9", "SOAP", item, "NETS", item].join(between), now()).items
+    == [Item { supply: "SOAP", figures }, Item { supply: "NETS", figures }]
+}
+
 expect parse("W9 SOAP 1000000 1000000 1000000 7", now()) succeeds
 
 test "no text causes a panic" (text: Text, sent: Sent) {
