@@ -22,7 +22,7 @@ SPEC.md is a short brief, so these were decided here. The owner may want them ot
 
 ## Other rules
 - A mistake in a text's form refuses all of it. Otherwise each supply in it is saved or refused by itself.
-- A comma always separates figures, so 1,000 is two of them.
+- A comma separates figures. A text is refused if one could be a thousands comma, as in `1,200 300 0`, unless all four of that supply's figures are joined by commas alone, as in `1,200,300,0`.
 - A second report of a week with other figures is refused unless it says FIX. A FIX with no original is saved as the report.
 - Forwarded corrections go by when they were sent. Of two with the same time, the first to arrive stands.
 - A text whose time is over five minutes ahead of the server's clock is rejected, since it would block later corrections.

@@ -5,6 +5,7 @@ import ./names { Supply }
 import ./weeks { Week }
 
 const separators = ascii_set(" \t,;")
+const separators_but_comma = ascii_set(" \t;")
 const words_per_item = 5
 
 // A text comes from the gateway with the time that it gave, or a coordinator enters it now.
@@ -23,6 +24,7 @@ pub type Mistake =
   | no_week
   | week_not_over(Week)
   | no_supply
+  | thousands_comma
   | not_four_figures(Supply)
   | count_too_large(Supply)
   | too_many_days(Supply)
@@ -32,14 +34,29 @@ pub type Mistake =
 pub fn parse(text: Str, sent: Sent) -> Message fails Mistake {
   claim if succeeds { result.sent == sent and has_no_repeats(result.items) }
 
-  words = text.trim().trim_suffix(".").split_in(separators).filter(word => not word.is_empty())
+  body = text.trim().trim_suffix(".")
+  words = body.split_in(separators).filter(word => not word.is_empty())
   is_correction = words.first() is some(first) and first.equals_no_case_ascii("fix")
   rest = words[if is_correction { 1 } else { 0 }..]
 
   moment = sent.moment()
   week = weeks.parse(rest.first() else fail Mistake.no_week, moment) else fail Mistake.no_week
   if week > weeks.last_reportable(moment) { fail Mistake.week_not_over(week) }
+  if body.split_in(separators_but_comma).any(has_thousands_comma) { fail Mistake.thousands_comma }
   Message { is_correction, week, sent, items: parse_items(rest[1..]) }
+}
+
+// "1,200" may be one figure or two. But in "1,200,300,0", the commas separate a supply's four.
+fn has_thousands_comma(word: Str) -> Bool {
+  parts = word.split(',').list()
+  for numbers in parts.split_where(part => part.parse_digits(10) is none) {
+    if numbers.size == 4 { continue }
+    for i in 1..numbers.size {
+      if numbers[i - 1].size <= 3 and numbers[i].size == 3 { return true }
+    }
+  }
+
+  false
 }
 
 pub spec fn has_no_repeats(items: [Item]) -> Bool {

@@ -38,9 +38,14 @@ test "a mistake is named" {
 }
 
 test "figures are never guessed at" {
-  figures = each("1 1 1", "1 1 1 0 0", "1,000 1 1 0", "1.5 1 1 0", "-1 1 1 0", "1O 1 1 0")
+  figures = each("1 1 1", "1 1 1 0 0", "1.5 1 1 0", "-1 1 1 0", "1O 1 1 0")
   rest = each("", ", NETS 1 1 1 0")
   expect parse("W9 SOAP {figures}{rest}", now()) fails :not_four_figures("SOAP")
+  expect parse("W9 SOAP 1,000 1 1 0{rest}", now()) fails :thousands_comma
+}
+
+test "a comma that can't be a thousands comma still separates figures" {
+  expect parse("W9 SOAP {each("10,4 26,0", "1000,400 600 0", "1,2000 5 0")}", now()) succeeds
 }
 
 test "any figures read back as they were written" (figures: Figures) {
