@@ -76,6 +76,20 @@ test "a call takes a report off the list, until it or the week before changes" {
   expect weeks_to_call(edit here) == "2027-W02 2027-W03"
 }
 
+test "a shortage that's corrected after a call, and then comes back, needs another call" {
+  var here = with_achieng()
+  for text in ["W1 SOAP 50 0 50 0", "W2 SOAP 0 5 9 0"] { _ = here.text(text) }
+  expect here.ask("CALLED 0711000000 SOAP W2").contains(" balance=short:36 ")
+
+  (settled, back) = each(
+    ("FIX W2 SOAP 0 5 45 0", "FIX W2 SOAP 0 5 9 0"),
+    ("FIX W1 SOAP 14 0 14 0", "FIX W1 SOAP 50 0 50 0"),
+  )
+  expect here.text(settled).ends_with("adds up.")
+  expect here.text(back).contains("is 36 short")
+  expect weeks_to_call(edit here) == "2027-W02"
+}
+
 test "stopping a supply doesn't hide its calls" {
   var here = with_a_slip()
   expect here.ask("STOP 0711000000 SOAP") == "OK"
