@@ -47,6 +47,11 @@ pub fn run(edit state: State, command: Command) -> Text {
     identical(state.reports, (old state).reports)
   }
 
+  // **Calls.** A call never outlasts a change to its report's figures or opening stock.
+  claim every key: ReportKey {
+    state.stands_as_in(old state, key) or state.calls_made.row(key) is none
+  }
+
   // Only CALLED records a call.
   claim command is :called(..) or identical(state.calls_made, (old state).calls_made)
 

@@ -102,6 +102,11 @@ fn Card.file(edit self, week: Int, report: Kept, is_fix: Bool) -> Text {
     else => @reports[week] = report
   }
 
+  // A call is forgotten as soon as its report reads differently.
+  for called in @called_about.keys() {
+    if @check(called)?.listed != some(@called_about[called]) { @called_about.swap_remove(called) }
+  }
+
   reply = "saved, {@check(week)?.texted else panic("it's there")}."
   following = @check(week + 1) else return reply
   "{reply} {week_name(week + 1)} now {following.texted}."

@@ -179,3 +179,17 @@ test "a busy card agrees with the model" (steps: List<CardStep>) {
     :called(week) => Step.called(:achieng, :soap, :week(week))
   }))
 }
+
+// These have so few figures that a report often goes back to what it was.
+type Bit = Int where 0 <= it <= 1
+type SmallStep = fix(week: Bit, used: Bit, left: Bit) | called(week: Bit)
+
+test "a card that's corrected back and forth agrees with the model" (steps: List<SmallStep>) {
+  compare(steps.map(step => match step {
+    :fix(week, used, left) => {
+      counts = Counts { received: 3, used, left, days_out: 0 }
+      Step.fix(:achieng, :gateway(-1), :week(53 + week), (:soap, counts), [])
+    }
+    :called(week) => Step.called(:achieng, :soap, :week(53 + week))
+  }))
+}

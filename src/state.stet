@@ -270,6 +270,14 @@ pub spec fn State.is_standing(self, phone: Phone, supply: Supply, report: Standi
         and @calls_made.row((phone, supply, report.week)) != some(report.tally))
 }
 
+// Whether a week has the same figures and the same opening stock in both.
+pub spec fn State.stands_as_in(self, other: State, key: ReportKey) -> Bool {
+  (phone, supply, week) = key
+  @figures_in(phone, supply, Int(week)) == other.figures_in(phone, supply, Int(week))
+    and @figures_in(phone, supply, Int(week) - 1)?.remaining
+      == other.figures_in(phone, supply, Int(week) - 1)?.remaining
+}
+
 // Returns a card's reports, oldest first.
 pub fn State.history(self, phone: Phone, supply: Supply) -> List<Standing> {
   spec reported = @reported_weeks(phone, supply)
