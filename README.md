@@ -79,7 +79,7 @@ A report is flagged if its `balance` is `short:N`, `over:N` or `short_at_least:N
 - A report is flagged for nothing else, except days without stock that contradict its counts or, with no week before, figures that couldn't add up even from an empty shelf.
 
 **Texts and corrections**
-- Once an enrolled worker's text has been read, each of its supplies is filed, however many it has. A week's first report is saved exactly when it's due, and a correction replaces its original exactly when it was sent later or a coordinator entered it. Nothing else changes, and a text with a mistake changes nothing at all.
+- Once an enrolled worker's text has been read, each of its supplies is filed, however many it has. A week's first report is saved exactly when it's due, and a correction replaces its original exactly when it was sent later or a coordinator entered it. Nothing else changes, except that calls about the old figures end, and a text with a mistake changes nothing at all.
 - The reply is made from a result for each supply. That's "saved" exactly when the figures sent are the ones that are kept, and it comes with fresh checks of that week and the following one.
 - A forwarded text has the time that the gateway gave. That may be any time in the past, or up to five minutes ahead and no more. An `ENTER` has the time that the parser was told it is now, or a microsecond after the report that it replaces, if that's later.
 - No command removes a report, a worker or a worker's supply, or replaces a report with one that was sent earlier or at the same time. None saves a report for a supply that its worker has never had tracked.
@@ -88,7 +88,7 @@ A report is flagged if its `balance` is `short:N`, `over:N` or `short_at_least:N
 - `RESUPPLY` has every tracked supply, and no other. Demand is the use on the latest 28 days with stock, however far back they are. The amount is the least that lasts the weeks asked for, on top of what the latest week's report says was left.
 - A new report of a week of empty shelves leaves that demand as it was. More days without stock, in any reports, never lower a known demand or its resupply. They can make it unknown only where it was zero.
 - `MISSING` has a week exactly when it's in the range asked for, is due, and has no report.
-- `CALLS` has exactly the flagged reports that have had no call about their present figures. Only `CALLED` records a call, and only for one report.
+- `CALLS` has exactly the flagged reports with no call on record for their present figures. Only `CALLED` records a call, and only for one report. It stays on record exactly until that report's figures or opening stock change.
 
 **Access**
 - A request is only carried out in a role whose token its connection has given. Only a coordinator is sent a list, and all that the gateway can do is forward a text.

@@ -52,8 +52,8 @@ pub fn run(edit state: State, command: Command) -> Text {
     state.stands_as_in(old state, key) or state.calls_made.row(key) is none
   }
 
-  // Only CALLED records a call.
-  claim command is :called(..) or identical(state.calls_made, (old state).calls_made)
+  // Nothing else ends a call, and only CALLED records one.
+  claim command is :called(..) or state.keeps_calls_of(old state)
 
   match command {
     :text(phone, sent, text) => "REPLY {receive_text(edit state, phone, sent, text)}"
@@ -172,7 +172,8 @@ spec fn has_stopped(after: State, before: State, phone: Phone, supplies: [Supply
 
 // ## What a text has to do
 
-// Whether `after` is `before` with these items of a text filed, and nothing else changed.
+// Whether `after` is `before` with these items of a text filed and the calls about what they
+// changed ended. Nothing else differs.
 spec fn has_filed(
   after: State,
   before: State,
@@ -180,7 +181,8 @@ spec fn has_filed(
   message: Message,
   items: [Item],
 ) -> Bool {
-  after.differs_only_in_reports(before)
+  after.has_same_roster(before)
+    and after.keeps_calls_of(before)
     and every item in items {
       after.reports.row((phone, item.supply, message.week))
         == report_due(before, phone, message, item)

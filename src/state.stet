@@ -26,7 +26,7 @@ pub type State {
   pub readonly cards: store.Table<(Phone, Supply), Card> = store.Table(),
   pub readonly reports: store.Table<ReportKey, Report> = store.Table(),
 
-  // What a flagged report looked like when the coordinator phoned about it.
+  // What a flagged report looked like when the coordinator phoned about it, until that changes.
   pub readonly calls_made: store.Table<ReportKey, Tally> = store.Table(),
 }
 
@@ -67,8 +67,8 @@ fn may_become(before: Report?, after: Report?) -> Bool {
   after is some(report) and (report == original or report.sent > original.sent)
 }
 
-pub spec fn State.differs_only_in_reports(self, other: State) -> Bool {
-  identical(self, State { ..other, reports: @reports })
+pub spec fn State.has_same_roster(self, other: State) -> Bool {
+  identical(@workers, other.workers) and identical(@cards, other.cards)
 }
 
 pub spec fn State.differs_only_in_cards(self, other: State) -> Bool {
@@ -141,8 +141,8 @@ pub fn State.file(edit self, key: ReportKey, report: Report, is_correction: Bool
   // A report that's said to be saved has the figures that were sent, and no other is touched.
   claim if result is :saved { @reports.row(key)?.figures == some(report.figures) }
   claim if result is not :saved { identical(self, old self) }
-  claim identical(self, State { ..old self, reports: @reports })
-  claim @reports.differs_only_at(old @reports, key)
+  claim @has_same_roster(old self) and @reports.differs_only_at(old @reports, key)
+  claim @keeps_calls_of(old self)
 
   // **Corrections.** A later correction always replaces a report, and nothing else does.
   claim if (old @reports).row(key) is some(original) {
@@ -161,7 +161,7 @@ pub fn State.file(edit self, key: ReportKey, report: Report, is_correction: Bool
 
   if @reports.get(key) is some(original) {
     if is_correction and report.sent > original.sent {
-      @reports.put(key, report)
+      @save(key, report)
       return :saved
     }
 
@@ -177,8 +177,20 @@ pub fn State.file(edit self, key: ReportKey, report: Report, is_correction: Bool
   card = @cards.get((phone, supply)) else return :not_tracked
   if not card.is_tracked { return :not_tracked }
   if week < card.first_week { return :before_first_week(card.first_week) }
-  @reports.insert(key, report)
+  @save(key, report)
   :saved
+}
+
+// A call was about the figures and the opening stock of its day, so a change to either ends it.
+fn State.save(edit self, key: ReportKey, report: Report) {
+  (phone, supply, week) = key
+  earlier = @reports.get(key)?.figures
+  if earlier != some(report.figures) { @calls_made.remove(key) }
+  if earlier?.remaining != some(report.figures.remaining) {
+    @calls_made.remove((phone, supply, week + 1))
+  }
+
+  @reports.put(key, report)
 }
 
 // Returns none if that week has no report.
@@ -276,6 +288,14 @@ pub spec fn State.stands_as_in(self, other: State, key: ReportKey) -> Bool {
   @figures_in(phone, supply, Int(week)) == other.figures_in(phone, supply, Int(week))
     and @figures_in(phone, supply, Int(week) - 1)?.remaining
       == other.figures_in(phone, supply, Int(week) - 1)?.remaining
+}
+
+// Whether the calls are those of `before`, less the ones whose reports stand differently.
+pub spec fn State.keeps_calls_of(self, before: State) -> Bool {
+  every key: ReportKey {
+    @calls_made.row(key)
+      == if @stands_as_in(before, key) { before.calls_made.row(key) } else { none }
+  }
 }
 
 // Returns a card's reports, oldest first.
