@@ -84,6 +84,9 @@ A report is flagged if its `balance` is `short:N`, `over:N` or `short_at_least:N
 - A forwarded text has the time that the gateway gave. That may be any time in the past, or up to five minutes ahead and no more. An `ENTER` has the time that the parser was told it is now, or a microsecond after the report that it replaces, if that's later.
 - No command removes a report, a worker or a worker's supply, or replaces a report with one that was sent earlier or at the same time. None saves a report for a supply that its worker has never had tracked.
 
+**The coordinator's commands**
+- Once it's been read and accepted, an `ENROLL`, `TRACK`, `STOP` or `CALLED` changes the worker, the supplies or the call that it names, and nothing else. When they're accepted is only tested.
+
 **Each worker's part of a list**
 - `RESUPPLY` has every tracked supply, and no other. Demand is the use on the latest 28 days with stock, however far back they are. The amount is the least that lasts the weeks asked for, on top of what the latest week's report says was left.
 - A new report of a week of empty shelves leaves that demand as it was. More days without stock, in any reports, never lower a known demand or its resupply. They can make it unknown only where it was zero.

@@ -2,11 +2,11 @@
 part privacy
 
 import ./listings
-import ./names { Phone, Supply }
+import ./names { Phone, Supply, WorkerName }
 import ./protocol { Command }
 import ./rejection { Rejection }
 import ./replies { Receipt }
-import ./state { Card, Filing, Report, ReportKey, State }
+import ./state { Card, Filing, Report, ReportKey, State, Worker }
 import ./texts { Item, Message, Sent }
 import ./weeks { Week }
 
@@ -54,6 +54,19 @@ pub fn run(edit state: State, command: Command) -> Text {
 
   // Nothing else ends a call, and only CALLED records one.
   claim command is :called(..) or state.keeps_calls_of(old state)
+
+  // **The coordinator's commands** change what they name, and no other worker, card or call.
+  claim if succeeds {
+    match command {
+      :text(..) => state.has_same_roster(old state)
+      :enroll(phone, name) => has_enrolled(state, old state, phone, name)
+      :track(phone, first_week, supplies) => state.differs_only_in_cards(old state)
+        and has_tracked(state, old state, phone, first_week, supplies)
+      :stop(phone, supplies) =>
+        state.differs_only_in_cards(old state) and has_stopped(state, old state, phone, supplies)
+      :called(phone, supply, week) => has_called(state, old state, (phone, supply, week))
+    }
+  }
 
   match command {
     :text(phone, sent, text) => "REPLY {receive_text(edit state, phone, sent, text)}"
@@ -140,7 +153,19 @@ fn time_to_file(sent: Sent, original: Report?) -> Moment {
   }
 }
 
-// ## What TRACK and STOP have to do
+// ## What the coordinator's commands have to do
+
+spec fn has_enrolled(after: State, before: State, phone: Phone, name: WorkerName) -> Bool {
+  after.workers.row(phone) == some(Worker { name })
+    and after.workers.differs_only_at(before.workers, phone)
+    and identical(after.cards, before.cards)
+}
+
+spec fn has_called(after: State, before: State, key: ReportKey) -> Bool {
+  after.calls_made.row(key) == before.tally_due(key.0, key.1, Int(key.2))
+    and after.calls_made.differs_only_at(before.calls_made, key)
+    and after.has_same_roster(before)
+}
 
 spec fn has_tracked(
   after: State,

@@ -77,6 +77,11 @@ fn respond(edit connection: listener.Connection, role: Role) {
   // A line is read in the connection's own role.
   claim before protocol.parse(_, as_role, _) { as_role == role }
 
+  // A write is exactly the one that the parser allowed that role.
+  claim before carry_out(_, command) {
+    any protocol.parse(_, _, _) returned :command(parsed) { parsed == command }
+  }
+
   line = read_line(edit connection)
   match protocol.parse(line, role, Clock.now()) {
     :command(command) => carry_out(edit connection, command)
