@@ -260,6 +260,21 @@ test "a text is saved whole if its connection is reset during a slow sync" {
   check_whole_or_not_at_all(forward => simulate(replay: faults, () => forward()))
 }
 
+// The second copy writes nothing, so its "saved" rests on the first one's sync.
+test "whatever fails, a text that arrives on two links is kept if either one confirms it" {
+  with_server(() => {
+    enroll_achieng()
+    for i in 0..2 { log_in("link-{i}", "gateway") }
+    replies = simulate(() => tasks.map_index(2, i => send("link-{i}", sms(0, "W1 SOAP 9 0 9 0"))))
+
+    power_loss()
+    restart()
+    if replies.any(reply => reply.contains("SOAP saved")) {
+      expect balances("office", "SOAP") == ["2027-W01 balance=unchecked"]
+    }
+  })
+}
+
 test "of two different reports of a week that arrive at once, one is saved and one refused" {
   with_server(() => {
     enroll_achieng()
