@@ -3,12 +3,17 @@
 ## Open questions
 SPEC.md is a short brief, so these were decided here. The owner may want them otherwise.
 
-- **What does the real gateway send?** No format was given. This server takes the sender's number, the time that the text was sent, and the text. It needs that time to put corrections in order.
+- **Is the day that stock ran out a day with empty shelves?** Here any use takes at least one whole day with stock, even in a week that's reported as seven days without. So a worker who uses 70 a week, hands out her last bar on Monday morning and texts `0 1 0 7`, drops to 67.8, and each such week lowers it more. The report is flagged for a call. Read strictly, that breaks rule 2. But leaving such weeks out would hide the demand of a worker whose every delivery goes in a morning, and counting their use with no days would inflate it without limit.
+- **What does the real gateway send?** No format was given. This server takes the sender's number, the time that the text was sent, and the text. It needs that time to put corrections in order. If the gateway passes on a text's line breaks, the sender can file reports as any worker, and the server can't tell.
 - **Should a flagged report count toward demand?** It does, since leaving it out could starve a worker whose stock was lost or stolen. A suggestion that rests on one is marked until the call is made.
 - **How much history, and how much cover?** Demand comes from the latest 28 days that had stock, and a resupply covers four weeks unless the coordinator asks for another number.
 - **What opens a week when the week before has no report?** Nothing is guessed. The report is kept as unchecked, and is checked when the earlier one arrives. So a worker's first report stays unchecked.
 - **Whose clock orders a worker's correction against a coordinator's?** A text goes by the gateway's clock, and an ENTER by the server's. An ENTER always replaces what has already arrived. But for a text that arrives after it, rule 4 only holds by those times: a fast gateway's delayed FIX can undo the ENTER, and a slow gateway's new FIX is refused, for as long as the clocks differ by. An ENTER that's sent again after `ERR retry` counts as new, and replaces any correction made in between. Closing those would take synchronized clocks, and a time in each ENTER.
 - **May the gateway see a worker's figures?** It does, since a reply quotes them to their sender. So whoever has the gateway's token can learn a worker's figures by texting as that worker, though not their name or the lists.
+- **Should a short token be refused?** It only gets a warning in the log. Through a tunnel, guesses aren't slowed, and thousands a second are possible.
+- **Should a reply have a longest size?** It has none, and tells of each supply in the text. An enrolled worker's 4 KB of made-up supplies gets some 90 SMS parts back.
+- **Should TRACK move the first week of a supply that's already tracked?** It does, which is how a wrong week is mended. But repeating a supply with a later week takes its earlier gaps off MISSING, and refuses their reports.
+- **Should a mistyped number be refused, or removable?** Any 8 to 15 digits after a plus are enrolled for good, even +2540712345678, which no text will come from.
 
 ## Rules that must always hold
 1. If opening stock plus receipts minus use isn't the closing stock, the report is flagged with the exact difference. One that adds up is never said to be off.
@@ -27,6 +32,7 @@ SPEC.md is a short brief, so these were decided here. The owner may want them ot
 - Forwarded corrections go by when they were sent. Of two with the same time, the first to arrive stands.
 - A text whose time is over five minutes ahead of the server's clock is rejected, since it would block later corrections.
 - A text from a number that isn't enrolled gets no reply to send back.
+- CALLED is about a report as it stands when the line arrives, even if it changed during the call. Its reply has those figures.
 - A report can be corrected but never withdrawn, even one that was filed under the wrong week.
 - A new report is refused for a supply that isn't tracked, or a week before its first. An existing one can always be corrected.
 - A stopped supply is left out of RESUPPLY and MISSING, but its flagged reports stay in CALLS. Tracking a supply again sets a new first week.

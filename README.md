@@ -11,6 +11,8 @@ A TCP line server for community health workers' weekly stock reports. An SMS gat
 
 Each variable holds `name:token` pairs, separated by commas. Use 16 random bytes or more for a real token, since guesses from a local or private address, such as a tunnel's, aren't slowed down. The connection isn't encrypted, so put a tunnel in front of it for callers on another machine.
 
+After the first start, set `DATA_THERE=1`, or a wrong `--data` path starts an empty store. Nothing backs that folder up.
+
 Here is a session, such as you could type into `nc 127.0.0.1 7400`. Lines with `>` are sent.
 
     > LOGIN coordinator change-this-coordinator-token
@@ -50,7 +52,7 @@ That's the week, and then each supply with the amounts **received**, **used** an
 Weeks are ISO weeks, Monday to Sunday, in Kenya's time. A week can be reported from its Sunday on. `W52` is the nearest week with that number, and `2026-W52` names any.
 
 ## The protocol
-A request is one line, of up to 4,096 bytes. The first is `LOGIN gateway token` or `LOGIN coordinator token`. A request that's rejected gets `ERR word` (src/rejection.stet has the words) and changes nothing. The exception is `ERR retry`: after that, or after no reply, a write may or may not have been saved, so send it again.
+A request is one line, of up to 4,096 bytes. The first is `LOGIN gateway token` or `LOGIN coordinator token`. A request that's rejected gets `ERR word` (src/rejection.stet has the words) and changes nothing. The exception is `ERR retry`: after that, or after no reply, a write may or may not have been saved, so send it again. Read `HISTORY` before you repeat an `ENTER`, since it would replace a correction made in between.
 
 **The gateway** has one command, `SMS phone time text`, where `time` is when the worker sent the text, in RFC 3339. The answer is `REPLY` and the text to send back. It's safe to deliver a text again, with the same time. The gateway must replace any line breaks in a text with spaces, or a sender could write commands of their own.
 
@@ -89,7 +91,7 @@ A report is flagged if its `balance` is `short:N`, `over:N` or `short_at_least:N
 
 **Each worker's part of a list**
 - `RESUPPLY` has every tracked supply, and no other. Demand is the use on the latest 28 days with stock, however far back they are. The amount is the least that lasts the weeks asked for, on top of what the latest week's report says was left.
-- A new report of a week of empty shelves leaves that demand as it was. More days without stock, in any reports, never lower a known demand or its resupply. They can make it unknown only where it was zero.
+- A new report of a week of empty shelves, with nothing used, leaves that demand as it was. One that has seven days without stock and yet some use is flagged and counts as one day with stock, so it can lower demand. More days without stock, in any reports, never lower a known demand or its resupply. They can make it unknown only where it was zero.
 - `MISSING` has a week exactly when it's in the range asked for, is due, and has no report.
 - `CALLS` has exactly the flagged reports with no call on record for their present figures. Only `CALLED` records a call, and only for one report. It stays on record exactly until that report's figures or opening stock change.
 
@@ -105,7 +107,8 @@ The store also tests every write against the rules about removing, replacing and
 
 ## What's only tested
 - Reading the words of a text, a login or a command, the calendar of weeks, and reading the clock and the tokens.
-- The wording of replies and lists, including the numbers in them, and sending every worker's lines, once each and in order.
+- The wording of replies and lists, including the numbers in them.
+- Passing a list's weeks from the command to the proved code, and sending every worker's lines, once each and in order.
 - `ROSTER`, `HISTORY`, the `calls` count in `RESUPPLY`, and the limits on sizes and silence.
 - That a rejected command changes nothing, and that a confirmed report survives a crash or a power failure.
 

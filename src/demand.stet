@@ -13,7 +13,8 @@ pub data Demand { used: Int, days: Int } where 1 <= days <= window and 0 <= used
 
 pub type CoverWeeks = Int where 1 <= it <= 52
 
-// Where the counts contradict the days without stock, the counts are believed.
+// The days without stock are believed, except that any use takes a day with stock, and that a shelf
+// with nothing used and nothing left had none.
 fn stocked_days(week: Figures) -> Days {
   claim result == days_with_stock(week)
 

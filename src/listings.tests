@@ -146,6 +146,16 @@ test "three years of empty shelves leave a resupply as it was" {
   }
 }
 
+// NOTES.md asks the owner about this.
+test "use in a week with seven days out counts as a day with stock, and needs a call" {
+  var here = with_achieng()
+  for week in 1..=4 { _ = here.text("W{week} SOAP 70 70 1 0") }
+  expect here.ask("RESUPPLY").contains(" per_week=70.0 ")
+  _ = here.text("W5 SOAP 0 1 0 7")
+  expect here.ask("RESUPPLY")
+    .contains(" per_week=67.8 stocked_days=28 on_hand=0 as_of=2027-W05 calls=1 ")
+}
+
 test "a worker who has never had stock isn't said to need none" {
   var here = with_achieng()
   _ = here.text("W1 NETS 0 0 0 7")
