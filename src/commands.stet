@@ -225,12 +225,10 @@ spec fn report_due(before: State, phone: Phone, message: Message, item: Item) ->
   match before.reports.row((phone, item.supply, message.week)) {
     some(original) if not message.is_correction => original
     some(original) if report.sent > original.sent => report
-    some(original)
-      if message.sent is :entered(_) and original.sent + 1us > original.sent => Report {
-        ..report,
-        sent: original.sent + 1us,
-      }
-    some(original) => original
+    some(original) => {
+      next = Report { ..report, sent: original.sent + 1us }
+      if message.sent is :entered(_) and next.sent > original.sent { next } else { original }
+    }
     none => {
       card = try before.cards.row((phone, item.supply))
       if card.is_tracked and card.first_week <= message.week { report } else { none }
