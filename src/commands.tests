@@ -1,3 +1,4 @@
+import time
 import ./village { Village, with_achieng }
 
 test "supplies are tracked, stopped and tracked again" {
@@ -8,6 +9,51 @@ test "supplies are tracked, stopped and tracked again" {
   expect here.ask("ENROLL 0711000000 Achieng  Otieno") == "OK"
   expect here.ask("ROSTER")
     == "+254711000000 supplies=GLOVES-M:2026-W50,SOAP:2027-W12 name=Achieng Otieno"
+}
+
+// 2026-W53 has just ended. Achieng's soap is tracked from 2026-W45, which is her only report.
+fn with_overdue_soap() -> Village {
+  var here = Village { now: time.parse("2027-01-06T09:00:00Z") else panic("not a time") }
+  expect here.ask("ENROLL 0712345678 Achieng") == "OK"
+  expect here.ask("TRACK 0712345678 2026-W45 SOAP") == "OK"
+  expect here.ask("ENTER 0712345678 2026-W45 SOAP 20 14 6 0").contains("SOAP saved")
+  here
+}
+
+const late_soap = "SMS 0712345678 2027-01-04T08:00:00+03:00 2026-W46 SOAP 14 14 6 0"
+
+test "adding a supply doesn't wipe out another's missing weeks, or shut out its late report" {
+  var here = with_overdue_soap()
+  supplies = each("NETS SOAP", "SOAP NETS")
+  expect here.ask("TRACK 0712345678 2026-W52 {supplies}") == "ERR already_tracked"
+  expect here.ask("ROSTER") == "+254712345678 supplies=SOAP:2026-W45 name=Achieng"
+  expect here.ask("MISSING") == "+254712345678 SOAP 2026-W46..2026-W53 name=Achieng"
+  expect here.ask(late_soap, :gateway) == "REPLY 2026-W46: SOAP saved, adds up."
+}
+
+test "a first week can be repeated or moved back, and only moves later after a STOP" {
+  var here = with_overdue_soap()
+  _ = here.ask(late_soap, :gateway)
+  for _ in 0..2 { expect here.ask("TRACK 0712345678 2026-W52 NETS") == "OK" }
+  expect here.ask("TRACK 0712345678 2026-W53 NETS") == "ERR already_tracked"
+  expect here.ask("TRACK 0712345678 2026-W50 NETS SOAP") == "ERR already_tracked"
+  expect here.ask("ROSTER") == "+254712345678 supplies=NETS:2026-W52,SOAP:2026-W45 name=Achieng"
+
+  expect here.ask("TRACK 0712345678 2026-W44 SOAP") == "OK"
+  expect here.ask("MISSING") == """
+    +254712345678 NETS 2026-W52..2026-W53 name=Achieng
+    +254712345678 SOAP 2026-W44 name=Achieng
+    +254712345678 SOAP 2026-W47..2026-W53 name=Achieng
+    """
+
+  expect here.ask("STOP 0712345678 SOAP") == "OK"
+  expect here.ask("TRACK 0712345678 2026-W51 SOAP") == "OK"
+  expect here.ask("MISSING") == """
+    +254712345678 NETS 2026-W52..2026-W53 name=Achieng
+    +254712345678 SOAP 2026-W51..2026-W53 name=Achieng
+    """
+  history = here.ask("HISTORY 0712345678 SOAP")
+  expect history.contains(" SOAP 2026-W45 ") and history.contains(" SOAP 2026-W46 ")
 }
 
 test "a rejected change to the roster is told why" {
