@@ -55,6 +55,14 @@ pub fn run(edit state: State, command: Command) -> Text {
   // Nothing else ends a call, and only CALLED records one.
   claim command is :called(..) or state.keeps_calls_of(old state)
 
+  // **Due weeks.** Only STOP can make a week no longer due. Until then it stays on MISSING while it
+  // has no report, and its report is saved.
+  claim if succeeds and command is not :stop(..) {
+    every key: ReportKey {
+      if (old state).is_due(key) { state.is_due(key) }
+    }
+  }
+
   // **The coordinator's commands** change what they name, and no other worker, card or call.
   claim if succeeds {
     match command {

@@ -160,10 +160,7 @@ fn missing_from_card(
 }
 
 spec fn is_missing(state: State, phone: Phone, supply: Supply, week: Week) -> Bool {
-  state.cards.row((phone, supply)) is some(card)
-    and card.is_tracked
-    and card.first_week <= week
-    and state.reports.row((phone, supply, week)) is none
+  state.is_due((phone, supply, week)) and state.reports.row((phone, supply, week)) is none
 }
 
 spec fn is_listed(entries: [Overdue], supply: Supply, week: Week) -> Bool {

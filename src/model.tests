@@ -180,6 +180,11 @@ pub fn Model.enroll(edit self, person: Person, name: Str) -> Text {
 pub fn Model.track(edit self, person: Person, week: Int, supplies: [Goods]) -> Text {
   if not @names.has(person) { return "ERR unknown_worker" }
   for goods in supplies {
+    card = @cards.get((person, goods)) else continue
+    if card.is_tracked and card.first_week < week { return "ERR already_tracked" }
+  }
+
+  for goods in supplies {
     edit card = @cards.get_or_insert((person, goods), Card {})
     (card.first_week, card.is_tracked) = (week, true)
   }

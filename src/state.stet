@@ -96,6 +96,11 @@ pub fn State.track(edit self, phone: Phone, supply: Supply, first_week: Week) {
   @cards.put((phone, supply), Card { first_week, is_tracked: true })
 }
 
+pub spec fn State.is_due(self, key: ReportKey) -> Bool {
+  (phone, supply, week) = key
+  @cards.row((phone, supply)) is some(card) and card.is_tracked and card.first_week <= week
+}
+
 pub fn State.stop_tracking(edit self, phone: Phone, supply: Supply) {
   @cards.put((phone, supply), Card { ..@card(phone, supply), is_tracked: false })
 }
@@ -154,10 +159,7 @@ pub fn State.file(edit self, key: ReportKey, report: Report, is_correction: Bool
   }
 
   // A week's first report is saved exactly when it's due.
-  claim if (old @reports).row(key) is none {
-    (result is :saved)
-      == (@cards.row((key.0, key.1)) is some(card) and card.is_tracked and card.first_week <= key.2)
-  }
+  claim if (old @reports).row(key) is none { (result is :saved) == @is_due(key) }
 
   if @reports.get(key) is some(original) {
     if is_correction and report.sent > original.sent {
