@@ -12,7 +12,6 @@ SPEC.md is a short brief, so these were decided here. The owner may want them ot
 - **May the gateway see a worker's figures?** It does, since a reply quotes them to their sender. So whoever has the gateway's token can learn a worker's figures by texting as that worker, though not their name or the lists.
 - **Should a short token be refused?** It only gets a warning in the log. Through a tunnel, guesses aren't slowed, and thousands a second are possible.
 - **Should a reply have a longest size?** It has none, and tells of each supply in the text. An enrolled worker's 4 KB of made-up supplies gets some 90 SMS parts back.
-- **Should TRACK move the first week of a supply that's already tracked?** It does, which is how a wrong week is mended. But repeating a supply with a later week takes its earlier gaps off MISSING, and refuses their reports.
 - **Should a mistyped number be refused, or removable?** Any 8 to 15 digits after a plus are enrolled for good, even +2540712345678, which no text will come from.
 
 ## Rules that must always hold
@@ -24,6 +23,7 @@ SPEC.md is a short brief, so these were decided here. The owner may want them ot
 6. A suggested resupply brings a worker up to the stock that they need, and no further.
 7. Only the gateway and the coordinators can send figures, and only coordinators can read the lists.
 8. The reply to a text tells only of its sender's own supplies and reports.
+9. While a supply stays tracked, no TRACK takes one of its weeks off MISSING or shuts out a report that would have been saved.
 
 ## Other rules
 - A mistake in a text's form refuses all of it. Otherwise each supply in it is saved or refused by itself.
@@ -35,7 +35,7 @@ SPEC.md is a short brief, so these were decided here. The owner may want them ot
 - CALLED is about a report as it stands when the line arrives, even if it changed during the call. Its reply has those figures.
 - A report can be corrected but never withdrawn, even one that was filed under the wrong week.
 - A new report is refused for a supply that isn't tracked, or a week before its first. An existing one can always be corrected.
-- A stopped supply is left out of RESUPPLY and MISSING, but its flagged reports stay in CALLS. Tracking a supply again sets a new first week.
+- A stopped supply is left out of RESUPPLY and MISSING, but its flagged reports stay in CALLS.
 - For demand, a week with any use had stock on at least one day, and a week with nothing used and nothing left had stock on none, whatever its days without stock say.
 - A week that only partly fits in the 28 days counts in proportion. That share, the weekly demand and the resupply are rounded up.
 - A worker is their phone number. 0712345678, 254712345678 and +254712345678 are the same worker, and a new number starts a new history.

@@ -61,7 +61,7 @@ A request is one line, of up to 4,096 bytes. The first is `LOGIN gateway token` 
 | Command | What it does |
 |-|-|
 | `ENROLL phone name` | Adds a worker, or renames one |
-| `TRACK phone week supply…` | Expects reports of these supplies from that week on |
+| `TRACK phone week supply…` | Expects reports of these supplies from that week on. The worker's other supplies stay as they are |
 | `STOP phone supply…` | Stops expecting them |
 | `ENTER phone text` | Takes a report or a `FIX` by hand, as if the worker had just texted it. Such a `FIX` always replaces the report |
 | `CALLED phone supply week` | Takes a report off `CALLS`, until its figures or its opening stock change |
@@ -70,6 +70,8 @@ A request is one line, of up to 4,096 bytes. The first is `LOGIN gateway token` 
 | `CALLS` | Lists the flagged reports |
 | `HISTORY phone supply` | Lists all of a worker's reports of one supply |
 | `ROSTER` | Lists the workers and their supplies |
+
+If any supply in a `TRACK` is already tracked from an earlier week, the whole line gets `ERR already_tracked`. The same week is `OK`, so a repeat is safe, and an earlier one moves the first week back. To move a first week later on purpose, `STOP` the supply and then `TRACK` it.
 
 In `RESUPPLY`, `on_hand` is from the latest report, whose week is `as_of`, and `calls` counts that supply's open calls. `send=unknown` means that no day with stock has been reported, so someone has to choose a first delivery.
 
@@ -87,7 +89,10 @@ A report is flagged if its `balance` is `short:N`, `over:N` or `short_at_least:N
 - No command removes a report, a worker or a worker's supply, or replaces a report with one that was sent earlier or at the same time. None saves a report for a supply that its worker has never had tracked.
 
 **The coordinator's commands**
-- Once it's been read and accepted, an `ENROLL`, `TRACK`, `STOP` or `CALLED` changes the worker, the supplies or the call that it names, and nothing else. When they're accepted is only tested.
+- Once it's been read and accepted, an `ENROLL`, `TRACK`, `STOP` or `CALLED` changes the worker, the supplies or the call that it names, and nothing else.
+- While a supply stays tracked, a week that was due stays due. So no `TRACK` takes one of its weeks off `MISSING`, or shuts out a report that would have been saved.
+- A `TRACK` that's been read gets `ERR already_tracked` exactly when one of its supplies is tracked from an earlier week.
+- The other reasons for rejecting these commands are only tested.
 
 **Each worker's part of a list**
 - `RESUPPLY` has every tracked supply, and no other. Demand is the use on the latest 28 days with stock, however far back they are. The amount is the least that lasts the weeks asked for, on top of what the latest week's report says was left.

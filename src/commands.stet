@@ -63,6 +63,15 @@ pub fn run(edit state: State, command: Command) -> Text {
     }
   }
 
+  // TRACK gets already_tracked exactly when one of its supplies is tracked from an earlier week.
+  claim if command is :track(phone, first_week, supplies) {
+    (fails :already_tracked) == any supply in supplies {
+      (old state).cards.row((phone, supply)) is some(card)
+        and card.is_tracked
+        and card.first_week < first_week
+    }
+  }
+
   // **The coordinator's commands** change what they name, and no other worker, card or call.
   claim if succeeds {
     match command {
@@ -99,6 +108,10 @@ pub fn run(edit state: State, command: Command) -> Text {
 fn track_all(edit state: State, phone: Phone, first_week: Week, supplies: [Supply]) {
   claim state.differs_only_in_cards(old state)
   claim if succeeds { has_tracked(state, old state, phone, first_week, supplies) }
+
+  if supplies.any(supply => state.is_tracked_before(phone, supply, first_week)) {
+    fail Rejection.already_tracked
+  }
 
   for supply in supplies { state.track(phone, supply, first_week) }
 }

@@ -74,7 +74,8 @@ test "a full roster can still be edited" {
 
   for n in 0..100 { expect here.ask("TRACK 0700000000 W1 S{n}") == "OK" }
   expect here.ask("TRACK 0700000000 W1 SOAP") == "ERR full"
-  expect here.ask("TRACK 0700000000 W2 S0") == "OK"
+  expect here.ask("TRACK 0700000000 W2 SOAP S0") == "ERR already_tracked"
+  expect here.ask("TRACK 0700000000 W53 S0") == "OK"
 }
 
 test "stopped supplies count toward a worker's limit, and other workers' don't" {

@@ -319,6 +319,19 @@ test "when a coordinator and a worker correct two supplies at once, the later te
   })
 }
 
+test "when coordinators track a supply from different weeks at once, the earliest stands" {
+  with_server(() => {
+    expect send("office", "ENROLL 0711000000 Achieng") == "OK"
+    for i in 0..3 { log_in("desk-{i}", "coordinator") }
+    replies = simulate(only: [], () => {
+      tasks.map_index(3, i => send("desk-{i}", "TRACK 0711000000 W{i + 1} SOAP"))
+    })
+
+    expect replies[0] == "OK"
+    expect send("office", "ROSTER") == "+254711000000 supplies=SOAP:2027-W01 name=Achieng\nEND"
+  })
+}
+
 test "a correction's exact time survives a restart, so an older one still can't undo it" {
   with_server(() => {
     enroll_achieng()

@@ -13,7 +13,8 @@ pub type Rejection =
   | bad_cover  // The weeks of cover aren't from 1 to 52.
   | bad_time   // It isn't an RFC 3339 time, or it's in the future.
   | unknown_worker
-  | unknown_supply  // The supply has never been tracked for this worker.
+  | unknown_supply   // The supply has never been tracked for this worker.
+  | already_tracked  // One of the supplies is tracked from an earlier week.
   | no_report
   | not_flagged
   | full  // The roster has no more room.

@@ -193,3 +193,15 @@ test "a card that's corrected back and forth agrees with the model" (steps: List
     :called(week) => Step.called(:achieng, :soap, :week(53 + week))
   }))
 }
+
+// These are about one worker's first weeks, which only move later once a supply has been stopped.
+type RosterStep = track(Few, Goods, Goods) | stop(Goods) | report(Few, Goods, Counts)
+
+test "supplies that are often stopped and tracked agree with the model" (steps: List<RosterStep>) {
+  compare(steps.map(step => match step {
+    :track(week, first, second) => Step.track(:achieng, :week(50 + week), first, [second])
+    :stop(goods) => Step.stop(:achieng, goods, [])
+    :report(week, goods, counts) =>
+      Step.report(:achieng, :by_hand, :week(50 + week), (goods, counts), [])
+  }))
+}

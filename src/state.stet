@@ -96,6 +96,10 @@ pub fn State.track(edit self, phone: Phone, supply: Supply, first_week: Week) {
   @cards.put((phone, supply), Card { first_week, is_tracked: true })
 }
 
+pub fn State.is_tracked_before(self, phone: Phone, supply: Supply, week: Week) -> Bool {
+  @cards.get((phone, supply)) is some(card) and card.is_tracked and card.first_week < week
+}
+
 pub spec fn State.is_due(self, key: ReportKey) -> Bool {
   (phone, supply, week) = key
   @cards.row((phone, supply)) is some(card) and card.is_tracked and card.first_week <= week
