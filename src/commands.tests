@@ -66,6 +66,23 @@ test "a rejected change to the roster is told why" {
   expect here.ask("STOP 0711000000 GLOVES") == "ERR unknown_supply"
 }
 
+test "a Kenyan number that can't exist isn't enrolled" {
+  var here = Village {}
+  for phone in ["+2540712345678", "+25471234567", "+2547123456789", "+254071234567", "0012345678"] {
+    expect here.ask("ENROLL {phone} Achieng") == "ERR bad_phone"
+  }
+
+  for phone in ["0712345678", "0112345678", "+25671234567"] {
+    expect here.ask("ENROLL {phone} Achieng") == "OK"
+  }
+
+  expect here.ask("ROSTER") == """
+    +254112345678 supplies= name=Achieng
+    +254712345678 supplies= name=Achieng
+    +25671234567 supplies= name=Achieng
+    """
+}
+
 test "a full roster can still be edited" {
   var here = Village {}
   for n in 0..5_000 { expect here.ask("ENROLL 07{n.zero_pad(8)} Worker") == "OK" }

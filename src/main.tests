@@ -8,14 +8,14 @@ import ./sessions { Step }
 with scenarios
 
 // Starts the server, with a coordinator on the connection "office" and the gateway on "gateway".
-fn with_server(scenario: fn()) {
+fn with_server(files: [(Str, [u8])] = [], scenario: fn()) {
   settings = [
     "--listen",
     "127.0.0.1:8090",
     "GATEWAY_TOKENS=sms:gateway-token-for-tests",
     "COORDINATOR_TOKENS=amina:coordinator-token-for-tests",
   ]
-  scenarios.run(main, settings: settings, () => {
+  scenarios.run(main, settings: settings, files: files, () => {
     log_in("office", "coordinator")
     log_in("gateway", "gateway")
     scenario()
@@ -217,6 +217,32 @@ test "reports, corrections and calls survive a power failure" {
     log_in("later", "coordinator")
     expect balances("later", "SOAP") == ["2027-W01 balance=unchecked", "2027-W02 balance=short:2"]
     expect send("later", "CALLS") == "END"
+  })
+}
+
+// A build that enrolled any number wrote these. They have one worker, +2540712345678, and a report.
+const old_files: [(Str, [u8])] = embed "../test/old_store/"
+
+test "a worker who was saved under a number that can't exist keeps everything" {
+  with_server(old_files, () => {
+    phone = "+2540712345678"
+    expect send("office", "HISTORY {phone} SOAP") == """
+      {phone} SOAP 2026-W52 opening=unknown received=20 used=14 remaining=6 days_out=0 balance=unchecked oddity=none call=not_needed name=Old
+      END
+      """
+    expect send("office", "ENROLL {phone} Wrong number") == "OK"
+    expect send("office", "STOP {phone} SOAP") == "OK"
+    expect send("office", "TRACK {phone} W1 NETS") == "OK"
+    expect send("office", "ENTER {phone} W1 NETS 9 0 9 0").contains("NETS saved")
+    expect send("gateway", "SMS {phone} 2027-03-01T08:00:00Z W2 NETS 0 1 5 0").contains("3 short")
+    expect send("office", "CALLS").starts_with("{phone} NETS 2027-W02 ")
+    expect send("office", "CALLED {phone} NETS W2").starts_with("OK")
+
+    power_loss()
+    restart()
+    expect send("office", "ROSTER") == "{phone} supplies=NETS:2027-W01 name=Wrong number\nEND"
+    expect send("office", "MISSING") == "{phone} NETS 2027-W03..2027-W08 name=Wrong number\nEND"
+    expect send("office", "RESUPPLY").starts_with("{phone} NETS send=0 ")
   })
 }
 

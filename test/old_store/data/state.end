@@ -1,0 +1,2 @@
+
+1637588985 1914 7 2 1675
