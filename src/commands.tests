@@ -83,6 +83,20 @@ test "a Kenyan number that can't exist isn't enrolled" {
     """
 }
 
+test "a new Kenyan number needs nine digits that don't begin with 0, and others need 8 to 15" {
+  prefix = each("+254", "254", "0", "+253", "+255", "+154")
+  first = each(0..=9)
+  size = each(1..=13)
+  is_right = match prefix {
+    "+254" | "254" | "0" => size == 9 and first != 0
+    else => 8 <= 3 + size <= 15
+  }
+
+  var here = Village {}
+  reply = here.ask("ENROLL {prefix}{first}{"025402540254".first_bytes(size - 1)} Achieng")
+  expect reply == if is_right { "OK" } else { "ERR bad_phone" }
+}
+
 test "a full roster can still be edited" {
   var here = Village {}
   for n in 0..5_000 { expect here.ask("ENROLL 07{n.zero_pad(8)} Worker") == "OK" }
