@@ -12,7 +12,6 @@ SPEC.md is a short brief, so these were decided here. The owner may want them ot
 - **May the gateway see a worker's figures?** It does, since a reply quotes them to their sender. So whoever has the gateway's token can learn a worker's figures by texting as that worker, though not their name or the lists.
 - **Should a short token be refused?** It only gets a warning in the log. Through a tunnel, guesses aren't slowed, and thousands a second are possible.
 - **Should a reply have a longest size?** It has none, and tells of each supply in the text. An enrolled worker's 4 KB of made-up supplies gets some 90 SMS parts back.
-- **Should a mistyped number be refused, or removable?** Any 8 to 15 digits after a plus are enrolled for good, even +2540712345678, which no text will come from.
 
 ## Rules that must always hold
 1. If opening stock plus receipts minus use isn't the closing stock, the report is flagged with the exact difference. One that adds up is never said to be off.
@@ -24,6 +23,7 @@ SPEC.md is a short brief, so these were decided here. The owner may want them ot
 7. Only the gateway and the coordinators can send figures, and only coordinators can read the lists.
 8. The reply to a text tells only of its sender's own supplies and reports.
 9. While a supply stays tracked, no TRACK takes one of its weeks off MISSING or shuts out a report that would have been saved.
+10. Data that was saved before still opens, with every worker and report in it.
 
 ## Other rules
 - A mistake in a text's form refuses all of it. Otherwise each supply in it is saved or refused by itself.
@@ -38,7 +38,7 @@ SPEC.md is a short brief, so these were decided here. The owner may want them ot
 - A stopped supply is left out of RESUPPLY and MISSING, but its flagged reports stay in CALLS.
 - For demand, a week with any use had stock on at least one day, and a week with nothing used and nothing left had stock on none, whatever its days without stock say.
 - A week that only partly fits in the 28 days counts in proportion. That share, the weekly demand and the resupply are rounded up.
-- A worker is their phone number. 0712345678, 254712345678 and +254712345678 are the same worker, and a new number starts a new history.
+- A worker is their phone number. 0712345678, 254712345678 and +254712345678 are the same worker, and a new number starts a new history. A worker can't be removed.
 - A count is at most 1,000,000, and cover is 1 to 52 weeks. There's room for 5,000 workers, with 100 supplies each, including stopped ones.
 - A name has up to 100 bytes. A supply has up to 20 letters, digits and hyphens, and begins with a letter.
 - Each worker's lines in a list are from one moment, but texts may arrive between one worker's and the next's.

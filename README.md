@@ -71,6 +71,8 @@ A request is one line, of up to 4,096 bytes. The first is `LOGIN gateway token` 
 | `HISTORY phone supply` | Lists all of a worker's reports of one supply |
 | `ROSTER` | Lists the workers and their supplies |
 
+A new worker's number gets `ERR bad_phone` if it begins with +254 and that isn't followed by exactly nine digits, the first of them not 0. Any other country's has 8 to 15 digits after the plus. Every command works for a worker who's already saved, whatever their number.
+
 If any supply in a `TRACK` is already tracked from an earlier week, the whole line gets `ERR already_tracked`. The same week is `OK`, so a repeat is safe, and an earlier one moves the first week back. To move a first week later on purpose, `STOP` the supply and then `TRACK` it.
 
 In `RESUPPLY`, `on_hand` is from the latest report, whose week is `as_of`, and `calls` counts that supply's open calls. `send=unknown` means that no day with stock has been reported, so someone has to choose a first delivery.
@@ -92,6 +94,7 @@ A report is flagged if its `balance` is `short:N`, `over:N` or `short_at_least:N
 - Once it's been read and accepted, an `ENROLL`, `TRACK`, `STOP` or `CALLED` changes the worker, the supplies or the call that it names, and nothing else.
 - While a supply stays tracked, a week that was due stays due. So no `TRACK` takes one of its weeks off `MISSING`, or shuts out a report that would have been saved.
 - A `TRACK` that's been read gets `ERR already_tracked` exactly when one of its supplies is tracked from an earlier week.
+- No command adds a worker whose number fails the check of Kenyan numbers. An `ENROLL` that's been read gets `ERR bad_phone` exactly when it would add one, and a saved worker can always be renamed. Which numbers that check passes is only tested.
 - The other reasons for rejecting these commands are only tested.
 
 **Each worker's part of a list**
@@ -115,7 +118,7 @@ The store also tests every write against the rules about removing, replacing and
 - The wording of replies and lists, including the numbers in them.
 - Passing a list's weeks from the command to the proved code, and sending every worker's lines, once each and in order.
 - `ROSTER`, `HISTORY`, the `calls` count in `RESUPPLY`, and the limits on sizes and silence.
-- That a rejected command changes nothing, and that a confirmed report survives a crash or a power failure.
+- That a rejected command changes nothing, that a confirmed report survives a crash or a power failure, and that an earlier build's data opens (test/old_store).
 
 src/sessions.tests generates sessions of every command, for three workers and three supplies over more than a year, and compares each whole reply with the plain model in src/model.tests. src/main.tests plays such sessions against the real server between simulated power failures, and tests races and a failing disk. test/full_roster.py runs the built server with 5,000 workers.
 

@@ -72,6 +72,22 @@ pub fn run(edit state: State, command: Command) -> Text {
     }
   }
 
+  // **New workers.** No command adds one whose number can't exist.
+  claim every phone: Phone {
+    if (old state).workers.row(phone) is none and state.workers.row(phone) is not none {
+      names.can_exist(phone)
+    }
+  }
+
+  // A saved worker can always be renamed, and a number that can exist never gets bad_phone.
+  claim if command is :enroll(phone, _) {
+    if (old state).workers.row(phone) is none {
+      (fails :bad_phone) == not names.can_exist(phone)
+    } else {
+      succeeds
+    }
+  }
+
   // **The coordinator's commands** change what they name, and no other worker, card or call.
   claim if succeeds {
     match command {

@@ -101,6 +101,7 @@ test "a full roster can still be edited" {
   var here = Village {}
   for n in 0..5_000 { expect here.ask("ENROLL 07{n.zero_pad(8)} Worker") == "OK" }
   expect here.ask("ENROLL 0799999999 Worker") == "ERR full"
+  expect here.ask("ENROLL +2540799999999 Worker") == "ERR bad_phone"
   expect here.ask("ENROLL 0700000000 Renamed") == "OK"
 
   for n in 0..100 { expect here.ask("TRACK 0700000000 W1 S{n}") == "OK" }

@@ -3,10 +3,10 @@
 import time
 
 // The first number begins the second, and so does the first supply, so that a lookup by prefix
-// would mix them up.
+// would mix them up. Those two aren't Kenyan, since Kenyan numbers all have the same length.
 pub table Person | phone: Str {
-  achieng        | "+25471100000"
-  baraka         | "+254711000000"
+  achieng        | "+25171100000"
+  baraka         | "+251711000000"
   chebet         | "+254722000000"
 }
 

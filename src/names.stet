@@ -30,6 +30,13 @@ pub fn parse_phone(word: Str) -> Phone? {
   Phone.of(word)
 }
 
+// A Kenyan number has nine digits after +254, and the first isn't 0. This isn't a rule of Phone,
+// since saved data may have workers whose numbers break it.
+pub fn can_exist(phone: Phone) -> Bool {
+  digits = phone.strip_prefix("+254") else return true
+  digits.size == 9 and not digits.starts_with("0")
+}
+
 test "every spelling of a Kenyan number names the same worker" {
   expect parse_phone(each("0712345678", "254712345678", "+254712345678")) == "+254712345678"
 }

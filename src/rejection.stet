@@ -6,7 +6,7 @@ pub type Rejection =
   | unknown_command
   | forbidden      // The command is for the other role.
   | bad_arguments  // The command has too many or too few arguments.
-  | bad_phone
+  | bad_phone      // It isn't a number, or it's a new worker's and can't exist.
   | bad_name
   | bad_supply
   | bad_week

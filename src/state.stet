@@ -79,7 +79,11 @@ pub spec fn State.differs_only_in_cards(self, other: State) -> Bool {
 
 // Adds a worker, or renames one.
 pub fn State.enroll(edit self, phone: Phone, name: WorkerName) {
-  if @workers.size() >= max_workers and not @workers.has(phone) { fail Rejection.full }
+  if not @workers.has(phone) {
+    if not names.can_exist(phone) { fail Rejection.bad_phone }
+    if @workers.size() >= max_workers { fail Rejection.full }
+  }
+
   @workers.put(phone, Worker { name })
 }
 
