@@ -1,4 +1,5 @@
 // These tests run the real main on a simulated network, disk and clock.
+import json
 import tasks
 import server/scenarios {
   checkpoint, move_clock, power_loss, send_sigterm, set_disk_fault, start, write_bytes,
@@ -7,14 +8,15 @@ import ./sessions { Step }
 
 with scenarios
 
+const settings: [Str] = [
+  "--listen",
+  "127.0.0.1:8090",
+  "GATEWAY_TOKENS=sms:gateway-token-for-tests",
+  "COORDINATOR_TOKENS=amina:coordinator-token-for-tests",
+]
+
 // Starts the server, with a coordinator on the connection "office" and the gateway on "gateway".
 fn with_server(files: [(Str, [u8])] = [], scenario: fn()) {
-  settings = [
-    "--listen",
-    "127.0.0.1:8090",
-    "GATEWAY_TOKENS=sms:gateway-token-for-tests",
-    "COORDINATOR_TOKENS=amina:coordinator-token-for-tests",
-  ]
   scenarios.run(main, settings: settings, files: files, () => {
     log_in("office", "coordinator")
     log_in("gateway", "gateway")
@@ -115,6 +117,46 @@ test "the server won't start if both roles have the same token" {
     since = checkpoint()
     start(["GATEWAY_TOKENS=sms:coordinator-token-for-tests"])
     expect since.exit_codes() == [2]
+  })
+}
+
+type TokenForm = pairs | json | spaced_json | escaped_json
+
+// Writes names and their tokens as the value of a variable.
+fn TokenForm.write(self, owners: [(Text, Text)]) -> Text {
+  members = owners.map(((name, token)) => "{json.quote(token)}:{json.quote(name)}")
+  match self {
+    :pairs => owners.map(((name, token)) => "{name}:{token}").join(",")
+    :json => "\{{members.join(",")}}"
+    :spaced_json => "\n \{ {members.join(", ")} } "
+    :escaped_json => "\{{members.join(",").replace("#", `\u0023`)}}"
+  }
+}
+
+test "the server runs exactly when every token has 16 bytes or more, however they're written" {
+  role = each("gateway", "coordinator")
+  form = each(TokenForm.all)
+  size = each(17, 16, 15, 4, 1, 0)
+  begins = each("#", "#:", "éé").repeat(size).first_bytes(size)
+  token = "{begins}{"#".repeat(size - begins.size)}"
+
+  var owners: List<(Text, Text)> = [("a", "first-good-token"), ("b", "other-good-token")]
+  owners.insert(each(0..=2), ("a-name-of-over-16-bytes", token))
+
+  variable = "{role.upper_ascii()}_TOKENS"
+  scenarios.run(main, autostart: false, settings: settings, () => {
+    since = checkpoint()
+    start(["{variable}={form.write(owners)}"])
+    expect scenarios.program_is_running() == (size >= 16)
+    log = since.log_lines().join("\n")
+    expect not ["#", "é", "good-token", "token-for-tests"].any(part => log.contains(part))
+
+    if size >= 16 {
+      expect send("desk", "LOGIN {role} {token}") == "OK"
+    } else {
+      expect since.exit_codes() == [2] and since.output() == ""
+      expect log.contains(variable) and log.contains("at least 16 bytes")
+    }
   })
 }
 
