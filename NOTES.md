@@ -10,7 +10,6 @@ SPEC.md is a short brief, so these were decided here. The owner may want them ot
 - **What opens a week when the week before has no report?** Nothing is guessed. The report is kept as unchecked, and is checked when the earlier one arrives. So a worker's first report stays unchecked.
 - **Whose clock orders a worker's correction against a coordinator's?** A text goes by the gateway's clock, and an ENTER by the server's. An ENTER always replaces what has already arrived. But for a text that arrives after it, rule 4 only holds by those times: a fast gateway's delayed FIX can undo the ENTER, and a slow gateway's new FIX is refused, for as long as the clocks differ by. An ENTER that's sent again after `ERR retry` counts as new, and replaces any correction made in between. Closing those would take synchronized clocks, and a time in each ENTER.
 - **May the gateway see a worker's figures?** It does, since a reply quotes them to their sender. So whoever has the gateway's token can learn a worker's figures by texting as that worker, though not their name or the lists.
-- **Should a short token be refused?** It only gets a warning in the log. Through a tunnel, guesses aren't slowed, and thousands a second are possible.
 - **Should a reply have a longest size?** It has none, and tells of each supply in the text. An enrolled worker's 4 KB of made-up supplies gets some 90 SMS parts back.
 
 ## Rules that must always hold
@@ -24,6 +23,7 @@ SPEC.md is a short brief, so these were decided here. The owner may want them ot
 8. The reply to a text tells only of its sender's own supplies and reports.
 9. While a supply stays tracked, no TRACK takes one of its weeks off MISSING or shuts out a report that would have been saved.
 10. Data that was saved before still opens, with every worker and report in it.
+11. The server never runs with a token under 16 bytes.
 
 ## Other rules
 - A mistake in a text's form refuses all of it. Otherwise each supply in it is saved or refused by itself.

@@ -9,7 +9,7 @@ A TCP line server for community health workers' weekly stock reports. An SMS gat
     export COORDINATOR_TOKENS=amina:change-this-coordinator-token
     tmp/main --listen 127.0.0.1:7400 --data data
 
-Each variable holds `name:token` pairs, separated by commas. Use 16 random bytes or more for a real token, since guesses from a local or private address, such as a tunnel's, aren't slowed down. The connection isn't encrypted, so put a tunnel in front of it for callers on another machine.
+Each variable holds `name:token` pairs, separated by commas. If any token is under 16 bytes, the server exits with code 2, before it listens or touches the data folder. Make a real token random, since guesses from a local or private address, such as a tunnel's, aren't slowed down. The connection isn't encrypted, so put a tunnel in front of it for callers on another machine.
 
 After the first start, set `DATA_THERE=1`, or a wrong `--data` path starts an empty store. Nothing backs that folder up.
 
@@ -115,6 +115,7 @@ The store also tests every write against the rules about removing, replacing and
 
 ## What's only tested
 - Reading the words of a text, a login or a command, the calendar of weeks, and reading the clock and the tokens.
+- That the server won't start with a token under 16 bytes.
 - The wording of replies and lists, including the numbers in them.
 - Passing a list's weeks from the command to the proved code, and sending every worker's lines, once each and in order.
 - `ROSTER`, `HISTORY`, the `calls` count in `RESUPPLY`, and the limits on sizes and silence.
