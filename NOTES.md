@@ -1,22 +1,13 @@
 # Notes
 
 ## Open questions
-SPEC.md is a short brief, so these were decided here. The owner may want them otherwise.
-
-- **Is the day that stock ran out a day with empty shelves?** Here any use takes at least one whole day with stock, even in a week that's reported as seven days without. So a worker who uses 70 a week, hands out her last bar on Monday morning and texts `0 1 0 7`, drops to 67.8, and each such week lowers it more. The report is flagged for a call. Read strictly, that breaks rule 2. But leaving such weeks out would hide the demand of a worker whose every delivery goes in a morning, and counting their use with no days would inflate it without limit.
-- **What does the real gateway send?** No format was given. This server takes the sender's number, the time that the text was sent, and the text. It needs that time to put corrections in order. If the gateway passes on a text's line breaks, the sender can file reports as any worker, and the server can't tell.
-- **Should a flagged report count toward demand?** It does, since leaving it out could starve a worker whose stock was lost or stolen. A suggestion that rests on one is marked until the call is made.
-- **How much history, and how much cover?** Demand comes from the latest 28 days that had stock, and a resupply covers four weeks unless the coordinator asks for another number.
-- **What opens a week when the week before has no report?** Nothing is guessed. The report is kept as unchecked, and is checked when the earlier one arrives. So a worker's first report stays unchecked.
-- **Whose clock orders a worker's correction against a coordinator's?** A text goes by the gateway's clock, and an ENTER by the server's. An ENTER always replaces what has already arrived. But for a text that arrives after it, rule 4 only holds by those times: a fast gateway's delayed FIX can undo the ENTER, and a slow gateway's new FIX is refused, for as long as the clocks differ by. An ENTER that's sent again after `ERR retry` counts as new, and replaces any correction made in between. Closing those would take synchronized clocks, and a time in each ENTER.
-- **May the gateway see a worker's figures?** It does, since a reply quotes them to their sender. So whoever has the gateway's token can learn a worker's figures by texting as that worker, though not their name or the lists.
-- **Should a reply have a longest size?** It has none, and tells of each supply in the text. An enrolled worker's 4 KB of made-up supplies gets some 90 SMS parts back.
+None.
 
 ## Rules that must always hold
 1. If opening stock plus receipts minus use isn't the closing stock, the report is flagged with the exact difference. One that adds up is never said to be off.
-2. Days with empty shelves never lower estimated demand.
+2. Days with empty shelves never lower estimated demand. A day on which anything was handed out isn't one of them. So a week with seven days out and some use counts as one day with stock, and is flagged.
 3. A correction replaces its original, touches no other report, and rechecks the following week.
-4. A text that arrives twice or late never undoes a newer correction.
+4. A text that arrives twice or late never undoes a newer correction. Between a text and an ENTER, that takes clocks that agree.
 5. A report that was confirmed to its sender is never lost.
 6. A suggested resupply brings a worker up to the stock that they need, and no further.
 7. Only the gateway and the coordinators can send figures, and only coordinators can read the lists.
@@ -36,7 +27,7 @@ SPEC.md is a short brief, so these were decided here. The owner may want them ot
 - A report can be corrected but never withdrawn, even one that was filed under the wrong week.
 - A new report is refused for a supply that isn't tracked, or a week before its first. An existing one can always be corrected.
 - A stopped supply is left out of RESUPPLY and MISSING, but its flagged reports stay in CALLS.
-- For demand, a week with any use had stock on at least one day, and a week with nothing used and nothing left had stock on none, whatever its days without stock say.
+- For demand, a week with nothing used and nothing left had no day with stock, whatever its days without stock say.
 - A week that only partly fits in the 28 days counts in proportion. That share, the weekly demand and the resupply are rounded up.
 - A worker is their phone number. 0712345678, 254712345678 and +254712345678 are the same worker, and a new number starts a new history. A worker can't be removed.
 - A count is at most 1,000,000, and cover is 1 to 52 weeks. There's room for 5,000 workers, with 100 supplies each, including stopped ones.

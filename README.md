@@ -52,9 +52,11 @@ That's the week, and then each supply with the amounts **received**, **used** an
 Weeks are ISO weeks, Monday to Sunday, in Kenya's time. A week can be reported from its Sunday on. `W52` is the nearest week with that number, and `2026-W52` names any.
 
 ## The protocol
-A request is one line, of up to 4,096 bytes. The first is `LOGIN gateway token` or `LOGIN coordinator token`. A request that's rejected gets `ERR word` (src/rejection.stet has the words) and changes nothing. The exception is `ERR retry`: after that, or after no reply, a write may or may not have been saved, so send it again. Read `HISTORY` before you repeat an `ENTER`, since it would replace a correction made in between.
+A request is one line, of up to 4,096 bytes. The first is `LOGIN gateway token` or `LOGIN coordinator token`. A request that's rejected gets `ERR word` (src/rejection.stet has the words) and changes nothing. The exception is `ERR retry`: after that, or after no reply, a write may or may not have been saved, so send it again. A repeated `ENTER` counts as new and would replace a correction made in between, so read `HISTORY` first.
 
-**The gateway** has one command, `SMS phone time text`, where `time` is when the worker sent the text, in RFC 3339. The answer is `REPLY` and the text to send back. It's safe to deliver a text again, with the same time. The gateway must replace any line breaks in a text with spaces, or a sender could write commands of their own.
+**The gateway** has one command, `SMS phone time text`, where `time` is when the worker sent the text, in RFC 3339. The answer is `REPLY` and the text to send back. It's safe to deliver a text again, with the same time. The gateway must replace any line breaks in a text with spaces, or a sender could write commands of their own. A reply quotes the worker's figures, so whoever has the gateway's token can learn them, though not a name or a list. It tells of every supply in the text and has no longest size, since cutting it could hide a difference.
+
+**The gateway's and the server's clocks need to agree.** A text goes by the gateway's clock, and an `ENTER` by the server's. For as long after an `ENTER` as they differ by, a fast gateway's delayed `FIX` can undo it, and a slow gateway's new `FIX` is refused.
 
 **A coordinator** has the rest. A list has a line for each entry, and then `END`.
 
@@ -75,9 +77,9 @@ A new worker's number gets `ERR bad_phone` if it begins with +254 and that isn't
 
 If any supply in a `TRACK` is already tracked from an earlier week, the whole line gets `ERR already_tracked`. The same week is `OK`, so a repeat is safe, and an earlier one moves the first week back. To move a first week later on purpose, `STOP` the supply and then `TRACK` it.
 
-In `RESUPPLY`, `on_hand` is from the latest report, whose week is `as_of`, and `calls` counts that supply's open calls. `send=unknown` means that no day with stock has been reported, so someone has to choose a first delivery.
+In `RESUPPLY`, demand is from the latest 28 days with stock, and flagged reports count toward it. `on_hand` is from the latest report, whose week is `as_of`, and `calls` counts that supply's open calls. `send=unknown` means that no day with stock has been reported, so someone has to choose a first delivery.
 
-A report is flagged if its `balance` is `short:N`, `over:N` or `short_at_least:N`. The last is for one with no week before, which couldn't add up even from an empty shelf. It's also flagged if its days without stock contradict its counts, which shows as an `oddity`: `used_without_stock`, `never_had_stock` or `never_ran_out`.
+A report is flagged if its `balance` is `short:N`, `over:N` or `short_at_least:N`. The last is for one with no week before, which couldn't add up even from an empty shelf. Any other with no week before stays `unchecked` until that week is reported. A report is also flagged if its days without stock contradict its counts, which shows as an `oddity`: `used_without_stock`, `never_had_stock` or `never_ran_out`.
 
 ## What's proved
 **Checks**
@@ -121,7 +123,7 @@ The store also tests every write against the rules about removing, replacing and
 - `ROSTER`, `HISTORY`, the `calls` count in `RESUPPLY`, and the limits on sizes and silence.
 - That a rejected command changes nothing, that a confirmed report survives a crash or a power failure, and that an earlier build's data opens (test/old_store).
 
-src/sessions.tests generates sessions of every command, for three workers and three supplies over more than a year, and compares each whole reply with the plain model in src/model.tests. src/main.tests plays such sessions against the real server between simulated power failures, and tests races and a failing disk. test/full_roster.py runs the built server with 5,000 workers.
+src/sessions.tests generates sessions of every command, for three workers and three supplies over more than a year, and compares each whole reply with the plain model in src/model.tests. src/main.tests plays such sessions against the real server between simulated power failures, and tests races and a failing disk. test/full_roster.py runs the built server with 5,000 workers, and test/short_token.py starts it with tokens that are too short.
 
 ## The code
 In src/, **figures** has the checks, **demand** the estimate, **gaps** the missing weeks, and **state** the stored tables and corrections. **texts** and **replies** are what workers write and read. **protocol** parses a line, and **commands** carries out a write. **findings** works out what the lists say, and **listings** words them. **talk** runs a connection, and **privacy** is only a proof.

@@ -146,7 +146,7 @@ test "three years of empty shelves leave a resupply as it was" {
   }
 }
 
-// NOTES.md asks the owner about this.
+// This lowers demand, and rule 2 in NOTES.md allows that, since the shelf wasn't empty all week.
 test "use in a week with seven days out counts as a day with stock, and needs a call" {
   var here = with_achieng()
   for week in 1..=4 { _ = here.text("W{week} SOAP 70 70 1 0") }
