@@ -9,12 +9,15 @@ None.
 3. A correction replaces its original, touches no other report, and rechecks the following week.
 4. A text that arrives twice or late never undoes a newer correction. Between a text and an ENTER, that takes clocks that agree.
 5. A report that was confirmed to its sender is never lost.
-6. A suggested resupply brings a worker up to the stock that they need, and no further.
-7. Only the gateway and the coordinators can send figures, and only coordinators can read the lists.
+6. A suggested resupply brings a worker's expected stock, with what's on its way, up to the stock that they need, and no further.
+7. Only the gateway and the coordinators can send figures. Only coordinators can read the lists, or record or write off a delivery.
 8. The reply to a text tells only of its sender's own supplies and reports.
 9. While a supply stays tracked, no TRACK takes one of its weeks off MISSING or shuts out a report that would have been saved.
 10. Data that was saved before still opens, with every worker and report in it.
 11. The server never runs with a token under 16 bytes.
+12. Nothing is counted twice. A unit received fills at most one delivery, and no delivery's arrived plus written off exceeds its amount.
+13. A confirmed delivery or write-off is never lost, and a SENT that arrives again, however late, changes nothing.
+14. A resupply never counts as stock an amount that's short, unconfirmed or written off.
 
 ## Other rules
 - A mistake in a text's form refuses all of it. Otherwise each supply in it is saved or refused by itself.
@@ -26,9 +29,13 @@ None.
 - CALLED is about a report as it stands when the line arrives, even if it changed during the call. Its reply has those figures.
 - A report can be corrected but never withdrawn, even one that was filed under the wrong week.
 - A new report is refused for a supply that isn't tracked, or a week before its first. An existing one can always be corrected.
-- A stopped supply is left out of RESUPPLY and MISSING, but its flagged reports stay in CALLS.
+- A stopped supply is left out of RESUPPLY and MISSING, but its flagged reports stay in CALLS, and its deliveries in DELIVERIES.
 - For demand, a week with nothing used and nothing left had no day with stock, whatever its days without stock say.
 - A week that only partly fits in the 28 days counts in proportion. That share, the weekly demand and the resupply are rounded up.
+- A SENT is saved whole or not at all. Its form is checked first, then its worker and supplies, and then its ref. So a reused ref with an unknown supply gets `ERR unknown_supply`.
+- A delivery can't be changed or withdrawn, and its ref stays used after it's written off.
+- A word in a WRITEOFF that can't be a ref or a supply gets `ERR bad_ref` or `ERR bad_supply`. A supply that the worker has never had gets `ERR no_delivery`.
+- If a correction takes back some of what had arrived, that much is outstanding again, even after a WRITEOFF. Another WRITEOFF adds it to the first.
 - A worker is their phone number. 0712345678, 254712345678 and +254712345678 are the same worker, and a new number starts a new history. A worker can't be removed.
 - A count is at most 1,000,000, and cover is 1 to 52 weeks. There's room for 5,000 workers, with 100 supplies each, including stopped ones.
 - A name has up to 100 bytes. A supply has up to 20 letters, digits and hyphens, and begins with a letter.
