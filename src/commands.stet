@@ -98,6 +98,7 @@ pub fn run(edit state: State, command: Command) -> Text {
       :stop(phone, supplies) =>
         state.differs_only_in_cards(old state) and has_stopped(state, old state, phone, supplies)
       :called(phone, supply, week) => has_called(state, old state, (phone, supply, week))
+      :sent(..) => state.has_same_roster(old state)
     }
   }
 
@@ -118,6 +119,10 @@ pub fn run(edit state: State, command: Command) -> Text {
     // The reply has the figures, since the worker may have changed them during the call.
     :called(phone, supply, week) =>
       "OK {listings.report_entry(supply, state.record_call(phone, supply, week))}"
+    :sent(phone, waybill) => {
+      state.record_waybill(phone, waybill)
+      "OK"
+    }
   }
 }
 

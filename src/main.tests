@@ -174,6 +174,7 @@ test "neither role can send the other's commands" {
       "RESUPPLY",
       "CALLS",
       "HISTORY 0712345678 SOAP",
+      "SENT 0712345678 A1 W1 W1 SOAP 1",
     ] {
       expect send("gateway", line) == "ERR forbidden"
     }

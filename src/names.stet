@@ -1,9 +1,10 @@
-// How workers and supplies are named. Each phone number and supply has one spelling, so that it can
-// be a key.
+// How workers, supplies and waybills are named. Each phone number, supply and ref has one spelling,
+// so that it can be a key.
 
 pub type Phone = Text where is_phone(it)
 pub type WorkerName = Text where is_worker_name(it)
 pub type Supply = Text where is_supply(it)
+pub type Ref = Text where is_ref(it)
 
 fn is_phone(text: Str) -> Bool {
   digits = text.strip_prefix("+") else return false
@@ -21,7 +22,13 @@ fn is_supply(text: Str) -> Bool {
     and text.bytes.all(c => c is 'A'..='Z' | '0'..='9' | '-')
 }
 
+fn is_ref(text: Str) -> Bool {
+  1 <= text.size <= 20 and text.bytes.all(c => c is 'A'..='Z' | '0'..='9' | '-')
+}
+
 pub fn parse_supply(word: Str) -> Supply? { Supply.of(word.upper_ascii()) }
+
+pub fn parse_ref(word: Str) -> Ref? { Ref.of(word.upper_ascii()) }
 
 // Reads an international number, or a Kenyan one in the forms 0712345678 and 254712345678.
 pub fn parse_phone(word: Str) -> Phone? {

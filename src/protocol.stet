@@ -1,9 +1,10 @@
 // Parses a line into a request. README.md lists the commands.
 import time
 import ./access { Role }
+import ./deliveries { Amount, Trip, Waybill }
 import ./demand { CoverWeeks }
 import ./listings { Listing }
-import ./names { Phone, Supply, WorkerName }
+import ./names { Phone, Ref, Supply, WorkerName }
 import ./rejection { Rejection }
 import ./texts { Sent }
 import ./weeks { Week }
@@ -22,6 +23,7 @@ pub type Command =
   | track(phone: Phone, first_week: Week, supplies: List<Supply>)
   | stop(phone: Phone, supplies: List<Supply>)
   | called(phone: Phone, supply: Supply, week: Week)
+  | sent(phone: Phone, waybill: Waybill)
 
 // Reads a connection's first line, and returns the role that it asks for and its token.
 pub fn parse_login(line: Str) -> (Role, Text) {
@@ -42,6 +44,7 @@ table Verb | role: Role {
   history  | :coordinator
   resupply | :coordinator
   missing  | :coordinator
+  sent     | :coordinator
 }
 
 // This is the only source of requests, so no command can skip the check of its role.
@@ -91,6 +94,13 @@ pub fn parse(line: Str, role: Role, now: Moment) -> Request {
     (:stop, [phone, _, ..]) => :command(:stop(parse_phone(phone), words[2..].map(parse_supply)))
     (:called, [phone, supply, week]) =>
       :command(:called(parse_phone(phone), parse_supply(supply), parse_week(week, now)))
+    (:sent, [phone, ref, left, due, _, _, ..]) if words[5..].size % 2 == 0 => :command(
+      :sent(parse_phone(phone), Waybill {
+        ref: parse_ref(ref),
+        trip: parse_trip(left, due, now),
+        amounts: parse_amounts(words[5..]),
+      })
+    )
     (:roster, []) => :list(:roster)
     (:resupply, []) => :list(:resupply(usual_cover_weeks))
     (:resupply, [cover]) => :list(:resupply(parse_cover(cover)))
@@ -112,6 +122,31 @@ fn parse_supply(word: Str) -> Supply { names.parse_supply(word) else fail Reject
 
 fn parse_week(word: Str, now: Moment) -> Week {
   weeks.parse(word, now) else fail Rejection.bad_week
+}
+
+fn parse_ref(word: Str) -> Ref { names.parse_ref(word) else fail Rejection.bad_ref }
+
+fn parse_trip(left_word: Str, due_word: Str, now: Moment) -> Trip {
+  left = parse_week(left_word, now)
+  due = parse_week(due_word, now)
+  if left > weeks.containing(now) or not deliveries.is_trip(left, due) { fail Rejection.bad_week }
+  Trip { left, due }
+}
+
+// The words are pairs of a supply and its amount.
+fn parse_amounts(words: [Str]) -> Map<Supply, Amount> {
+  var amounts = Map<Supply, Amount>()
+  for pair in words.chunks(2) {
+    supply = parse_supply(pair[0])
+    if amounts.has(supply) { fail Rejection.bad_arguments }
+    amounts[supply] = parse_amount(pair[1])
+  }
+
+  amounts
+}
+
+fn parse_amount(word: Str) -> Amount {
+  Amount.of(word.parse_digits(10) else fail Rejection.bad_amount) else fail Rejection.bad_amount
 }
 
 fn parse_time(word: Str, now: Moment) -> Moment {

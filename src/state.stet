@@ -1,8 +1,9 @@
 // The stored data, and the rules that every change to it has to follow.
 import server/saved_state
 import server/store
+import ./deliveries { Delivery, Waybill }
 import ./figures { Figures, Tally }
-import ./names { Phone, Supply, WorkerName }
+import ./names { Phone, Ref, Supply, WorkerName }
 import ./rejection { Rejection }
 import ./weeks { Week }
 
@@ -21,6 +22,8 @@ pub type ReportKey = (Phone, Supply, Week)
 // week before changes.
 pub data Report { figures: Figures, sent: Moment }
 
+pub type DeliveryKey = (Phone, Supply, Ref)
+
 pub type State {
   pub readonly workers: store.Table<Phone, Worker> = store.Table(),
   pub readonly cards: store.Table<(Phone, Supply), Card> = store.Table(),
@@ -28,6 +31,8 @@ pub type State {
 
   // What a flagged report looked like when the coordinator phoned about it, until that changes.
   pub readonly calls_made: store.Table<ReportKey, Tally> = store.Table(),
+
+  pub readonly deliveries: store.Table<DeliveryKey, Delivery> = store.Table(),
 }
 
 pub State is store.Tables
@@ -59,12 +64,32 @@ pub State is saved_state.Stored {
       )
     kept_owners = tx.keeps_rule("a new card has a worker, and a new report has a card", has_owners)
     proved require kept_owners
+
+    // The lists, and the search for a ref that's in use, reach a delivery through its card.
+    deliveries_stay = after.deliveries.all_changes(before.deliveries, (key, earlier, later) => {
+      if earlier is some(original) {
+        keeps_delivery(original, later)
+      } else {
+        after.cards.has((key.0, key.1))
+      }
+    })
+
+    kept_deliveries =
+      tx.keeps_rule("a delivery has a card, and only its write-off grows", deliveries_stay)
+    proved require kept_deliveries
   }
 }
 
 fn may_become(before: Report?, after: Report?) -> Bool {
   original = before else return true
   after is some(report) and (report == original or report.sent > original.sent)
+}
+
+fn keeps_delivery(original: Delivery, after: Delivery?) -> Bool {
+  after is some(delivery)
+    and delivery.trip == original.trip
+    and delivery.amount == original.amount
+    and delivery.written_off >= original.written_off
 }
 
 pub spec fn State.has_same_roster(self, other: State) -> Bool {
@@ -338,4 +363,32 @@ pub fn State.record_call(edit self, phone: Phone, supply: Supply, week: Week) ->
   if not tally.is_flagged() { fail Rejection.not_flagged }
   @calls_made.put((phone, supply, week), tally)
   Standing { week, tally, call: :made }
+}
+
+// ## Deliveries
+
+// A repeat saves nothing, so it can't undo a write-off.
+pub fn State.record_waybill(edit self, phone: Phone, waybill: Waybill) {
+  _ = @worker(phone)
+  for supply, _ in waybill.amounts { _ = @card(phone, supply) }
+
+  cards = @all_cards(phone)
+  if cards.any(((supply, _)) => @deliveries.has((phone, supply, waybill.ref))) {
+    if cards.all(((supply, _)) => @agrees_with(phone, supply, waybill)) { return }
+    fail Rejection.ref_used
+  }
+
+  for supply, amount in waybill.amounts {
+    @deliveries.put((phone, supply, waybill.ref), Delivery {
+      trip: waybill.trip,
+      amount,
+      written_off: 0,
+    })
+  }
+}
+
+// Whether the waybill says the same of this supply as what's saved under its ref.
+fn State.agrees_with(self, phone: Phone, supply: Supply, waybill: Waybill) -> Bool {
+  saved = @deliveries.get((phone, supply, waybill.ref)) else return not waybill.amounts.has(supply)
+  saved.trip == waybill.trip and waybill.amounts.get(supply) == some(saved.amount)
 }

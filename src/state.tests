@@ -1,4 +1,5 @@
 // These break the rules in `State.rules` on purpose, which the commands never do.
+import ./deliveries { Trip }
 
 fn key() -> ReportKey { ("+254711000000", "SOAP", Week(1)) }
 
@@ -11,11 +12,18 @@ fn report(used: Int, second: Int) -> Report {
 
 fn stopped_card() -> Card { Card { first_week: Week(1), is_tracked: false } }
 
+fn delivery_key() -> DeliveryKey { ("+254711000000", "SOAP", "A1") }
+
+fn delivery() -> Delivery {
+  Delivery { trip: Trip { left: Week(1), due: Week(2) }, amount: 9, written_off: 4 }
+}
+
 fn is_allowed(make_edit: fn(edit State)) -> Bool {
   var before = State {}
   before.enroll("+254711000000", "Achieng")
   before.track("+254711000000", "SOAP", Week(1))
   before.reports.put(key(), report(1, 10))
+  before.deliveries.put(delivery_key(), delivery())
 
   var after = copy before, tx = saved_state.fake_tx("", Moment.epoch())
   make_edit(edit after)
@@ -42,4 +50,24 @@ test "a card or a report can't be saved where no list would find it" {
   expect not is_allowed(
     state => state.reports.put(("+254711000000", "NETS", Week(2)), report(1, 10))
   )
+}
+
+test "a delivery can't be removed or changed, except to write off more" {
+  expect is_allowed(state => state.deliveries.put(delivery_key(), Delivery {
+    ..delivery(),
+    written_off: 5,
+  }))
+
+  expect not is_allowed(state => state.deliveries.remove(delivery_key()))
+  changed = each(
+    Delivery { ..delivery(), written_off: 3 },
+    Delivery { ..delivery(), amount: 8 },
+    Delivery { ..delivery(), trip: Trip { left: Week(1), due: Week(3) } },
+  )
+  expect not is_allowed(state => state.deliveries.put(delivery_key(), changed))
+}
+
+test "a delivery can't be saved where no list would find it" {
+  expect is_allowed(state => state.deliveries.put(("+254711000000", "SOAP", "B2"), delivery()))
+  expect not is_allowed(state => state.deliveries.put(("+254711000000", "NETS", "B2"), delivery()))
 }

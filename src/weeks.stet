@@ -19,7 +19,7 @@ pub Week is Shown {
 
 fn week_of_day(day_number: Int) -> Week { Week((day_number + 3).floor_div(7)) }
 
-fn containing(moment: Moment) -> Week {
+pub fn containing(moment: Moment) -> Week {
   week_of_day((moment + kenya_offset).seconds().floor_div(seconds_per_day))
 }
 

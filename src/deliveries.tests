@@ -1,0 +1,97 @@
+import time
+import ./village { Village }
+
+// It's 2027-W01, and Achieng's latest report is of 2026-W50. The ticket's cases begin here.
+fn with_two_reports() -> Village {
+  var here = Village { now: time.parse("2027-01-07T09:00:00Z") else panic("not a time") }
+  expect here.ask("ENROLL 0712345678 Achieng") == "OK"
+  expect here.ask("TRACK 0712345678 2026-W49 SOAP NETS") == "OK"
+  here.enter("2026-W49 SOAP 54 14 40 0")
+  here.enter("2026-W50 SOAP 0 14 26 0")
+  here
+}
+
+fn Village.enter(edit self, text: Str) {
+  expect @ask("ENTER 0712345678 {text}").contains(" saved, ")
+}
+
+fn Village.sent(edit self, waybill: Str) -> Text { @ask("SENT 0712345678 {waybill}") }
+
+test "a SENT with a mistake is told why, and doesn't use up its ref" {
+  var here = with_two_reports()
+  (rest, reason) = each(
+    ("2027-W02 2027-W02 SOAP 1", "bad_week"),
+    ("2026-W53 2026-W52 SOAP 1", "bad_week"),
+    ("2026-W53 2027-W13 SOAP 1", "bad_week"),
+    ("today 2026-W53 SOAP 1", "bad_week"),
+    ("2026-W53 soon SOAP 1", "bad_week"),
+    ("2026-W53 2026-W53 SOAP 0", "bad_amount"),
+    ("2026-W53 2026-W53 SOAP 1000001", "bad_amount"),
+    ("2026-W53 2026-W53 SOAP 99999999999999999999", "bad_amount"),
+    ("2026-W53 2026-W53 SOAP -1", "bad_amount"),
+    ("2026-W53 2026-W53 SOAP 1,000", "bad_amount"),
+    ("2026-W53 2026-W53 SOAP 1 SOAP 2", "bad_arguments"),
+    ("2026-W53 2026-W53 SOAP 1 NETS 1 soap 1", "bad_arguments"),
+    ("2026-W53 2026-W53 SOAP 1 NETS", "bad_arguments"),
+    ("2026-W53 2026-W53 SOAP", "bad_arguments"),
+    ("2026-W53 2026-W53", "bad_arguments"),
+    ("2026-W53 2026-W53 5KG 1", "bad_supply"),
+    ("2026-W53 2026-W53 SOAP 1 ZINC 2", "unknown_supply"),
+  )
+  expect here.sent("D4 {rest}") == "ERR {reason}"
+  expect here.sent("D4 2026-W51 2026-W51 NETS 7") == "OK"
+}
+
+test "a SENT names a worker who's enrolled" {
+  var here = with_two_reports()
+  expect here.ask("SENT 0722000000 A1 W53 W53 SOAP 1") == "ERR unknown_worker"
+  expect here.ask("SENT 12345 A1 W53 W53 SOAP 1") == "ERR bad_phone"
+}
+
+test "a ref has 1 to 20 letters, digits and hyphens" {
+  var here = with_two_reports()
+  for ref in ["7", "-", "wb-2027-001", "a".repeat(20)] {
+    expect here.sent("{ref} W53 W53 SOAP 1") == "OK"
+  }
+
+  for ref in ["D/4", "D_4", "É4", "a".repeat(21)] {
+    expect here.sent("{ref} W53 W53 SOAP 1") == "ERR bad_ref"
+  }
+}
+
+test "a delivery can leave this week, take twelve, and carry a million of a stopped supply" {
+  var here = with_two_reports()
+  expect here.ask("STOP 0712345678 NETS") == "OK"
+  expect here.sent("A1 2027-W01 2027-W13 NETS 1000000") == "OK"
+}
+
+test "a delivery can't leave next week until Monday, in Kenya" {
+  var here = with_two_reports()
+  here.now = time.parse("2027-01-10T23:59:58+03:00") else panic("not a time")
+  expect here.sent("A1 W2 W2 SOAP 1") == "ERR bad_week"
+  expect here.sent("A1 W2 W2 SOAP 1") == "OK"
+}
+
+test "a ref can be repeated in any order and case, and can't be used for anything else" {
+  var here = with_two_reports()
+  expect here.ask("TRACK 0712345678 W1 GLOVES") == "OK"
+  expect here.sent("a1 2026-W51 2026-W52 SOAP 30 NETS 5") == "OK"
+  other = each(
+    "W51 W52 SOAP 30",
+    "W51 W52 GLOVES 1",
+    "W51 W52 SOAP 30 NETS 5 GLOVES 1",
+    "W51 W52 SOAP 30 GLOVES 5",
+    "W51 W52 SOAP 5 NETS 30",
+    "W50 W52 SOAP 30 NETS 5",
+    "W51 W53 SOAP 30 NETS 5",
+  )
+  expect here.sent("A1 {other}") == "ERR ref_used"
+  expect here.sent("A1 W51 W52 ZINC 1") == "ERR unknown_supply"
+  expect here.sent("A1 2026-W51 2026-W52 nets 5 soap 30") == "OK"
+
+  // Neither a longer ref nor another worker's is the same one.
+  expect here.sent("A10 {other}") == "OK"
+  expect here.ask("ENROLL 0722000000 Baraka") == "OK"
+  expect here.ask("TRACK 0722000000 W1 SOAP NETS GLOVES") == "OK"
+  expect here.ask("SENT 0722000000 A1 {other}") == "OK"
+}
