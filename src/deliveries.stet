@@ -3,7 +3,7 @@ import ./figures { Count, max_count }
 import ./names { Ref, Supply }
 import ./weeks { Week }
 
-const max_weeks_on_road = 12
+pub const max_weeks_on_road = 12
 
 pub type Amount = Int where 1 <= it <= max_count
 

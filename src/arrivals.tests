@@ -1,0 +1,41 @@
+import ./deliveries { Amount, Trip }
+
+fn sent(ref: Ref, left: Int, due: Int, amount: Amount, written_off: Count = 0) -> (Ref, Delivery) {
+  (ref, Delivery { trip: Trip { left: Week(left), due: Week(due) }, amount, written_off })
+}
+
+// Each report is a week and what was received in it.
+fn arrived(waybills: [(Ref, Delivery)], reports: [(Int, Count)]) -> Text {
+  intakes = reports.map(((week, received)) => Intake { week: Week(week), received })
+  allocate(waybills, intakes).map(entry => "{entry.ref}={entry.arrived}").join(" ")
+}
+
+test "a report fills what's due that week, and then the rest by due week" {
+  waybills = [sent("A", 1, 6, 10), sent("B", 1, 4, 10), sent("C", 1, 3, 10), sent("D", 1, 2, 10)]
+  expect arrived(waybills, [(4, 5)]) == "D=0 C=0 B=5 A=0"
+  expect arrived(waybills, [(4, 25)]) == "D=10 C=5 B=10 A=0"
+  expect arrived(waybills, [(4, 35)]) == "D=10 C=10 B=10 A=5"
+}
+
+test "ties go by ref, in byte order" {
+  waybills = ["B", "A9", "A10", "A-", "A", "9"].map(ref => sent(ref, 1, 2, 2))
+  expect arrived(waybills, [(each(1, 2, 3), 7)]) == "9=2 A=2 A-=2 A10=1 A9=0 B=0"
+}
+
+test "a delivery can come twelve weeks early, but not before it left" {
+  waybills = [sent("A", 2, 2, 10), sent("B", 1, 13, 10), sent("C", 2, 14, 10)]
+  expect arrived(waybills, [(1, 99)]) == "A=0 B=10 C=0"
+}
+
+test "a surplus isn't carried forward" {
+  expect arrived([sent("A", 1, 1, 10), sent("B", 2, 2, 10)], [(1, 99), (2, 3)]) == "A=10 B=3"
+}
+
+test "a delivery can come in parts, and years late" {
+  expect arrived([sent("A", 1, 2, 10)], [(1, 1), (2, 2), (500, 4)]) == "A=7"
+}
+
+test "what's written off can't arrive" {
+  waybills = [sent("A", 1, 1, 10, 10), sent("B", 1, 1, 10, 6), sent("C", 1, 2, 10)]
+  expect arrived(waybills, [(1, 9)]) == "A=0 B=4 C=5"
+}
