@@ -17,6 +17,11 @@ pub fn Progress.due(self) -> Week { @delivery.trip.due }
 
 pub fn Progress.outstanding(self) -> Count { @delivery.amount - @arrived - @delivery.written_off }
 
+// `as_of` is the week of the card's latest report.
+pub fn Progress.is_on_way(self, as_of: Week?) -> Bool {
+  @outstanding() > 0 and (as_of is not some(week) or week < @due())
+}
+
 // `intakes` has the oldest week first. The result is in order of due week, and then of ref.
 pub fn allocate(sent: [(Ref, Delivery)], intakes: [Intake]) -> List<Progress> {
   var entries = sent.map(((ref, delivery)) => Progress { ref, delivery, arrived: 0 })

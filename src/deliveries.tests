@@ -95,3 +95,34 @@ test "a ref can be repeated in any order and case, and can't be used for anythin
   expect here.ask("TRACK 0722000000 W1 SOAP NETS GLOVES") == "OK"
   expect here.ask("SENT 0722000000 A1 {other}") == "OK"
 }
+
+test "the list has what's outstanding, and one worker's has all of theirs" {
+  var here = with_two_reports()
+  expect here.sent("z9 W49 W49 SOAP 50") == "OK"
+  expect here.sent("B2 W48 W50 SOAP 9") == "OK"
+  expect here.sent("A1 W50 W50 SOAP 3 NETS 5") == "OK"
+  expect here.ask("STOP 0712345678 NETS") == "OK"
+  lines = [
+    "+254712345678 NETS ref=A1 left=2026-W50 due=2026-W50 amount=5 arrived=0 written_off=0 state=on_way name=Achieng",
+    "+254712345678 SOAP ref=Z9 left=2026-W49 due=2026-W49 amount=50 arrived=50 written_off=0 state=done name=Achieng",
+    "+254712345678 SOAP ref=A1 left=2026-W50 due=2026-W50 amount=3 arrived=0 written_off=0 state=short name=Achieng",
+    "+254712345678 SOAP ref=B2 left=2026-W48 due=2026-W50 amount=9 arrived=4 written_off=0 state=unconfirmed name=Achieng",
+  ]
+  expect here.ask("DELIVERIES 0712345678") == lines.join("\n")
+  expect here.ask("DELIVERIES") == [lines[0], lines[2], lines[3]].join("\n")
+}
+
+test "a list of one worker's deliveries names a worker who's enrolled" {
+  var here = with_two_reports()
+  expect here.ask("DELIVERIES 0712345678") == ""
+  expect here.ask("DELIVERIES 0722000000") == "ERR unknown_worker"
+  expect here.ask("DELIVERIES SOAP") == "ERR bad_phone"
+  expect here.ask("DELIVERIES 0712345678 SOAP") == "ERR bad_arguments"
+}
+
+test "a flagged report fills a delivery too" {
+  var here = with_two_reports()
+  expect here.sent("A1 W51 W51 SOAP 30") == "OK"
+  expect here.ask("ENTER 0712345678 W51 SOAP 30 14 2 0").contains("is 40 short")
+  expect here.ask("DELIVERIES") == ""
+}

@@ -1,4 +1,5 @@
 // What the coordinator's lists have to say about one worker. listings.stet words it.
+import ./arrivals { Progress }
 import ./demand { CoverWeeks, Demand }
 import ./figures { Count }
 import ./gaps { Gap }
@@ -216,4 +217,33 @@ spec fn has_calls(entries: [OpenCall], state: State, phone: Phone, supply: Suppl
       entries.has(OpenCall { supply, report: Standing { week, tally, call: :needed } })
     }
   }
+}
+
+// ## Deliveries
+
+pub type Status = done | on_way | short | unconfirmed
+
+pub data Shipment { supply: Supply, progress: Progress, status: Status }
+
+// Returns all of a worker's deliveries, including those of stopped supplies.
+pub fn shipments(state: State, phone: Phone) -> List<Shipment> {
+  state.all_cards(phone).flat_map(((supply, _)) => shipments_from_card(state, phone, supply))
+}
+
+fn shipments_from_card(state: State, phone: Phone, supply: Supply) -> List<Shipment> {
+  as_of = state.reported_weeks(phone, supply).last()
+  state.progress(phone, supply).map(progress => {
+    Shipment { supply, progress, status: status(state, phone, supply, progress, as_of) }
+  })
+}
+
+// `as_of` is the week of the card's latest report.
+fn status(state: State, phone: Phone, supply: Supply, progress: Progress, as_of: Week?) -> Status {
+  if progress.outstanding() == 0 { return :done }
+  if progress.is_on_way(as_of) { return :on_way }
+  for week in progress.delivery.trip.left..=progress.due() {
+    if not state.reports.has((phone, supply, week)) { return :unconfirmed }
+  }
+
+  :short
 }

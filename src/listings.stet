@@ -1,7 +1,8 @@
 // The lists that a coordinator reads. Each line ends with the worker's name, which may have spaces.
+import ./deliveries { Delivery }
 import ./demand { CoverWeeks }
 import ./figures { Balance, Figures }
-import ./findings { Resupply, Shelf, Suggestion }
+import ./findings { Resupply, Shelf, Shipment, Suggestion }
 import ./names { Phone, Supply }
 import ./state { Standing, State }
 import ./weeks { Week }
@@ -12,12 +13,22 @@ pub type Listing =
   | missing(since: Week?, through: Week)
   | calls
   | history(phone: Phone, supply: Supply)
+  | outstanding
+  | deliveries(phone: Phone)
 
 // Returns the workers that a list is about.
 pub fn workers_in(state: State, listing: Listing) -> List<Phone> {
-  :history(phone, supply) = listing else return state.workers.all().keys()
-  _ = state.card(phone, supply)
-  [phone]
+  match listing {
+    :roster | :resupply(_) | :missing(..) | :calls | :outstanding => state.workers.all().keys()
+    :history(phone, supply) => {
+      _ = state.card(phone, supply)
+      [phone]
+    }
+    :deliveries(phone) => {
+      _ = state.worker(phone)
+      [phone]
+    }
+  }
 }
 
 // Returns one worker's part of a list.
@@ -31,6 +42,10 @@ pub fn lines(state: State, listing: Listing, phone: Phone) -> List<Text> {
     :calls =>
       findings.open_calls(state, phone).map(entry => report_entry(entry.supply, entry.report))
     :history(_, supply) => state.history(phone, supply).map(report => report_entry(supply, report))
+    :outstanding => findings.shipments(state, phone)
+      .filter(entry => entry.status is not :done)
+      .map(delivery_entry)
+    :deliveries(_) => findings.shipments(state, phone).map(delivery_entry)
   }
 
   entries.map(entry => "{phone} {entry} name={name}")
@@ -56,6 +71,14 @@ fn resupply_entry(entry: Resupply) -> Text {
   }
 
   "{entry.supply} {suggestion} {shelf} calls={entry.open_calls}"
+}
+
+fn delivery_entry(entry: Shipment) -> Text {
+  progress = entry.progress
+  Delivery { trip, amount, written_off } = progress.delivery
+  waybill = "ref={progress.ref} left={trip.left} due={trip.due}"
+  counts = "amount={amount} arrived={progress.arrived} written_off={written_off}"
+  "{entry.supply} {waybill} {counts} state={entry.status.name}"
 }
 
 pub fn report_entry(supply: Supply, report: Standing) -> Text {

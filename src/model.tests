@@ -40,15 +40,17 @@ fn week_at(moment: Moment) -> Int {
   (moment - start).seconds() / (7 * 86_400)
 }
 
-// ## One worker's reports of one supply
+// ## One worker's reports and deliveries of one supply
 
 data Kept { counts: Counts, sent: Moment }
+data Parcel { ref: Text, left: Int, due: Int, amount: Int, arrived: Int = 0, written_off: Int = 0 }
 
 type Card {
   first_week: Int = 0,
   is_tracked: Bool = false,
   reports: Map<Int, Kept> = Map(),
   called_about: Map<Int, Text> = Map(),
+  parcels: List<Parcel> = [],
 }
 
 // What's said about a report, in a list and in a reply.
@@ -135,6 +137,38 @@ fn Card.missing(self, since: Int, now: Moment) -> List<Text> {
   })
 }
 
+fn Parcel.outstanding(self) -> Int { @amount - @arrived - @written_off }
+
+// Hands out each unit that was received, one at a time.
+fn Card.parcels_now(self) -> List<Parcel> {
+  var parcels = copy @parcels
+  for week in @reports.keys().sorted() {
+    parcels.sort_by(parcel => (parcel.due != week, parcel.due, parcel.ref[..]))
+    for _ in 0..@reports[week].counts.received {
+      at = parcels.find_where(parcel => parcel.left <= week and parcel.outstanding() > 0) else break
+      parcels[at].arrived += 1
+    }
+  }
+
+  parcels.sorted_by(parcel => (parcel.due, parcel.ref[..]))
+}
+
+fn Card.state(self, parcel: Parcel) -> Text {
+  reported = @reports.keys()
+  if parcel.outstanding() == 0 { return "done" }
+  if reported.all(week => week < parcel.due) { return "on_way" }
+  on_the_road = reported.count(week => parcel.left <= week <= parcel.due)
+  if on_the_road == parcel.due - parcel.left + 1 { "short" } else { "unconfirmed" }
+}
+
+fn Card.deliveries(self) -> List<Text> {
+  @parcels_now().map(parcel => {
+    Parcel { ref, left, due, amount, arrived, written_off } = parcel
+    counts = "amount={amount} arrived={arrived} written_off={written_off}"
+    "ref={ref} left={week_name(left)} due={week_name(due)} {counts} state={@state(parcel)}"
+  })
+}
+
 // Lists each day with stock, newest first, with its share of the week's use in 420ths.
 fn Card.daily_use(self) -> List<Int> {
   var days = List<Int>()
@@ -166,9 +200,15 @@ fn Card.resupply(self, cover: Int) -> Text {
 
 // ## The server. Each method returns the reply to its command.
 
-pub type Model { names: Map<Person, Text> = Map(), cards: Map<(Person, Goods), Card> = Map() }
+pub type Model {
+  names: Map<Person, Text> = Map(),
+  cards: Map<(Person, Goods), Card> = Map(),
+  waybills: Map<(Person, Text), Load> = Map(),
+}
 
 pub data Texted { is_fix: Bool, week: Int, items: List<(Goods, Counts)> }
+
+pub data Load { left: Int, due: Int, items: List<(Goods, Int)> }
 
 pub fn Model.new() -> Model { Model {} }
 
@@ -238,6 +278,26 @@ pub fn Model.called(edit self, person: Person, goods: Goods, week: Int) -> Text 
   "OK {goods.word} {check.listed} call=made"
 }
 
+pub fn Model.sent(edit self, person: Person, word: Str, load: Load, now: Moment) -> Text {
+  Load { left, due, items } = load
+  if left > week_at(now) or due < left or due > left + 12 { return "ERR bad_week" }
+  if not @names.has(person) { return "ERR unknown_worker" }
+  if not items.all(item => @cards.has((person, item.0))) { return "ERR unknown_supply" }
+
+  ref = word.upper_ascii()
+  in_order = Load { left, due, items: items.sorted_by(item => item.0.word) }
+  if @waybills.get((person, ref)) is some(earlier) {
+    return if earlier == in_order { "OK" } else { "ERR ref_used" }
+  }
+
+  @waybills[(person, ref)] = in_order
+  for (goods, amount) in items {
+    @cards[(person, goods)].parcels.push(Parcel { ref, left, due, amount })
+  }
+
+  "OK"
+}
+
 fn Model.list(self, entries: fn(Person, Goods, Card) -> List<Text>) -> Text {
   var lines = List<Text>()
   for person in Person.all {
@@ -266,6 +326,15 @@ pub fn Model.history(self, person: Person, goods: Goods) -> Text {
   if not @names.has(person) { return "ERR unknown_worker" }
   if not @cards.has((person, goods)) { return "ERR unknown_supply" }
   @list((owner, held, card) => if (owner, held) == (person, goods) { card.history() } else { [] })
+}
+
+pub fn Model.outstanding(self) -> Text {
+  @list((_, _, card) => card.deliveries().filter(line => not line.ends_with("state=done")))
+}
+
+pub fn Model.deliveries(self, person: Person) -> Text {
+  if not @names.has(person) { return "ERR unknown_worker" }
+  @list((owner, _, card) => if owner == person { card.deliveries() } else { [] })
 }
 
 pub fn Model.roster(self) -> Text {

@@ -32,19 +32,20 @@ pub fn parse_login(line: Str) -> (Role, Text) {
   (Role.from_name(role.lower_ascii()) else fail Rejection.bad_login, token)
 }
 
-table Verb | role: Role {
-  sms      | :gateway
-  enter    | :coordinator
-  enroll   | :coordinator
-  track    | :coordinator
-  stop     | :coordinator
-  roster   | :coordinator
-  calls    | :coordinator
-  called   | :coordinator
-  history  | :coordinator
-  resupply | :coordinator
-  missing  | :coordinator
-  sent     | :coordinator
+table Verb   | role: Role {
+  sms        | :gateway
+  enter      | :coordinator
+  enroll     | :coordinator
+  track      | :coordinator
+  stop       | :coordinator
+  roster     | :coordinator
+  calls      | :coordinator
+  called     | :coordinator
+  history    | :coordinator
+  resupply   | :coordinator
+  missing    | :coordinator
+  sent       | :coordinator
+  deliveries | :coordinator
 }
 
 // This is the only source of requests, so no command can skip the check of its role.
@@ -108,6 +109,8 @@ pub fn parse(line: Str, role: Role, now: Moment) -> Request {
     (:missing, [since]) => :list(:missing(parse_week(since, now), weeks.last_ended(now)))
     (:calls, []) => :list(:calls)
     (:history, [phone, supply]) => :list(:history(parse_phone(phone), parse_supply(supply)))
+    (:deliveries, []) => :list(:outstanding)
+    (:deliveries, [phone]) => :list(:deliveries(parse_phone(phone)))
     else => fail Rejection.bad_arguments
   }
 }

@@ -1,7 +1,7 @@
 // Generates sessions of every command, and compares each whole reply with the model's.
 import time
 import ./access { Role }
-import ./model { Counts, Few, Goods, Model, Person, Texted, week_name }
+import ./model { Counts, Few, Goods, Load, Model, Person, Texted, week_name }
 import ./village { Village }
 
 // A session starts in week 62. Most steps name one of a few weeks around New Year, so that they
@@ -24,6 +24,14 @@ type Route = gateway(Minutes) | days_late(Few) | by_hand
 type Item = (Goods, Counts)
 type Cover = Int where 1 <= it <= 52
 
+// Some of these begin others, and two differ only in case.
+const refs: [Str] = ["A1", "a1", "A10", "A-", "9", "B", "A2"]
+
+// Most deliveries take up to two weeks, and some take too long or are due before they left.
+type AnySpan = Int where -1 <= it <= 13
+type Road = quick(Few) | weeks(AnySpan)
+type Units = Int where 1 <= it <= 9
+
 pub type Step =
   | report(Person, Route, When, Item, others: List<Item>)
   | fix(Person, Route, When, Item, others: List<Item>)
@@ -34,6 +42,8 @@ pub type Step =
   | enroll(Person, Few)
   | track(Person, When, Goods, others: List<Goods>)
   | stop(Person, Goods, others: List<Goods>)
+  | sent(Person, ref: Few, When, Road, (Goods, Units), others: List<(Goods, Units)>)
+  | sent_again(Few)
   | read(Cover, When)
   | wait_days(Few)
 
@@ -41,16 +51,18 @@ pub type Step =
 pub data Exchange { at: Moment, role: Role, line: Text, reply: Text }
 
 data Forwarded { person: Person, text: Texted, sent: Moment }
+data Dispatch { person: Person, ref: Text, load: Load }
 
 type Session {
   model: Model = Model.new(),
   now: Moment = time.parse("2027-03-10T09:00:00Z") else panic("not a time"),
   forwarded: List<Forwarded> = [],
+  dispatched: List<Dispatch> = [],
   exchanges: List<Exchange> = [],
 }
 
 // Achieng and Baraka start on the roster, and Chebet is a stranger. The lists are read after each
-// step, and every history at the end.
+// step, and every history and worker's deliveries at the end.
 pub fn script(steps: [Step]) -> List<Exchange> {
   var session = Session {}
   for person in [Person.achieng, :baraka] {
@@ -64,10 +76,12 @@ pub fn script(steps: [Step]) -> List<Exchange> {
     session.ask("CALLS", session.model.calls())
     session.ask("MISSING", session.model.missing(0, session.now))
     session.ask("RESUPPLY", session.model.resupply(4))
+    session.ask("DELIVERIES", session.model.outstanding())
   }
 
   session.ask("ROSTER", session.model.roster())
   for person in Person.all {
+    session.ask("DELIVERIES {person.phone}", session.model.deliveries(person))
     for goods in Goods.all {
       session.ask("HISTORY {person.phone} {goods.word}", session.model.history(person, goods))
     }
@@ -117,6 +131,22 @@ fn Session.play(edit self, step: Step) {
       supplies = [first] + others.first_items(2)
       @ask("STOP {person.phone} {words(supplies)}", @model.stop(person, supplies))
     }
+    :sent(person, ref, week, road, first, others) => {
+      left = week.number()
+      due = match road {
+        :quick(n) => left + n % 3
+        :weeks(n) => max(left + n, 0)
+      }
+
+      items = Map.of_pairs([first] + others).map((goods, units) => (goods, Int(units)))
+      @dispatch(Dispatch { person, ref: refs[ref], load: Load { left, due, items } })
+    }
+    :sent_again(ago) => if @dispatched.get(@dispatched.size - 1 - ago) is some(earlier) {
+      @dispatch(Dispatch {
+        ..earlier,
+        load: Load { ..earlier.load, items: earlier.load.items.reversed() },
+      })
+    }
     :read(cover, since) => {
       @ask("RESUPPLY {cover}", @model.resupply(cover))
       @ask("MISSING {week_name(since.number())}", @model.missing(since.number(), @now))
@@ -138,6 +168,14 @@ fn Session.forward(edit self, forwarded: Forwarded) {
   Forwarded { person, text, sent } = forwarded
   @ask("SMS {person.phone} {sent} {written(text)}", @model.text(person, text, sent, @now), :gateway)
   @forwarded.push(forwarded)
+}
+
+fn Session.dispatch(edit self, dispatch: Dispatch) {
+  Dispatch { person, ref, load } = dispatch
+  amounts = load.items.map(((goods, units)) => "{goods.word} {units}").join(" ")
+  line = "SENT {person.phone} {ref} {week_name(load.left)} {week_name(load.due)} {amounts}"
+  @ask(line, @model.sent(person, ref, load, @now))
+  @dispatched.push(dispatch)
 }
 
 fn Session.ask(edit self, line: Str, reply: Str, role: Role = :coordinator) {
@@ -203,5 +241,23 @@ test "supplies that are often stopped and tracked agree with the model" (steps: 
     :stop(goods) => Step.stop(:achieng, goods, [])
     :report(week, goods, counts) =>
       Step.report(:achieng, :by_hand, :week(50 + week), (goods, counts), [])
+  }))
+}
+
+// These are all about the latest weeks of one card, so deliveries overlap and compete for units.
+type LateWeek = Int where 56 <= it <= 62
+
+type RoadStep =
+  | sent(ref: Few, LateWeek, Road, Units)
+  | sent_again(Few)
+  | fix(LateWeek, Counts)
+  | wait_days(Few)
+
+test "a card with overlapping deliveries agrees with the model" (steps: List<RoadStep>) {
+  compare(steps.map(step => match step {
+    :sent(ref, week, road, units) => Step.sent(:achieng, ref, :week(week), road, (:soap, units), [])
+    :sent_again(ago) => Step.sent_again(ago)
+    :fix(week, counts) => Step.fix(:achieng, :by_hand, :week(week), (:soap, counts), [])
+    :wait_days(days) => Step.wait_days(days)
   }))
 }

@@ -1,6 +1,7 @@
 // The stored data, and the rules that every change to it has to follow.
 import server/saved_state
 import server/store
+import ./arrivals { Intake, Progress }
 import ./deliveries { Delivery, Waybill }
 import ./figures { Figures, Tally }
 import ./names { Phone, Ref, Supply, WorkerName }
@@ -391,4 +392,21 @@ pub fn State.record_waybill(edit self, phone: Phone, waybill: Waybill) {
 fn State.agrees_with(self, phone: Phone, supply: Supply, waybill: Waybill) -> Bool {
   saved = @deliveries.get((phone, supply, waybill.ref)) else return not waybill.amounts.has(supply)
   saved.trip == waybill.trip and waybill.amounts.get(supply) == some(saved.amount)
+}
+
+// Returns a card's deliveries as they now stand, in order of due week and then of ref.
+pub fn State.progress(self, phone: Phone, supply: Supply) -> List<Progress> {
+  sent = @sent(phone, supply)
+  if sent.is_empty() { return [] }
+  arrivals.allocate(sent, @intakes(phone, supply))
+}
+
+fn State.sent(self, phone: Phone, supply: Supply) -> List<(Ref, Delivery)> {
+  @deliveries.all().under((phone, supply)).to_list().map(((key, delivery)) => (key.2, delivery))
+}
+
+// Returns what each of a card's reports says was received, oldest first.
+fn State.intakes(self, phone: Phone, supply: Supply) -> List<Intake> {
+  rows = @reports.all().under((phone, supply)).to_list()
+  rows.map(((key, report)) => Intake { week: key.2, received: report.figures.received })
 }
