@@ -98,7 +98,7 @@ pub fn run(edit state: State, command: Command) -> Text {
       :stop(phone, supplies) =>
         state.differs_only_in_cards(old state) and has_stopped(state, old state, phone, supplies)
       :called(phone, supply, week) => has_called(state, old state, (phone, supply, week))
-      :sent(..) => state.has_same_roster(old state)
+      :sent(..) | :write_off(..) => state.has_same_roster(old state)
     }
   }
 
@@ -121,6 +121,10 @@ pub fn run(edit state: State, command: Command) -> Text {
       "OK {listings.report_entry(supply, state.record_call(phone, supply, week))}"
     :sent(phone, waybill) => {
       state.record_waybill(phone, waybill)
+      "OK"
+    }
+    :write_off(phone, ref, supply) => {
+      state.write_off(phone, supply, ref)
       "OK"
     }
   }

@@ -126,3 +126,48 @@ test "a flagged report fills a delivery too" {
   expect here.ask("ENTER 0712345678 W51 SOAP 30 14 2 0").contains("is 40 short")
   expect here.ask("DELIVERIES") == ""
 }
+
+test "a WRITEOFF with a mistake is told why" {
+  var here = with_two_reports()
+  expect here.sent("A10 W51 W52 SOAP 30") == "OK"
+  (rest, reason) = each(
+    ("0722000000 A10 SOAP", "unknown_worker"),
+    ("0712345678 A1 SOAP", "no_delivery"),
+    ("0712345678 A10 NETS", "no_delivery"),
+    ("0712345678 A10 ZINC", "no_delivery"),
+    ("0712345678 A/10 SOAP", "bad_ref"),
+    ("0712345678 A10 5KG", "bad_supply"),
+    ("0712345678 A10", "bad_arguments"),
+    ("0712345678 A10 SOAP NETS", "bad_arguments"),
+  )
+  expect here.ask("WRITEOFF {rest}") == "ERR {reason}"
+}
+
+test "a write-off is for good, and a second one adds what a correction took back" {
+  var here = with_two_reports()
+  expect here.sent("A1 W51 W51 SOAP 30") == "OK"
+  here.enter("W51 SOAP 20 14 32 0")
+  expect here.ask("writeoff 0712345678 a1 soap") == "OK"
+  here.enter("FIX W51 SOAP 30 14 42 0")
+  expect here.ask("DELIVERIES 0712345678").contains(" arrived=20 written_off=10 state=done ")
+
+  here.enter("FIX W51 SOAP 5 14 17 0")
+  expect here.ask("DELIVERIES").contains(" arrived=5 written_off=10 state=short ")
+  expect here.ask("WRITEOFF 0712345678 A1 SOAP") == "OK"
+  expect here.ask("DELIVERIES 0712345678").contains(" arrived=5 written_off=25 state=done ")
+}
+
+// Without its year, a week means another one after six months.
+test "a SENT that arrives again changes nothing, however late it is" {
+  var here = with_two_reports()
+  expect here.sent("A1 W51 W52 SOAP 30 NETS 5") == "OK"
+  expect here.ask("WRITEOFF 0712345678 A1 SOAP") == "OK"
+  before = here.ask("DELIVERIES 0712345678")
+
+  (days, reply) =
+    each((0, "OK"), (250, "ERR bad_week"), (365, "ERR ref_used"), (3650, "ERR ref_used"))
+  here.now += 24h * days
+  expect here.sent("A1 W51 W52 SOAP 30 NETS 5") == reply
+  expect here.sent("A1 2026-W51 2026-W52 SOAP 30 NETS 5") == "OK"
+  expect here.ask("DELIVERIES 0712345678") == before
+}

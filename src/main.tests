@@ -175,6 +175,7 @@ test "neither role can send the other's commands" {
       "CALLS",
       "HISTORY 0712345678 SOAP",
       "SENT 0712345678 A1 W1 W1 SOAP 1",
+      "WRITEOFF 0712345678 A1 SOAP",
       "DELIVERIES",
       "DELIVERIES 0712345678",
     ] {

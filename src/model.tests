@@ -298,6 +298,21 @@ pub fn Model.sent(edit self, person: Person, word: Str, load: Load, now: Moment)
   "OK"
 }
 
+pub fn Model.write_off(edit self, person: Person, word: Str, goods: Goods) -> Text {
+  if not @names.has(person) { return "ERR unknown_worker" }
+  edit card = @cards.get((person, goods)) else return "ERR no_delivery"
+  for parcel in card.parcels_now() {
+    if parcel.ref != word.upper_ascii() { continue }
+    for edit kept in card.parcels {
+      if kept.ref == parcel.ref { kept.written_off = parcel.amount - parcel.arrived }
+    }
+
+    return "OK"
+  }
+
+  "ERR no_delivery"
+}
+
 fn Model.list(self, entries: fn(Person, Goods, Card) -> List<Text>) -> Text {
   var lines = List<Text>()
   for person in Person.all {

@@ -24,6 +24,7 @@ pub type Command =
   | stop(phone: Phone, supplies: List<Supply>)
   | called(phone: Phone, supply: Supply, week: Week)
   | sent(phone: Phone, waybill: Waybill)
+  | write_off(phone: Phone, ref: Ref, supply: Supply)
 
 // Reads a connection's first line, and returns the role that it asks for and its token.
 pub fn parse_login(line: Str) -> (Role, Text) {
@@ -45,6 +46,7 @@ table Verb   | role: Role {
   resupply   | :coordinator
   missing    | :coordinator
   sent       | :coordinator
+  writeoff   | :coordinator
   deliveries | :coordinator
 }
 
@@ -102,6 +104,8 @@ pub fn parse(line: Str, role: Role, now: Moment) -> Request {
         amounts: parse_amounts(words[5..]),
       })
     )
+    (:writeoff, [phone, ref, supply]) =>
+      :command(:write_off(parse_phone(phone), parse_ref(ref), parse_supply(supply)))
     (:roster, []) => :list(:roster)
     (:resupply, []) => :list(:resupply(usual_cover_weeks))
     (:resupply, [cover]) => :list(:resupply(parse_cover(cover)))

@@ -18,6 +18,7 @@ pub type Rejection =
   | unknown_supply   // The supply has never been tracked for this worker.
   | already_tracked  // One of the supplies is tracked from an earlier week.
   | ref_used         // The worker already has a different waybill with this ref.
+  | no_delivery      // The worker has no waybill with this ref and this supply.
   | no_report
   | not_flagged
   | full  // The roster has no more room.

@@ -44,6 +44,7 @@ pub type Step =
   | stop(Person, Goods, others: List<Goods>)
   | sent(Person, ref: Few, When, Road, (Goods, Units), others: List<(Goods, Units)>)
   | sent_again(Few)
+  | write_off(Person, ref: Few, Goods)
   | read(Cover, When)
   | wait_days(Few)
 
@@ -147,6 +148,10 @@ fn Session.play(edit self, step: Step) {
         load: Load { ..earlier.load, items: earlier.load.items.reversed() },
       })
     }
+    :write_off(person, ref, goods) => @ask(
+      "WRITEOFF {person.phone} {refs[ref]} {goods.word}",
+      @model.write_off(person, refs[ref], goods),
+    )
     :read(cover, since) => {
       @ask("RESUPPLY {cover}", @model.resupply(cover))
       @ask("MISSING {week_name(since.number())}", @model.missing(since.number(), @now))
@@ -250,6 +255,7 @@ type LateWeek = Int where 56 <= it <= 62
 type RoadStep =
   | sent(ref: Few, LateWeek, Road, Units)
   | sent_again(Few)
+  | write_off(ref: Few)
   | fix(LateWeek, Counts)
   | wait_days(Few)
 
@@ -257,6 +263,7 @@ test "a card with overlapping deliveries agrees with the model" (steps: List<Roa
   compare(steps.map(step => match step {
     :sent(ref, week, road, units) => Step.sent(:achieng, ref, :week(week), road, (:soap, units), [])
     :sent_again(ago) => Step.sent_again(ago)
+    :write_off(ref) => Step.write_off(:achieng, ref, :soap)
     :fix(week, counts) => Step.fix(:achieng, :by_hand, :week(week), (:soap, counts), [])
     :wait_days(days) => Step.wait_days(days)
   }))

@@ -394,6 +394,14 @@ fn State.agrees_with(self, phone: Phone, supply: Supply, waybill: Waybill) -> Bo
   saved.trip == waybill.trip and waybill.amounts.get(supply) == some(saved.amount)
 }
 
+pub fn State.write_off(edit self, phone: Phone, supply: Supply, ref: Ref) {
+  _ = @worker(phone)
+  entries = @progress(phone, supply)
+  entry = entries.first_where(other => other.ref == ref) else fail Rejection.no_delivery
+  written_off = entry.delivery.written_off + entry.outstanding()
+  @deliveries.put((phone, supply, ref), Delivery { ..entry.delivery, written_off })
+}
+
 // Returns a card's deliveries as they now stand, in order of due week and then of ref.
 pub fn State.progress(self, phone: Phone, supply: Supply) -> List<Progress> {
   sent = @sent(phone, supply)
