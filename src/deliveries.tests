@@ -171,3 +171,49 @@ test "a SENT that arrives again changes nothing, however late it is" {
   expect here.sent("A1 2026-W51 2026-W52 SOAP 30 NETS 5") == "OK"
   expect here.ask("DELIVERIES 0712345678") == before
 }
+
+// Returns three of the figures in Achieng's line of RESUPPLY.
+fn Village.outlook(edit self, supply: Str = "SOAP") -> Text {
+  list = @ask("RESUPPLY")
+  lines = list.lines()
+  line =
+    lines.first_where(each => each.starts_with("+254712345678 {supply} ")) else panic("not listed")
+  words = line.words().list()
+  "{words[2]} {words[7]} {words[8]}"
+}
+
+test "a worker who stops reporting is sent more as the weeks end" {
+  var here = with_two_reports()
+  expect here.sent("A1 W1 W2 SOAP 50") == "OK"
+  here.now = time.parse("2027-01-17T23:59:58+03:00") else panic("not a time")
+  expect here.outlook() == "send=6 on_way=50 expected=50"
+  expect here.outlook() == "send=20 on_way=50 expected=36"
+  here.now += 24h * 21
+  expect here.outlook() == "send=56 on_way=50 expected=0"
+}
+
+test "a report on Sunday has nothing taken off, and settles what was due that week" {
+  var here = with_two_reports()
+  expect here.sent("A1 W1 W1 SOAP 50") == "OK"
+  expect here.sent("B2 W1 W2 SOAP 7") == "OK"
+  here.now += 24h * 3
+  here.enter("W1 SOAP 0 14 20 0")
+  expect here.outlook() == "send=29 on_way=7 expected=27"
+}
+
+test "more can be on its way than a report could count" {
+  var here = with_two_reports()
+  for n in 0..3 {
+    expect here.sent("A{n} W53 W{if n == 0 { 53 } else { n }} SOAP 1000000") == "OK"
+  }
+
+  expect here.outlook() == "send=0 on_way=3000000 expected=2999986"
+}
+
+test "a report from two thousand years ago still gives a resupply" {
+  var here = with_two_reports()
+  expect here.ask("TRACK 0712345678 0026-W01 NETS") == "OK"
+  here.enter("0026-W01 NETS 0 1000000 1000000 6")
+  expect here.sent("A1 0026-W02 0026-W03 NETS 1000000") == "OK"
+  expect here.outlook("NETS") == "send=28000000 on_way=1000000 expected=0"
+}

@@ -4,7 +4,7 @@
 // the weeks that show real demand out of it.
 must not panic
 
-import ./figures { Count, Days, Figures, max_count }
+import ./figures { Days, Figures, max_count }
 
 const window = 28
 
@@ -12,6 +12,9 @@ const window = 28
 pub data Demand { used: Int, days: Int } where 1 <= days <= window and 0 <= used <= days * max_count
 
 pub type CoverWeeks = Int where 1 <= it <= 52
+
+// With what's on its way, this can be more than one report could count.
+pub type Stock = Int where it >= 0
 
 // The days without stock are believed, except that any use takes a day with stock, and that a shelf
 // with nothing used and nothing left had none.
@@ -54,16 +57,16 @@ pub fn Demand.tenths_per_week(self) -> Int {
   (70 * @used).ceil_div(@days)
 }
 
-pub fn Demand.resupply(self, on_hand: Count, cover: CoverWeeks) -> Int {
+pub fn Demand.resupply(self, stock: Stock, cover: CoverWeeks) -> Int {
   // **Resupply.** It's enough to last that long at this rate, and one fewer wouldn't be.
   claim result >= 0
-  claim (on_hand + result) * @days >= 7 * cover * @used
-  claim result == 0 or (on_hand + result - 1) * @days < 7 * cover * @used
+  claim (stock + result) * @days >= 7 * cover * @used
+  claim result == 0 or (stock + result - 1) * @days < 7 * cover * @used
 
-  // A worker who has run out of something that people use is always sent some.
-  claim if on_hand == 0 and @used > 0 { result > 0 }
+  // A worker who has none of something that people use, and none coming, is always sent some.
+  claim if stock == 0 and @used > 0 { result > 0 }
 
-  max((7 * cover * @used).ceil_div(@days) - on_hand, 0)
+  max((7 * cover * @used).ceil_div(@days) - stock, 0)
 }
 
 // ## What the estimate means
@@ -131,10 +134,10 @@ pub proof fn an_empty_week_changes_nothing(history: [Figures], longer: [Figures]
 }
 
 // So the coordinator never sees a lower figure, or sends less, because of empty shelves.
-pub proof fn more_demand_never_gets_less(a: Demand, b: Demand, on_hand: Count, cover: CoverWeeks) {
+pub proof fn more_demand_never_gets_less(a: Demand, b: Demand, stock: Stock, cover: CoverWeeks) {
   require is_no_lower(b, a)
   claim b.tenths_per_week() >= a.tenths_per_week()
-  claim b.resupply(on_hand, cover) >= a.resupply(on_hand, cover)
+  claim b.resupply(stock, cover) >= a.resupply(stock, cover)
 }
 
 // Each week takes up no more of the window than it did, so at least as much use falls inside it.

@@ -1,3 +1,5 @@
+import ./figures { Count }
+
 fn week(used: Count, days_out: Days = 0, remaining: Count = 5) -> Figures {
   Figures { received: 0, used, remaining, days_out }
 }

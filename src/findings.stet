@@ -1,7 +1,7 @@
 // What the coordinator's lists have to say about one worker. listings.stet words it.
 import ./arrivals { Progress }
-import ./demand { CoverWeeks, Demand }
-import ./figures { Count }
+import ./demand { CoverWeeks, Demand, Stock }
+import ./forecast { Incoming, Shelf }
 import ./gaps { Gap }
 import ./names { Phone, Supply }
 import ./state { Standing, State }
@@ -9,25 +9,39 @@ import ./weeks { Week }
 
 // ## Resupplies
 
-pub data Shelf { as_of: Week, on_hand: Count }
-pub data Suggestion { demand: Demand, send: Int }
+pub data Suggestion { demand: Demand, expected: Stock, send: Int }
 
 // `shelf` is none if there's no report, and `suggestion` is none if no day has had stock.
-pub data Resupply { supply: Supply, shelf: Shelf?, suggestion: Suggestion?, open_calls: Size }
+pub data Resupply {
+  supply: Supply,
+  shelf: Shelf?,
+  suggestion: Suggestion?,
+  on_way: Int,
+  open_calls: Size,
+}
 
-pub fn resupplies(state: State, phone: Phone, cover: CoverWeeks) -> List<Resupply> {
+// `through` is the last week to have ended.
+pub fn resupplies(state: State, phone: Phone, cover: CoverWeeks, through: Week) -> List<Resupply> {
   // There's an entry for each supply that's tracked, and for no other.
   claim every supply: Supply {
     (any entry in result { entry.supply == supply })
       == (state.cards.row((phone, supply))?.is_tracked == true)
   }
 
-  claim every entry in result { entry == resupply(state, phone, entry.supply, cover) }
+  claim every entry in result {
+    entry == resupply(state, phone, entry.supply, cover, through)
+  }
 
-  state.tracked_cards(phone).map(((supply, _)) => resupply(state, phone, supply, cover))
+  state.tracked_cards(phone).map(((supply, _)) => resupply(state, phone, supply, cover, through))
 }
 
-fn resupply(state: State, phone: Phone, supply: Supply, cover: CoverWeeks) -> Resupply {
+fn resupply(
+  state: State,
+  phone: Phone,
+  supply: Supply,
+  cover: CoverWeeks,
+  through: Week,
+) -> Resupply {
   claim result.supply == supply
 
   // **Demand** is estimated from all of the card's reports, however far back they go.
@@ -46,18 +60,20 @@ fn resupply(state: State, phone: Phone, supply: Supply, cover: CoverWeeks) -> Re
     state.reports.row((phone, supply, shelf.as_of)) is not none
   }
 
-  // **Resupply.** With that stock it lasts the weeks of cover, and one fewer wouldn't.
-  claim if result.suggestion is some(Suggestion { demand: rate, send }) {
-    result.shelf is some(shelf)
+  // **Resupply.** With the expected stock it lasts the weeks of cover, and one fewer wouldn't.
+  claim if result.suggestion is some(Suggestion { demand: rate, expected, send }) {
+    result.shelf is not none
       and send >= 0
-      and (shelf.on_hand + send) * rate.days >= 7 * cover * rate.used
-      and (send == 0 or (shelf.on_hand + send - 1) * rate.days < 7 * cover * rate.used)
+      and (expected + send) * rate.days >= 7 * cover * rate.used
+      and (send == 0 or (expected + send - 1) * rate.days < 7 * cover * rate.used)
   }
 
   history = state.history(phone, supply)
+  coming = on_its_way(state, phone, supply, history.last()?.week)
+  on_way = coming.sum(entry => entry.amount)
   latest = history.last()
-    else return Resupply { supply, shelf: none, suggestion: none, open_calls: 0 }
-  on_hand = latest.tally.figures.remaining
+    else return Resupply { supply, shelf: none, suggestion: none, on_way, open_calls: 0 }
+  shelf = Shelf { as_of: latest.week, on_hand: latest.tally.figures.remaining }
   newest_first = history.map(report => report.tally.figures).reversed()
 
   // Without this step, the proof of demand needs a long search.
@@ -65,13 +81,21 @@ fn resupply(state: State, phone: Phone, supply: Supply, cover: CoverWeeks) -> Re
   estimate = demand.estimate(newest_first)
   Resupply {
     supply,
-    shelf: Shelf { as_of: latest.week, on_hand },
-    suggestion: estimate.map(rate => Suggestion {
-      demand: rate,
-      send: rate.resupply(on_hand, cover),
+    shelf,
+    suggestion: estimate.map(rate => {
+      expected = forecast.expected(shelf, rate, coming, through)
+      Suggestion { demand: rate, expected, send: rate.resupply(expected, cover) }
     }),
+    on_way,
     open_calls: history.count(report => report.call is :needed),
   }
+}
+
+// `as_of` is the week of the card's latest report.
+fn on_its_way(state: State, phone: Phone, supply: Supply, as_of: Week?) -> List<Incoming> {
+  state.progress(phone, supply)
+    .filter(entry => entry.is_on_way(as_of))
+    .map(entry => Incoming { due: entry.due(), amount: entry.outstanding() })
 }
 
 // **Empty shelves.** Storing a report of a week with nothing on the shelf leaves demand as it was,
@@ -83,14 +107,15 @@ pub proof fn an_empty_report_leaves_demand(
   supply: Supply,
   week: Week,
   cover: CoverWeeks,
+  through: Week,
 ) {
   require after.reports.differs_only_at(before.reports, (phone, supply, week))
   require before.reports.row((phone, supply, week)) is none
   require after.reports.row((phone, supply, week))?.figures is some(empty)
     and empty.used == 0
     and (empty.days_out == 7 or empty.remaining == 0)
-  claim resupply(after, phone, supply, cover).suggestion?.demand
-    == resupply(before, phone, supply, cover).suggestion?.demand
+  claim resupply(after, phone, supply, cover, through).suggestion?.demand
+    == resupply(before, phone, supply, cover, through).suggestion?.demand
 
   spec earlier = before.reported_weeks(phone, supply)
   spec later = after.reported_weeks(phone, supply)

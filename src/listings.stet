@@ -2,14 +2,15 @@
 import ./deliveries { Delivery }
 import ./demand { CoverWeeks }
 import ./figures { Balance, Figures }
-import ./findings { Resupply, Shelf, Shipment, Suggestion }
+import ./findings { Resupply, Shipment, Suggestion }
+import ./forecast { Shelf }
 import ./names { Phone, Supply }
 import ./state { Standing, State }
 import ./weeks { Week }
 
 pub type Listing =
   | roster
-  | resupply(CoverWeeks)
+  | resupply(cover: CoverWeeks, through: Week)
   | missing(since: Week?, through: Week)
   | calls
   | history(phone: Phone, supply: Supply)
@@ -19,7 +20,7 @@ pub type Listing =
 // Returns the workers that a list is about.
 pub fn workers_in(state: State, listing: Listing) -> List<Phone> {
   match listing {
-    :roster | :resupply(_) | :missing(..) | :calls | :outstanding => state.workers.all().keys()
+    :roster | :resupply(..) | :missing(..) | :calls | :outstanding => state.workers.all().keys()
     :history(phone, supply) => {
       _ = state.card(phone, supply)
       [phone]
@@ -36,7 +37,8 @@ pub fn lines(state: State, listing: Listing, phone: Phone) -> List<Text> {
   name = state.worker(phone).name
   entries = match listing {
     :roster => [roster_entry(state, phone)]
-    :resupply(cover) => findings.resupplies(state, phone, cover).map(resupply_entry)
+    :resupply(cover, through) =>
+      findings.resupplies(state, phone, cover, through).map(resupply_entry)
     :missing(since, through) =>
       findings.missing(state, phone, since, through).map(entry => "{entry.supply} {entry.gap}")
     :calls =>
@@ -58,7 +60,7 @@ fn roster_entry(state: State, phone: Phone) -> Text {
 
 fn resupply_entry(entry: Resupply) -> Text {
   suggestion: Text = match entry.suggestion {
-    some(Suggestion { demand: rate, send }) => {
+    some(Suggestion { demand: rate, send, .. }) => {
       tenths = rate.tenths_per_week()
       "send={send} per_week={tenths / 10}.{tenths % 10} stocked_days={rate.days}"
     }
@@ -70,7 +72,9 @@ fn resupply_entry(entry: Resupply) -> Text {
     none => "on_hand=unknown as_of=never"
   }
 
-  "{entry.supply} {suggestion} {shelf} calls={entry.open_calls}"
+  expected: Text = if entry.suggestion is some(known) { "{known.expected}" } else { "unknown" }
+  outlook = "on_way={entry.on_way} expected={expected}"
+  "{entry.supply} {suggestion} {shelf} {outlook} calls={entry.open_calls}"
 }
 
 fn delivery_entry(entry: Shipment) -> Text {

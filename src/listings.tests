@@ -60,7 +60,7 @@ test "a very large resupply is written out in full" {
   var here = with_achieng()
   _ = here.text("W1 SOAP 0 1000000 999999 6")
   expect here.ask("RESUPPLY 52")
-    .contains("SOAP send=363000001 per_week=7000000.0 stocked_days=1 on_hand=999999 ")
+    .contains("SOAP send=364000000 per_week=7000000.0 stocked_days=1 on_hand=999999 ")
 }
 
 test "a call takes a report off the list, until it or the week before changes" {
@@ -124,8 +124,8 @@ test "a resupply allows for the days without stock" {
   for text in ["W1 SOAP 20 14 6 0", "W2 SOAP 0 6 0 4", "W3 SOAP 0 0 0 7"] { _ = here.text(text) }
 
   expect here.ask("RESUPPLY") == """
-    +254711000000 NETS send=unknown per_week=unknown stocked_days=0 on_hand=unknown as_of=never calls=0 name=Achieng
-    +254711000000 SOAP send=56 per_week=14.0 stocked_days=10 on_hand=0 as_of=2027-W03 calls=0 name=Achieng
+    +254711000000 NETS send=unknown per_week=unknown stocked_days=0 on_hand=unknown as_of=never on_way=0 expected=unknown calls=0 name=Achieng
+    +254711000000 SOAP send=56 per_week=14.0 stocked_days=10 on_hand=0 as_of=2027-W03 on_way=0 expected=0 calls=0 name=Achieng
     """
   expect here.ask("RESUPPLY 1").contains("SOAP send=14 ")
   expect here.ask("RESUPPLY {each("0", "53", "soon")}") == "ERR bad_cover"
@@ -141,7 +141,7 @@ test "three years of empty shelves leave a resupply as it was" {
       week = "{year}-W{number.zero_pad(2)}"
       _ = here.text("{week} SOAP 0 0 0 7")
       expect here.ask("RESUPPLY")
-        == "+254711000000 SOAP send=56 per_week=14.0 stocked_days=7 on_hand=0 as_of={week} calls=0 name=Achieng"
+        == "+254711000000 SOAP send=56 per_week=14.0 stocked_days=7 on_hand=0 as_of={week} on_way=0 expected=0 calls=0 name=Achieng"
     }
   }
 }
@@ -152,8 +152,9 @@ test "use in a week with seven days out counts as a day with stock, and needs a 
   for week in 1..=4 { _ = here.text("W{week} SOAP 70 70 1 0") }
   expect here.ask("RESUPPLY").contains(" per_week=70.0 ")
   _ = here.text("W5 SOAP 0 1 0 7")
-  expect here.ask("RESUPPLY")
-    .contains(" per_week=67.8 stocked_days=28 on_hand=0 as_of=2027-W05 calls=1 ")
+  expect here.ask("RESUPPLY").contains(
+    " per_week=67.8 stocked_days=28 on_hand=0 as_of=2027-W05 on_way=0 expected=0 calls=1 "
+  )
 }
 
 test "a worker who has never had stock isn't said to need none" {
@@ -161,16 +162,18 @@ test "a worker who has never had stock isn't said to need none" {
   _ = here.text("W1 NETS 0 0 0 7")
   expect here.ask("STOP 0711000000 SOAP") == "OK"
   expect here.ask("RESUPPLY")
-    == "+254711000000 NETS send=unknown per_week=unknown stocked_days=0 on_hand=0 as_of=2027-W01 calls=0 name=Achieng"
+    == "+254711000000 NETS send=unknown per_week=unknown stocked_days=0 on_hand=0 as_of=2027-W01 on_way=0 expected=unknown calls=0 name=Achieng"
 }
 
 test "a resupply shows the calls that are open, and follows a correction" {
   var here = with_a_slip()
-  expect here.ask("RESUPPLY")
-    .contains("SOAP send=4 per_week=3.4 stocked_days=21 on_hand=10 as_of=2027-W03 calls=2")
+  expect here.ask("RESUPPLY").contains(
+    "SOAP send=14 per_week=3.4 stocked_days=21 on_hand=10 as_of=2027-W03 on_way=0 expected=0 calls=2"
+  )
   _ = here.text("FIX W2 SOAP 6 11 15 0")
-  expect here.ask("RESUPPLY")
-    .contains("SOAP send=12 per_week=5.4 stocked_days=21 on_hand=10 as_of=2027-W03 calls=0")
+  expect here.ask("RESUPPLY").contains(
+    "SOAP send=22 per_week=5.4 stocked_days=21 on_hand=10 as_of=2027-W03 on_way=0 expected=0 calls=0"
+  )
 }
 
 test "a resupply goes by the latest weeks, and not by the last text to arrive" {
@@ -178,7 +181,7 @@ test "a resupply goes by the latest weeks, and not by the last text to arrive" {
   for week in reverse 2..=5 { _ = here.text("W{week} SOAP 7 7 3 0") }
   _ = here.text("W1 SOAP 0 700 99 0")
   expect here.ask("RESUPPLY")
-    .contains("SOAP send=25 per_week=7.0 stocked_days=28 on_hand=3 as_of=2027-W05")
+    .contains("SOAP send=28 per_week=7.0 stocked_days=28 on_hand=3 as_of=2027-W05")
 }
 
 test "the missing reports are the weeks that have ended without one" {

@@ -183,19 +183,32 @@ fn Card.daily_use(self) -> List<Int> {
   days
 }
 
-fn Card.resupply(self, cover: Int) -> Text {
+fn Card.resupply(self, cover: Int, now: Moment) -> Text {
+  coming = @parcels_now().filter(parcel => @state(parcel) == "on_way")
+  on_way = "on_way={coming.sum(parcel => parcel.outstanding())}"
+  calls = "calls={@calls().size}"
   unknown = "send=unknown per_week=unknown stocked_days=0"
-  latest = @reports.keys().max() else return "{unknown} on_hand=unknown as_of=never calls=0"
+  latest = @reports.keys().max()
+    else return "{unknown} on_hand=unknown as_of=never {on_way} expected=unknown calls=0"
   left = @reports[latest].counts.left
-  ending = "on_hand={left} as_of={week_name(latest)} calls={@calls().size}"
+  stock = "on_hand={left} as_of={week_name(latest)} {on_way}"
   days = copy @daily_use().first_items(28)
-  if days.is_empty() { return "{unknown} {ending}" }
+  if days.is_empty() { return "{unknown} {stock} expected=unknown {calls}" }
 
+  // The shelf is followed week by week, in fractions of a unit.
   used = days.sum().ceil_div(420)
+  var shelf = left * days.size, rest = coming.sum(parcel => parcel.outstanding())
+  for week in latest + 1..week_at(now) {
+    due = coming.filter(parcel => parcel.due == week).sum(parcel => parcel.outstanding())
+    shelf = max(shelf + due * days.size - 7 * used, 0)
+    rest -= due
+  }
+
+  expected = shelf / days.size + rest
   var send = 0
-  while (left + send) * days.size < 7 * cover * used { send += 1 }
+  while (expected + send) * days.size < 7 * cover * used { send += 1 }
   per_week = (F64((70 * used).ceil_div(days.size)) / 10.0).to_fixed(1)
-  "send={send} per_week={per_week} stocked_days={days.size} {ending}"
+  "send={send} per_week={per_week} stocked_days={days.size} {stock} expected={expected} {calls}"
 }
 
 // ## The server. Each method returns the reply to its command.
@@ -333,8 +346,8 @@ pub fn Model.missing(self, since: Int, now: Moment) -> Text {
   @list((_, _, card) => if card.is_tracked { card.missing(since, now) } else { [] })
 }
 
-pub fn Model.resupply(self, cover: Int) -> Text {
-  @list((_, _, card) => if card.is_tracked { [card.resupply(cover)] } else { [] })
+pub fn Model.resupply(self, cover: Int, now: Moment) -> Text {
+  @list((_, _, card) => if card.is_tracked { [card.resupply(cover, now)] } else { [] })
 }
 
 pub fn Model.history(self, person: Person, goods: Goods) -> Text {

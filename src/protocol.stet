@@ -107,8 +107,8 @@ pub fn parse(line: Str, role: Role, now: Moment) -> Request {
     (:writeoff, [phone, ref, supply]) =>
       :command(:write_off(parse_phone(phone), parse_ref(ref), parse_supply(supply)))
     (:roster, []) => :list(:roster)
-    (:resupply, []) => :list(:resupply(usual_cover_weeks))
-    (:resupply, [cover]) => :list(:resupply(parse_cover(cover)))
+    (:resupply, []) => :list(:resupply(usual_cover_weeks, weeks.last_ended(now)))
+    (:resupply, [cover]) => :list(:resupply(parse_cover(cover), weeks.last_ended(now)))
     (:missing, []) => :list(:missing(none, weeks.last_ended(now)))
     (:missing, [since]) => :list(:missing(parse_week(since, now), weeks.last_ended(now)))
     (:calls, []) => :list(:calls)

@@ -76,7 +76,7 @@ pub fn script(steps: [Step]) -> List<Exchange> {
     session.play(step)
     session.ask("CALLS", session.model.calls())
     session.ask("MISSING", session.model.missing(0, session.now))
-    session.ask("RESUPPLY", session.model.resupply(4))
+    session.ask("RESUPPLY", session.model.resupply(4, session.now))
     session.ask("DELIVERIES", session.model.outstanding())
   }
 
@@ -153,7 +153,7 @@ fn Session.play(edit self, step: Step) {
       @model.write_off(person, refs[ref], goods),
     )
     :read(cover, since) => {
-      @ask("RESUPPLY {cover}", @model.resupply(cover))
+      @ask("RESUPPLY {cover}", @model.resupply(cover, @now))
       @ask("MISSING {week_name(since.number())}", @model.missing(since.number(), @now))
       @ask("ROSTER", @model.roster())
     }
