@@ -217,3 +217,174 @@ test "a report from two thousand years ago still gives a resupply" {
   expect here.sent("A1 0026-W02 0026-W03 NETS 1000000") == "OK"
   expect here.outlook("NETS") == "send=28000000 on_way=1000000 expected=0"
 }
+
+// ## The ticket's cases. main.tests has the gateway's lines, and the restart.
+
+fn Village.lists(edit self) -> List<Text> {
+  ["RESUPPLY", "DELIVERIES", "DELIVERIES 0712345678", "CALLS", "MISSING", "ROSTER"].map(
+    line => @ask(line)
+  )
+}
+
+// Returns the supply, ref, arrivals, write-off and state of each line in a list of deliveries.
+fn Village.briefly(edit self, line: Str) -> List<Text> {
+  @ask(line).lines().map(entry => {
+    words = entry.words().list()
+    "{words[1]} {words[2]} {words[6]} {words[7]} {words[8]}"
+  })
+}
+
+fn with_three_waybills() -> Village {
+  var here = with_two_reports()
+  expect here.ask("RESUPPLY").ends_with(
+    "\n+254712345678 SOAP send=56 per_week=14.0 stocked_days=14 on_hand=26 as_of=2026-W50 on_way=0 expected=0 calls=0 name=Achieng"
+  )
+  expect here.sent("B2 2026-W52 2026-W53 SOAP 20") == "OK"
+  expect here.outlook() == "send=50 on_way=20 expected=6"
+  expect here.sent("a1 2026-W51 2026-W52 SOAP 30 NETS 5") == "OK"
+  expect here.sent("C3 2026-W53 2027-W02 SOAP 10") == "OK"
+  here
+}
+
+test "what's on its way lowers a resupply" {
+  var here = with_three_waybills()
+  expect here.outlook() == "send=12 on_way=60 expected=44"
+  expect here.ask("RESUPPLY").starts_with(
+    "+254712345678 NETS send=unknown per_week=unknown stocked_days=0 on_hand=unknown as_of=never on_way=5 expected=unknown calls=0 name=Achieng\n"
+  )
+  expect here.briefly("DELIVERIES") == [
+    "NETS ref=A1 arrived=0 written_off=0 state=on_way",
+    "SOAP ref=A1 arrived=0 written_off=0 state=on_way",
+    "SOAP ref=B2 arrived=0 written_off=0 state=on_way",
+    "SOAP ref=C3 arrived=0 written_off=0 state=on_way",
+  ]
+}
+
+test "a repeat or a rejected line changes no list" {
+  var here = with_three_waybills()
+  before = here.lists()
+  for (line, reply) in [
+    ("SENT 0712345678 A1 2026-W51 2026-W52 nets 5 soap 30", "OK"),
+    ("SENT 0712345678 A1 2026-W51 2026-W52 SOAP 30", "ERR ref_used"),
+    ("SENT 0712345678 D4 2027-W02 2027-W02 SOAP 1", "ERR bad_week"),
+    ("SENT 0712345678 D4 2026-W53 2026-W52 SOAP 1", "ERR bad_week"),
+    ("SENT 0712345678 D4 2026-W53 2027-W13 SOAP 1", "ERR bad_week"),
+    ("SENT 0712345678 D4 2026-W53 2026-W53 SOAP 0", "ERR bad_amount"),
+    ("SENT 0712345678 D4 2026-W53 2026-W53 SOAP 1 SOAP 2", "ERR bad_arguments"),
+    ("SENT 0712345678 D4 2026-W53 2026-W53 SOAP 1 ZINC 2", "ERR unknown_supply"),
+    ("SENT 0712345678 D/4 2026-W53 2026-W53 SOAP 1", "ERR bad_ref"),
+    ("WRITEOFF 0712345678 B2 NETS", "ERR no_delivery"),
+  ] {
+    expect here.ask(line) == reply
+    expect here.lists() == before
+  }
+}
+
+fn with_a_short_delivery() -> Village {
+  var here = with_three_waybills()
+  here.enter("2026-W51 SOAP 0 14 12 0")
+  here.enter("2026-W52 SOAP 0 12 0 1")
+  expect here.briefly("DELIVERIES").has("SOAP ref=A1 arrived=0 written_off=0 state=short")
+  expect here.outlook() == "send=40 on_way=30 expected=16"
+  expect here.ask("ENTER 0712345678 2026-W53 SOAP 25 14 11 0")
+    == "REPLY 2026-W53: SOAP saved, adds up."
+  here
+}
+
+test "a delivery that didn't come is short, and isn't counted as stock" {
+  var here = with_a_short_delivery()
+  expect here.briefly("DELIVERIES 0712345678")
+    .has("SOAP ref=B2 arrived=20 written_off=0 state=done")
+  expect here.ask("DELIVERIES")
+    .lines()
+    .has(
+      "+254712345678 SOAP ref=A1 left=2026-W51 due=2026-W52 amount=30 arrived=5 written_off=0 state=short name=Achieng"
+    )
+  expect here.outlook() == "send=35 on_way=10 expected=21"
+  expect here.ask("CALLS") == ""
+}
+
+test "arrivals follow a correction, and follow it back" {
+  var here = with_a_short_delivery()
+  before = here.lists()
+  here.enter("FIX 2026-W53 SOAP 54 14 40 0")
+  expect here.briefly("DELIVERIES 0712345678")[1..] == [
+    "SOAP ref=A1 arrived=30 written_off=0 state=done",
+    "SOAP ref=B2 arrived=20 written_off=0 state=done",
+    "SOAP ref=C3 arrived=4 written_off=0 state=on_way",
+  ]
+  expect here.outlook() == "send=10 on_way=6 expected=46"
+  here.enter("FIX 2026-W53 SOAP 25 14 11 0")
+  expect here.lists() == before
+}
+
+fn with_a_write_off() -> Village {
+  var here = with_a_short_delivery()
+  expect here.ask("WRITEOFF 0712345678 A1 SOAP") == "OK"
+  here
+}
+
+test "a write-off takes a delivery off the list, and no repeat changes that" {
+  var here = with_a_write_off()
+  expect here.briefly("DELIVERIES 0712345678")
+    .has("SOAP ref=A1 arrived=5 written_off=25 state=done")
+  expect here.briefly("DELIVERIES") == [
+    "NETS ref=A1 arrived=0 written_off=0 state=on_way",
+    "SOAP ref=C3 arrived=0 written_off=0 state=on_way",
+  ]
+  expect here.outlook() == "send=35 on_way=10 expected=21"
+
+  before = here.lists()
+  expect here.ask("WRITEOFF 0712345678 A1 SOAP") == "OK"
+  expect here.sent("a1 2026-W51 2026-W52 SOAP 30 NETS 5") == "OK"
+  expect here.lists() == before
+}
+
+fn with_corrections_after_a_write_off() -> Village {
+  var here = with_a_write_off()
+  here.enter("FIX 2026-W53 SOAP 54 14 40 0")
+  expect here.sent("D4 2027-W01 2027-W01 SOAP 8") == "OK"
+  expect here.briefly("DELIVERIES 0712345678")[1..] == [
+    "SOAP ref=A1 arrived=5 written_off=25 state=done",
+    "SOAP ref=B2 arrived=20 written_off=0 state=done",
+    "SOAP ref=D4 arrived=0 written_off=0 state=on_way",
+    "SOAP ref=C3 arrived=10 written_off=0 state=done",
+  ]
+  expect here.outlook() == "send=8 on_way=8 expected=48"
+  here.enter("FIX 2026-W53 SOAP 22 14 8 0")
+  here
+}
+
+test "a write-off stands through corrections" {
+  var here = with_corrections_after_a_write_off()
+  expect here.briefly("DELIVERIES").has("SOAP ref=A1 arrived=2 written_off=25 state=short")
+  expect here.outlook() == "send=30 on_way=18 expected=26"
+}
+
+test "a delivery that may have come in an unreported week is unconfirmed, until that's reported" {
+  var here = with_corrections_after_a_write_off()
+  unconfirmed = "NETS ref=A1 arrived=0 written_off=0 state=unconfirmed"
+  here.enter("2026-W53 NETS 0 1 3 0")
+  expect here.briefly("DELIVERIES").has(unconfirmed)
+  expect here.outlook("NETS") == "send=1 on_way=0 expected=3"
+  expect here.ask("STOP 0712345678 NETS") == "OK"
+  expect here.briefly("DELIVERIES").has(unconfirmed)
+
+  expect here.ask("TRACK 0712345678 2026-W49 NETS") == "OK"
+  here.enter("2026-W52 NETS 5 1 4 0")
+  expect here.briefly("DELIVERIES 0712345678").has("NETS ref=A1 arrived=5 written_off=0 state=done")
+}
+
+test "a week's demand is taken off unrounded" {
+  var here = with_corrections_after_a_write_off()
+  expect here.ask("ENROLL 0722000000 Baraka") == "OK"
+  expect here.ask("TRACK 0722000000 2026-W51 GLOVES") == "OK"
+  expect here.ask("ENTER 0722000000 2026-W51 GLOVES 40 10 30 1").contains("GLOVES saved")
+  expect here.ask("RESUPPLY").ends_with(
+    "\n+254722000000 GLOVES send=41 per_week=11.7 stocked_days=6 on_hand=30 as_of=2026-W51 on_way=0 expected=6 calls=0 name=Baraka"
+  )
+  expect here.ask("SENT 0722000000 A1 2027-W01 2027-W13 GLOVES 1") == "OK"
+  expect here.ask("RESUPPLY 6").ends_with(
+    "\n+254722000000 GLOVES send=63 per_week=11.7 stocked_days=6 on_hand=30 as_of=2026-W51 on_way=1 expected=7 calls=0 name=Baraka"
+  )
+}
