@@ -417,6 +417,79 @@ test "a correction's exact time survives a restart, so an older one still can't 
   })
 }
 
+test "a delivery and its write-off survive a power failure, in data from before deliveries" {
+  with_server(old_files, () => {
+    phone = "+2540712345678"
+    sent = "SENT {phone} A1 2026-W52 2026-W52 SOAP 30"
+    expect send("office", "DELIVERIES") == "END"
+    expect send("office", "{sent}\nWRITEOFF {phone} A1 SOAP") == "OK\nOK"
+
+    power_loss()
+    restart()
+    expect send("office", sent) == "OK"
+    expect send("office", "DELIVERIES {phone}") == """
+      {phone} SOAP ref=A1 left=2026-W52 due=2026-W52 amount=30 arrived=20 written_off=10 state=done name=Old
+      END
+      """
+  })
+}
+
+test "whatever fails, a waybill is saved whole or not at all, and what's confirmed is kept" {
+  with_server(() => {
+    enroll_achieng()
+    lines = ["SENT 0711000000 A1 W8 W9 SOAP 30 NETS 5", "WRITEOFF 0711000000 A1 NETS"]
+    replies = simulate(() => lines.map(line => send("office", line)))
+
+    power_loss()
+    restart()
+    listed = send("office", "DELIVERIES 0711000000")
+    saved = listed.count(" ref=A1 ")
+    expect saved == 2 or (saved == 0 and not replies.any(reply => reply.starts_with("OK")))
+    if replies == ["OK", "OK"] { expect listed.contains(" written_off=5 ") }
+
+    expect lines.map(line => send("office", line)) == ["OK", "OK"]
+    expect send("office", "DELIVERIES 0711000000").count(" ref=A1 ") == 2
+    expect send("office", "RESUPPLY").count(" on_way=30 ") == 1
+  })
+}
+
+test "of two different waybills with one ref that arrive at once, one is saved and one refused" {
+  with_server(() => {
+    enroll_achieng()
+    supplies = ["SOAP", "NETS"]
+    for i in 0..2 { log_in("desk-{i}", "coordinator") }
+    replies = simulate(only: [], () => {
+      tasks.map_index(2, i => send("desk-{i}", "SENT 0711000000 A1 W8 W9 {supplies[i]} 5"))
+    })
+
+    winner = replies.find_where(reply => reply == "OK") else panic("none was saved")
+    expect replies[1 - winner] == "ERR ref_used"
+    listed = send("office", "DELIVERIES")
+    expect listed.count(" ref=A1 ") == 1 and listed.contains(" {supplies[winner]} ")
+  })
+}
+
+test "when two write-offs, a repeated SENT and a report arrive at once, nothing counts twice" {
+  with_server(() => {
+    enroll_achieng()
+    sent = "SENT 0711000000 A1 W8 W8 SOAP 30"
+    expect send("office", sent) == "OK"
+    for i in 0..2 { log_in("desk-{i}", "coordinator") }
+    lines = [
+      ("desk-0", "WRITEOFF 0711000000 A1 SOAP"),
+      ("desk-1", "WRITEOFF 0711000000 A1 SOAP"),
+      ("office", sent),
+      ("gateway", sms(0, "W8 SOAP 12 0 12 0")),
+    ]
+    replies = simulate(only: [], () => tasks.map(lines, ((name, line)) => send(name, line)))
+
+    expect replies[..3] == ["OK", "OK", "OK"] and replies[3].contains("SOAP saved")
+    listed = send("office", "DELIVERIES 0711000000")
+    expect listed.contains(" arrived=12 written_off=18 ")
+      or listed.contains(" arrived=0 written_off=30 ")
+  })
+}
+
 type FewSteps = List<Step> where it.size <= 8
 type Period = Int where 3 <= it <= 20
 

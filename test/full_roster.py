@@ -1,6 +1,7 @@
 #!/usr/bin/env python3
 # Runs the built server with a full roster. One worker has as many supplies as are allowed, and ten
-# years of reports. It's killed once they're confirmed, and every list has to be the same afterward.
+# years of reports and weekly deliveries. It's killed once they're confirmed, and every list has to
+# be the same afterward.
 # The test runner sets PROGRAM and PORT. For a larger run, raise SUPPLIES (up to 100) or WEEKS.
 import datetime
 import os
@@ -66,16 +67,31 @@ def supplies(worker):
     return [f"SUPPLY-{n:03}" for n in range(MOST_SUPPLIES if worker == 0 else SUPPLIES)]
 
 
+def weeks(worker):
+    return TEN_YEARS if worker == 0 else WEEKS
+
+
 # Each week, 10 are used in five days, and one more goes missing.
 def texts(worker):
     items = ", ".join(f"{supply} 11 10 0 2" for supply in supplies(worker))
-    count = TEN_YEARS if worker == 0 else WEEKS
-    return [f"SMS {phone(worker)} 2025-06-01T09:00:00Z {week(n)} {items}" for n in range(count)]
+    return [f"SMS {phone(worker)} 2025-06-01T09:00:00Z {week(n)} {items}" for n in range(weeks(worker))]
+
+
+# Each week, 12 are sent and take two weeks. A report only says 11, so most stay short, and the last
+# two are on their way.
+def waybills(worker):
+    items = " ".join(f"{supply} 12" for supply in supplies(worker))
+    return [f"SENT {phone(worker)} WB-{n} {week(n)} {week(n + 2)} {items}" for n in range(weeks(worker))]
+
+
+def total(lines, field):
+    return sum(int(line.split(f" {field}=")[1].split()[0]) for line in lines)
 
 
 def read_lists():
     office = Client("coordinator")
     commands = ["ROSTER", "RESUPPLY", "MISSING", "CALLS", f"HISTORY {phone(0)} SUPPLY-099"]
+    commands += ["DELIVERIES", f"DELIVERIES {phone(0)}"]
     return [office.listing(command) for command in commands]
 
 
@@ -96,12 +112,27 @@ try:
     send_all("gateway", lines, lambda reply: " saved, " in reply and "NOT" not in reply)
     print(f"{len(lines)} texts in {time.monotonic() - began:.2f} s")
 
-    roster, resupply, missing, calls, history = read_lists()
+    lines = [line for n in everyone for line in waybills(n)]
+    began = time.monotonic()
+    send_all("coordinator", lines, is_ok)
+    print(f"{len(lines)} waybills in {time.monotonic() - began:.2f} s")
+    send_all("coordinator", [f"WRITEOFF {phone(0)} WB-{TEN_YEARS - 1} {supply}" for supply in supplies(0)], is_ok)
+
+    roster, resupply, missing, calls, history, outstanding, deliveries = read_lists()
     cards = MOST_SUPPLIES + (WORKERS - 1) * SUPPLIES
     assert (len(roster), len(resupply), len(missing), len(history)) == (WORKERS, cards, cards, TEN_YEARS)
     assert len(calls) == MOST_SUPPLIES * TEN_YEARS + (WORKERS - 1) * SUPPLIES * WEEKS
     assert all(" send=56 per_week=14.0 " in line for line in resupply)
     assert all(" balance=short:1 " in line or " balance=short_at_least:1 " in line for line in calls)
+
+    # Every unit that was received fills a delivery, and the rest are outstanding or written off.
+    assert len(deliveries) == MOST_SUPPLIES * TEN_YEARS
+    assert total(deliveries, "arrived") == 11 * len(deliveries)
+    written_off = total(deliveries, "written_off")
+    assert written_off == 12 * MOST_SUPPLIES
+    assert total(outstanding, "amount") - total(outstanding, "arrived") == len(calls) - written_off
+    on_way = [line for line in outstanding if " state=on_way " in line]
+    assert total(resupply, "on_way") == total(on_way, "amount") - total(on_way, "arrived") > 0
 
     # Someone who can read the files doesn't need a coordinator's token.
     files = [os.path.join(FOLDER, name) for name in os.listdir(FOLDER)]
@@ -112,7 +143,7 @@ try:
     server = start()
     after = read_lists()
     assert without_last_weeks(after.pop(2)) == without_last_weeks(missing)
-    assert after == [roster, resupply, calls, history]
+    assert after == [roster, resupply, calls, history, outstanding, deliveries]
 
     server.terminate()
     assert server.wait(20) == 0, "the server didn't stop cleanly"
