@@ -12,6 +12,10 @@ pub type Progress {
   pub readonly delivery: Delivery,
   pub readonly arrived: Count,
 }
+  // **Nothing is counted twice.** A unit that was sent has arrived, or is written off, or neither.
+  claim @arrived + @delivery.written_off <= @delivery.amount
+
+pub fn Progress.left(self) -> Week { @delivery.trip.left }
 
 pub fn Progress.due(self) -> Week { @delivery.trip.due }
 
@@ -24,12 +28,42 @@ pub fn Progress.is_on_way(self, as_of: Week?) -> Bool {
 
 // `intakes` has the oldest week first. The result is in order of due week, and then of ref.
 pub fn allocate(sent: [(Ref, Delivery)], intakes: [Intake]) -> List<Progress> {
+  claim result.size == sent.size and is_in_order(result)
+  claim every entry in result { sent.has((entry.ref, entry.delivery)) }
+  claim every item in sent {
+    any entry in result { (entry.ref, entry.delivery) == item }
+  }
+
+  claim if has_no_repeats(sent.map(item => item.0)) {
+    has_no_repeats(result.map(entry => entry.ref))
+  }
+
+  // **Nothing is counted twice.** No more has arrived than was received.
+  claim total_arrived(result) <= total_received(intakes)
+
+  // While a delivery is outstanding, nothing that was received since it left counts as a surplus.
+  claim every entry in result {
+    if entry.outstanding() > 0 {
+      total_arrived(result) >= received_since(intakes, entry.left())
+    }
+  }
+
   var entries = sent.map(((ref, delivery)) => Progress { ref, delivery, arrived: 0 })
   entries.sort_by(entry => (entry.due(), entry.ref[..]))
 
   // Without this, each report would go through years of deliveries that are done.
   var done = 0
-  for intake in intakes {
+  spec first = entries
+  for at, intake in intakes {
+    invariant has_same_deliveries(entries, first) and is_in_order(entries)
+    invariant done <= entries.size and every i in 0..done { entries[i].outstanding() == 0 }
+    invariant total_arrived(entries) <= total_received(intakes[..at])
+    invariant every entry in entries {
+      if entry.outstanding() > 0 {
+        total_arrived(entries) >= received_since(intakes[..at], entry.left())
+      }
+    }
+
     while done < entries.size and entries[done].outstanding() == 0 { done += 1 }
     receive(edit entries, done, intake)
   }
@@ -39,6 +73,27 @@ pub fn allocate(sent: [(Ref, Delivery)], intakes: [Intake]) -> List<Progress> {
 
 // Shares out one report's units. The entries before `done` have nothing outstanding.
 fn receive(edit entries: [Progress], done: Size, intake: Intake) {
+  proved require is_in_order(entries)
+  proved require done <= entries.size and every i in 0..done { entries[i].outstanding() == 0 }
+  claim has_same_deliveries(entries, old entries)
+
+  // A report only adds to deliveries that had left by its week, and no more than it received.
+  claim 0 <= total_arrived(entries) - total_arrived(old entries) <= intake.received
+  claim every i, entry in entries {
+    entry.arrived == (old entries)[i].arrived
+      or (entry.arrived > (old entries)[i].arrived and entry.left() <= intake.week)
+  }
+
+  // **Order.** One that had left stays outstanding only if the units ran out before its turn ended.
+  claim every entry in entries {
+    if entry.left() <= intake.week and entry.outstanding() > 0 {
+      total_arrived(entries) == total_arrived(old entries) + intake.received
+        and every j, other in entries {
+          if goes_before(entry, other, intake.week) { other.arrived == (old entries)[j].arrived }
+        }
+    }
+  }
+
   Intake { week, received } = intake
   due_now = entries.partition_point(entry => entry.due() < week)
   rest = fill(edit entries, due_now, week, week, received)
@@ -50,14 +105,77 @@ fn receive(edit entries: [Progress], done: Size, intake: Intake) {
 // Fills the entries from `first` on that are due by `due_by` and left by `left_by`. Returns the
 // units that are left over.
 fn fill(edit entries: [Progress], first: Size, due_by: Week, left_by: Week, units: Count) -> Count {
+  proved require is_in_order(entries) and first <= entries.size
+  claim has_same_deliveries(entries, old entries)
+  claim result <= units and total_arrived(entries) + result == total_arrived(old entries) + units
+  claim every i, entry in entries {
+    if i >= first and entry.due() <= due_by and entry.left() <= left_by {
+      entry.arrived >= (old entries)[i].arrived
+        and if entry.outstanding() > 0 {
+          result == 0
+            and every j in i + 1..entries.size { entries[j].arrived == (old entries)[j].arrived }
+        }
+    } else {
+      entry.arrived == (old entries)[i].arrived
+    }
+  }
+
+  claim if units == 0 { entries == old entries }
+
   var rest = units
   for at in first..entries.size {
+    invariant has_same_deliveries(entries, old entries)
+    invariant rest <= units and total_arrived(entries) + rest == total_arrived(old entries) + units
+    invariant every i, entry in entries {
+      if first <= i < at and entry.due() <= due_by and entry.left() <= left_by {
+        entry.arrived >= (old entries)[i].arrived
+          and if entry.outstanding() > 0 { rest == 0 and i == at - 1 }
+      } else {
+        entry.arrived == (old entries)[i].arrived
+      }
+    }
+
     if rest == 0 or entries[at].due() > due_by { break }
-    if entries[at].delivery.trip.left > left_by { continue }
+    if entries[at].left() > left_by { continue }
     share = min(rest, entries[at].outstanding())
     entries[at].arrived += share
     rest -= share
   }
 
   rest
+}
+
+// ## Terms for the claims
+
+pub spec fn total_arrived(entries: [Progress]) -> Int { entries.sum(entry => entry.arrived) }
+
+pub spec fn total_received(intakes: [Intake]) -> Int { intakes.sum(intake => intake.received) }
+
+spec fn received_since(intakes: [Intake], week: Week) -> Int {
+  intakes.sum(intake => if intake.week >= week { intake.received } else { 0 })
+}
+
+pub spec fn has_no_repeats(refs: [Ref]) -> Bool {
+  every j in 0..refs.size {
+    every i in 0..j { refs[i] != refs[j] }
+  }
+}
+
+pub spec fn is_in_order(entries: [Progress]) -> Bool {
+  every j in 0..entries.size {
+    every i in 0..j {
+      (entries[i].due(), entries[i].ref[..]) <= (entries[j].due(), entries[j].ref[..])
+    }
+  }
+}
+
+spec fn has_same_deliveries(a: [Progress], b: [Progress]) -> Bool {
+  a.size == b.size
+    and every i in 0..a.size { a[i].ref == b[i].ref and a[i].delivery == b[i].delivery }
+}
+
+// A report fills what's due that very week, and then the others by due week. Ties go by ref.
+spec fn goes_before(a: Progress, b: Progress, week: Week) -> Bool {
+  if a.due() == b.due() { return a.ref < b.ref }
+  a.due() == week or (b.due() != week and a.due() < b.due())
 }

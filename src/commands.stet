@@ -6,7 +6,7 @@ import ./names { Phone, Supply, WorkerName }
 import ./protocol { Command }
 import ./rejection { Rejection }
 import ./replies { Receipt }
-import ./state { Card, Filing, Report, ReportKey, State, Worker }
+import ./state { Card, DeliveryKey, Filing, Report, ReportKey, State, Worker, keeps_delivery }
 import ./texts { Item, Message, Sent }
 import ./weeks { Week }
 
@@ -88,6 +88,27 @@ pub fn run(edit state: State, command: Command) -> Text {
     }
   }
 
+  // **Deliveries.** None is ever lost or altered, and what's written off stays so.
+  claim every key: DeliveryKey {
+    match (old state).deliveries.row(key) {
+      some(original) => keeps_delivery(original, state.deliveries.row(key))
+      none => state.deliveries.row(key) is none
+        or (command is :sent(..) and state.cards.row((key.0, key.1)) is not none)
+    }
+  }
+
+  claim command is :sent(..) | :write_off(..) or identical(state.deliveries, (old state).deliveries)
+
+  // A SENT whose ref has been used changes nothing. Any other that's accepted is saved in full.
+  claim if command is :sent(phone, waybill) {
+    succeeds == (old state).may_record(phone, waybill)
+      and if (old state).has_used(phone, waybill.ref) {
+        identical(state, old state)
+      } else {
+        fails or state.has_recorded(old state, phone, waybill)
+      }
+  }
+
   // **The coordinator's commands** change what they name, and no other worker, card or call.
   claim if succeeds {
     match command {
@@ -98,7 +119,9 @@ pub fn run(edit state: State, command: Command) -> Text {
       :stop(phone, supplies) =>
         state.differs_only_in_cards(old state) and has_stopped(state, old state, phone, supplies)
       :called(phone, supply, week) => has_called(state, old state, (phone, supply, week))
-      :sent(..) | :write_off(..) => state.has_same_roster(old state)
+      :sent(..) => state.differs_only_in_deliveries(old state)
+      :write_off(phone, ref, supply) => state.differs_only_in_deliveries(old state)
+        and state.deliveries.differs_only_at((old state).deliveries, (phone, supply, ref))
     }
   }
 
@@ -253,6 +276,7 @@ spec fn has_filed(
   items: [Item],
 ) -> Bool {
   after.has_same_roster(before)
+    and identical(after.deliveries, before.deliveries)
     and after.keeps_calls_of(before)
     and every item in items {
       after.reports.row((phone, item.supply, message.week))

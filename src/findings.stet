@@ -266,7 +266,7 @@ fn shipments_from_card(state: State, phone: Phone, supply: Supply) -> List<Shipm
 fn status(state: State, phone: Phone, supply: Supply, progress: Progress, as_of: Week?) -> Status {
   if progress.outstanding() == 0 { return :done }
   if progress.is_on_way(as_of) { return :on_way }
-  for week in progress.delivery.trip.left..=progress.due() {
+  for week in progress.left()..=progress.due() {
     if not state.reports.has((phone, supply, week)) { return :unconfirmed }
   }
 

@@ -7,7 +7,7 @@ fn outcome_of(edit state: State, phone: Phone, sent: Sent, text: Text) -> Outcom
   :replied(run(edit state, :text(phone, sent, text)) catch reason { return :rejected(reason) })
 }
 
-// The two may differ in all that's about other workers, in any name, and in the calls made.
+// The two may differ in all that's about other workers, in any name, and in calls and deliveries.
 spec fn look_the_same_to(phone: Phone, a: State, b: State) -> Bool {
   (a.workers.row(phone) is none) == (b.workers.row(phone) is none)
     and every supply: Supply { a.cards.row((phone, supply)) == b.cards.row((phone, supply)) }

@@ -86,7 +86,7 @@ fn may_become(before: Report?, after: Report?) -> Bool {
   after is some(report) and (report == original or report.sent > original.sent)
 }
 
-fn keeps_delivery(original: Delivery, after: Delivery?) -> Bool {
+pub fn keeps_delivery(original: Delivery, after: Delivery?) -> Bool {
   after is some(delivery)
     and delivery.trip == original.trip
     and delivery.amount == original.amount
@@ -99,6 +99,10 @@ pub spec fn State.has_same_roster(self, other: State) -> Bool {
 
 pub spec fn State.differs_only_in_cards(self, other: State) -> Bool {
   identical(self, State { ..other, cards: @cards })
+}
+
+pub spec fn State.differs_only_in_deliveries(self, other: State) -> Bool {
+  identical(self, State { ..other, deliveries: @deliveries })
 }
 
 // ## The roster
@@ -181,7 +185,7 @@ pub fn State.file(edit self, key: ReportKey, report: Report, is_correction: Bool
   claim if result is :saved { @reports.row(key)?.figures == some(report.figures) }
   claim if result is not :saved { identical(self, old self) }
   claim @has_same_roster(old self) and @reports.differs_only_at(old @reports, key)
-  claim @keeps_calls_of(old self)
+  claim @keeps_calls_of(old self) and identical(@deliveries, old @deliveries)
 
   // **Corrections.** A later correction always replaces a report, and nothing else does.
   claim if (old @reports).row(key) is some(original) {
@@ -370,6 +374,15 @@ pub fn State.record_call(edit self, phone: Phone, supply: Supply, week: Week) ->
 
 // A repeat saves nothing, so it can't undo a write-off.
 pub fn State.record_waybill(edit self, phone: Phone, waybill: Waybill) {
+  claim @differs_only_in_deliveries(old self)
+  claim if fails or (old self).has_used(phone, waybill.ref) { identical(self, old self) }
+  claim if succeeds and not (old self).has_used(phone, waybill.ref) {
+    @has_recorded(old self, phone, waybill)
+  }
+
+  // It's accepted exactly when its worker and supplies are known, and its ref is new or a repeat.
+  claim succeeds == (old self).may_record(phone, waybill)
+
   _ = @worker(phone)
   for supply, _ in waybill.amounts { _ = @card(phone, supply) }
 
@@ -380,6 +393,16 @@ pub fn State.record_waybill(edit self, phone: Phone, waybill: Waybill) {
   }
 
   for supply, amount in waybill.amounts {
+    invariant @differs_only_in_deliveries(old self)
+    invariant every key: DeliveryKey {
+      @deliveries.row(key)
+        == if _rest.has(key.1) {
+          (old @deliveries).row(key)
+        } else {
+          (old self).row_after(phone, waybill, key)
+        }
+    }
+
     @deliveries.put((phone, supply, waybill.ref), Delivery {
       trip: waybill.trip,
       amount,
@@ -394,7 +417,61 @@ fn State.agrees_with(self, phone: Phone, supply: Supply, waybill: Waybill) -> Bo
   saved.trip == waybill.trip and waybill.amounts.get(supply) == some(saved.amount)
 }
 
+// `State.rules` sees to it that every delivery has a card.
+pub spec fn State.has_used(self, phone: Phone, ref: Ref) -> Bool {
+  any supply: Supply {
+    @cards.row((phone, supply)) is not none and @deliveries.row((phone, supply, ref)) is not none
+  }
+}
+
+pub spec fn State.may_record(self, phone: Phone, waybill: Waybill) -> Bool {
+  @workers.row(phone) is not none
+    and every supply, _ in waybill.amounts { @cards.row((phone, supply)) is not none }
+    and if @has_used(phone, waybill.ref) {
+      every supply: Supply {
+        if @cards.row((phone, supply)) is not none {
+          match @deliveries.row((phone, supply, waybill.ref)) {
+            some(saved) =>
+              saved.trip == waybill.trip and waybill.amounts.get(supply) == some(saved.amount)
+            none => not waybill.amounts.has(supply)
+          }
+        }
+      }
+    }
+}
+
+// Whether the deliveries are those of `before`, and a new one for each supply on the waybill.
+pub spec fn State.has_recorded(self, before: State, phone: Phone, waybill: Waybill) -> Bool {
+  every key: DeliveryKey {
+    @deliveries.row(key) == before.row_after(phone, waybill, key)
+  }
+}
+
+spec fn State.row_after(self, phone: Phone, waybill: Waybill, key: DeliveryKey) -> Delivery? {
+  if key.0 == phone and key.2 == waybill.ref and waybill.amounts.get(key.1) is some(amount) {
+    return Delivery { trip: waybill.trip, amount, written_off: 0 }
+  }
+
+  @deliveries.row(key)
+}
+
 pub fn State.write_off(edit self, phone: Phone, supply: Supply, ref: Ref) {
+  claim @differs_only_in_deliveries(old self)
+  claim @deliveries.differs_only_at(old @deliveries, (phone, supply, ref))
+  claim if fails { identical(self, old self) }
+  claim succeeds
+    == (@workers.row(phone) is not none and (old @deliveries).row((phone, supply, ref)) is not none)
+
+  // **Write-offs.** All that hadn't arrived is now written off.
+  claim if succeeds {
+    any entry in (old self).progress(phone, supply) {
+      entry.ref == ref
+        and @deliveries.row((phone, supply, ref)) is some(delivery)
+        and keeps_delivery(entry.delivery, delivery)
+        and entry.arrived + delivery.written_off == delivery.amount
+    }
+  }
+
   _ = @worker(phone)
   entries = @progress(phone, supply)
   entry = entries.first_where(other => other.ref == ref) else fail Rejection.no_delivery
@@ -404,17 +481,74 @@ pub fn State.write_off(edit self, phone: Phone, supply: Supply, ref: Ref) {
 
 // Returns a card's deliveries as they now stand, in order of due week and then of ref.
 pub fn State.progress(self, phone: Phone, supply: Supply) -> List<Progress> {
+  // It has each of the card's deliveries once, and no other.
+  claim every entry in result {
+    @deliveries.row((phone, supply, entry.ref)) == some(entry.delivery)
+  }
+
+  claim every ref: Ref {
+    if @deliveries.row((phone, supply, ref)) is not none {
+      any entry in result { entry.ref == ref }
+    }
+  }
+
+  claim arrivals.is_in_order(result) and arrivals.has_no_repeats(result.map(entry => entry.ref))
+
+  claim arrivals.total_arrived(result) <= arrivals.total_received(@intakes(phone, supply))
+
   sent = @sent(phone, supply)
   if sent.is_empty() { return [] }
   arrivals.allocate(sent, @intakes(phone, supply))
 }
 
 fn State.sent(self, phone: Phone, supply: Supply) -> List<(Ref, Delivery)> {
-  @deliveries.all().under((phone, supply)).to_list().map(((key, delivery)) => (key.2, delivery))
+  claim every item in result { @deliveries.row((phone, supply, item.0)) == some(item.1) }
+  claim every ref: Ref {
+    if @deliveries.row((phone, supply, ref)) is some(delivery) { result.has((ref, delivery)) }
+  }
+
+  claim arrivals.has_no_repeats(result.map(item => item.0))
+
+  rows = @deliveries.all().under((phone, supply)).to_list()
+  prove every row in rows {
+    row.0.0 == phone and row.0.1 == supply and @deliveries.row(row.0) == some(row.1)
+  }
+
+  prove every ref: Ref {
+    if @deliveries.row((phone, supply, ref)) is not none {
+      any row in rows { row.0 == (phone, supply, ref) }
+    }
+  }
+
+  rows.map(((key, delivery)) => (key.2, delivery))
 }
 
 // Returns what each of a card's reports says was received, oldest first.
 fn State.intakes(self, phone: Phone, supply: Supply) -> List<Intake> {
+  claim every intake in result {
+    @reports.row((phone, supply, intake.week))?.figures.received == some(intake.received)
+  }
+
+  claim every week: Week {
+    if @reports.row((phone, supply, week)) is not none {
+      any intake in result { intake.week == week }
+    }
+  }
+
+  claim every j in 0..result.size {
+    every i in 0..j { result[i].week < result[j].week }
+  }
+
   rows = @reports.all().under((phone, supply)).to_list()
+  prove every row in rows {
+    row.0.0 == phone and row.0.1 == supply and @reports.row(row.0) == some(row.1)
+  }
+
+  prove every week: Week {
+    if @reports.row((phone, supply, week)) is not none {
+      any row in rows { row.0 == (phone, supply, week) }
+    }
+  }
+
   rows.map(((key, report)) => Intake { week: key.2, received: report.figures.received })
 }
