@@ -134,10 +134,17 @@ pub proof fn an_empty_week_changes_nothing(history: [Figures], longer: [Figures]
 }
 
 // So the coordinator never sees a lower figure, or sends less, because of empty shelves.
-pub proof fn more_demand_never_gets_less(a: Demand, b: Demand, stock: Stock, cover: CoverWeeks) {
-  require is_no_lower(b, a)
+// forecast.stet shows that the higher demand leaves no more stock.
+pub proof fn more_demand_never_gets_less(
+  a: Demand,
+  b: Demand,
+  stock: Stock,
+  less: Stock,
+  cover: CoverWeeks,
+) {
+  require is_no_lower(b, a) and less <= stock
   claim b.tenths_per_week() >= a.tenths_per_week()
-  claim b.resupply(stock, cover) >= a.resupply(stock, cover)
+  claim b.resupply(less, cover) >= a.resupply(stock, cover)
 }
 
 // Each week takes up no more of the window than it did, so at least as much use falls inside it.

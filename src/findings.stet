@@ -1,9 +1,10 @@
 // What the coordinator's lists have to say about one worker. listings.stet words it.
 import ./arrivals { Progress }
+import ./deliveries { Delivery }
 import ./demand { CoverWeeks, Demand, Stock }
 import ./forecast { Incoming, Shelf }
 import ./gaps { Gap }
-import ./names { Phone, Supply }
+import ./names { Phone, Ref, Supply }
 import ./state { Standing, State }
 import ./weeks { Week }
 
@@ -60,6 +61,20 @@ fn resupply(
     state.reports.row((phone, supply, shelf.as_of)) is not none
   }
 
+  // **Expected stock** goes week by week from that report, with nothing but what's on its way.
+  claim result.on_way
+    == on_its_way(state, phone, supply, result.shelf?.as_of).sum(entry => entry.amount)
+  claim if result.suggestion is some(Suggestion { demand: rate, expected, .. }) {
+    result.shelf is some(shelf)
+      and expected == forecast.week_by_week(
+        shelf,
+        rate,
+        on_its_way(state, phone, supply, shelf.as_of),
+        through,
+      )
+      and expected <= shelf.on_hand + result.on_way
+  }
+
   // **Resupply.** With the expected stock it lasts the weeks of cover, and one fewer wouldn't.
   claim if result.suggestion is some(Suggestion { demand: rate, expected, send }) {
     result.shelf is not none
@@ -93,6 +108,23 @@ fn resupply(
 
 // `as_of` is the week of the card's latest report.
 fn on_its_way(state: State, phone: Phone, supply: Supply, as_of: Week?) -> List<Incoming> {
+  proved require is_latest(state, phone, supply, as_of)
+
+  // **On its way.** Nothing that's short, unconfirmed or written off is counted, and all the rest
+  // is.
+  claim result
+    == state.progress(phone, supply)
+      .filter(entry => has_status(state, phone, supply, entry, :on_way))
+      .map(entry => Incoming {
+        due: entry.due(),
+        amount: entry.delivery.amount - entry.arrived - entry.delivery.written_off,
+      })
+
+  claim every entry in result { as_of is not some(week) or entry.due > week }
+  claim every j in 0..result.size {
+    every i in 0..j { result[i].due <= result[j].due }
+  }
+
   state.progress(phone, supply)
     .filter(entry => entry.is_on_way(as_of))
     .map(entry => Incoming { due: entry.due(), amount: entry.outstanding() })
@@ -252,10 +284,27 @@ pub data Shipment { supply: Supply, progress: Progress, status: Status }
 
 // Returns all of a worker's deliveries, including those of stopped supplies.
 pub fn shipments(state: State, phone: Phone) -> List<Shipment> {
-  state.all_cards(phone).flat_map(((supply, _)) => shipments_from_card(state, phone, supply))
+  // Each entry is a delivery as it now stands, and none is left out.
+  claim every entry in result { is_current(state, phone, entry) }
+  claim every supply: Supply {
+    if state.cards.row((phone, supply)) is not none { has_shipments(result, state, phone, supply) }
+  }
+
+  var entries = List<Shipment>()
+  cards = state.all_cards(phone)
+  for done, (supply, _) in cards {
+    invariant every i in 0..done { has_shipments(entries, state, phone, cards[i].0) }
+
+    entries.append(shipments_from_card(state, phone, supply))
+  }
+
+  entries
 }
 
 fn shipments_from_card(state: State, phone: Phone, supply: Supply) -> List<Shipment> {
+  claim every entry in result { is_current(state, phone, entry) }
+  claim has_shipments(result, state, phone, supply)
+
   as_of = state.reported_weeks(phone, supply).last()
   state.progress(phone, supply).map(progress => {
     Shipment { supply, progress, status: status(state, phone, supply, progress, as_of) }
@@ -264,6 +313,9 @@ fn shipments_from_card(state: State, phone: Phone, supply: Supply) -> List<Shipm
 
 // `as_of` is the week of the card's latest report.
 fn status(state: State, phone: Phone, supply: Supply, progress: Progress, as_of: Week?) -> Status {
+  proved require is_latest(state, phone, supply, as_of)
+  claim has_status(state, phone, supply, progress, result)
+
   if progress.outstanding() == 0 { return :done }
   if progress.is_on_way(as_of) { return :on_way }
   for week in progress.left()..=progress.due() {
@@ -271,4 +323,51 @@ fn status(state: State, phone: Phone, supply: Supply, progress: Progress, as_of:
   }
 
   :short
+}
+
+spec fn is_current(state: State, phone: Phone, entry: Shipment) -> Bool {
+  state.progress(phone, entry.supply).has(entry.progress)
+    and has_status(state, phone, entry.supply, entry.progress, entry.status)
+}
+
+spec fn has_shipments(entries: [Shipment], state: State, phone: Phone, supply: Supply) -> Bool {
+  every ref: Ref {
+    if state.deliveries.row((phone, supply, ref)) is not none {
+      any entry in entries { entry.supply == supply and entry.progress.ref == ref }
+    }
+  }
+}
+
+// A delivery's status is the first of these that fits.
+spec fn has_status(
+  state: State,
+  phone: Phone,
+  supply: Supply,
+  progress: Progress,
+  claimed: Status,
+) -> Bool {
+  Delivery { trip, amount, written_off } = progress.delivery
+  if progress.arrived + written_off == amount { return claimed is :done }
+  if every week: Week {
+    week < trip.due or state.reports.row((phone, supply, week)) is none
+  } {
+    return claimed is :on_way
+  }
+
+  if every week: Week {
+    if trip.left <= week <= trip.due { state.reports.row((phone, supply, week)) is not none }
+  } {
+    return claimed is :short
+  }
+
+  claimed is :unconfirmed
+}
+
+spec fn is_latest(state: State, phone: Phone, supply: Supply, as_of: Week?) -> Bool {
+  (as_of is not some(latest) or state.reports.row((phone, supply, latest)) is not none)
+    and every week: Week {
+      if state.reports.row((phone, supply, week)) is not none {
+        as_of is some(latest) and week <= latest
+      }
+    }
 }
