@@ -109,6 +109,17 @@ pub fn run(edit state: State, command: Command) -> Text {
       }
   }
 
+  // A WRITEOFF of a delivery that exists writes off just what's outstanding.
+  claim if command is :write_off(phone, ref, supply) {
+    if (old state).workers.row(phone) is none {
+      fails :unknown_worker
+    } else if (old state).deliveries.row((phone, supply, ref)) is none {
+      fails :no_delivery
+    } else {
+      succeeds and state.has_written_off(old state, phone, supply, ref)
+    }
+  }
+
   // **The coordinator's commands** change what they name, and no other worker, card or call.
   claim if succeeds {
     match command {

@@ -462,21 +462,29 @@ pub fn State.write_off(edit self, phone: Phone, supply: Supply, ref: Ref) {
   claim succeeds
     == (@workers.row(phone) is not none and (old @deliveries).row((phone, supply, ref)) is not none)
 
-  // **Write-offs.** All that hadn't arrived is now written off.
-  claim if succeeds {
-    any entry in (old self).progress(phone, supply) {
-      entry.ref == ref
-        and @deliveries.row((phone, supply, ref)) is some(delivery)
-        and keeps_delivery(entry.delivery, delivery)
-        and entry.arrived + delivery.written_off == delivery.amount
-    }
-  }
+  claim if succeeds { @has_written_off(old self, phone, supply, ref) }
 
   _ = @worker(phone)
   entries = @progress(phone, supply)
   entry = entries.first_where(other => other.ref == ref) else fail Rejection.no_delivery
   written_off = entry.delivery.written_off + entry.outstanding()
   @deliveries.put((phone, supply, ref), Delivery { ..entry.delivery, written_off })
+}
+
+// Whether all of the delivery that hadn't arrived in `before` is now written off.
+pub spec fn State.has_written_off(
+  self,
+  before: State,
+  phone: Phone,
+  supply: Supply,
+  ref: Ref,
+) -> Bool {
+  any entry in before.progress(phone, supply) {
+    entry.ref == ref
+      and @deliveries.row((phone, supply, ref)) is some(delivery)
+      and keeps_delivery(entry.delivery, delivery)
+      and entry.arrived + delivery.written_off == delivery.amount
+  }
 }
 
 // Returns a card's deliveries as they now stand, in order of due week and then of ref.
@@ -494,6 +502,8 @@ pub fn State.progress(self, phone: Phone, supply: Supply) -> List<Progress> {
 
   claim arrivals.is_in_order(result) and arrivals.has_no_repeats(result.map(entry => entry.ref))
 
+  // They're filled from all of its reports, as those now stand.
+  claim result == arrivals.allocate(@sent(phone, supply), @intakes(phone, supply))
   claim arrivals.total_arrived(result) <= arrivals.total_received(@intakes(phone, supply))
 
   sent = @sent(phone, supply)
