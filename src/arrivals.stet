@@ -41,7 +41,8 @@ pub fn allocate(sent: [(Ref, Delivery)], intakes: [Intake]) -> List<Progress> {
   // **Nothing is counted twice.** No more has arrived than was received.
   claim total_arrived(result) <= total_received(intakes)
 
-  // While a delivery is outstanding, nothing that was received since it left counts as a surplus.
+  // If a delivery is outstanding, as much has arrived in all as was received since it left, or
+  // more.
   claim every entry in result {
     if entry.outstanding() > 0 {
       total_arrived(result) >= received_since(intakes, entry.left())
@@ -53,10 +54,7 @@ pub fn allocate(sent: [(Ref, Delivery)], intakes: [Intake]) -> List<Progress> {
 
   // Without this, each report would go through years of deliveries that are done.
   var done = 0
-  spec first = entries
   for at, intake in intakes {
-    invariant has_same_deliveries(entries, first) and is_in_order(entries)
-    invariant done <= entries.size and every i in 0..done { entries[i].outstanding() == 0 }
     invariant total_arrived(entries) <= total_received(intakes[..at])
     invariant every entry in entries {
       if entry.outstanding() > 0 {
@@ -124,8 +122,8 @@ fn fill(edit entries: [Progress], first: Size, due_by: Week, left_by: Week, unit
 
   var rest = units
   for at in first..entries.size {
-    invariant has_same_deliveries(entries, old entries)
-    invariant rest <= units and total_arrived(entries) + rest == total_arrived(old entries) + units
+    // Each unit that's added to a delivery is taken from the rest.
+    invariant total_arrived(entries) + rest == total_arrived(old entries) + units
     invariant every i, entry in entries {
       if first <= i < at and entry.due() <= due_by and entry.left() <= left_by {
         entry.arrived >= (old entries)[i].arrived

@@ -27,9 +27,10 @@ pub fn expected(shelf: Shelf, rate: Demand, coming: [Incoming], through: Week) -
   var parts = shelf.on_hand * rate.days, week = shelf.as_of, later = 0
   for at, Incoming { due, amount } in coming {
     invariant week == shelf.as_of or shelf.as_of < week < through
-    invariant every entry in coming[..at] { entry.due > through or Int(entry.due) <= Int(week) + 1 }
     invariant every entry in coming[at..] { entry.due > week }
     invariant later == due_after(coming[..at], Int(through))
+
+    // `parts` is the stock at the end of `week`, and what's been added so far for the week after.
     invariant parts
       == parts_at(shelf, rate, coming, Int(week))
         + if week < through { due_in(coming[..at], Int(week) + 1) * rate.days } else { 0 }
@@ -41,7 +42,6 @@ pub fn expected(shelf: Shelf, rate: Demand, coming: [Incoming], through: Week) -
       later += amount
     } else {
       proof if Int(due) > Int(week) + 1 {
-        prove due_in(coming[at..], Int(week) + 1) == 0
         prove due_in(coming, Int(week) + 1) == due_in(coming[..at], Int(week) + 1)
         prove due_in(coming[..at], Int(due)) == 0
         weeks_with_nothing_due(shelf, rate, coming, Int(week), Int(due) - 1)
@@ -104,10 +104,7 @@ proof fn weeks_with_nothing_due(
   )
   decreases last - after
 
-  if last > after + 1 {
-    prove due_in(coming, last) == 0
-    weeks_with_nothing_due(shelf, rate, coming, after, last - 1)
-  }
+  if last > after + 1 { weeks_with_nothing_due(shelf, rate, coming, after, last - 1) }
 }
 
 // ## Empty shelves never lower a resupply

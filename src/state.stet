@@ -393,7 +393,6 @@ pub fn State.record_waybill(edit self, phone: Phone, waybill: Waybill) {
   }
 
   for supply, amount in waybill.amounts {
-    invariant @differs_only_in_deliveries(old self)
     invariant every key: DeliveryKey {
       @deliveries.row(key)
         == if _rest.has(key.1) {
