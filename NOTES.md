@@ -31,7 +31,7 @@ None.
 - A new report is refused for a supply that isn't tracked, or a week before its first. An existing one can always be corrected.
 - A stopped supply is left out of RESUPPLY and MISSING, but its flagged reports stay in CALLS, and its deliveries in DELIVERIES.
 - For demand, a week with nothing used and nothing left had no day with stock, whatever its days without stock say.
-- A week that only partly fits in the 28 days counts in proportion. That share, the weekly demand and the resupply are rounded up.
+- A week that only partly fits in the 28 days counts in proportion. That share, the weekly demand that's shown and the resupply are rounded up.
 - A SENT is saved whole or not at all. Its form is checked first, then its worker and supplies, and then its ref. So a reused ref with an unknown supply gets `ERR unknown_supply`.
 - A delivery can't be changed or withdrawn, and its ref stays used after it's written off.
 - A word in a WRITEOFF that can't be a ref or a supply gets `ERR bad_ref` or `ERR bad_supply`. A supply that the worker has never had gets `ERR no_delivery`.

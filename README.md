@@ -1,6 +1,6 @@
 # Village Supply Report Collector
 
-A TCP line server for community health workers' weekly stock reports. An SMS gateway forwards each text, and the server checks it against the week before and words the reply. It estimates demand from the days that had stock. A coordinator reads what to send to whom, which reports are missing, and who needs a phone call.
+A TCP line server for community health workers' weekly stock reports. An SMS gateway forwards each text, and the server checks it against the week before and words the reply. It estimates demand from the days that had stock. A coordinator reads what to send to whom, which reports are missing, which deliveries haven't arrived, and who needs a phone call.
 
 ## Running it
 
@@ -40,7 +40,7 @@ She used 34 bars in three weeks, but had soap on only 17 days. So her demand is 
     > LOGIN coordinator change-this-coordinator-token
     OK
     > RESUPPLY
-    +254712345678 SOAP send=56 per_week=14.0 stocked_days=17 on_hand=0 as_of=2026-W52 calls=0 name=Achieng Otieno
+    +254712345678 SOAP send=56 per_week=14.0 stocked_days=17 on_hand=0 as_of=2026-W52 on_way=0 expected=0 calls=0 name=Achieng Otieno
     END
 
 ## What a worker texts
@@ -52,7 +52,7 @@ That's the week, and then each supply with the amounts **received**, **used** an
 Weeks are ISO weeks, Monday to Sunday, in Kenya's time. A week can be reported from its Sunday on. `W52` is the nearest week with that number, and `2026-W52` names any.
 
 ## The protocol
-A request is one line, of up to 4,096 bytes. The first is `LOGIN gateway token` or `LOGIN coordinator token`. A request that's rejected gets `ERR word` (src/rejection.stet has the words) and changes nothing. The exception is `ERR retry`: after that, or after no reply, a write may or may not have been saved, so send it again. A repeated `ENTER` counts as new and would replace a correction made in between, so read `HISTORY` first.
+A request is one line, of up to 4,096 bytes. The first is `LOGIN gateway token` or `LOGIN coordinator token`. A request that's rejected gets `ERR word` (src/rejection.stet has the words) and changes nothing. The exception is `ERR retry`: after that, or after no reply, a write may or may not have been saved, so send it again. A repeated `ENTER` counts as new and would replace a correction made in between, so read `HISTORY` first. A repeated `WRITEOFF` would also write off whatever a correction in between made outstanding, so read `DELIVERIES` first.
 
 **The gateway** has one command, `SMS phone time text`, where `time` is when the worker sent the text, in RFC 3339. The answer is `REPLY` and the text to send back. It's safe to deliver a text again, with the same time. The gateway must replace any line breaks in a text with spaces, or a sender could write commands of their own. A reply quotes the worker's figures, so whoever has the gateway's token can learn them, though not a name or a list. It tells of every supply in the text and has no longest size, since cutting it could hide a difference.
 
@@ -67,7 +67,10 @@ A request is one line, of up to 4,096 bytes. The first is `LOGIN gateway token` 
 | `STOP phone supply…` | Stops expecting them |
 | `ENTER phone text` | Takes a report or a `FIX` by hand, as if the worker had just texted it. Such a `FIX` always replaces the report |
 | `CALLED phone supply week` | Takes a report off `CALLS`, until its figures or its opening stock change |
-| `RESUPPLY [weeks]` | Lists what to send, so that each worker has 4 weeks of stock, or as many as are given |
+| `SENT phone ref left due supply amount…` | Records a delivery of one or more supplies, each with its amount |
+| `WRITEOFF phone ref supply` | Writes off what's now outstanding of that delivery, for good. It's for a loss or a mistyped `SENT` |
+| `DELIVERIES [phone]` | Lists every delivery that's outstanding, or all of one worker's, by phone, supply, due week and ref |
+| `RESUPPLY [weeks]` | Lists what to send, so that each worker is expected to have 4 weeks of stock, or as many as are given |
 | `MISSING [week]` | Lists the weeks that have ended with no report, optionally from this one on |
 | `CALLS` | Lists the flagged reports |
 | `HISTORY phone supply` | Lists all of a worker's reports of one supply |
@@ -80,6 +83,35 @@ If any supply in a `TRACK` is already tracked from an earlier week, the whole li
 In `RESUPPLY`, demand is from the latest 28 days with stock, and flagged reports count toward it. `on_hand` is from the latest report, whose week is `as_of`, and `calls` counts that supply's open calls. `send=unknown` means that no day with stock has been reported, so someone has to choose a first delivery.
 
 A report is flagged if its `balance` is `short:N`, `over:N` or `short_at_least:N`. The last is for one with no week before, which couldn't add up even from an empty shelf. Any other with no week before stays `unchecked` until that week is reported. A report is also flagged if its days without stock contradict its counts, which shows as an `oddity`: `used_without_stock`, `never_had_stock` or `never_ran_out`.
+
+## Deliveries
+
+    > SENT 0712345678 a1 2026-W51 2026-W52 SOAP 30
+    OK
+    > DELIVERIES
+    +254712345678 SOAP ref=A1 left=2026-W51 due=2026-W52 amount=30 arrived=14 written_off=0 state=short name=Achieng Otieno
+    END
+
+`ref` is the waybill: 1 to 20 letters, digits and hyphens, in any case. `left` is the week when the delivery left, which can't be after the current one, and it's `due` 0 to 12 weeks later. An amount is 1 to 1,000,000, each supply is named once, and a stopped supply is accepted.
+
+Each worker has their own refs. Repeating one with the same weeks, supplies and amounts is `OK` and changes nothing, and any other reuse gets `ERR ref_used`. A week without its year means another one after six months, so a repeat of that can be rejected, but it still changes nothing.
+
+**Arrivals** come from each supply's reports as they now stand, flagged or not, oldest week first. What a report says was received fills the deliveries that had left by its week: first those due that very week, and then the others by due week. Ties go by ref, in byte order. Each takes at most what's *outstanding*, which is what was sent, less what has arrived and what's written off. Any surplus came from elsewhere, and isn't carried forward.
+
+**Texts name no waybill.** So when deliveries overlap, the one shown short may not be the one that was lost. One that came early can even fill an older one that was lost, and stay on its way until its due week is reported.
+
+A delivery's `state` is the first of these that fits.
+
+| State | Meaning |
+|-|-|
+| `done` | Nothing is outstanding |
+| `on_way` | The supply has no report for the due week or any later one |
+| `short` | Every week from `left` through `due` has a report |
+| `unconfirmed` | It may have come in a week with no report |
+
+In `RESUPPLY`, `on_way` totals what's outstanding in that state, and `send` tops up `expected`. That starts from `on_hand`. Each week after `as_of` that has ended adds what's on its way and due that week, and then takes off a week's demand, unrounded, stopping at zero. The result is rounded down, and the rest of what's on its way is added. It's `unknown` when demand is.
+
+**Cover must include the time on the road.** `expected` counts all that's on its way, however far off it's due, and takes off nothing for the weeks until then. So for four weeks of stock with two-week deliveries, ask for `RESUPPLY 6`.
 
 ## What's proved
 **Checks**
@@ -99,11 +131,20 @@ A report is flagged if its `balance` is `short:N`, `over:N` or `short_at_least:N
 - No command adds a worker whose number fails the check of Kenyan numbers. An `ENROLL` that's been read gets `ERR bad_phone` exactly when it would add one, and a saved worker can always be renamed. Which numbers that check passes is only tested.
 - The other reasons for rejecting these commands are only tested.
 
+**Deliveries**
+- A `SENT` that's been read is accepted exactly when its worker and supplies are known, and its ref is new or says the same as before. A new one is saved in full, and touches nothing else. One whose ref has been used changes nothing.
+- A `WRITEOFF` that's been read is accepted exactly when the worker and the delivery exist. It writes off just what hadn't arrived, and touches nothing else.
+- No command removes a delivery, changes its weeks or amount, or lowers what's written off. Only `SENT` adds one, and only `WRITEOFF` changes one.
+- No delivery's arrived plus written off exceeds its amount, and a supply's arrivals total no more than its reports say was received.
+- When a report is shared out, it gives no more than it received, only to deliveries that had left, and in the order above. It has a surplus only if all of those are done. That the reports are each shared out once, oldest first, is only tested.
+
 **Each worker's part of a list**
-- `RESUPPLY` has every tracked supply, and no other. Demand is the use on the latest 28 days with stock, however far back they are. The amount is the least that lasts the weeks asked for, on top of what the latest week's report says was left.
-- A new report of a week of empty shelves, with nothing used, leaves that demand as it was. One that has seven days without stock and yet some use is flagged and counts as one day with stock, so it can lower demand. More days without stock, in any reports, never lower a known demand or its resupply. They can make it unknown only where it was zero.
+- `RESUPPLY` has every tracked supply, and no other. Demand is the use on the latest 28 days with stock, however far back they are. The amount is the least that lasts the weeks asked for, on top of the expected stock.
+- The expected stock follows the steps above, from what the latest week's report says was left. It and `on_way` count what's outstanding of the deliveries that are on their way, and nothing that's short, unconfirmed or written off.
+- A new report of a week of empty shelves, with nothing used, leaves that demand as it was. One that has seven days without stock and yet some use is flagged and counts as one day with stock, so it can lower demand. More days without stock, in any reports, never lower a known demand or its resupply, with the same deliveries. They can make it unknown only where it was zero.
 - `MISSING` has a week exactly when it's in the range asked for, is due, and has no report.
 - `CALLS` has exactly the flagged reports with no call on record for their present figures. Only `CALLED` records a call, and only for one report. It stays on record exactly until that report's figures or opening stock change.
+- A worker's `DELIVERIES` has every one of their deliveries and no other, each in the first state that fits. Their order, and leaving those that are done out of the full list, are only tested.
 
 **Access**
 - A request is only carried out in a role whose token its connection has given. Only a coordinator is sent a list, and all that the gateway can do is forward a text.
@@ -113,17 +154,17 @@ A report is flagged if its `balance` is `short:N`, `over:N` or `short_at_least:N
 The proofs take the libraries at their word, for the store's tables and syncing, for comparing tokens and for reading times.
 
 ## What's checked at run time
-The store also tests every write against the rules about removing, replacing and saving reports, and refuses one that breaks them. Phone numbers, names, supplies and counts are checked against their types as they're read.
+The store also tests every write against the rules about removing, replacing and saving reports and deliveries, and refuses one that breaks them. Phone numbers, names, supplies, refs, amounts and counts are checked against their types as they're read.
 
 ## What's only tested
-- Reading the words of a text, a login or a command, the calendar of weeks, and reading the clock and the tokens.
+- Reading the words of a text, a login or a command, the calendar of weeks, the check of a `SENT`'s weeks, and reading the clock and the tokens.
 - That the server won't start with a token under 16 bytes.
 - The wording of replies and lists, including the numbers in them.
-- Passing a list's weeks from the command to the proved code, and sending every worker's lines, once each and in order.
+- Passing a list's weeks from the command and the clock to the proved code, and sending every worker's lines, once each and in order.
 - `ROSTER`, `HISTORY`, the `calls` count in `RESUPPLY`, and the limits on sizes and silence.
-- That a rejected command changes nothing, that a confirmed report survives a crash or a power failure, and that an earlier build's data opens (test/old_store).
+- That a rejected command changes nothing, that a confirmed report, delivery or write-off survives a crash or a power failure, and that an earlier build's data opens (test/old_store).
 
-src/sessions.tests generates sessions of every command, for three workers and three supplies over more than a year, and compares each whole reply with the plain model in src/model.tests. src/main.tests plays such sessions against the real server between simulated power failures, and tests races and a failing disk. test/full_roster.py runs the built server with 5,000 workers, and test/short_token.py starts it with tokens that are too short.
+src/sessions.tests generates sessions of every command, for three workers and three supplies over more than a year, and compares each whole reply with the plain model in src/model.tests. src/main.tests plays such sessions against the real server between simulated power failures, and tests races and a failing disk. test/full_roster.py runs the built server with 5,000 workers, one of them with ten years of weekly deliveries, and test/short_token.py starts it with tokens that are too short.
 
 ## The code
-In src/, **figures** has the checks, **demand** the estimate, **gaps** the missing weeks, and **state** the stored tables and corrections. **texts** and **replies** are what workers write and read. **protocol** parses a line, and **commands** carries out a write. **findings** works out what the lists say, and **listings** words them. **talk** runs a connection, and **privacy** is only a proof.
+In src/, **figures** has the checks, **demand** the estimate, **gaps** the missing weeks, **deliveries** what was sent, **arrivals** what has come, **forecast** the expected stock, and **state** the stored tables and corrections. **texts** and **replies** are what workers write and read. **protocol** parses a line, and **commands** carries out a write. **findings** works out what the lists say, and **listings** words them. **talk** runs a connection, and **privacy** is only a proof.
