@@ -10,14 +10,16 @@ None.
 4. A text that arrives twice or late never undoes a newer correction. Between a text and an ENTER, that takes clocks that agree.
 5. A report that was confirmed to its sender is never lost.
 6. A suggested resupply brings a worker's expected stock, with what's on its way, up to the stock that they need, and no further.
-7. Only the gateway and the coordinators can send figures. Only coordinators can read the lists, or record or write off a delivery.
+7. Only the gateway and the coordinators can send figures. Only coordinators can read the lists, or record, tick off or write off a delivery.
 8. The reply to a text tells only of its sender's own supplies and reports.
 9. While a supply stays tracked, no TRACK takes one of its weeks off MISSING or shuts out a report that would have been saved.
 10. Data that was saved before still opens, with every worker and report in it.
 11. The server never runs with a token under 16 bytes.
-12. Nothing is counted twice. A unit received fills at most one delivery, and no delivery's arrived plus written off exceeds its amount.
+12. Nothing is counted twice. A unit received fills at most one delivery, and no delivery's arrived plus written off exceeds its amount. So if a week is reported after an ARRIVED named it, what that delivery took in the week comes out of the report's receipts, and only the rest fills others.
 13. A confirmed delivery or write-off is never lost, and a SENT that arrives again, however late, changes nothing.
 14. A resupply never counts as stock an amount that's short, unconfirmed or written off.
+15. An ARRIVED that was answered OK is never lost, and repeating it changes nothing. Its delivery is done for good, whatever is reported or corrected afterward.
+16. ARRIVED never changes a report or a write-off.
 
 ## Other rules
 - A mistake in a text's form refuses all of it. Otherwise each supply in it is saved or refused by itself.
@@ -34,8 +36,10 @@ None.
 - A week that only partly fits in the 28 days counts in proportion. That share, the weekly demand that's shown and the resupply are rounded up.
 - A SENT is saved whole or not at all. Its form is checked first, then its worker and supplies, and then its ref. So a reused ref with an unknown supply gets `ERR unknown_supply`.
 - A delivery can't be changed or withdrawn, and its ref stays used after it's written off.
-- A word in a WRITEOFF that can't be a ref or a supply gets `ERR bad_ref` or `ERR bad_supply`. A supply that the worker has never had gets `ERR no_delivery`.
-- If a correction takes back some of what had arrived, that much is outstanding again, even after a WRITEOFF. Another WRITEOFF adds it to the first.
+- A word in a WRITEOFF or an ARRIVED that can't be a ref or a supply gets `ERR bad_ref` or `ERR bad_supply`. A supply that the worker has never had gets `ERR no_delivery`.
+- If a correction takes back some of what had arrived, that much is outstanding again, even after a WRITEOFF. Another WRITEOFF adds it to the first. This doesn't happen to a delivery that's ticked off.
+- An ARRIVED's form is checked first. So a word that can't be a week gets `ERR bad_week`, even if the delivery is unknown or already ticked off.
+- An ARRIVED is accepted for a stopped supply, and for a week before the supply's first.
 - A worker is their phone number. 0712345678, 254712345678 and +254712345678 are the same worker, and a new number starts a new history. A worker can't be removed.
 - A count is at most 1,000,000, and cover is 1 to 52 weeks. There's room for 5,000 workers, with 100 supplies each, including stopped ones.
 - A name has up to 100 bytes. A supply has up to 20 letters, digits and hyphens, and begins with a letter.
