@@ -434,6 +434,19 @@ test "a delivery and its write-off survive a power failure, in data from before 
   })
 }
 
+// A build from before ARRIVED wrote these. They have two deliveries, a write-off and a report.
+const old_deliveries: [(Str, [u8])] = embed "../test/old_deliveries/"
+
+test "deliveries that an earlier build saved still open" {
+  with_server(old_deliveries, () => {
+    expect send("office", "DELIVERIES 0711000000") == """
+      +254711000000 SOAP ref=A1 left=2026-W49 due=2026-W50 amount=30 arrived=0 written_off=0 state=unconfirmed name=Achieng
+      +254711000000 SOAP ref=B2 left=2026-W51 due=2026-W51 amount=9 arrived=4 written_off=5 state=done name=Achieng
+      END
+      """
+  })
+}
+
 test "whatever fails, a waybill is saved whole or not at all, and what's confirmed is kept" {
   with_server(() => {
     enroll_achieng()

@@ -1,0 +1,1 @@
+·ëÁë¤MÌÿNPøÁZ¥˜	ii¢ˆZœ!^†õ¼é¯TÍ<U
