@@ -1,4 +1,5 @@
-// Works out how much of each delivery has arrived, from what one card's reports say was received.
+// Works out how much of each delivery has arrived, from what one card's reports say was received
+// and what a coordinator has ticked off.
 import ./deliveries { Delivery, max_weeks_on_road }
 import ./figures { Count }
 import ./names { Ref }
@@ -6,6 +7,9 @@ import ./weeks { Week }
 
 // What one week's report says was received.
 pub data Intake { week: Week, received: Count }
+
+// The entry at this position was ticked off, as having come in this week.
+data Tick { week: Week, at: Size }
 
 pub type Progress {
   pub readonly ref: Ref,
@@ -52,8 +56,10 @@ pub fn allocate(sent: [(Ref, Delivery)], intakes: [Intake]) -> List<Progress> {
   var entries = sent.map(((ref, delivery)) => Progress { ref, delivery, arrived: 0 })
   entries.sort_by(entry => (entry.due(), entry.ref[..]))
 
-  // Without this, each report would go through years of deliveries that are done.
-  var done = 0
+  ticks = ticks_by_week(entries)
+
+  // Without these, each report would go through years of deliveries that are done.
+  var done = 0, ticked = 0
   for at, intake in intakes {
     invariant total_arrived(entries) <= total_received(intakes[..at])
     invariant every entry in entries {
@@ -62,11 +68,47 @@ pub fn allocate(sent: [(Ref, Delivery)], intakes: [Intake]) -> List<Progress> {
       }
     }
 
+    first = ticks.partition_point(tick => tick.week < intake.week)
+    end = ticks.partition_point(tick => tick.week <= intake.week)
+    _ = complete(edit entries, ticks[ticked..first])
     while done < entries.size and entries[done].outstanding() == 0 { done += 1 }
-    receive(edit entries, done, intake)
+    settle_week(edit entries, done, ticks[first..end], intake)
+    ticked = end
   }
 
+  _ = complete(edit entries, ticks[ticked..])
   entries
+}
+
+fn ticks_by_week(entries: [Progress]) -> List<Tick> {
+  var ticks = List<Tick>()
+  for at, entry in entries {
+    if entry.delivery.arrived_in is some(week) { ticks.push(Tick { week, at }) }
+  }
+
+  ticks.sort_by(tick => tick.week)
+  ticks
+}
+
+// Gives each of these deliveries all that's outstanding of it. Returns the units that they took.
+fn complete(edit entries: [Progress], ticks: [Tick]) -> Int {
+  var taken = 0
+  for tick in ticks {
+    share = entries[tick.at].outstanding()
+    entries[tick.at].arrived += share
+    taken += share
+  }
+
+  taken
+}
+
+// `ticks` are those of the report's own week, which can be reported after it was ticked off. Its
+// receipts then include those deliveries, so only the rest is shared out.
+fn settle_week(edit entries: [Progress], done: Size, ticks: [Tick], intake: Intake) {
+  taken = complete(edit entries, ticks)
+  if taken < intake.received {
+    receive(edit entries, done, Intake { ..intake, received: intake.received - taken })
+  }
 }
 
 // Shares out one report's units. The entries before `done` have nothing outstanding.

@@ -4,6 +4,10 @@ fn sent(ref: Ref, left: Int, due: Int, amount: Amount, written_off: Count = 0) -
   (ref, Delivery { trip: Trip { left: Week(left), due: Week(due) }, amount, written_off })
 }
 
+fn came_in(week: Int, waybill: (Ref, Delivery)) -> (Ref, Delivery) {
+  (waybill.0, Delivery { ..waybill.1, arrived_in: Week(week) })
+}
+
 // Each report is a week and what was received in it.
 fn arrived(waybills: [(Ref, Delivery)], reports: [(Int, Count)]) -> Text {
   intakes = reports.map(((week, received)) => Intake { week: Week(week), received })
@@ -38,4 +42,28 @@ test "a delivery can come in parts, and years late" {
 test "what's written off can't arrive" {
   waybills = [sent("A", 1, 1, 10, 10), sent("B", 1, 1, 10, 6), sent("C", 1, 2, 10)]
   expect arrived(waybills, [(1, 9)]) == "A=0 B=4 C=5"
+}
+
+test "a delivery that's ticked off takes receipts before its week, and none after" {
+  waybills = [came_in(3, sent("A", 1, 2, 10)), sent("B", 1, 4, 10)]
+  expect arrived(waybills, [(2, 6), (4, 3), (5, 1)]) == "A=10 B=4"
+  expect arrived(waybills, [(2, 12), (4, 3)]) == "A=10 B=5"
+  expect arrived(waybills, []) == "A=10 B=0"
+}
+
+test "deliveries are ticked off by when they came, and not by when they were due" {
+  waybills = [came_in(5, sent("A", 1, 1, 10)), came_in(2, sent("B", 1, 3, 10)), sent("C", 1, 6, 10)]
+  expect arrived(waybills, [(3, 12), (6, 1)]) == "A=10 B=10 C=3"
+}
+
+test "what's written off can't be ticked off" {
+  waybills = [came_in(2, sent("A", 1, 1, 10, 10)), came_in(2, sent("B", 1, 1, 10, 6))]
+  expect arrived(waybills, [(3, 9)]) == "A=0 B=4"
+}
+
+test "a report of a week that was ticked off only shares out what those deliveries didn't take" {
+  waybills = [came_in(2, sent("A", 1, 1, 10)), sent("B", 1, 2, 10), came_in(2, sent("C", 1, 3, 5))]
+  expect arrived(waybills, [(2, each(0, 7, 15))]) == "A=10 B=0 C=5"
+  expect arrived(waybills, [(2, 18)]) == "A=10 B=3 C=5"
+  expect arrived(waybills, [(1, 4), (2, 18)]) == "A=10 B=7 C=5"
 }

@@ -18,4 +18,9 @@ pub data Waybill { ref: Ref, trip: Trip, amounts: Map<Supply, Amount> }
 
 // One supply on a waybill. What has arrived isn't stored. It's worked out from the reports on each
 // read, so it can't go stale when one is corrected.
-pub data Delivery { trip: Trip, amount: Amount, written_off: Count } where written_off <= amount
+pub data Delivery {
+  trip: Trip,
+  amount: Amount,
+  written_off: Count,
+  arrived_in: Week? = none,  // A coordinator ticked it off, as having come in this week.
+} where written_off <= amount

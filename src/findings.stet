@@ -346,7 +346,7 @@ spec fn has_status(
   progress: Progress,
   claimed: Status,
 ) -> Bool {
-  Delivery { trip, amount, written_off } = progress.delivery
+  Delivery { trip, amount, written_off, arrived_in: _ } = progress.delivery
   if progress.arrived + written_off == amount { return claimed is :done }
   if every week: Week {
     week < trip.due or state.reports.row((phone, supply, week)) is none

@@ -79,7 +79,7 @@ fn resupply_entry(entry: Resupply) -> Text {
 
 fn delivery_entry(entry: Shipment) -> Text {
   progress = entry.progress
-  Delivery { trip, amount, written_off } = progress.delivery
+  Delivery { trip, amount, written_off, arrived_in: _ } = progress.delivery
   waybill = "ref={progress.ref} left={trip.left} due={trip.due}"
   counts = "amount={amount} arrived={progress.arrived} written_off={written_off}"
   "{entry.supply} {waybill} {counts} state={entry.status.name}"

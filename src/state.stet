@@ -76,7 +76,7 @@ pub State is saved_state.Stored {
     })
 
     kept_deliveries =
-      tx.keeps_rule("a delivery has a card, and only its write-off grows", deliveries_stay)
+      tx.keeps_rule("a delivery has a card, and nothing in it is taken back", deliveries_stay)
     proved require kept_deliveries
   }
 }
@@ -91,6 +91,7 @@ pub fn keeps_delivery(original: Delivery, after: Delivery?) -> Bool {
     and delivery.trip == original.trip
     and delivery.amount == original.amount
     and delivery.written_off >= original.written_off
+    and (original.arrived_in is none or delivery.arrived_in == original.arrived_in)
 }
 
 pub spec fn State.has_same_roster(self, other: State) -> Bool {

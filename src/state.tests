@@ -18,12 +18,12 @@ fn delivery() -> Delivery {
   Delivery { trip: Trip { left: Week(1), due: Week(2) }, amount: 9, written_off: 4 }
 }
 
-fn is_allowed(make_edit: fn(edit State)) -> Bool {
+fn is_allowed(make_edit: fn(edit State), saved: Delivery = delivery()) -> Bool {
   var before = State {}
   before.enroll("+254711000000", "Achieng")
   before.track("+254711000000", "SOAP", Week(1))
   before.reports.put(key(), report(1, 10))
-  before.deliveries.put(delivery_key(), delivery())
+  before.deliveries.put(delivery_key(), saved)
 
   var after = copy before, tx = saved_state.fake_tx("", Moment.epoch())
   make_edit(edit after)
@@ -65,6 +65,18 @@ test "a delivery can't be removed or changed, except to write off more" {
     Delivery { ..delivery(), trip: Trip { left: Week(1), due: Week(3) } },
   )
   expect not is_allowed(state => state.deliveries.put(delivery_key(), changed))
+}
+
+test "the week that a delivery came in can be set, but not changed or cleared" {
+  ticked = Delivery { ..delivery(), arrived_in: Week(2) }
+  expect is_allowed(state => state.deliveries.put(delivery_key(), ticked))
+  expect is_allowed(
+    state => state.deliveries.put(delivery_key(), Delivery { ..ticked, written_off: 5 }),
+    ticked,
+  )
+
+  changed = each(delivery(), Delivery { ..ticked, arrived_in: Week(3) })
+  expect not is_allowed(state => state.deliveries.put(delivery_key(), changed), ticked)
 }
 
 test "a delivery can't be saved where no list would find it" {
