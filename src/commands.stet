@@ -97,7 +97,8 @@ pub fn run(edit state: State, command: Command) -> Text {
     }
   }
 
-  claim command is :sent(..) | :write_off(..) or identical(state.deliveries, (old state).deliveries)
+  claim command is :sent(..) | :write_off(..) | :arrived(..)
+    or identical(state.deliveries, (old state).deliveries)
 
   // A SENT whose ref has been used changes nothing. Any other that's accepted is saved in full.
   claim if command is :sent(phone, waybill) {
@@ -131,8 +132,9 @@ pub fn run(edit state: State, command: Command) -> Text {
         state.differs_only_in_cards(old state) and has_stopped(state, old state, phone, supplies)
       :called(phone, supply, week) => has_called(state, old state, (phone, supply, week))
       :sent(..) => state.differs_only_in_deliveries(old state)
-      :write_off(phone, ref, supply) => state.differs_only_in_deliveries(old state)
-        and state.deliveries.differs_only_at((old state).deliveries, (phone, supply, ref))
+      :write_off(phone, ref, supply) | :arrived(phone, ref, supply, _) =>
+        state.differs_only_in_deliveries(old state)
+          and state.deliveries.differs_only_at((old state).deliveries, (phone, supply, ref))
     }
   }
 
@@ -159,6 +161,10 @@ pub fn run(edit state: State, command: Command) -> Text {
     }
     :write_off(phone, ref, supply) => {
       state.write_off(phone, supply, ref)
+      "OK"
+    }
+    :arrived(phone, ref, supply, week) => {
+      state.tick_off(phone, supply, ref, week)
       "OK"
     }
   }

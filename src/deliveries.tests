@@ -172,12 +172,11 @@ test "a SENT that arrives again changes nothing, however late it is" {
   expect here.ask("DELIVERIES 0712345678") == before
 }
 
-// Returns three of the figures in Achieng's line of RESUPPLY.
-fn Village.outlook(edit self, supply: Str = "SOAP") -> Text {
+// Returns three of the figures in a line of RESUPPLY, which is Achieng's by default.
+fn Village.outlook(edit self, supply: Str = "SOAP", phone: Str = "+254712345678") -> Text {
   list = @ask("RESUPPLY")
   lines = list.lines()
-  line =
-    lines.first_where(each => each.starts_with("+254712345678 {supply} ")) else panic("not listed")
+  line = lines.first_where(each => each.starts_with("{phone} {supply} ")) else panic("not listed")
   words = line.words().list()
   "{words[2]} {words[7]} {words[8]}"
 }
@@ -387,4 +386,176 @@ test "a week's demand is taken off unrounded" {
   expect here.ask("RESUPPLY 6").ends_with(
     "\n+254722000000 GLOVES send=63 per_week=11.7 stocked_days=6 on_hand=30 as_of=2026-W51 on_way=1 expected=7 calls=0 name=Baraka"
   )
+}
+
+// ## Ticking off with ARRIVED. main.tests has the gateway's line, and the restart.
+
+// Sends a line in which Q stands for Chebet's number.
+fn Village.chebet(edit self, line: Str) -> Text { @ask(line.replace(" Q", " 0733000000")) }
+
+// Returns the lists of deliveries and resupplies, and then those that only go by reports.
+fn Village.chebets_lists(edit self) -> List<Text> {
+  ["DELIVERIES", "DELIVERIES Q", "RESUPPLY", "MISSING", "CALLS", "HISTORY Q SOAP"].map(
+    line => @chebet(line)
+  )
+}
+
+fn Village.chebets_deliveries(edit self) -> List<Text> { @briefly("DELIVERIES 0733000000") }
+
+// Chebet hasn't reported 2026-W48 or 2026-W52. Other workers have some of the same refs.
+fn with_skipped_weeks() -> Village {
+  var here = with_corrections_after_a_write_off()
+  for line in [
+    "ENROLL Q Chebet",
+    "TRACK Q 2026-W47 SOAP NETS",
+    "SENT Q A1 2026-W47 2026-W48 SOAP 30 NETS 5",
+    "SENT Q B2 2026-W48 2026-W49 SOAP 20",
+    "SENT Q C3 2026-W51 2027-W01 SOAP 25",
+  ] {
+    expect here.chebet(line) == "OK"
+  }
+
+  for report in [
+    "2026-W47 SOAP 0 14 26 0",
+    "2026-W49 SOAP 0 14 28 0",
+    "2026-W50 SOAP 20 14 34 0",
+    "2026-W51 SOAP 0 14 20 0",
+    "2026-W53 SOAP 0 14 17 0",
+  ] {
+    expect here.chebet("ENTER Q {report}").contains(" saved, ")
+  }
+
+  here
+}
+
+test "a delivery from a skipped week takes a later one's units, and both are unconfirmed" {
+  var here = with_skipped_weeks()
+  expect here.chebets_deliveries()[1..] == [
+    "SOAP ref=A1 arrived=20 written_off=0 state=unconfirmed",
+    "SOAP ref=B2 arrived=0 written_off=0 state=unconfirmed",
+    "SOAP ref=C3 arrived=0 written_off=0 state=on_way",
+  ]
+  expect here.outlook("SOAP", "+254733000000") == "send=14 on_way=25 expected=42"
+}
+
+test "an ARRIVED with a mistake is told why, and changes no list" {
+  var here = with_skipped_weeks()
+  before = here.chebets_lists()
+  for (rest, reason) in [
+    ("Q A1 SOAP 2026-W49", "bad_week"),
+    ("Q C3 SOAP 2026-W48", "bad_week"),
+    ("Q C3 SOAP 2027-W01", "bad_week"),
+    ("Q C3 SOAP 2026-W53", "bad_week"),
+    ("Q A1 SOAP 2026-W46", "bad_week"),
+    ("Q A1 NETS 2026-W48", "bad_week"),
+    ("Q Z9 SOAP soon", "bad_week"),
+    ("Q B2 NETS 2026-W48", "no_delivery"),
+    ("Q A1 ZINC 2026-W48", "no_delivery"),
+    ("Q D4 SOAP 2026-W48", "no_delivery"),
+    ("Q A/1 SOAP 2026-W48", "bad_ref"),
+    ("Q A1 5KG 2026-W48", "bad_supply"),
+    ("Q A1 SOAP", "bad_arguments"),
+    ("Q A1 SOAP 2026-W48 NETS", "bad_arguments"),
+    ("0799999999 A1 SOAP 2026-W48", "unknown_worker"),
+  ] {
+    expect (rest, here.chebet("ARRIVED {rest}")) == (rest, "ERR {reason}")
+    expect here.chebets_lists() == before
+  }
+}
+
+test "a delivery that's ticked off is done, and later receipts go to the next" {
+  var here = with_skipped_weeks()
+  before = here.chebets_lists()
+  achiengs = here.ask("DELIVERIES 0712345678")
+  expect here.chebet("ARRIVED Q a1 soap W48") == "OK"
+  expect here.chebet("DELIVERIES Q")
+    .lines()
+    .has(
+      "+254733000000 SOAP ref=A1 left=2026-W47 due=2026-W48 amount=30 arrived=30 written_off=0 state=done name=Chebet"
+    )
+  expect here.chebets_deliveries().has("SOAP ref=B2 arrived=20 written_off=0 state=done")
+  expect here.ask("DELIVERIES").lines().filter(line => line.ends_with("Chebet")) == [
+    "+254733000000 NETS ref=A1 left=2026-W47 due=2026-W48 amount=5 arrived=0 written_off=0 state=on_way name=Chebet",
+    "+254733000000 SOAP ref=C3 left=2026-W51 due=2027-W01 amount=25 arrived=0 written_off=0 state=on_way name=Chebet",
+  ]
+  expect here.chebets_lists()[2..] == before[2..]
+  expect here.ask("DELIVERIES 0712345678") == achiengs
+}
+
+fn with_two_ticked_off() -> Village {
+  var here = with_skipped_weeks()
+  expect here.chebet("ARRIVED Q a1 soap W48") == "OK"
+  expect here.chebet("ARRIVED Q C3 SOAP 2026-W52") == "OK"
+  here
+}
+
+test "a delivery that came early is no longer on its way" {
+  var here = with_two_ticked_off()
+  expect here.chebets_deliveries().has("SOAP ref=C3 arrived=25 written_off=0 state=done")
+  expect here.outlook("SOAP", "+254733000000") == "send=39 on_way=0 expected=17"
+}
+
+test "no repeat, write-off or other week changes a delivery that's ticked off" {
+  var here = with_two_ticked_off()
+  before = here.chebets_lists()
+  for (line, reply) in [
+    ("ARRIVED Q A1 SOAP 2026-W48", "OK"),
+    ("WRITEOFF Q A1 SOAP", "OK"),
+    ("SENT Q A1 2026-W47 2026-W48 SOAP 30 NETS 5", "OK"),
+    ("ARRIVED Q A1 SOAP 2026-W52", "ERR already_arrived"),
+    ("ARRIVED Q A1 SOAP 2026-W49", "ERR already_arrived"),
+    ("ARRIVED Q A1 SOAP soon", "ERR bad_week"),
+  ] {
+    expect here.chebet(line) == reply
+    expect here.chebets_lists() == before
+  }
+}
+
+test "what's written off stays so when its delivery is ticked off" {
+  var here = with_two_ticked_off()
+  expect here.chebet("SENT Q D4 2026-W52 2026-W52 SOAP 10") == "OK"
+  expect here.chebet("WRITEOFF Q D4 SOAP") == "OK"
+  expect here.chebet("ARRIVED Q D4 SOAP 2026-W52") == "OK"
+  expect here.chebets_deliveries().has("SOAP ref=D4 arrived=0 written_off=10 state=done")
+}
+
+test "a delivery that's ticked off stays done when an earlier week is corrected" {
+  var here = with_two_ticked_off()
+  expect here.chebet("ENTER Q 2026-W47 NETS 2 1 1 0").contains(" saved, ")
+  expect here.chebet("ENTER Q 2026-W49 NETS 0 1 2 0").contains(" saved, ")
+  expect here.chebets_deliveries()[0] == "NETS ref=A1 arrived=2 written_off=0 state=unconfirmed"
+
+  expect here.chebet("ARRIVED Q A1 NETS 2026-W48") == "OK"
+  expect here.chebets_deliveries()[0] == "NETS ref=A1 arrived=5 written_off=0 state=done"
+  expect here.chebet("ENTER Q FIX 2026-W47 NETS 0 1 1 0").contains(" saved, ")
+  expect here.chebets_deliveries()[0] == "NETS ref=A1 arrived=5 written_off=0 state=done"
+}
+
+test "a late report of a week that was ticked off doesn't fill a second delivery with the same units" {
+  var here = with_two_ticked_off()
+  expect here.chebet("ENTER Q FIX 2026-W50 SOAP 0 14 14 0").contains(" saved, ")
+  (received, rest) = each((0, 0), (12, 0), (30, 0), (35, 5))
+  expect here.chebet("ENTER Q 2026-W48 SOAP {received} 14 42 0").contains(" saved, ")
+  expect here.chebet("ARRIVED Q A1 SOAP 2026-W48") == "OK"
+  expect here.chebets_deliveries()[1..3] == [
+    "SOAP ref=A1 arrived=30 written_off=0 state=done",
+    "SOAP ref=B2 arrived={rest} written_off=0 state=short",
+  ]
+}
+
+test "a stopped supply can be ticked off, in a week before its first" {
+  var here = with_skipped_weeks()
+  expect here.chebet("SENT Q D4 2026-W45 2026-W45 SOAP 10") == "OK"
+  expect here.chebet("STOP Q SOAP") == "OK"
+  expect here.chebet("ARRIVED Q D4 SOAP 2026-W45") == "OK"
+  expect here.chebets_deliveries().has("SOAP ref=D4 arrived=10 written_off=0 state=done")
+}
+
+test "an ARRIVED that comes again changes nothing, however late it is" {
+  var here = with_two_ticked_off()
+  before = here.chebet("DELIVERIES Q")
+  here.now += 24h * 365
+  expect here.chebet("ARRIVED Q A1 SOAP 2026-W48") == "OK"
+  expect here.chebet("ARRIVED Q A1 SOAP W48") == "ERR already_arrived"
+  expect here.chebet("DELIVERIES Q") == before
 }

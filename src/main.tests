@@ -176,6 +176,7 @@ test "neither role can send the other's commands" {
       "HISTORY 0712345678 SOAP",
       "SENT 0712345678 A1 W1 W1 SOAP 1",
       "WRITEOFF 0712345678 A1 SOAP",
+      "ARRIVED 0712345678 A1 SOAP W1",
       "DELIVERIES",
       "DELIVERIES 0712345678",
     ] {

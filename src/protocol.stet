@@ -25,6 +25,7 @@ pub type Command =
   | called(phone: Phone, supply: Supply, week: Week)
   | sent(phone: Phone, waybill: Waybill)
   | write_off(phone: Phone, ref: Ref, supply: Supply)
+  | arrived(phone: Phone, ref: Ref, supply: Supply, week: Week)
 
 // Reads a connection's first line, and returns the role that it asks for and its token.
 pub fn parse_login(line: Str) -> (Role, Text) {
@@ -47,6 +48,7 @@ table Verb   | role: Role {
   missing    | :coordinator
   sent       | :coordinator
   writeoff   | :coordinator
+  arrived    | :coordinator
   deliveries | :coordinator
 }
 
@@ -106,6 +108,9 @@ pub fn parse(line: Str, role: Role, now: Moment) -> Request {
     )
     (:writeoff, [phone, ref, supply]) =>
       :command(:write_off(parse_phone(phone), parse_ref(ref), parse_supply(supply)))
+    (:arrived, [phone, ref, supply, week]) => :command(
+      :arrived(parse_phone(phone), parse_ref(ref), parse_supply(supply), parse_week(week, now))
+    )
     (:roster, []) => :list(:roster)
     (:resupply, []) => :list(:resupply(usual_cover_weeks, weeks.last_ended(now)))
     (:resupply, [cover]) => :list(:resupply(parse_cover(cover), weeks.last_ended(now)))

@@ -19,6 +19,7 @@ pub type Rejection =
   | already_tracked  // One of the supplies is tracked from an earlier week.
   | ref_used         // The worker already has a different waybill with this ref.
   | no_delivery      // The worker has no waybill with this ref and this supply.
+  | already_arrived  // The delivery was ticked off in another week.
   | no_report
   | not_flagged
   | full  // The roster has no more room.

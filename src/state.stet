@@ -487,6 +487,25 @@ pub spec fn State.has_written_off(
   }
 }
 
+// A repeat is accepted even if its week has been reported since.
+pub fn State.tick_off(edit self, phone: Phone, supply: Supply, ref: Ref, week: Week) {
+  _ = @worker(phone)
+  delivery = @deliveries.get((phone, supply, ref)) else fail Rejection.no_delivery
+  if delivery.arrived_in is some(recorded) {
+    if recorded == week { return }
+    fail Rejection.already_arrived
+  }
+
+  if week < delivery.trip.left or not @was_skipped(phone, supply, week) { fail Rejection.bad_week }
+  @deliveries.put((phone, supply, ref), Delivery { ..delivery, arrived_in: week })
+}
+
+// Whether a card has no report for this week, but has one for a later week.
+fn State.was_skipped(self, phone: Phone, supply: Supply, week: Week) -> Bool {
+  latest = @reported_weeks(phone, supply).last() else return false
+  week < latest and not @reports.has((phone, supply, week))
+}
+
 // Returns a card's deliveries as they now stand, in order of due week and then of ref.
 pub fn State.progress(self, phone: Phone, supply: Supply) -> List<Progress> {
   // It has each of the card's deliveries once, and no other.
