@@ -51,6 +51,7 @@ type Card {
   reports: Map<Int, Kept> = Map(),
   called_about: Map<Int, Text> = Map(),
   parcels: List<Parcel> = [],
+  came_in: Map<Text, Int> = Map(),  // The week that ARRIVED gave for a ref.
 }
 
 // What's said about a report, in a list and in a reply.
@@ -139,14 +140,21 @@ fn Card.missing(self, since: Int, now: Moment) -> List<Text> {
 
 fn Parcel.outstanding(self) -> Int { @amount - @arrived - @written_off }
 
-// Hands out each unit that was received, one at a time.
+// Hands out each unit that was received, one at a time. A parcel that's known to have come in a
+// week has the first of that week's units, and is full by its end even if they run out.
 fn Card.parcels_now(self) -> List<Parcel> {
   var parcels = copy @parcels
-  for week in @reports.keys().sorted() {
-    parcels.sort_by(parcel => (parcel.due != week, parcel.due, parcel.ref[..]))
-    for _ in 0..@reports[week].counts.received {
+  for week in Set.of(@reports.keys() + @came_in.values()).keys().sorted() {
+    parcels.sort_by(
+      parcel => (@came_in.get(parcel.ref) != week, parcel.due != week, parcel.due, parcel.ref[..])
+    )
+    for _ in 0..(@reports.get(week)?.counts.received else 0) {
       at = parcels.find_where(parcel => parcel.left <= week and parcel.outstanding() > 0) else break
       parcels[at].arrived += 1
+    }
+
+    for edit parcel in parcels {
+      if @came_in.get(parcel.ref) == week { parcel.arrived = parcel.amount - parcel.written_off }
     }
   }
 
@@ -324,6 +332,24 @@ pub fn Model.write_off(edit self, person: Person, word: Str, goods: Goods) -> Te
   }
 
   "ERR no_delivery"
+}
+
+pub fn Model.arrived(edit self, person: Person, word: Str, goods: Goods, week: Int) -> Text {
+  if not @names.has(person) { return "ERR unknown_worker" }
+  edit card = @cards.get((person, goods)) else return "ERR no_delivery"
+  ref = word.upper_ascii()
+  left = card.parcels.first_where(parcel => parcel.ref == ref)?.left else return "ERR no_delivery"
+  if card.came_in.get(ref) is some(named) {
+    return if named == week { "OK" } else { "ERR already_arrived" }
+  }
+
+  reported = card.reports.keys()
+  if week < left or reported.has(week) or not reported.any(other => other > week) {
+    return "ERR bad_week"
+  }
+
+  card.came_in[ref] = week
+  "OK"
 }
 
 fn Model.list(self, entries: fn(Person, Goods, Card) -> List<Text>) -> Text {

@@ -30,6 +30,14 @@ const refs: [Str] = ["A1", "a1", "A10", "A-", "9", "B", "A2"]
 // Most deliveries take up to two weeks, and some take too long or are due before they left.
 type AnySpan = Int where -1 <= it <= 13
 type Road = quick(Few) | weeks(AnySpan)
+
+fn Road.end(self, left: Int) -> Int {
+  match self {
+    :quick(n) => left + n % 3
+    :weeks(n) => max(left + n, 0)
+  }
+}
+
 type Units = Int where 1 <= it <= 9
 
 pub type Step =
@@ -45,6 +53,8 @@ pub type Step =
   | sent(Person, ref: Few, When, Road, (Goods, Units), others: List<(Goods, Units)>)
   | sent_again(Few)
   | write_off(Person, ref: Few, Goods)
+  | arrived(Person, ref: Few, Goods, When)
+  | sent_arrived(ago: Few, Road)
   | read(Cover, When)
   | wait_days(Few)
 
@@ -134,11 +144,7 @@ fn Session.play(edit self, step: Step) {
     }
     :sent(person, ref, week, road, first, others) => {
       left = week.number()
-      due = match road {
-        :quick(n) => left + n % 3
-        :weeks(n) => max(left + n, 0)
-      }
-
+      due = road.end(left)
       items = Map.of_pairs([first] + others).map((goods, units) => (goods, Int(units)))
       @dispatch(Dispatch { person, ref: refs[ref], load: Load { left, due, items } })
     }
@@ -152,6 +158,10 @@ fn Session.play(edit self, step: Step) {
       "WRITEOFF {person.phone} {refs[ref]} {goods.word}",
       @model.write_off(person, refs[ref], goods),
     )
+    :arrived(person, ref, goods, week) => @tick_off(person, refs[ref], goods, week.number())
+    :sent_arrived(ago, road) => if @dispatched.get(@dispatched.size - 1 - ago) is some(earlier) {
+      @tick_off(earlier.person, earlier.ref, earlier.load.items[0].0, road.end(earlier.load.left))
+    }
     :read(cover, since) => {
       @ask("RESUPPLY {cover}", @model.resupply(cover, @now))
       @ask("MISSING {week_name(since.number())}", @model.missing(since.number(), @now))
@@ -181,6 +191,11 @@ fn Session.dispatch(edit self, dispatch: Dispatch) {
   line = "SENT {person.phone} {ref} {week_name(load.left)} {week_name(load.due)} {amounts}"
   @ask(line, @model.sent(person, ref, load, @now))
   @dispatched.push(dispatch)
+}
+
+fn Session.tick_off(edit self, person: Person, ref: Str, goods: Goods, week: Int) {
+  line = "ARRIVED {person.phone} {ref} {goods.word} {week_name(week)}"
+  @ask(line, @model.arrived(person, ref, goods, week))
 }
 
 fn Session.ask(edit self, line: Str, reply: Str, role: Role = :coordinator) {
@@ -256,15 +271,38 @@ type RoadStep =
   | sent(ref: Few, LateWeek, Road, Units)
   | sent_again(Few)
   | write_off(ref: Few)
+  | arrived(ref: Few, LateWeek)
   | fix(LateWeek, Counts)
   | wait_days(Few)
 
-test "a card with overlapping deliveries agrees with the model" (steps: List<RoadStep>) {
-  compare(steps.map(step => match step {
+fn RoadStep.in_full(self) -> Step {
+  match self {
     :sent(ref, week, road, units) => Step.sent(:achieng, ref, :week(week), road, (:soap, units), [])
     :sent_again(ago) => Step.sent_again(ago)
     :write_off(ref) => Step.write_off(:achieng, ref, :soap)
+    :arrived(ref, week) => Step.arrived(:achieng, ref, :soap, :week(week))
     :fix(week, counts) => Step.fix(:achieng, :by_hand, :week(week), (:soap, counts), [])
     :wait_days(days) => Step.wait_days(days)
-  }))
+  }
+}
+
+test "a card with overlapping deliveries agrees with the model" (steps: List<RoadStep>) {
+  compare(steps.map(step => step.in_full()))
+}
+
+// This starts with deliveries that came in skipped weeks, which the steps then often report.
+type Came = (LateWeek, Road, Units)
+
+test "a card with deliveries that are ticked off agrees with the model" (
+  deliveries: (Came, Came, Came),
+  latest: Counts,
+  steps: List<RoadStep>,
+) {
+  var start: List<RoadStep> = [:fix(61, latest)]
+  for (ref, (week, road, units)) in [(0, deliveries.0), (2, deliveries.1), (4, deliveries.2)] {
+    start.push(:sent(ref, 56, road, units))
+    start.push(:arrived(ref, week))
+  }
+
+  compare((start + steps).map(step => step.in_full()))
 }
