@@ -438,13 +438,23 @@ test "a delivery and its write-off survive a power failure, in data from before 
 // A build from before ARRIVED wrote these. They have two deliveries, a write-off and a report.
 const old_deliveries: [(Str, [u8])] = embed "../test/old_deliveries/"
 
-test "deliveries that an earlier build saved still open" {
+test "deliveries that an earlier build saved still open, and can be ticked off" {
   with_server(old_deliveries, () => {
     expect send("office", "DELIVERIES 0711000000") == """
       +254711000000 SOAP ref=A1 left=2026-W49 due=2026-W50 amount=30 arrived=0 written_off=0 state=unconfirmed name=Achieng
       +254711000000 SOAP ref=B2 left=2026-W51 due=2026-W51 amount=9 arrived=4 written_off=5 state=done name=Achieng
       END
       """
+    expect send("office", "ARRIVED 0711000000 A1 SOAP 2026-W50") == "OK"
+    listed = send("office", "DELIVERIES 0711000000")
+    expect listed.contains(" amount=30 arrived=30 written_off=0 state=done ")
+
+    power_loss()
+    restart()
+    expect send("office", "DELIVERIES 0711000000") == listed
+    expect send("office", "ARRIVED 0711000000 A1 SOAP 2026-W49") == "ERR already_arrived"
+    expect send("office", "ARRIVED 0711000000 A1 SOAP 2026-W50") == "OK"
+    expect send("office", "DELIVERIES 0711000000") == listed
   })
 }
 
@@ -501,6 +511,61 @@ test "when two write-offs, a repeated SENT and a report arrive at once, nothing 
     listed = send("office", "DELIVERIES 0711000000")
     expect listed.contains(" arrived=12 written_off=18 ")
       or listed.contains(" arrived=0 written_off=30 ")
+  })
+}
+
+// A1 left in W5, and only W8 has a report.
+fn send_unconfirmed() {
+  enroll_achieng()
+  expect send("office", "SENT 0711000000 A1 W5 W6 SOAP 30") == "OK"
+  expect send("gateway", sms(0, "W8 SOAP 0 1 12 0")).contains("SOAP saved")
+}
+
+test "whatever fails, an ARRIVED that's confirmed on either of two links is kept" {
+  with_server(() => {
+    send_unconfirmed()
+    for i in 0..2 { log_in("desk-{i}", "coordinator") }
+    line = "ARRIVED 0711000000 A1 SOAP W6"
+    replies = simulate(() => tasks.map_index(2, i => send("desk-{i}", line)))
+
+    power_loss()
+    restart()
+    if replies.has("OK") { expect send("office", "DELIVERIES") == "END" }
+    expect send("office", line) == "OK"
+    expect send("office", "DELIVERIES 0711000000").contains(" arrived=30 written_off=0 state=done ")
+  })
+}
+
+test "of two weeks for one delivery that arrive at once, one is saved and one refused" {
+  with_server(() => {
+    send_unconfirmed()
+    lines = ["ARRIVED 0711000000 A1 SOAP W6", "ARRIVED 0711000000 A1 SOAP W7"]
+    for i in 0..2 { log_in("desk-{i}", "coordinator") }
+    replies = simulate(only: [], () => tasks.map_index(2, i => send("desk-{i}", lines[i])))
+
+    expect replies.sorted() == ["ERR already_arrived", "OK"]
+    expect lines.map(line => send("office", line)) == replies
+  })
+}
+
+test "when an ARRIVED, a write-off and that week's report arrive at once, nothing counts twice" {
+  with_server(() => {
+    send_unconfirmed()
+    expect send("office", "SENT 0711000000 B2 W6 W7 SOAP 30") == "OK"
+    log_in("desk", "coordinator")
+    lines = [
+      ("office", "ARRIVED 0711000000 A1 SOAP W6"),
+      ("desk", "WRITEOFF 0711000000 A1 SOAP"),
+      ("gateway", sms(1, "W6 SOAP 30 0 30 0")),
+    ]
+    replies = simulate(only: [], () => tasks.map(lines, ((name, line)) => send(name, line)))
+
+    // The ARRIVED is refused if the report came first. B2 gets the units if the write-off did.
+    expect replies[0] is "OK" | "ERR bad_week"
+    expect replies[1] == "OK" and replies[2].contains("SOAP saved")
+    listed = send("office", "DELIVERIES 0711000000")
+    expect (listed.count(" arrived=30 "), listed.count(" arrived=0 ")) == (1, 1)
+    expect not send("office", "DELIVERIES").contains(" ref=A1 ")
   })
 }
 

@@ -1,7 +1,7 @@
 #!/usr/bin/env python3
 # Runs the built server with a full roster. One worker has as many supplies as are allowed, and ten
 # years of reports and weekly deliveries. It's killed once they're confirmed, and every list has to
-# be the same afterward.
+# be the same afterward. That worker then has ten years of deliveries ticked off, and it's killed again.
 # The test runner sets PROGRAM and PORT. For a larger run, raise SUPPLIES (up to 100) or WEEKS.
 import datetime
 import os
@@ -144,6 +144,25 @@ try:
     after = read_lists()
     assert without_last_weeks(after.pop(2)) == without_last_weeks(missing)
     assert after == [roster, resupply, calls, history, outstanding, deliveries]
+
+    # Each of these came in one of the ten years of weeks before the first report.
+    early, ticked = range(-TEN_YEARS, 0), supplies(0)[:SUPPLIES]
+    items = " ".join(f"{supply} 12" for supply in ticked)
+    send_all("coordinator", [f"SENT {phone(0)} OLD{n} {week(n)} {week(n)} {items}" for n in early], is_ok)
+    lines = [f"ARRIVED {phone(0)} OLD{n} {supply} {week(n)}" for n in early for supply in ticked]
+    began = time.monotonic()
+    send_all("coordinator", lines, is_ok)
+    print(f"{len(lines)} deliveries ticked off in {time.monotonic() - began:.2f} s")
+
+    server.kill()
+    server.wait()
+    server = start()
+    *after, all_deliveries = read_lists()
+    assert without_last_weeks(after.pop(2)) == without_last_weeks(missing)
+    assert after == [roster, resupply, calls, history, outstanding]
+    assert [line for line in all_deliveries if " ref=OLD" not in line] == deliveries
+    old = [line for line in all_deliveries if " ref=OLD" in line]
+    assert len(old) == len(lines) and all(" arrived=12 written_off=0 state=done " in line for line in old)
 
     server.terminate()
     assert server.wait(20) == 0, "the server didn't stop cleanly"
