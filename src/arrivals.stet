@@ -32,6 +32,10 @@ pub fn Progress.is_on_way(self, as_of: Week?) -> Bool {
 
 // `intakes` has the oldest week first. The result is in order of due week, and then of ref.
 pub fn allocate(sent: [(Ref, Delivery)], intakes: [Intake]) -> List<Progress> {
+  proved require every j in 0..intakes.size {
+    every i in 0..j { intakes[i].week < intakes[j].week }
+  }
+
   claim result.size == sent.size and is_in_order(result)
   claim every entry in result { sent.has((entry.ref, entry.delivery)) }
   claim every item in sent {
@@ -42,8 +46,13 @@ pub fn allocate(sent: [(Ref, Delivery)], intakes: [Intake]) -> List<Progress> {
     has_no_repeats(result.map(entry => entry.ref))
   }
 
-  // **Nothing is counted twice.** No more has arrived than was received.
-  claim total_arrived(result) <= total_received(intakes)
+  // **Done for good.** Whatever the reports say, nothing's outstanding of one that's ticked off.
+  claim every entry in result {
+    entry.delivery.arrived_in is none or entry.outstanding() == 0
+  }
+
+  // **Nothing is counted twice.** No more has arrived than was received or ticked off.
+  claim total_arrived(result) <= total_received(intakes) + total_ticked_off(result)
 
   // If a delivery is outstanding, as much has arrived in all as was received since it left, or
   // more.
@@ -56,12 +65,23 @@ pub fn allocate(sent: [(Ref, Delivery)], intakes: [Intake]) -> List<Progress> {
   var entries = sent.map(((ref, delivery)) => Progress { ref, delivery, arrived: 0 })
   entries.sort_by(entry => (entry.due(), entry.ref[..]))
 
+  spec in_order = entries
+  prove if has_no_repeats(sent.map(item => item.0)) {
+    has_no_repeats(in_order.map(entry => entry.ref))
+  }
+
   ticks = ticks_by_week(entries)
 
   // Without these, each report would go through years of deliveries that are done.
   var done = 0, ticked = 0
   for at, intake in intakes {
-    invariant total_arrived(entries) <= total_received(intakes[..at])
+    invariant has_same_deliveries(entries, in_order) and are_ticks_of(ticks, entries)
+    invariant ticked <= ticks.size
+    invariant every k in 0..ticked {
+      entries[ticks[k].at].outstanding() == 0 and at > 0 and ticks[k].week <= intakes[at - 1].week
+    }
+
+    invariant total_arrived(entries) <= total_received(intakes[..at]) + total_ticked_off(entries)
     invariant every entry in entries {
       if entry.outstanding() > 0 {
         total_arrived(entries) >= received_since(intakes[..at], entry.left())
@@ -81,8 +101,15 @@ pub fn allocate(sent: [(Ref, Delivery)], intakes: [Intake]) -> List<Progress> {
 }
 
 fn ticks_by_week(entries: [Progress]) -> List<Tick> {
+  claim are_ticks_of(result, entries)
+  claim every j in 0..result.size {
+    every i in 0..j { result[i].week <= result[j].week }
+  }
+
   var ticks = List<Tick>()
   for at, entry in entries {
+    invariant are_ticks_of(ticks, entries[..at])
+
     if entry.delivery.arrived_in is some(week) { ticks.push(Tick { week, at }) }
   }
 
@@ -92,6 +119,19 @@ fn ticks_by_week(entries: [Progress]) -> List<Tick> {
 
 // Gives each of these deliveries all that's outstanding of it. Returns the units that they took.
 fn complete(edit entries: [Progress], ticks: [Tick]) -> Int {
+  proved require every tick in ticks { is_tick_of(tick, entries) }
+  claim has_same_deliveries(entries, old entries)
+  claim every i, entry in entries {
+    if any tick in ticks { tick.at == i } {
+      entry.outstanding() == 0
+    } else {
+      entry.arrived == (old entries)[i].arrived
+    }
+  }
+
+  claim result >= 0 and total_arrived(entries) == total_arrived(old entries) + result
+  claim total_ticked_off(entries) == total_ticked_off(old entries) + result
+
   var taken = 0
   for tick in ticks {
     share = entries[tick.at].outstanding()
@@ -105,6 +145,44 @@ fn complete(edit entries: [Progress], ticks: [Tick]) -> Int {
 // `ticks` are those of the report's own week, which can be reported after it was ticked off. Its
 // receipts then include those deliveries, so only the rest is shared out.
 fn settle_week(edit entries: [Progress], done: Size, ticks: [Tick], intake: Intake) {
+  proved require is_in_order(entries)
+  proved require done <= entries.size and every i in 0..done { entries[i].outstanding() == 0 }
+  proved require every tick in ticks { tick.week == intake.week and is_tick_of(tick, entries) }
+  proved require every i, entry in entries {
+    if entry.delivery.arrived_in == some(intake.week) {
+      any tick in ticks { tick.at == i }
+    }
+  }
+
+  // **Later receipts go to other deliveries,** since those that came in earlier weeks are done.
+  proved require every entry in entries {
+    if entry.delivery.arrived_in is some(week) and week < intake.week { entry.outstanding() == 0 }
+  }
+
+  claim has_same_deliveries(entries, old entries)
+  claim every i, entry in entries {
+    entry.arrived >= (old entries)[i].arrived
+      and if entry.delivery.arrived_in == some(intake.week) { entry.outstanding() == 0 }
+  }
+
+  // **Nothing is counted twice.** A week adds no more than was received in it, unless the
+  // deliveries that were ticked off in it need more. Then it adds to nothing else.
+  claim total_arrived(entries) <= total_arrived(old entries) + intake.received
+    or every i, entry in entries {
+      entry.delivery.arrived_in == some(intake.week) or entry.arrived == (old entries)[i].arrived
+    }
+
+  claim total_arrived(entries) - total_ticked_off(entries)
+    <= total_arrived(old entries) - total_ticked_off(old entries) + intake.received
+
+  // A delivery that had left stays outstanding only if the week's units ran out.
+  claim total_arrived(entries) >= total_arrived(old entries)
+  claim every entry in entries {
+    if entry.left() <= intake.week and entry.outstanding() > 0 {
+      total_arrived(entries) >= total_arrived(old entries) + intake.received
+    }
+  }
+
   taken = complete(edit entries, ticks)
   if taken < intake.received {
     receive(edit entries, done, Intake { ..intake, received: intake.received - taken })
@@ -189,6 +267,11 @@ fn fill(edit entries: [Progress], first: Size, due_by: Week, left_by: Week, unit
 
 pub spec fn total_arrived(entries: [Progress]) -> Int { entries.sum(entry => entry.arrived) }
 
+// What has arrived of the deliveries that are ticked off.
+pub spec fn total_ticked_off(entries: [Progress]) -> Int {
+  entries.sum(entry => if entry.delivery.arrived_in is none { 0 } else { entry.arrived })
+}
+
 pub spec fn total_received(intakes: [Intake]) -> Int { intakes.sum(intake => intake.received) }
 
 spec fn received_since(intakes: [Intake], week: Week) -> Int {
@@ -212,6 +295,16 @@ pub spec fn is_in_order(entries: [Progress]) -> Bool {
 spec fn has_same_deliveries(a: [Progress], b: [Progress]) -> Bool {
   a.size == b.size
     and every i in 0..a.size { a[i].ref == b[i].ref and a[i].delivery == b[i].delivery }
+}
+
+spec fn is_tick_of(tick: Tick, entries: [Progress]) -> Bool {
+  tick.at < entries.size and entries[tick.at].delivery.arrived_in == some(tick.week)
+}
+
+spec fn are_ticks_of(ticks: [Tick], entries: [Progress]) -> Bool {
+  (every tick in ticks { is_tick_of(tick, entries) }) and every i, entry in entries {
+    entry.delivery.arrived_in is none or any tick in ticks { tick.at == i }
+  }
 }
 
 // A report fills what's due that very week, and then the others by due week. Ties go by ref.

@@ -1,6 +1,7 @@
 // The commands that write. Each edits a draft of the State, which is discarded if it's rejected.
 part privacy
 
+import ./deliveries { Delivery }
 import ./listings
 import ./names { Phone, Supply, WorkerName }
 import ./protocol { Command }
@@ -88,7 +89,7 @@ pub fn run(edit state: State, command: Command) -> Text {
     }
   }
 
-  // **Deliveries.** None is ever lost or altered, and what's written off stays so.
+  // **Deliveries.** None is ever lost or altered, and what's written off or ticked off stays so.
   claim every key: DeliveryKey {
     match (old state).deliveries.row(key) {
       some(original) => keeps_delivery(original, state.deliveries.row(key))
@@ -118,6 +119,21 @@ pub fn run(edit state: State, command: Command) -> Text {
       fails :no_delivery
     } else {
       succeeds and state.has_written_off(old state, phone, supply, ref)
+    }
+  }
+
+  // An ARRIVED is saved exactly when its delivery has no week yet, and could have come in this one.
+  // It leaves the write-off as it was, and a repeat changes nothing at all.
+  claim if command is :arrived(phone, ref, supply, week) {
+    spec key = (phone, supply, ref)
+    match (old state).deliveries.row(key) {
+      _ if (old state).workers.row(phone) is none => fails :unknown_worker
+      none => fails :no_delivery
+      some(original) if original.arrived_in is some(recorded) => identical(state, old state)
+        and if recorded == week { succeeds } else { fails :already_arrived }
+      some(original) if original.trip.left <= week and is_skipped(old state, phone, supply, week) =>
+        succeeds and state.deliveries.row(key) == some(Delivery { ..original, arrived_in: week })
+      else => fails :bad_week
     }
   }
 
@@ -251,6 +267,12 @@ spec fn has_called(after: State, before: State, key: ReportKey) -> Bool {
   after.calls_made.row(key) == before.tally_due(key.0, key.1, Int(key.2))
     and after.calls_made.differs_only_at(before.calls_made, key)
     and after.has_same_roster(before)
+}
+
+spec fn is_skipped(state: State, phone: Phone, supply: Supply, week: Week) -> Bool {
+  state.reports.row((phone, supply, week)) is none and any later: Week {
+    later > week and state.reports.row((phone, supply, later)) is not none
+  }
 }
 
 spec fn has_tracked(

@@ -483,6 +483,7 @@ pub spec fn State.has_written_off(
     entry.ref == ref
       and @deliveries.row((phone, supply, ref)) is some(delivery)
       and keeps_delivery(entry.delivery, delivery)
+      and delivery.arrived_in == entry.delivery.arrived_in
       and entry.arrived + delivery.written_off == delivery.amount
   }
 }
@@ -523,7 +524,13 @@ pub fn State.progress(self, phone: Phone, supply: Supply) -> List<Progress> {
 
   // They're filled from all of its reports, as those now stand.
   claim result == arrivals.allocate(@sent(phone, supply), @intakes(phone, supply))
-  claim arrivals.total_arrived(result) <= arrivals.total_received(@intakes(phone, supply))
+  claim arrivals.total_arrived(result)
+    <= arrivals.total_received(@intakes(phone, supply)) + arrivals.total_ticked_off(result)
+
+  // One that's ticked off is done.
+  claim every entry in result {
+    entry.delivery.arrived_in is none or entry.outstanding() == 0
+  }
 
   sent = @sent(phone, supply)
   if sent.is_empty() { return [] }
