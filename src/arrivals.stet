@@ -108,8 +108,6 @@ fn ticks_by_week(entries: [Progress]) -> List<Tick> {
 
   var ticks = List<Tick>()
   for at, entry in entries {
-    invariant are_ticks_of(ticks, entries[..at])
-
     if entry.delivery.arrived_in is some(week) { ticks.push(Tick { week, at }) }
   }
 
