@@ -69,6 +69,7 @@ A request is one line, of up to 4,096 bytes. The first is `LOGIN gateway token` 
 | `CALLED phone supply week` | Takes a report off `CALLS`, until its figures or its opening stock change |
 | `SENT phone ref left due supply amount…` | Records a delivery of one or more supplies, each with its amount |
 | `WRITEOFF phone ref supply` | Writes off what's now outstanding of that delivery, for good. It's for a loss or a mistyped `SENT` |
+| `ARRIVED phone ref supply week` | Ticks off a delivery that came in a week with no report. It can't be taken back |
 | `DELIVERIES [phone]` | Lists every delivery that's outstanding, or all of one worker's, by phone, supply, due week and ref |
 | `RESUPPLY [weeks]` | Lists what to send, so that each worker is expected to have 4 weeks of stock, or as many as are given |
 | `MISSING [week]` | Lists the weeks that have ended with no report, optionally from this one on |
@@ -96,7 +97,7 @@ A report is flagged if its `balance` is `short:N`, `over:N` or `short_at_least:N
 
 Each worker has their own refs. Repeating one with the same weeks, supplies and amounts is `OK` and changes nothing, and any other reuse gets `ERR ref_used`. A week without its year means another one after six months, so a repeat of that can be rejected, but it still changes nothing.
 
-**Arrivals** come from each supply's reports as they now stand, flagged or not, oldest week first. What a report says was received fills the deliveries that had left by its week: first those due that very week, and then the others by due week. Ties go by ref, in byte order. Each takes at most what's *outstanding*, which is what was sent, less what has arrived and what's written off. Any surplus came from elsewhere, and isn't carried forward.
+**Arrivals** come from `ARRIVED` (below), and from each supply's reports as they now stand, flagged or not, oldest week first. What a report says was received fills the deliveries that had left by its week: first those due that very week, and then the others by due week. Ties go by ref, in byte order. Each takes at most what's *outstanding*, which is what was sent, less what has arrived and what's written off. Any surplus came from elsewhere, and isn't carried forward.
 
 **Texts name no waybill.** So when deliveries overlap, the one shown short may not be the one that was lost. One that came early can even fill an older one that was lost, and stay on its way until its due week is reported.
 
@@ -112,6 +113,22 @@ A delivery's `state` is the first of these that fits.
 In `RESUPPLY`, `on_way` totals what's outstanding in that state, and `send` tops up `expected`. That starts from `on_hand`. Each week after `as_of` that has ended adds what's on its way and due that week, and then takes off a week's demand, unrounded, stopping at zero. The result is rounded down, and the rest of what's on its way is added. It's `unknown` when demand is.
 
 **Cover must include the time on the road.** `expected` counts all that's on its way, however far off it's due, and takes off nothing for the weeks until then. So for four weeks of stock with two-week deliveries, ask for `RESUPPLY 6`.
+
+### Ticking off a delivery
+When a worker skips a report, that week's delivery stays `unconfirmed`. Once a phone call has settled that it came, record the week with `ARRIVED`. Here, Achieng has reported 2026-W50 but not 2026-W49.
+
+    > SENT 0712345678 B2 2026-W48 2026-W49 SOAP 25
+    OK
+    > ARRIVED 0712345678 B2 SOAP 2026-W49
+    OK
+
+In that week, the delivery takes all that earlier weeks left outstanding, which counts in its `arrived`. So it's `done` for good, and receipts in later weeks go to other deliveries. That works in any state, since a delivery may have come early or late. What's written off stays written off. `RESUPPLY` goes by the new arrivals, but `ARRIVED` isn't a report, so the week stays on `MISSING`, and demand is unchanged.
+
+**An `ARRIVED` can't be taken back,** and its week can't be changed, so check the ref, the supply and the week first. Naming the same week again is always `OK` and changes nothing, and naming another gets `ERR already_arrived`. As in `SENT`, a week without its year means another one after six months.
+
+The first time, the week must be no earlier than `left`, be before the supply's latest report, and have no report of that supply. Otherwise it gets `ERR bad_week`. An unknown worker or delivery is refused as by `WRITEOFF`.
+
+**If the week is reported afterward,** its receipts are taken to include what was ticked off in it, and only the rest fills other deliveries. If the report says that less came, or nothing, the delivery stays `done`, and no list points that out.
 
 ## What's proved
 **Checks**
@@ -134,9 +151,12 @@ In `RESUPPLY`, `on_way` totals what's outstanding in that state, and `send` tops
 **Deliveries**
 - A `SENT` that's been read is accepted exactly when its worker and supplies are known, and its ref is new or says the same as before. A new one is saved in full, and touches nothing else. One whose ref has been used changes nothing.
 - A `WRITEOFF` that's been read is accepted exactly when the worker and the delivery exist. It writes off just what hadn't arrived, and touches nothing else.
-- No command removes a delivery, changes its weeks or amount, or lowers what's written off. Only `SENT` adds one, and only `WRITEOFF` changes one.
-- No delivery's arrived plus written off exceeds its amount, and a supply's arrivals total no more than its reports say was received.
-- When a report is shared out, it gives no more than it received, only to deliveries that had left, and in the order above. It has a surplus only if all of those are done. That the reports are each shared out once, oldest first, is only tested.
+- An `ARRIVED` that's been read is accepted exactly when the rules above say, and otherwise gets the error that they give. It saves that delivery's week and nothing else, so it never changes a report or a write-off. A repeat changes nothing.
+- No command removes a delivery, changes its weeks or amount, lowers what's written off, or changes or clears the week that it was ticked off in. Only `SENT` adds one, and only `WRITEOFF` and `ARRIVED` change one.
+- A delivery that's ticked off is `done`, whatever the reports say, and is already done when a later week's report is shared out. That it still takes its share of earlier weeks' receipts is only tested.
+- No delivery's arrived plus written off exceeds its amount. Leaving out those that are ticked off, a supply's arrivals total no more than its reports say was received.
+- A reported week adds no more to the deliveries than its report says was received, unless all that it adds goes to those that were ticked off in it.
+- When the rest of a report is shared out, it gives no more than that, only to deliveries that had left, and in the order above. It has a surplus only if all of those are done. That the reports are each shared out once, oldest first, is only tested.
 
 **Each worker's part of a list**
 - `RESUPPLY` has every tracked supply, and no other. Demand is the use on the latest 28 days with stock, however far back they are. The amount is the least that lasts the weeks asked for, on top of the expected stock.
@@ -162,7 +182,7 @@ The store also tests every write against the rules about removing, replacing and
 - The wording of replies and lists, including the numbers in them.
 - Passing a list's weeks from the command and the clock to the proved code, and sending every worker's lines, once each and in order.
 - `ROSTER`, `HISTORY`, the `calls` count in `RESUPPLY`, and the limits on sizes and silence.
-- That a rejected command changes nothing, that a confirmed report, delivery or write-off survives a crash or a power failure, and that an earlier build's data opens (test/old_store).
+- That a rejected command changes nothing, that a confirmed report, delivery, write-off or `ARRIVED` survives a crash or a power failure, and that an earlier build's data opens (test/old_store and test/old_deliveries).
 
 src/sessions.tests generates sessions of every command, for three workers and three supplies over more than a year, and compares each whole reply with the plain model in src/model.tests. src/main.tests plays such sessions against the real server between simulated power failures, and tests races and a failing disk. test/full_roster.py runs the built server with 5,000 workers, one of them with ten years of weekly deliveries, and test/short_token.py starts it with tokens that are too short.
 
