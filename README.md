@@ -122,7 +122,7 @@ When a worker skips a report, that week's delivery stays `unconfirmed`. Once a p
     > ARRIVED 0712345678 B2 SOAP 2026-W49
     OK
 
-In that week, the delivery takes all that earlier weeks left outstanding, which counts in its `arrived`. So it's `done` for good, and receipts in later weeks go to other deliveries. That works in any state, since a delivery may have come early or late. What's written off stays written off. `RESUPPLY` goes by the new arrivals, but `ARRIVED` isn't a report, so the week stays on `MISSING`, and demand is unchanged.
+In that week, the delivery takes all that earlier weeks left outstanding, which counts in its `arrived`. So it's `done` for good, and receipts in later weeks go to other deliveries. That works in any state, since a delivery may have come early or late. What's written off stays written off. `RESUPPLY` goes by the new arrivals, but `ARRIVED` isn't a report, so it changes nothing in `HISTORY`, `MISSING`, `CALLS` or demand.
 
 **An `ARRIVED` can't be taken back,** and its week can't be changed, so check the ref, the supply and the week first. Naming the same week again is always `OK` and changes nothing, and naming another gets `ERR already_arrived`. As in `SENT`, a week without its year means another one after six months.
 
@@ -156,7 +156,7 @@ The first time, the week must be no earlier than `left`, be before the supply's 
 - A delivery that's ticked off is `done`, whatever the reports say, and is already done when a later week's report is shared out. That it still takes its share of earlier weeks' receipts is only tested.
 - No delivery's arrived plus written off exceeds its amount. Leaving out those that are ticked off, a supply's arrivals total no more than its reports say was received.
 - A reported week adds no more to the deliveries than its report says was received, unless all that it adds goes to those that were ticked off in it.
-- When the rest of a report is shared out, it gives no more than that, only to deliveries that had left, and in the order above. It has a surplus only if all of those are done. That the reports are each shared out once, oldest first, is only tested.
+- A report's other units only go to deliveries that had left, and in the order above. It has a surplus only if all of those are done. That the reports are each shared out once, oldest first, is only tested.
 
 **Each worker's part of a list**
 - `RESUPPLY` has every tracked supply, and no other. Demand is the use on the latest 28 days with stock, however far back they are. The amount is the least that lasts the weeks asked for, on top of the expected stock.
