@@ -137,8 +137,8 @@ The first time, the week must be no earlier than `left`, be before the supply's 
 
 **Texts and corrections**
 - Once an enrolled worker's text has been read, each of its supplies is filed, however many it has. A week's first report is saved exactly when it's due, and a correction replaces its original exactly when it was sent later or a coordinator entered it. Nothing else changes, except that calls about the old figures end, and a text with a mistake changes nothing at all.
-- The reply is made from a result for each supply. That's "saved" exactly when the figures sent are the ones that are kept, and it comes with fresh checks of that week and the following one.
-- A forwarded text has the time that the gateway gave. That may be any time in the past, or up to five minutes ahead and no more. An `ENTER` has the time that the parser was told it is now, or a microsecond after the report that it replaces, if that's later.
+- The reply counts a supply as saved exactly when the figures sent are the ones that are kept. It has fresh checks of that week and the following one. Putting this into words is only tested.
+- A forwarded text has the time that the gateway gave. That may be any time in the past, or up to five minutes ahead and no more. An `ENTER` has the server's time, or a microsecond after the report that it replaces, if that's later.
 - No command removes a report, a worker or a worker's supply, or replaces a report with one that was sent earlier or at the same time. None saves a report for a supply that its worker has never had tracked.
 
 **The coordinator's commands**
@@ -153,15 +153,21 @@ The first time, the week must be no earlier than `left`, be before the supply's 
 - A `WRITEOFF` that's been read is accepted exactly when the worker and the delivery exist. It writes off just what hadn't arrived, and touches nothing else.
 - An `ARRIVED` that's been read is accepted exactly when the rules above say, and otherwise gets the error that they give. It saves that delivery's week and nothing else, so it never changes a report or a write-off. A repeat changes nothing.
 - No command removes a delivery, changes its weeks or amount, lowers what's written off, or changes or clears the week that it was ticked off in. Only `SENT` adds one, and only `WRITEOFF` and `ARRIVED` change one.
-- A delivery that's ticked off is `done`, whatever the reports say, and is already done when a later week's report is shared out. That it still takes its share of earlier weeks' receipts is only tested.
+- A delivery that's ticked off is `done`, whatever the reports say.
 - No delivery's arrived plus written off exceeds its amount. Leaving out those that are ticked off, a supply's arrivals total no more than its reports say was received.
-- A reported week adds no more to the deliveries than its report says was received, unless all that it adds goes to those that were ticked off in it.
-- A report's other units only go to deliveries that had left, and in the order above. It has a surplus only if all of those are done. That the reports are each shared out once, oldest first, is only tested.
+
+**Sharing out one report's receipts**
+- Deliveries that were ticked off in an earlier week get none of them.
+- Those that were ticked off in the report's own week are filled first, even if it says that less came. Other deliveries get no more than what's left.
+- What's left only goes to deliveries that had left the store by that week, in the order above. There's a surplus only if all of those are done.
+
+These three are proved for one report at a time. It's only tested that each report is shared out once, under its own week and oldest first, and that a ticked-off delivery still takes its share of earlier weeks' receipts. So which delivery shows as short rests partly on tests, and so do the amounts on their way in `RESUPPLY`.
 
 **Each worker's part of a list**
 - `RESUPPLY` has every tracked supply, and no other. Demand is the use on the latest 28 days with stock, however far back they are. The amount is the least that lasts the weeks asked for, on top of the expected stock.
-- The expected stock follows the steps above, from what the latest week's report says was left. It and `on_way` count what's outstanding of the deliveries that are on their way, and nothing that's short, unconfirmed or written off.
-- A new report of a week of empty shelves, with nothing used, leaves that demand as it was. One that has seven days without stock and yet some use is flagged and counts as one day with stock, so it can lower demand. More days without stock, in any reports, never lower a known demand or its resupply, with the same deliveries. They can make it unknown only where it was zero.
+- The expected stock follows the steps above, from what the latest week's report says was left. It and `on_way` count what's outstanding of the deliveries in the state `on_way`, and nothing that's short, unconfirmed or written off. A delivery that came early can still be in that state, and is then counted on top of the stock on hand.
+- A new report of a week of empty shelves, with nothing used, leaves that demand as it was. One that has seven days without stock and yet some use is flagged and counts as one day with stock, so it can lower demand.
+- With the same counts and deliveries, reporting more days without stock never lowers demand or the resupply. At most, a demand of zero becomes unknown.
 - `MISSING` has a week exactly when it's in the range asked for, is due, and has no report.
 - `CALLS` has exactly the flagged reports with no call on record for their present figures. Only `CALLED` records a call, and only for one report. It stays on record exactly until that report's figures or opening stock change.
 - A worker's `DELIVERIES` has every one of their deliveries and no other, each in the first state that fits. Their order, and leaving those that are done out of the full list, are only tested.
