@@ -1,5 +1,5 @@
 import ./figures { Count }
-import ./village { Village, with_achieng }
+import ./village { Village, in_january, with_achieng }
 
 // The second week's 51 is a slip for 15, which flags the third week too.
 fn with_a_slip() -> Village {
@@ -163,6 +163,22 @@ test "a worker who has never had stock isn't said to need none" {
   expect here.ask("STOP 0711000000 SOAP") == "OK"
   expect here.ask("RESUPPLY")
     == "+254711000000 NETS send=unknown per_week=unknown stocked_days=0 on_hand=0 as_of=2027-W01 on_way=0 expected=unknown calls=0 name=Achieng"
+}
+
+test "a worker who lost her stock before using any isn't said to need none" {
+  var here = in_january("0744000000", "Rehema")
+  _ = here.ask("ENTER 0744000000 2026-W47 SOAP 5 0 5 6")
+  expect here.ask("RESUPPLY")
+    == "+254744000000 SOAP send=0 per_week=0.0 stocked_days=1 on_hand=5 as_of=2026-W47 on_way=0 expected=5 calls=0 name=Rehema"
+
+  _ = here.ask("ENTER 0744000000 2026-W48 SOAP 0 0 0 2")
+  _ = here.ask("ENTER 0744000000 2026-W49 SOAP 0 0 0 7")
+  expect here.ask("RESUPPLY")
+    == "+254744000000 SOAP send=unknown per_week=0.0 stocked_days=1 on_hand=0 as_of=2026-W49 on_way=0 expected=0 calls=1 name=Rehema"
+
+  expect here.ask("SENT 0744000000 A1 2027-W01 2027-W02 SOAP 10") == "OK"
+  expect here.ask("RESUPPLY")
+    == "+254744000000 SOAP send=0 per_week=0.0 stocked_days=1 on_hand=0 as_of=2026-W49 on_way=10 expected=10 calls=1 name=Rehema"
 }
 
 test "a resupply shows the calls that are open, and follows a correction" {

@@ -20,6 +20,14 @@ pub fn with_achieng() -> Village {
   village
 }
 
+// It's Thursday of 2027-W01, and this worker has to report soap from 2026-W47 on.
+pub fn in_january(phone: Str, name: Str) -> Village {
+  var village = Village { now: time.parse("2027-01-07T09:00:00Z") else panic("not a time") }
+  expect village.ask("ENROLL {phone} {name}") == "OK"
+  expect village.ask("TRACK {phone} 2026-W47 SOAP") == "OK"
+  village
+}
+
 // Returns the reply, without the END of a list. Each line takes a second.
 pub fn Village.ask(edit self, line: Str, role: Role = :coordinator) -> Text {
   @now += 1s
