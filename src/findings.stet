@@ -33,6 +33,11 @@ pub fn resupplies(state: State, phone: Phone, cover: CoverWeeks, through: Week) 
     entry == resupply(state, phone, entry.supply, cover, through)
   }
 
+  // **No shelf is left empty.** A worker who's expected to have none is never said to need none.
+  claim every entry in result {
+    if entry.suggestion is some(Suggestion { expected, send, .. }) { expected > 0 or send != 0 }
+  }
+
   state.tracked_cards(phone).map(((supply, _)) => resupply(state, phone, supply, cover, through))
 }
 

@@ -216,7 +216,8 @@ fn Card.resupply(self, cover: Int, now: Moment) -> Text {
   var send = 0
   while (expected + send) * days.size < 7 * cover * used { send += 1 }
   per_week = (F64((70 * used).ceil_div(days.size)) / 10.0).to_fixed(1)
-  "send={send} per_week={per_week} stocked_days={days.size} {stock} expected={expected} {calls}"
+  shown: Text = if per_week == "0.0" and expected == 0 { "unknown" } else { "{send}" }
+  "send={shown} per_week={per_week} stocked_days={days.size} {stock} expected={expected} {calls}"
 }
 
 // ## The server. Each method returns the reply to its command.
