@@ -20,6 +20,7 @@ None.
 14. A resupply never counts as stock an amount that's short, unconfirmed or written off.
 15. An ARRIVED that was answered OK is never lost, and repeating it changes nothing. Its delivery is done for good, whatever is reported or corrected afterward.
 16. ARRIVED never changes a report or a write-off.
+17. RESUPPLY never says `send=0` for a worker who's expected to have none.
 
 ## Other rules
 - A mistake in a text's form refuses all of it. Otherwise each supply in it is saved or refused by itself.

@@ -81,7 +81,7 @@ A new worker's number gets `ERR bad_phone` if it begins with +254 and that isn't
 
 If any supply in a `TRACK` is already tracked from an earlier week, the whole line gets `ERR already_tracked`. The same week is `OK`, so a repeat is safe, and an earlier one moves the first week back. To move a first week later on purpose, `STOP` the supply and then `TRACK` it.
 
-In `RESUPPLY`, demand is from the latest 28 days with stock, and flagged reports count toward it. `on_hand` is from the latest report, whose week is `as_of`, and `calls` counts that supply's open calls. `send=unknown` means that no day with stock has been reported, so someone has to choose a first delivery.
+In `RESUPPLY`, demand is from the latest 28 days with stock, and flagged reports count toward it. `on_hand` is from the latest report, whose week is `as_of`, and `calls` counts that supply's open calls. `send=unknown` means that someone has to choose a delivery. Either no day with stock has been reported, or `per_week` is 0.0 and `expected` is 0.
 
 A report is flagged if its `balance` is `short:N`, `over:N` or `short_at_least:N`. The last is for one with no week before, which couldn't add up even from an empty shelf. Any other with no week before stays `unchecked` until that week is reported. A report is also flagged if its days without stock contradict its counts, which shows as an `oddity`: `used_without_stock`, `never_had_stock` or `never_ran_out`.
 
@@ -165,9 +165,10 @@ These three are proved for one report at a time. It's only tested that each repo
 
 **Each worker's part of a list**
 - `RESUPPLY` has every tracked supply, and no other. Demand is the use on the latest 28 days with stock, however far back they are. The amount is the least that lasts the weeks asked for, on top of the expected stock.
+- The amount is never 0 for a worker who's expected to have none. It's unknown exactly when demand is, or when demand and the expected stock are both zero.
 - The expected stock follows the steps above, from what the latest week's report says was left. It and `on_way` count what's outstanding of the deliveries in the state `on_way`, and nothing that's short, unconfirmed or written off. A delivery that came early can still be in that state, and is then counted on top of the stock on hand.
 - A new report of a week of empty shelves, with nothing used, leaves that demand as it was. One that has seven days without stock and yet some use is flagged and counts as one day with stock, so it can lower demand.
-- With the same counts and deliveries, reporting more days without stock never lowers demand or the resupply. At most, a demand of zero becomes unknown.
+- With the same counts and deliveries, reporting more days without stock never lowers demand or the resupply. At most, a demand or a resupply of zero becomes unknown.
 - `MISSING` has a week exactly when it's in the range asked for, is due, and has no report.
 - `CALLS` has exactly the flagged reports with no call on record for their present figures. Only `CALLED` records a call, and only for one report. It stays on record exactly until that report's figures or opening stock change.
 - A worker's `DELIVERIES` has every one of their deliveries and no other, each in the first state that fits. Their order, and leaving those that are done out of the full list, are only tested.

@@ -57,15 +57,22 @@ pub fn Demand.tenths_per_week(self) -> Int {
   (70 * @used).ceil_div(@days)
 }
 
-pub fn Demand.resupply(self, stock: Stock, cover: CoverWeeks) -> Int {
+// Returns none if there's no stock, and no use to go by. An empty shelf can't show any use, so
+// someone has to choose an amount.
+pub fn Demand.resupply(self, stock: Stock, cover: CoverWeeks) -> Int? {
+  claim (result is none) == (stock == 0 and @used == 0)
+
   // **Resupply.** It's enough to last that long at this rate, and one fewer wouldn't be.
-  claim result >= 0
-  claim (stock + result) * @days >= 7 * cover * @used
-  claim result == 0 or (stock + result - 1) * @days < 7 * cover * @used
+  claim if result is some(send) {
+    send >= 0
+      and (stock + send) * @days >= 7 * cover * @used
+      and (send == 0 or (stock + send - 1) * @days < 7 * cover * @used)
+  }
 
-  // A worker who has none of something that people use, and none coming, is always sent some.
-  claim if stock == 0 and @used > 0 { result > 0 }
+  // A worker who has none, and none coming, is never said to need none.
+  claim stock > 0 or result != some(0)
 
+  if stock == 0 and @used == 0 { return none }
   max((7 * cover * @used).ceil_div(@days) - stock, 0)
 }
 
@@ -133,8 +140,8 @@ pub proof fn an_empty_week_changes_nothing(history: [Figures], longer: [Figures]
   empty_week_is_skipped(history, longer, at, 28)
 }
 
-// So the coordinator never sees a lower figure, or sends less, because of empty shelves.
-// forecast.stet shows that the higher demand leaves no more stock.
+// So the coordinator never sees a lower figure, or sends less, because of empty shelves. An unknown
+// resupply counts as zero. forecast.stet shows that the higher demand leaves no more stock.
 pub proof fn more_demand_never_gets_less(
   a: Demand,
   b: Demand,
@@ -144,7 +151,7 @@ pub proof fn more_demand_never_gets_less(
 ) {
   require is_no_lower(b, a) and less <= stock
   claim b.tenths_per_week() >= a.tenths_per_week()
-  claim b.resupply(less, cover) >= a.resupply(stock, cover)
+  claim (b.resupply(less, cover) else 0) >= (a.resupply(stock, cover) else 0)
 }
 
 // Each week takes up no more of the window than it did, so at least as much use falls inside it.

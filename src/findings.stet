@@ -10,7 +10,8 @@ import ./weeks { Week }
 
 // ## Resupplies
 
-pub data Suggestion { demand: Demand, expected: Stock, send: Int }
+// `send` is none if someone has to choose the amount.
+pub data Suggestion { demand: Demand, expected: Stock, send: Int? }
 
 // `shelf` is none if there's no report, and `suggestion` is none if no day has had stock.
 pub data Resupply {
@@ -35,7 +36,7 @@ pub fn resupplies(state: State, phone: Phone, cover: CoverWeeks, through: Week) 
 
   // **No shelf is left empty.** A worker who's expected to have none is never said to need none.
   claim every entry in result {
-    if entry.suggestion is some(Suggestion { expected, send, .. }) { expected > 0 or send != 0 }
+    if entry.suggestion?.expected == some(0) { entry.suggestion?.send != some(0) }
   }
 
   state.tracked_cards(phone).map(((supply, _)) => resupply(state, phone, supply, cover, through))
@@ -81,11 +82,15 @@ fn resupply(
   }
 
   // **Resupply.** With the expected stock it lasts the weeks of cover, and one fewer wouldn't.
-  claim if result.suggestion is some(Suggestion { demand: rate, expected, send }) {
-    result.shelf is not none
-      and send >= 0
+  claim if result.suggestion is some(Suggestion { demand: rate, expected, send: some(send) }) {
+    send >= 0
       and (expected + send) * rate.days >= 7 * cover * rate.used
       and (send == 0 or (expected + send - 1) * rate.days < 7 * cover * rate.used)
+  }
+
+  // With a known demand, the amount is only left open if that and the expected stock are zero.
+  claim if result.suggestion is some(Suggestion { demand: rate, expected, send }) {
+    (send is none) == (rate.used == 0 and expected == 0)
   }
 
   history = state.history(phone, supply)

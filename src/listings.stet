@@ -62,7 +62,8 @@ fn resupply_entry(entry: Resupply) -> Text {
   suggestion: Text = match entry.suggestion {
     some(Suggestion { demand: rate, send, .. }) => {
       tenths = rate.tenths_per_week()
-      "send={send} per_week={tenths / 10}.{tenths % 10} stocked_days={rate.days}"
+      amount: Text = if send is some(count) { "{count}" } else { "unknown" }
+      "send={amount} per_week={tenths / 10}.{tenths % 10} stocked_days={rate.days}"
     }
     none => "send=unknown per_week=unknown stocked_days=0"
   }
