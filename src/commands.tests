@@ -1,5 +1,5 @@
 import time
-import ./village { Village, with_achieng }
+import ./village { Village, in_january, with_achieng }
 
 test "supplies are tracked, stopped and tracked again" {
   var here = with_achieng()
@@ -221,6 +221,48 @@ test "a coordinator can enter a correction, even for a supply that has been stop
   _ = here.text("W2 SOAP 0 5 51 0")
   expect here.ask("STOP 0711000000 SOAP") == "OK"
   expect here.ask("ENTER 0711000000 FIX W2 SOAP 0 5 15 0") == "REPLY 2027-W02: SOAP saved, adds up."
+}
+
+const sifas_shortage = "SMS 0755000000 2026-12-28T08:00:00+03:00 W52 SOAP 0 14 6 0"
+
+// Sifa's soap was 80 short in 2026-W52, and has been stopped. Her nets are still tracked.
+fn with_stopped_soap() -> Village {
+  var here = in_january("0755000000", "Sifa")
+  expect here.ask("TRACK 0755000000 2026-W47 NETS") == "OK"
+  _ = here.ask("SMS 0755000000 2026-12-21T08:00:00+03:00 W51 SOAP 0 14 100 0", :gateway)
+  expect here.ask(sifas_shortage, :gateway).contains("is 80 short")
+  expect here.ask("STOP 0755000000 SOAP") == "OK"
+  here
+}
+
+test "a text can't rewrite a stopped supply's report, and its other supplies are saved" {
+  var here = with_stopped_soap()
+  before = here.ask("HISTORY 0755000000 SOAP")
+  fix = "SMS 0755000000 2027-01-04T08:00:00+03:00 FIX W52 SOAP 50 144 6 0 NETS 3 1 2 0"
+  expect here.ask(fix, :gateway)
+    == "REPLY 2026-W52: SOAP NOT saved: it is not on your list. NETS saved, has no week before to check against."
+  expect here.ask("HISTORY 0755000000 SOAP") == before
+  expect here.ask("CALLS").contains(" balance=short:80 ")
+}
+
+test "a text isn't told a stopped supply's figures, even if it's a repeat" {
+  var here = with_stopped_soap()
+  line = each(
+    "SMS 0755000000 2027-01-04T09:00:00+03:00 W52 SOAP 0 0 0 0",
+    "SMS 0755000000 2026-12-27T08:00:00+03:00 FIX W52 SOAP 0 0 0 0",
+    sifas_shortage,
+  )
+  expect here.ask(line, :gateway) == "REPLY 2026-W52: SOAP NOT saved: it is not on your list."
+  expect here.ask("CALLS").contains(" balance=short:80 ")
+}
+
+test "a stopped supply is corrected by hand, and by its worker once it's tracked again" {
+  var here = with_stopped_soap()
+  expect here.ask("ENTER 0755000000 FIX 2026-W52 SOAP 0 14 86 0")
+    == "REPLY 2026-W52: SOAP saved, adds up."
+  expect here.ask("TRACK 0755000000 {each("2026-W47", "2027-W01")} SOAP") == "OK"
+  expect here.ask("SMS 0755000000 2027-01-05T08:00:00+03:00 FIX W51 SOAP 0 14 99 0", :gateway)
+    == "REPLY 2026-W51: SOAP saved, has no week before to check against. 2026-W52 now is 1 over (99+0-14 is 85, not 86)."
 }
 
 // The second correction is a mistake, which the third undoes.
