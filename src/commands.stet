@@ -41,6 +41,16 @@ pub fn run(edit state: State, command: Command) -> Text {
     }
   }
 
+  // **Stopped supplies.** No forwarded text changes one's reports, or ends a call about them.
+  claim if command is :text(_, :forwarded(_), _) {
+    every key: ReportKey {
+      if (old state).cards.row((key.0, key.1))?.is_tracked == false {
+        state.reports.row(key) == (old state).reports.row(key)
+          and state.calls_made.row(key) == (old state).calls_made.row(key)
+      }
+    }
+  }
+
   // A text with a mistake changes nothing, and no other command touches a report.
   claim if command is :text(_, sent, text) {
     if texts.parse(text, sent) fails _ { identical(state, old state) }

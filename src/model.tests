@@ -273,7 +273,8 @@ pub fn Model.text(edit self, person: Person, text: Texted, given: Moment?, now: 
 
   var reply = "REPLY {week}:"
   for (goods, counts) in text.items {
-    outcome: Text = if edit @cards.get((person, goods)) is some(card) {
+    outcome: Text = if edit @cards.get((person, goods)) is some(card)
+        and (card.is_tracked or given is none) {
       // What's entered by hand comes after what's already there, whatever the clocks say.
       var after = sent
       if given is none and card.reports.get(text.week) is some(kept) and kept.sent >= now {

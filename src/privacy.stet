@@ -8,16 +8,20 @@ fn outcome_of(edit state: State, phone: Phone, sent: Sent, text: Text) -> Outcom
 }
 
 // The two may differ in all that's about other workers, in any name, and in calls and deliveries.
-spec fn look_the_same_to(phone: Phone, a: State, b: State) -> Bool {
+// If the text is forwarded, they may also differ in the reports of stopped supplies.
+spec fn look_the_same_to(phone: Phone, sent: Sent, a: State, b: State) -> Bool {
   (a.workers.row(phone) is none) == (b.workers.row(phone) is none)
     and every supply: Supply { a.cards.row((phone, supply)) == b.cards.row((phone, supply)) }
     and every key: ReportKey {
-      if key.0 == phone { a.reports.row(key) == b.reports.row(key) }
+      if key.0 == phone
+          and (sent is :entered(_) or a.cards.row((phone, key.1))?.is_tracked != false) {
+        a.reports.row(key) == b.reports.row(key)
+      }
     }
 }
 
 // **Privacy.** The reply to a text, or its rejection, depends only on whether the sender is
-// enrolled, and on their own supplies and reports.
+// enrolled, and on their own supplies and reports. A stopped supply's reports are no longer theirs.
 pub fn a_reply_tells_only_of_its_sender(
   edit a: State,
   edit b: State,
@@ -27,7 +31,7 @@ pub fn a_reply_tells_only_of_its_sender(
 ) -> ProofOnly<Bool> fails nothing {
   claim result
 
-  spec look_the_same = look_the_same_to(phone, a, b)
+  spec look_the_same = look_the_same_to(phone, sent, a, b)
   first = outcome_of(edit a, phone, sent, text)
   second = outcome_of(edit b, phone, sent, text)
   proof if look_the_same and first is :replied(_) and texts.parse(text, sent) returns message {
@@ -46,13 +50,13 @@ proof fn filing_keeps_the_look(
   phone: Phone,
   message: Message,
 ) {
-  require look_the_same_to(phone, a, b)
+  require look_the_same_to(phone, message.sent, a, b)
   require has_filed(new_a, a, phone, message, message.items)
   require has_filed(new_b, b, phone, message, message.items)
-  claim look_the_same_to(phone, new_a, new_b)
+  claim look_the_same_to(phone, message.sent, new_a, new_b)
 }
 
 proof fn same_look_same_receipts(a: State, b: State, phone: Phone, message: Message) {
-  require look_the_same_to(phone, a, b)
+  require look_the_same_to(phone, message.sent, a, b)
   claim identical(receipts_due(a, phone, message), receipts_due(b, phone, message))
 }

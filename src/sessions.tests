@@ -264,6 +264,24 @@ test "supplies that are often stopped and tracked agree with the model" (steps: 
   }))
 }
 
+// These are about two weeks' reports, which are often sent again once their supply is stopped.
+type LeaverStep =
+  | report(Route, week: Bit, Item, Item)
+  | fix(Route, week: Bit, Item, Item)
+  | deliver_again(Few)
+  | stop(Goods)
+  | track(Goods, Few)
+
+test "texts about supplies that are stopped agree with the model" (steps: List<LeaverStep>) {
+  compare(steps.map(step => match step {
+    :report(route, week, a, b) => Step.report(:achieng, route, :week(53 + week), a, [b])
+    :fix(route, week, a, b) => Step.fix(:achieng, route, :week(53 + week), a, [b])
+    :deliver_again(ago) => Step.deliver_again(ago)
+    :stop(goods) => Step.stop(:achieng, goods, [])
+    :track(goods, week) => Step.track(:achieng, :week(50 + week), goods, [])
+  }))
+}
+
 // These are all about the latest weeks of one card, so deliveries overlap and compete for units.
 type LateWeek = Int where 56 <= it <= 62
 
