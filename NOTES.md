@@ -6,7 +6,7 @@ None.
 ## Rules that must always hold
 1. If opening stock plus receipts minus use isn't the closing stock, the report is flagged with the exact difference. One that adds up is never said to be off.
 2. Days with empty shelves never lower estimated demand. A day on which anything was handed out isn't one of them. So a week with seven days out and some use counts as one day with stock, and is flagged.
-3. A correction replaces its original, touches no other report, and rechecks the following week.
+3. A correction replaces its original, touches no other report, and rechecks the following week. Rule 18 is the exception.
 4. A text that arrives twice or late never undoes a newer correction. Between a text and an ENTER, that takes clocks that agree.
 5. A report that was confirmed to its sender is never lost.
 6. A suggested resupply brings a worker's expected stock, with what's on its way, up to the stock that they need, and no further.
@@ -21,9 +21,10 @@ None.
 15. An ARRIVED that was answered OK is never lost, and repeating it changes nothing. Its delivery is done for good, whatever is reported or corrected afterward.
 16. ARRIVED never changes a report or a write-off.
 17. RESUPPLY never says `send=0` for a worker who's expected to have none.
+18. No forwarded text changes a stopped supply's reports, or tells of their figures.
 
 ## Other rules
-- A mistake in a text's form refuses all of it. Otherwise each supply in it is saved or refused by itself.
+- A mistake in a text's form, or a week that isn't over, refuses all of it, even if it names a stopped supply. Otherwise each supply in it is saved or refused by itself.
 - A comma separates figures. A text is refused if one could be a thousands comma, as in `1,200 300 0`, unless all four of that supply's figures are joined by commas alone, as in `1,200,300,0`.
 - A second report of a week with other figures is refused unless it says FIX. A FIX with no original is saved as the report.
 - Forwarded corrections go by when they were sent. Of two with the same time, the first to arrive stands.
@@ -31,7 +32,8 @@ None.
 - A text from a number that isn't enrolled gets no reply to send back.
 - CALLED is about a report as it stands when the line arrives, even if it changed during the call. Its reply has those figures.
 - A report can be corrected but never withdrawn, even one that was filed under the wrong week.
-- A new report is refused for a supply that isn't tracked, or a week before its first. An existing one can always be corrected.
+- A new report is refused for a supply that isn't tracked, or a week before its first. An existing one can be corrected even if it's from before the first week.
+- What counts is whether a supply is stopped when a text arrives, and not when it was sent.
 - A stopped supply is left out of RESUPPLY and MISSING, but its flagged reports stay in CALLS, and its deliveries in DELIVERIES.
 - For demand, a week with nothing used and nothing left had no day with stock, whatever its days without stock say.
 - A week that only partly fits in the 28 days counts in proportion. That share, the weekly demand that's shown and the resupply are rounded up.

@@ -64,7 +64,7 @@ A request is one line, of up to 4,096 bytes. The first is `LOGIN gateway token` 
 |-|-|
 | `ENROLL phone name` | Adds a worker, or renames one |
 | `TRACK phone week supply…` | Expects reports of these supplies from that week on. The worker's other supplies stay as they are |
-| `STOP phone supply…` | Stops expecting them |
+| `STOP phone supply…` | Stops expecting them, and stops taking texts about them |
 | `ENTER phone text` | Takes a report or a `FIX` by hand, as if the worker had just texted it. Such a `FIX` always replaces the report |
 | `CALLED phone supply week` | Takes a report off `CALLS`, until its figures or its opening stock change |
 | `SENT phone ref left due supply amount…` | Records a delivery of one or more supplies, each with its amount |
@@ -80,6 +80,8 @@ A request is one line, of up to 4,096 bytes. The first is `LOGIN gateway token` 
 A new worker's number gets `ERR bad_phone` if it begins with +254 and that isn't followed by exactly nine digits, the first of them not 0. Any other country's has 8 to 15 digits after the plus. Every command works for a worker who's already saved, whatever their number.
 
 If any supply in a `TRACK` is already tracked from an earlier week, the whole line gets `ERR already_tracked`. The same week is `OK`, so a repeat is safe, and an earlier one moves the first week back. To move a first week later on purpose, `STOP` the supply and then `TRACK` it.
+
+In a forwarded text, a stopped supply gets `NOT saved: it is not on your list.` and changes nothing, even in a `FIX` or a repeat. So when a worker leaves, `STOP` all of her supplies. `ENTER` can still correct their reports, and so can she once they're tracked again.
 
 In `RESUPPLY`, demand is from the latest 28 days with stock, and flagged reports count toward it. `on_hand` is from the latest report, whose week is `as_of`, and `calls` counts that supply's open calls. `send=unknown` means that someone has to choose a delivery. Either no day with stock has been reported, or `per_week` is 0.0 and `expected` is 0.
 
@@ -136,6 +138,7 @@ The first time, the week must be no earlier than `left`, be before the supply's 
 - A report is flagged for nothing else, except days without stock that contradict its counts or, with no week before, figures that couldn't add up even from an empty shelf.
 
 **Texts and corrections**
+- No forwarded text changes a stopped supply's reports, or ends a call about them. The reply counts that supply as not on the sender's list. The next two points are about every other supply in a text, and all of those in an `ENTER`.
 - Once an enrolled worker's text has been read, each of its supplies is filed, however many it has. A week's first report is saved exactly when it's due, and a correction replaces its original exactly when it was sent later or a coordinator entered it. Nothing else changes, except that calls about the old figures end, and a text with a mistake changes nothing at all.
 - The reply counts a supply as saved exactly when the figures sent are the ones that are kept. It has fresh checks of that week and the following one. Putting this into words is only tested.
 - A forwarded text has the time that the gateway gave. That may be any time in the past, or up to five minutes ahead and no more. An `ENTER` has the server's time, or a microsecond after the report that it replaces, if that's later.
@@ -175,7 +178,7 @@ These three are proved for one report at a time. It's only tested that each repo
 
 **Access**
 - A request is only carried out in a role whose token its connection has given. Only a coordinator is sent a list, and all that the gateway can do is forward a text.
-- The reply to a text, or its rejection, depends on nothing that's stored except whether the sender is enrolled, and their own supplies and reports. This says nothing of timing, or of `ERR retry`.
+- The reply to a text, or its rejection, depends on nothing that's stored except whether the sender is enrolled, and their own supplies and reports. For a forwarded text, it doesn't depend on a stopped supply's reports either. This says nothing of timing, or of `ERR retry`.
 - A write is only confirmed after the store has said that it's on disk.
 
 The proofs take the libraries at their word, for the store's tables and syncing, for comparing tokens and for reading times.

@@ -245,6 +245,11 @@ fn file_message(edit state: State, phone: Phone, message: Message) -> List<Recei
 fn file_item(edit state: State, phone: Phone, message: Message, item: Item) -> Receipt {
   claim result == receipt_due(state, phone, message, item)
 
+  // The worker may have left, and someone else may have her number.
+  if message.sent is :forwarded(_) and state.is_stopped(phone, item.supply) {
+    return Receipt { supply: item.supply, filing: :not_tracked, tally: none, following: none }
+  }
+
   key = (phone, item.supply, message.week)
   sent = time_to_file(message.sent, state.reports.get(key))
   filing = state.file(key, Report { figures: item.figures, sent }, message.is_correction)
@@ -337,11 +342,17 @@ spec fn has_filed(
     }
 }
 
+// A forwarded text has no say about a supply that's stopped.
+spec fn is_shut_out(state: State, phone: Phone, message: Message, item: Item) -> Bool {
+  message.sent is :forwarded(_) and state.cards.row((phone, item.supply))?.is_tracked == false
+}
+
 // A correction replaces a report that was sent before it, and one by hand is dated just after a
 // report that wasn't. A week's first report is saved if it's due.
 spec fn report_due(before: State, phone: Phone, message: Message, item: Item) -> Report? {
   report = Report { figures: item.figures, sent: message.sent.moment() }
   match before.reports.row((phone, item.supply, message.week)) {
+    some(original) if is_shut_out(before, phone, message, item) => original
     some(original) if not message.is_correction => original
     some(original) if report.sent > original.sent => report
     some(original) => {
@@ -359,9 +370,13 @@ spec fn receipts_due(after: State, phone: Phone, message: Message) -> [Receipt] 
   message.items.map(item => receipt_due(after, phone, message, item))
 }
 
-// A sender is told "saved" exactly when their figures are the ones that are kept. They're told how
-// that week and the following one stand once the whole text has been filed.
+// Unless they're shut out, a sender is told "saved" exactly when their figures are the ones that
+// are kept, and how that week and the following one stand once the whole text has been filed.
 spec fn receipt_due(after: State, phone: Phone, message: Message, item: Item) -> Receipt {
+  if is_shut_out(after, phone, message, item) {
+    return Receipt { supply: item.supply, filing: :not_tracked, tally: none, following: none }
+  }
+
   filing: Filing = match after.reports.row((phone, item.supply, message.week))?.figures {
     some(kept) if kept == item.figures => :saved
     some(kept) => if message.is_correction { :outdated(kept) } else { :already_reported(kept) }
