@@ -1,5 +1,5 @@
 import time
-import ./village { Village }
+import ./village { Village, in_january }
 
 // It's 2027-W01, and Achieng's latest report is of 2026-W50. The ticket's cases begin here.
 fn with_two_reports() -> Village {
@@ -558,4 +558,88 @@ test "an ARRIVED that comes again changes nothing, however late it is" {
   expect here.chebet("ARRIVED Q A1 SOAP 2026-W48") == "OK"
   expect here.chebet("ARRIVED Q A1 SOAP W48") == "ERR already_arrived"
   expect here.chebet("DELIVERIES Q") == before
+}
+
+// ## Ticking off a week that has a report
+
+fn Village.tatus_deliveries(edit self) -> List<Text> { @briefly("DELIVERIES 0766000000") }
+
+// A1 was lost, and B2 came early, in 2026-W53.
+fn with_a_loss_hidden() -> Village {
+  var here = in_january("0766000000", "Tatu")
+  expect here.ask("SENT 0766000000 A1 2026-W51 2026-W52 SOAP 50") == "OK"
+  expect here.ask("SENT 0766000000 B2 2026-W53 2027-W02 SOAP 50") == "OK"
+  for report in ["2026-W51 SOAP 0 14 28 0", "2026-W52 SOAP 0 14 14 0", "2026-W53 SOAP 50 14 50 0"] {
+    expect here.ask("ENTER 0766000000 {report}").contains(" saved, ")
+  }
+
+  here
+}
+
+test "a delivery that came early is given its own receipts, which shows that another was lost" {
+  var here = with_a_loss_hidden()
+  history = here.ask("HISTORY 0766000000 SOAP")
+  expect here.ask("RESUPPLY 6")
+    == "+254766000000 SOAP send=0 per_week=14.0 stocked_days=21 on_hand=50 as_of=2026-W53 on_way=50 expected=100 calls=0 name=Tatu"
+
+  expect here.ask("ARRIVED 0766000000 B2 SOAP 2026-W53") == "OK"
+  expect here.tatus_deliveries() == [
+    "SOAP ref=A1 arrived=0 written_off=0 state=short",
+    "SOAP ref=B2 arrived=50 written_off=0 state=done",
+  ]
+  expect here.ask("RESUPPLY 6")
+    == "+254766000000 SOAP send=34 per_week=14.0 stocked_days=21 on_hand=50 as_of=2026-W53 on_way=0 expected=50 calls=0 name=Tatu"
+  expect here.ask("HISTORY 0766000000 SOAP") == history
+}
+
+test "a report's receipts can't be given to a second delivery, and a repeat changes no list" {
+  var here = with_a_loss_hidden()
+  expect here.ask("ARRIVED 0766000000 B2 SOAP 2026-W53") == "OK"
+  before = (here.lists(), here.tatus_deliveries())
+  for (rest, reply) in [
+    ("A1 SOAP 2026-W53", "ERR bad_week"),
+    ("A1 SOAP 2026-W52", "ERR bad_week"),
+    ("B2 SOAP 2026-W53", "OK"),
+    ("B2 SOAP 2026-W52", "ERR already_arrived"),
+  ] {
+    expect (rest, here.ask("ARRIVED 0766000000 {rest}")) == (rest, reply)
+    expect (here.lists(), here.tatus_deliveries()) == before
+  }
+}
+
+test "a correction doesn't undo the tick of a week that had a report" {
+  var here = with_a_loss_hidden()
+  expect here.ask("ARRIVED 0766000000 B2 SOAP 2026-W53") == "OK"
+  before = here.tatus_deliveries()
+  expect here.ask("ENTER 0766000000 FIX 2026-W53 SOAP {each(0, 49)} 14 0 0").contains(" saved, ")
+  expect here.ask("ARRIVED 0766000000 B2 SOAP 2026-W53") == "OK"
+  expect here.tatus_deliveries() == before
+}
+
+test "a reported week has to cover all that earlier weeks left outstanding, and no more" {
+  var here = with_a_loss_hidden()
+  (earlier, reply) = each((0, "ERR bad_week"), (19, "ERR bad_week"), (20, "OK"), (50, "OK"))
+  expect here.ask("ENTER 0766000000 FIX 2026-W51 SOAP {earlier} 14 28 0").contains(" saved, ")
+  expect here.ask("ENTER 0766000000 FIX 2026-W52 SOAP 30 14 44 0").contains(" saved, ")
+  expect here.ask("ARRIVED 0766000000 B2 SOAP 2026-W52") == "ERR bad_week"
+  expect here.ask("ARRIVED 0766000000 A1 SOAP 2026-W52") == reply
+}
+
+test "the right waybill gets back the receipts that a mistyped one took" {
+  var here = in_january("0777000000", "Uzuri")
+  expect here.ask("SENT 0777000000 A1 2026-W52 2026-W53 SOAP 300") == "OK"
+  expect here.ask("SENT 0777000000 A1B 2026-W52 2026-W53 SOAP 30") == "OK"
+  expect here.ask("ENTER 0777000000 2026-W52 SOAP 0 14 40 0").contains(" saved, ")
+  expect here.ask("ENTER 0777000000 2026-W53 SOAP 30 14 56 0").contains(" saved, ")
+  expect here.ask("ARRIVED 0777000000 A1 SOAP 2026-W53") == "ERR bad_week"
+
+  expect here.ask("WRITEOFF 0777000000 A1 SOAP") == "OK"
+  expect here.ask("ARRIVED 0777000000 A1B SOAP 2026-W53") == "OK"
+  expect here.briefly("DELIVERIES 0777000000") == [
+    "SOAP ref=A1 arrived=0 written_off=270 state=short",
+    "SOAP ref=A1B arrived=30 written_off=0 state=done",
+  ]
+  expect here.ask("WRITEOFF 0777000000 A1 SOAP") == "OK"
+  expect here.briefly("DELIVERIES 0777000000")[0]
+    == "SOAP ref=A1 arrived=0 written_off=300 state=done"
 }
