@@ -142,9 +142,10 @@ fn Parcel.outstanding(self) -> Int { @amount - @arrived - @written_off }
 
 // Hands out each unit that was received, one at a time. A parcel that's known to have come in a
 // week has the first of that week's units, and is full by its end even if they run out.
-fn Card.parcels_now(self) -> List<Parcel> {
+fn Card.parcels_now(self, through: Int = Int.max_value()) -> List<Parcel> {
   var parcels = copy @parcels
   for week in Set.of(@reports.keys() + @came_in.values()).keys().sorted() {
+    if week > through { break }
     parcels.sort_by(
       parcel => (@came_in.get(parcel.ref) != week, parcel.due != week, parcel.due, parcel.ref[..])
     )
@@ -159,6 +160,13 @@ fn Card.parcels_now(self) -> List<Parcel> {
   }
 
   parcels.sorted_by(parcel => (parcel.due, parcel.ref[..]))
+}
+
+// What has arrived by the end of `through`, of the parcels that came in `week`.
+fn Card.ticked_units(self, week: Int, through: Int) -> Int {
+  @parcels_now(through)
+    .filter(parcel => @came_in.get(parcel.ref) == week)
+    .sum(parcel => parcel.arrived)
 }
 
 fn Card.state(self, parcel: Parcel) -> Text {
@@ -345,8 +353,13 @@ pub fn Model.arrived(edit self, person: Person, word: Str, goods: Goods, week: I
     return if named == week { "OK" } else { "ERR already_arrived" }
   }
 
-  reported = card.reports.keys()
-  if week < left or reported.has(week) or not reported.any(other => other > week) {
+  if week < left { return "ERR bad_week" }
+  if card.reports.get(week)?.counts.received is some(received) {
+    var ticked = copy card
+    ticked.came_in[ref] = week
+    taken = ticked.ticked_units(week, week) - ticked.ticked_units(week, week - 1)
+    if received == 0 or received < taken { return "ERR bad_week" }
+  } else if not card.reports.keys().any(other => other > week) {
     return "ERR bad_week"
   }
 

@@ -324,3 +324,26 @@ test "a card with deliveries that are ticked off agrees with the model" (
 
   compare((start + steps).map(step => step.in_full()))
 }
+
+// Four small deliveries compete for the receipts of four weeks, one of which may have no report.
+type Quarter = Int where 0 <= it <= 3
+type Rival = (Quarter, Road, Quarter)
+
+test "deliveries that are ticked off in reported weeks agree with the model" (
+  rivals: [Rival; 4],
+  receipts: [Few; 4],
+  skipped: Few,
+  ticks: [(Quarter, Quarter); 8],
+  steps: List<RoadStep>,
+) {
+  var start = List<RoadStep>()
+  for i, (left, road, units) in rivals { start.push(:sent(2 + i, 56 + left, road, 1 + units)) }
+  for i, received in receipts {
+    if i != skipped {
+      start.push(:fix(58 + i, Counts { received, used: 1, left: 1, days_out: 0 }))
+    }
+  }
+
+  for (rival, week) in ticks { start.push(:arrived(2 + rival, 58 + week)) }
+  compare((start + steps).map(step => step.in_full()))
+}
