@@ -1,7 +1,7 @@
 # Notes
 
 ## Open questions
-None.
+- Should an ARRIVED be refused if it takes units that a later week's tick relied on? Say that W52 received 50 and W53 received 1. A1, of 50, is filled by W52, so it can be ticked off in W53. If C3, of 40, is then ticked off in W52, both are `done`, with 90 arrived of 51 received. Today both are accepted, since only the week that's named is checked.
 
 ## Rules that must always hold
 1. If opening stock plus receipts minus use isn't the closing stock, the report is flagged with the exact difference. One that adds up is never said to be off.
@@ -15,7 +15,7 @@ None.
 9. While a supply stays tracked, no TRACK takes one of its weeks off MISSING or shuts out a report that would have been saved.
 10. Data that was saved before still opens, with every worker and report in it.
 11. The server never runs with a token under 16 bytes.
-12. Nothing is counted twice. A unit received fills at most one delivery, and no delivery's arrived plus written off exceeds its amount. So if a week is reported after an ARRIVED named it, what that delivery took in the week comes out of the report's receipts, and only the rest fills others.
+12. Nothing is counted twice. A unit received fills at most one delivery, and no delivery's arrived plus written off exceeds its amount. So if a week that an ARRIVED named has a report, what that delivery took in the week comes out of the report's receipts, and only the rest fills others.
 13. A confirmed delivery or write-off is never lost, and a SENT that arrives again, however late, changes nothing.
 14. A resupply never counts as stock an amount that's short, unconfirmed or written off.
 15. An ARRIVED that was answered OK is never lost, and repeating it changes nothing. Its delivery is done for good, whatever is reported or corrected afterward.
@@ -40,9 +40,10 @@ None.
 - A SENT is saved whole or not at all. Its form is checked first, then its worker and supplies, and then its ref. So a reused ref with an unknown supply gets `ERR unknown_supply`.
 - A delivery can't be changed or withdrawn, and its ref stays used after it's written off.
 - A word in a WRITEOFF or an ARRIVED that can't be a ref or a supply gets `ERR bad_ref` or `ERR bad_supply`. A supply that the worker has never had gets `ERR no_delivery`.
-- If a correction takes back some of what had arrived, that much is outstanding again, even after a WRITEOFF. Another WRITEOFF adds it to the first. This doesn't happen to a delivery that's ticked off.
+- If a correction, or another delivery's ARRIVED, takes back some of what had arrived, that much is outstanding again, even after a WRITEOFF. Another WRITEOFF adds it to the first. This doesn't happen to a delivery that's ticked off.
 - An ARRIVED's form is checked first. So a word that can't be a week gets `ERR bad_week`, even if the delivery is unknown or already ticked off.
 - An ARRIVED is accepted for a stopped supply, and for a week before the supply's first.
+- A delivery that earlier weeks have filled, or that's all written off, takes nothing in a later week. So it can be ticked off in one that received anything, if that covers the week's other ticks.
 - A worker is their phone number. 0712345678, 254712345678 and +254712345678 are the same worker, and a new number starts a new history. A worker can't be removed.
 - A count is at most 1,000,000, and cover is 1 to 52 weeks. There's room for 5,000 workers, with 100 supplies each, including stopped ones.
 - A name has up to 100 bytes. A supply has up to 20 letters, digits and hyphens, and begins with a letter.

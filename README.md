@@ -69,7 +69,7 @@ A request is one line, of up to 4,096 bytes. The first is `LOGIN gateway token` 
 | `CALLED phone supply week` | Takes a report off `CALLS`, until its figures or its opening stock change |
 | `SENT phone ref left due supply amount…` | Records a delivery of one or more supplies, each with its amount |
 | `WRITEOFF phone ref supply` | Writes off what's now outstanding of that delivery, for good. It's for a loss or a mistyped `SENT` |
-| `ARRIVED phone ref supply week` | Ticks off a delivery that came in a week with no report. It can't be taken back |
+| `ARRIVED phone ref supply week` | Ticks off a delivery as having come in that week. It can't be taken back |
 | `DELIVERIES [phone]` | Lists every delivery that's outstanding, or all of one worker's, by phone, supply, due week and ref |
 | `RESUPPLY [weeks]` | Lists what to send, so that each worker is expected to have 4 weeks of stock, or as many as are given |
 | `MISSING [week]` | Lists the weeks that have ended with no report, optionally from this one on |
@@ -101,7 +101,7 @@ Each worker has their own refs. Repeating one with the same weeks, supplies and 
 
 **Arrivals** come from `ARRIVED` (below), and from each supply's reports as they now stand, flagged or not, oldest week first. What a report says was received fills the deliveries that had left by its week: first those due that very week, and then the others by due week. Ties go by ref, in byte order. Each takes at most what's *outstanding*, which is what was sent, less what has arrived and what's written off. Any surplus came from elsewhere, and isn't carried forward.
 
-**Texts name no waybill.** So when deliveries overlap, the one shown short may not be the one that was lost. One that came early can even fill an older one that was lost, and stay on its way until its due week is reported.
+**Texts name no waybill.** So when deliveries overlap, the one shown short may not be the one that was lost. One that came early can even fill an older one that was lost, and stay on its way until its due week is reported. `ARRIVED` puts that right.
 
 A delivery's `state` is the first of these that fits.
 
@@ -128,9 +128,15 @@ In that week, the delivery takes all that earlier weeks left outstanding, which 
 
 **An `ARRIVED` can't be taken back,** and its week can't be changed, so check the ref, the supply and the week first. Naming the same week again is always `OK` and changes nothing, and naming another gets `ERR already_arrived`. As in `SENT`, a week without its year means another one after six months.
 
-The first time, the week must be no earlier than `left`, be before the supply's latest report, and have no report of that supply. Otherwise it gets `ERR bad_week`. An unknown worker or delivery is refused as by `WRITEOFF`.
+`ARRIVED` can also say which waybill a report's receipts were, as when a delivery that came early has filled one that was lost, or a mistyped `SENT` has taken the right one's units.
 
-**If the week is reported afterward,** its receipts are taken to include what was ticked off in it, and only the rest fills other deliveries. If the report says that less came, or nothing, the delivery stays `done`, and no list points that out.
+The first time, the week must be no earlier than `left`, and be one of these. Otherwise it gets `ERR bad_week`. An unknown worker or delivery is refused as by `WRITEOFF`.
+- It has no report of that supply, and is before the supply's latest report.
+- It has a report, which may be the latest, and that says something was received. That's at least what this delivery, and any others ticked off in that week, would take in it together.
+
+**If the week has a report, now or later,** its receipts are taken to include what was ticked off in it, and only the rest fills other deliveries. A delivery that loses units this way is outstanding again, even after a `WRITEOFF`, and another `WRITEOFF` clears it.
+
+**A delivery that came only in part can't be ticked off in a reported week,** since it would take more than came. **And a later correction doesn't undo the tick.** If the week's report comes to say that less came, or nothing, the delivery stays `done`, and no list points that out. The same goes if it loses an earlier week's units, to a correction, a `SENT` or another `ARRIVED`. So tick off the oldest week first.
 
 ## What's proved
 **Checks**
@@ -154,7 +160,7 @@ The first time, the week must be no earlier than `left`, be before the supply's 
 **Deliveries**
 - A `SENT` that's been read is accepted exactly when its worker and supplies are known, and its ref is new or says the same as before. A new one is saved in full, and touches nothing else. One whose ref has been used changes nothing.
 - A `WRITEOFF` that's been read is accepted exactly when the worker and the delivery exist. It writes off just what hadn't arrived, and touches nothing else.
-- An `ARRIVED` that's been read is accepted exactly when the rules above say, and otherwise gets the error that they give. It saves that delivery's week and nothing else, so it never changes a report or a write-off. A repeat changes nothing.
+- An `ARRIVED` that's been read is accepted exactly when the rules above say, and otherwise gets the error that they give. It saves that delivery's week and nothing else, so it never changes a report or a write-off. A repeat changes nothing. For a week with a report, working out what the deliveries would take in it is only tested.
 - No command removes a delivery, changes its weeks or amount, lowers what's written off, or changes or clears the week that it was ticked off in. Only `SENT` adds one, and only `WRITEOFF` and `ARRIVED` change one.
 - A delivery that's ticked off is `done`, whatever the reports say.
 - No delivery's arrived plus written off exceeds its amount. Leaving out those that are ticked off, a supply's arrivals total no more than its reports say was received.

@@ -100,6 +100,26 @@ pub fn allocate(sent: [(Ref, Delivery)], intakes: [Intake]) -> List<Progress> {
   entries
 }
 
+// Returns what `ref` would take in `week` if it were ticked off in it, together with those that
+// already are. That's all that the earlier weeks leave outstanding of them.
+pub fn needed_in(week: Week, ref: Ref, sent: [(Ref, Delivery)], intakes: [Intake]) -> Int {
+  proved require every j in 0..intakes.size {
+    every i in 0..j { intakes[i].week < intakes[j].week }
+  }
+
+  // The week's ticks are left out, or they'd leave nothing outstanding.
+  var ticked = Set.of([ref]), beforehand = copy sent
+  for edit (other, delivery) in beforehand {
+    if delivery.arrived_in != week { continue }
+    ticked.add(other)
+    delivery.arrived_in = none
+  }
+
+  allocate(beforehand, intakes[..intakes.partition_point(intake => intake.week < week)])
+    .filter(entry => ticked.has(entry.ref))
+    .sum(entry => entry.outstanding())
+}
+
 fn ticks_by_week(entries: [Progress]) -> List<Tick> {
   claim are_ticks_of(result, entries)
   claim every j in 0..result.size {
@@ -140,8 +160,8 @@ fn complete(edit entries: [Progress], ticks: [Tick]) -> Int {
   taken
 }
 
-// `ticks` are those of the report's own week, which can be reported after it was ticked off. Its
-// receipts then include those deliveries, so only the rest is shared out.
+// `ticks` are those of the report's own week. Its receipts include those deliveries, so only the
+// rest is shared out.
 fn settle_week(edit entries: [Progress], done: Size, ticks: [Tick], intake: Intake) {
   proved require is_in_order(entries)
   proved require done <= entries.size and every i in 0..done { entries[i].outstanding() == 0 }

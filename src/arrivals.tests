@@ -61,6 +61,20 @@ test "what's written off can't be ticked off" {
   expect arrived(waybills, [(3, 9)]) == "A=0 B=4"
 }
 
+test "a week's ticks need what earlier reports and earlier ticks left outstanding" {
+  waybills = [
+    came_in(1, sent("A", 1, 1, 10)),
+    came_in(4, sent("B", 1, 2, 10)),
+    came_in(3, sent("C", 1, 3, 10, 2)),
+    sent("D", 1, 4, 10),
+    sent("E", 1, 5, 10),
+  ]
+
+  // In week 2, B takes 10 and C takes 3. Later reports make no difference.
+  intakes = [(2, 13), (3, 99), (4, 99)].map(((week, n)) => Intake { week: Week(week), received: n })
+  expect needed_in(Week(3), "D", waybills, intakes) == 5 + 10
+}
+
 test "a report of a week that was ticked off only shares out what those deliveries didn't take" {
   waybills = [came_in(2, sent("A", 1, 1, 10)), sent("B", 1, 2, 10), came_in(2, sent("C", 1, 3, 5))]
   expect arrived(waybills, [(2, each(0, 7, 15))]) == "A=10 B=0 C=5"

@@ -141,7 +141,7 @@ pub fn run(edit state: State, command: Command) -> Text {
       none => fails :no_delivery
       some(original) if original.arrived_in is some(recorded) => identical(state, old state)
         and if recorded == week { succeeds } else { fails :already_arrived }
-      some(original) if original.trip.left <= week and is_skipped(old state, phone, supply, week) =>
+      some(original) if original.trip.left <= week and may_have_come(old state, key, week) =>
         succeeds and state.deliveries.row(key) == some(Delivery { ..original, arrived_in: week })
       else => fails :bad_week
     }
@@ -284,9 +284,15 @@ spec fn has_called(after: State, before: State, key: ReportKey) -> Bool {
     and after.has_same_roster(before)
 }
 
-spec fn is_skipped(state: State, phone: Phone, supply: Supply, week: Week) -> Bool {
-  state.reports.row((phone, supply, week)) is none and any later: Week {
-    later > week and state.reports.row((phone, supply, later)) is not none
+// A week with a report has to have received something, and enough. One with none has to be before
+// the latest report.
+spec fn may_have_come(state: State, key: DeliveryKey, week: Week) -> Bool {
+  (phone, supply, ref) = key
+  match state.reports.row((phone, supply, week))?.figures.received {
+    some(received) => received > 0 and received >= state.needed_in(phone, supply, ref, week)
+    none => any later: Week {
+      later > week and state.reports.row((phone, supply, later)) is not none
+    }
   }
 }
 

@@ -643,3 +643,49 @@ test "the right waybill gets back the receipts that a mistyped one took" {
   expect here.briefly("DELIVERIES 0777000000")[0]
     == "SOAP ref=A1 arrived=0 written_off=300 state=done"
 }
+
+// NOTES.md asks the owner about this.
+test "a tick stands when an earlier week's tick takes away its units" {
+  var here = with_a_loss_hidden()
+  expect here.ask("SENT 0766000000 C3 2026-W51 2026-W53 SOAP 40") == "OK"
+  expect here.ask("ENTER 0766000000 FIX 2026-W52 SOAP 50 14 64 0").contains(" saved, ")
+  expect here.ask("ENTER 0766000000 FIX 2026-W53 SOAP 1 14 51 0").contains(" saved, ")
+  expect here.ask("ARRIVED 0766000000 A1 SOAP 2026-W53") == "OK"
+  expect here.ask("ARRIVED 0766000000 C3 SOAP 2026-W52") == "OK"
+  expect here.tatus_deliveries() == [
+    "SOAP ref=A1 arrived=50 written_off=0 state=done",
+    "SOAP ref=C3 arrived=40 written_off=0 state=done",
+    "SOAP ref=B2 arrived=0 written_off=0 state=on_way",
+  ]
+}
+
+type Offset = Int where 0 <= it <= 3
+type Units = Int where 0 <= it <= 9
+
+// This doesn't go by the rule for accepting an ARRIVED. The weeks are ticked off oldest first, as
+// README.md advises, since the test above shows what another order can do.
+test "ticking off reported weeks never makes more arrive than was received" (
+  waybills: [(Offset, Offset, Units); 4],
+  receipts: [Units; 4],
+  order: [Offset; 6],
+) {
+  var here = in_january("0766000000", "Tatu")
+  for i, (left, road, units) in waybills {
+    trip = "W{47 + left} W{47 + left + road}"
+    expect here.ask("SENT 0766000000 A{i} {trip} SOAP {1 + units}") == "OK"
+  }
+
+  for i, received in receipts {
+    expect here.ask("ENTER 0766000000 W{47 + i} SOAP {received} 1 1 0").contains(" saved, ")
+  }
+
+  for week in 47..=50 {
+    for i in order { _ = here.ask("ARRIVED 0766000000 A{i} SOAP W{week}") }
+  }
+
+  arrived = here.tatus_deliveries().sum(line => {
+    line.words().list()[2].trim_prefix("arrived=").to_int() else panic("not a count")
+  })
+
+  expect arrived <= receipts.sum()
+}

@@ -560,12 +560,34 @@ test "when an ARRIVED, a write-off and that week's report arrive at once, nothin
     ]
     replies = simulate(only: [], () => tasks.map(lines, ((name, line)) => send(name, line)))
 
-    // The ARRIVED is refused if the report came first. B2 gets the units if the write-off did.
-    expect replies[0] is "OK" | "ERR bad_week"
-    expect replies[1] == "OK" and replies[2].contains("SOAP saved")
+    // B2 gets the units if the write-off came first.
+    expect replies[..2] == ["OK", "OK"] and replies[2].contains("SOAP saved")
     listed = send("office", "DELIVERIES 0711000000")
     expect (listed.count(" arrived=30 "), listed.count(" arrived=0 ")) == (1, 1)
     expect not send("office", "DELIVERIES").contains(" ref=A1 ")
+  })
+}
+
+test "of two deliveries that claim one report's receipts at once, one gets them for good" {
+  with_server(() => {
+    send_unconfirmed()
+    expect send("office", "SENT 0711000000 B2 W6 W7 SOAP 30") == "OK"
+    expect send("gateway", sms(1, "FIX W8 SOAP 59 1 70 0")).contains("SOAP saved")
+    refs = ["A1", "B2"]
+    lines = refs.map(ref => "ARRIVED 0711000000 {ref} SOAP W8")
+    for i in 0..2 { log_in("desk-{i}", "coordinator") }
+    replies = simulate(only: [], () => tasks.map_index(2, i => send("desk-{i}", lines[i])))
+
+    expect replies.sorted() == ["ERR bad_week", "OK"]
+    loser = refs[if replies[0] == "OK" { 1 } else { 0 }]
+    listed = send("office", "DELIVERIES")
+    expect listed.lines().size == 2
+    expect listed.contains(" ref={loser} ") and listed.contains(" arrived=29 ")
+
+    power_loss()
+    restart()
+    expect lines.map(line => send("office", line)) == replies
+    expect send("office", "DELIVERIES") == listed
   })
 }
 

@@ -492,7 +492,7 @@ pub spec fn State.has_written_off(
   }
 }
 
-// A repeat is accepted even if its week has been reported since.
+// A repeat is accepted whatever has been reported since.
 pub fn State.tick_off(edit self, phone: Phone, supply: Supply, ref: Ref, week: Week) {
   _ = @worker(phone)
   delivery = @deliveries.get((phone, supply, ref)) else fail Rejection.no_delivery
@@ -501,14 +501,25 @@ pub fn State.tick_off(edit self, phone: Phone, supply: Supply, ref: Ref, week: W
     fail Rejection.already_arrived
   }
 
-  if week < delivery.trip.left or not @was_skipped(phone, supply, week) { fail Rejection.bad_week }
+  if week < delivery.trip.left or not @has_room_for(phone, supply, ref, week) {
+    fail Rejection.bad_week
+  }
+
   @deliveries.put((phone, supply, ref), Delivery { ..delivery, arrived_in: week })
 }
 
-// Whether a card has no report for this week, but has one for a later week.
-fn State.was_skipped(self, phone: Phone, supply: Supply, week: Week) -> Bool {
-  latest = @reported_weeks(phone, supply).last() else return false
-  week < latest and not @reports.has((phone, supply, week))
+// Whether a card's reports allow that this delivery came in this week. Either the week's receipts
+// cover it, or the week was skipped.
+fn State.has_room_for(self, phone: Phone, supply: Supply, ref: Ref, week: Week) -> Bool {
+  if @reports.get((phone, supply, week))?.figures.received is some(received) {
+    return received > 0 and received >= @needed_in(phone, supply, ref, week)
+  }
+
+  @reported_weeks(phone, supply).last() is some(latest) and week < latest
+}
+
+pub fn State.needed_in(self, phone: Phone, supply: Supply, ref: Ref, week: Week) -> Int {
+  arrivals.needed_in(week, ref, @sent(phone, supply), @intakes(phone, supply))
 }
 
 // Returns a card's deliveries as they now stand, in order of due week and then of ref.

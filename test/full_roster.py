@@ -164,6 +164,16 @@ try:
     old = [line for line in all_deliveries if " ref=OLD" in line]
     assert len(old) == len(lines) and all(" arrived=12 written_off=0 state=done " in line for line in old)
 
+    # The latest report has 11 of a delivery of 11, but not also of a second one.
+    office, latest = Client("coordinator"), week(TEN_YEARS - 1)
+    items = " ".join(f"{supply} 11" for supply in supplies(0))
+    began = time.monotonic()
+    for ref, reply in [("NEW1", "OK"), ("NEW2", "ERR bad_week")]:
+        assert office.ask(f"SENT {phone(0)} {ref} {latest} {latest} {items}") == "OK"
+        for supply in supplies(0):
+            assert office.ask(f"ARRIVED {phone(0)} {ref} {supply} {latest}") == reply
+    print(f"{2 * MOST_SUPPLIES} ARRIVEDs for a reported week in {time.monotonic() - began:.2f} s")
+
     server.terminate()
     assert server.wait(20) == 0, "the server didn't stop cleanly"
 finally:
