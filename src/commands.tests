@@ -56,6 +56,17 @@ test "a first week can be repeated or moved back, and only moves later after a S
   expect history.contains(" SOAP 2026-W45 ") and history.contains(" SOAP 2026-W46 ")
 }
 
+test "a week from last year isn't silently tracked from next May" {
+  var here = in_january("0777000000", "Uzuri")
+  expect here.ask("TRACK 0777000000 {each("W20", "W03")} NETS") == "ERR bad_week"
+  expect here.ask("ROSTER") == "+254777000000 supplies=SOAP:2026-W47 name=Uzuri"
+
+  expect here.ask("TRACK 0777000000 2027-W20 NETS") == "OK"
+  expect here.ask("TRACK 0777000000 W02 GLOVES") == "OK"
+  expect here.ask("ROSTER")
+    == "+254777000000 supplies=GLOVES:2027-W02,NETS:2027-W20,SOAP:2026-W47 name=Uzuri"
+}
+
 test "a rejected change to the roster is told why" {
   var here = with_achieng()
   expect here.ask("TRACK 0711000000 W1") == "ERR bad_arguments"

@@ -216,6 +216,15 @@ test "the missing reports are the weeks that have ended without one" {
   expect here.ask("MISSING soon") == "ERR bad_week"
 }
 
+test "a week from last year isn't silently said to have nothing missing" {
+  var here = in_january("0777000000", "Uzuri")
+  expect here.ask("MISSING {each("W20", "W03")}") == "ERR bad_week"
+  for week in ["W02", "2027-W20"] { expect here.ask("MISSING {week}") == "" }
+  for week in ["W28", "2026-W28"] {
+    expect here.ask("MISSING {week}") == "+254777000000 SOAP 2026-W47..2026-W53 name=Uzuri"
+  }
+}
+
 test "a report can be sent on Sunday, and is missing from Monday" {
   var here = with_achieng()
   here.now += 24h * 4
