@@ -79,6 +79,8 @@ A request is one line, of up to 4,096 bytes. The first is `LOGIN gateway token` 
 
 A new worker's number gets `ERR bad_phone` if it begins with +254 and that isn't followed by exactly nine digits, the first of them not 0. Any other country's has 8 to 15 digits after the plus. Every command works for a worker who's already saved, whatever their number.
 
+In `TRACK` and `MISSING`, a week without its year gets `ERR bad_week` if it would be later than next week. So in January, write `2026-W20` or `2027-W20`, and not `W20`.
+
 If any supply in a `TRACK` is already tracked from an earlier week, the whole line gets `ERR already_tracked`. The same week is `OK`, so a repeat is safe, and an earlier one moves the first week back. To move a first week later on purpose, `STOP` the supply and then `TRACK` it.
 
 In a forwarded text, a stopped supply gets `NOT saved: it is not on your list.` and changes nothing, even in a `FIX` or a repeat. So when a worker leaves, `STOP` all of her supplies. `ENTER` can still correct their reports, and so can she once they're tracked again.
@@ -193,7 +195,7 @@ The proofs take the libraries at their word, for the store's tables and syncing,
 The store also tests every write against the rules about removing, replacing and saving reports and deliveries, and refuses one that breaks them. Phone numbers, names, supplies, refs, amounts and counts are checked against their types as they're read.
 
 ## What's only tested
-- Reading the words of a text, a login or a command, the calendar of weeks, the check of a `SENT`'s weeks, and reading the clock and the tokens.
+- Reading the words of a text, a login or a command, the calendar of weeks, the checks of the weeks in a `SENT`, a `TRACK` or a `MISSING`, and reading the clock and the tokens.
 - That the server won't start with a token under 16 bytes.
 - The wording of replies and lists, including the numbers in them.
 - Passing a list's weeks from the command and the clock to the proved code, and sending every worker's lines, once each and in order.

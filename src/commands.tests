@@ -5,7 +5,7 @@ test "supplies are tracked, stopped and tracked again" {
   var here = with_achieng()
   expect here.ask("track 0711000000 2026-w50 gloves-m") == "OK"
   expect here.ask("STOP 0711000000 NETS SOAP") == "OK"
-  expect here.ask("TRACK 0711000000 W12 SOAP") == "OK"
+  expect here.ask("TRACK 0711000000 2027-W12 SOAP") == "OK"
   expect here.ask("ENROLL 0711000000 Achieng  Otieno") == "OK"
   expect here.ask("ROSTER")
     == "+254711000000 supplies=GLOVES-M:2026-W50,SOAP:2027-W12 name=Achieng Otieno"

@@ -95,7 +95,7 @@ pub fn parse(line: Str, role: Role, now: Moment) -> Request {
       :command(:text(parse_phone(phone), :entered(now), words[2..].join(" ")))
     (:enroll, [phone, ..]) => :command(:enroll(parse_phone(phone), parse_name(words[2..])))
     (:track, [phone, week, _, ..]) =>
-      :command(:track(parse_phone(phone), parse_week(week, now), words[3..].map(parse_supply)))
+      :command(:track(parse_phone(phone), parse_start(week, now), words[3..].map(parse_supply)))
     (:stop, [phone, _, ..]) => :command(:stop(parse_phone(phone), words[2..].map(parse_supply)))
     (:called, [phone, supply, week]) =>
       :command(:called(parse_phone(phone), parse_supply(supply), parse_week(week, now)))
@@ -115,7 +115,7 @@ pub fn parse(line: Str, role: Role, now: Moment) -> Request {
     (:resupply, []) => :list(:resupply(usual_cover_weeks, weeks.last_ended(now)))
     (:resupply, [cover]) => :list(:resupply(parse_cover(cover), weeks.last_ended(now)))
     (:missing, []) => :list(:missing(none, weeks.last_ended(now)))
-    (:missing, [since]) => :list(:missing(parse_week(since, now), weeks.last_ended(now)))
+    (:missing, [since]) => :list(:missing(parse_start(since, now), weeks.last_ended(now)))
     (:calls, []) => :list(:calls)
     (:history, [phone, supply]) => :list(:history(parse_phone(phone), parse_supply(supply)))
     (:deliveries, []) => :list(:outstanding)
@@ -134,6 +134,10 @@ fn parse_supply(word: Str) -> Supply { names.parse_supply(word) else fail Reject
 
 fn parse_week(word: Str, now: Moment) -> Week {
   weeks.parse(word, now) else fail Rejection.bad_week
+}
+
+fn parse_start(word: Str, now: Moment) -> Week {
+  weeks.parse_start(word, now) else fail Rejection.bad_week
 }
 
 fn parse_ref(word: Str) -> Ref { names.parse_ref(word) else fail Rejection.bad_ref }

@@ -47,6 +47,14 @@ pub fn parse(word: Str, now: Moment) -> Week? {
   numbered(try (try prefix.strip_suffix("-")).parse_digits(10), number)
 }
 
+// Reads a week that something starts from. Without its year, one that's after next week may well
+// be meant as last year's, so that's none.
+pub fn parse_start(word: Str, now: Moment) -> Week? {
+  week = try parse(word, now)
+  has_year = not word.upper_ascii().starts_with("W")
+  if has_year or week <= containing(now) + 1 { week } else { none }
+}
+
 fn nearest(number: Int, now: Moment) -> Week? {
   this_year = time.date(now).year
   for year in this_year - 1..=this_year + 1 {
