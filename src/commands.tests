@@ -194,6 +194,31 @@ test "a mistake in one supply saves none of the text, and says which" {
   expect here.ask("HISTORY 0711000000 SOAP") == ""
 }
 
+const put_fix_first =
+  "REPLY Nothing saved. Put FIX before the week. Example: FIX W12 SOAP 10 4 26 0"
+
+test "a worker who puts FIX after the week is told where it goes" {
+  var here = in_january("0744000000", "Rehema")
+  text =
+    each("W53 FIX SOAP 0 14 26 0", "W53 SOAP 0 14 26 0 fix", "W53 SOAP 0 14 26 0, FIX NETS 0 1 1 0")
+  expect here.ask("SMS 0744000000 {here.now} {text}", :gateway) == put_fix_first
+  expect here.ask("ENTER 0744000000 {text}") == put_fix_first
+  expect here.ask("HISTORY 0744000000 SOAP") == ""
+}
+
+test "a supply that's named FIX is read like any other" {
+  var here = in_january("0744000000", "Rehema")
+  expect here.ask("TRACK 0744000000 2026-W53 FIX") == "OK"
+  for text in ["W53 FIX 3 1 2 0", "FIX W53 FIX 4 1 3 0"] {
+    expect here.ask("ENTER 0744000000 {text}")
+      == "REPLY 2026-W53: FIX saved, has no week before to check against."
+  }
+
+  figures = each("3", "3 1 2", "3 x 2 0", "1.5 1 2 0", "-3 1 2 0", "{"9".repeat(400)} 1 2 0")
+  expect here.ask("ENTER 0744000000 W53 FIX {figures}")
+    .starts_with("REPLY Nothing saved. FIX needs 4 whole numbers.")
+}
+
 test "a number with a thousands comma isn't saved as two figures" {
   var here = with_achieng()
   figures = each("1,000 1 0", "1,200 300 0", "1,200 300 900 0", "5 1,000,000")
