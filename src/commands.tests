@@ -1,4 +1,5 @@
 import time
+import ./figures { Figures }
 import ./village { Village, in_january, with_achieng }
 
 test "supplies are tracked, stopped and tracked again" {
@@ -204,6 +205,30 @@ test "a worker who puts FIX after the week is told where it goes" {
   expect here.ask("SMS 0744000000 {here.now} {text}", :gateway) == put_fix_first
   expect here.ask("ENTER 0744000000 {text}") == put_fix_first
   expect here.ask("HISTORY 0744000000 SOAP") == ""
+}
+
+// Some of these supplies could be taken for a week, for a number or for FIX.
+test "wherever a stray FIX is among the supplies, its sender gets advice that works" (
+  figures: [Figures; 5],
+  has_commas: Bool,
+) {
+  var here = with_achieng()
+  supplies = ["NAN", "FIX", "W5", "FIXER", "E5"].first_items(each(0..=5))
+  expect here.ask("TRACK 0711000000 W1 SOAP {supplies.join(" ")}") == "OK"
+  items = List.filled_by(supplies.size, i => {
+    Figures { received, used, remaining, days_out } = figures[i]
+    "{supplies[i]} {received} {used} {remaining} {days_out}"
+  })
+
+  separator = if has_commas { ", " } else { " " }
+  for at in 0..=items.size {
+    var words = copy items
+    words.insert(at, ["FIX", "fix", "Fix"][at % 3])
+    expect here.text("W9 {words.join(separator)}") == put_fix_first
+    expect here.state.reports.size() == 0
+  }
+
+  expect here.text("FIX W9 {items.join(separator)}").count(" saved, ") == items.size
 }
 
 test "a supply that's named FIX is read like any other" {
