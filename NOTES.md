@@ -25,6 +25,8 @@
 
 ## Other rules
 - A mistake in a text's form, or a week that isn't over, refuses all of it, even if it names a stopped supply. Otherwise each supply in it is saved or refused by itself.
+- A text with several mistakes is told of one: its week, then a thousands comma, and then the first among its supplies, which may be a misplaced FIX.
+- After a FIX in a supply's place, `1.5` and `-1` count as numbers. So the reply is that FIX needs 4 whole numbers.
 - A comma separates figures. A text is refused if one could be a thousands comma, as in `1,200 300 0`, unless all four of that supply's figures are joined by commas alone, as in `1,200,300,0`.
 - A second report of a week with other figures is refused unless it says FIX. A FIX with no original is saved as the report.
 - Forwarded corrections go by when they were sent. Of two with the same time, the first to arrive stands.

@@ -47,7 +47,7 @@ She used 34 bars in three weeks, but had soap on only 17 days. So her demand is 
 
     W52 SOAP 10 4 26 0, NETS 0 2 0 3
 
-That's the week, and then each supply with the amounts **received**, **used** and **remaining**, and the **days without stock**. To correct a report, send it again with `FIX` in front. Case doesn't matter, and commas between figures are optional. A number can't have one in it, so write `1200`.
+That's the week, and then each supply with the amounts **received**, **used** and **remaining**, and the **days without stock**. To correct a report, send it again with `FIX` in front, before the week. A `FIX` in a supply's place is answered with that advice, unless a number follows, which makes it a supply's name. Case doesn't matter, and commas between figures are optional. A number can't have one in it, so write `1200`.
 
 Weeks are ISO weeks, Monday to Sunday, in Kenya's time. A week can be reported from its Sunday on. `W52` is the nearest week with that number, and `2026-W52` names any.
 

@@ -13,6 +13,7 @@ pub fn for_mistake(mistake: Mistake) -> Text {
     :no_week => "Start with the week. {example}"
     :week_not_over(week) => "{week} is not over. Report it on its Sunday or later."
     :no_supply => "Name a supply after the week. {example}"
+    :misplaced_fix => "Put FIX before the week. Example: FIX W12 SOAP 10 4 26 0"
     :thousands_comma => "Write 1200, not 1,200, and put a space between numbers."
     :not_four_figures(supply) => "{supply} needs 4 whole numbers. {example}"
     :count_too_large(supply) => "{supply} has a number over {figures.max_count}."

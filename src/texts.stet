@@ -24,6 +24,7 @@ pub type Mistake =
   | no_week
   | week_not_over(Week)
   | no_supply
+  | misplaced_fix
   | thousands_comma
   | not_four_figures(Supply)
   | count_too_large(Supply)
@@ -81,11 +82,21 @@ fn parse_items(words: [Str]) -> List<Item> {
       }
     }
 
+    // A supply can be named FIX, but then its figures follow.
+    if supply == "FIX" and (group.size == 1 or not is_number(group[1])) {
+      fail Mistake.misplaced_fix
+    }
+
     if items.any(item => item.supply == supply) { fail Mistake.repeated(supply) }
     items.push(Item { supply, figures: parse_figures(supply, group[1..]) })
   }
 
   items
+}
+
+// It may be one that isn't a count, such as 1.5 or -1, and may be of any size.
+fn is_number(word: Str) -> Bool {
+  word.to_float() is not none or word.bytes.all(c => c.is_digit())
 }
 
 fn parse_figures(supply: Supply, words: [Str]) -> Figures {
