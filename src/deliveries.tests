@@ -644,7 +644,7 @@ test "the right waybill gets back the receipts that a mistyped one took" {
     == "SOAP ref=A1 arrived=0 written_off=300 state=done"
 }
 
-// NOTES.md asks the owner about this.
+// ARRIVED checks only the week that it names. README.md warns of this.
 test "a tick stands when an earlier week's tick takes away its units" {
   var here = with_a_loss_hidden()
   expect here.ask("SENT 0766000000 C3 2026-W51 2026-W53 SOAP 40") == "OK"
