@@ -195,6 +195,19 @@ test "a mistake in one supply saves none of the text, and says which" {
   expect here.ask("HISTORY 0711000000 SOAP") == ""
 }
 
+test "a text with several mistakes is told of its week, then a thousands comma, then the first" {
+  var here = in_january("0788000000", "Vumilia")
+  for (text, advice) in [
+    ("2027-W01 SOAP 1,200 300 0", "2027-W01 is not over. Report it on its Sunday or later."),
+    ("2026-W53 FIX SOAP 1,200 300 0", "Write 1200, not 1,200, and put a space between numbers."),
+    ("2026-W53 SOAP 1 1 1 8 FIX", "The last number for SOAP is days without stock, from 0 to 7."),
+  ] {
+    expect here.ask("ENTER 0788000000 {text}") == "REPLY Nothing saved. {advice}"
+  }
+
+  expect here.ask("HISTORY 0788000000 SOAP") == ""
+}
+
 const put_fix_first =
   "REPLY Nothing saved. Put FIX before the week. Example: FIX W12 SOAP 10 4 26 0"
 

@@ -157,6 +157,41 @@ test "a write-off is for good, and a second one adds what a correction took back
   expect here.ask("DELIVERIES 0712345678").contains(" arrived=5 written_off=25 state=done ")
 }
 
+test "a delivery that turns up after its write-off fills the next one, and hides that one's loss" {
+  var here = in_january("0701000000", "Xenia")
+  expect here.ask("SENT 0701000000 A1 2026-W49 2026-W50 SOAP 30") == "OK"
+  _ = here.ask("ENTER 0701000000 2026-W49 SOAP 0 14 40 0")
+  _ = here.ask("ENTER 0701000000 2026-W50 SOAP 0 14 26 0")
+  expect here.ask("WRITEOFF 0701000000 A1 SOAP") == "OK"
+  expect here.ask("SENT 0701000000 B2 2026-W51 2026-W52 SOAP 30") == "OK"
+  _ = here.ask("ENTER 0701000000 2026-W51 SOAP 30 14 42 0")
+  _ = here.ask("ENTER 0701000000 2026-W52 SOAP 0 14 28 0")
+  expect here.briefly("DELIVERIES 0701000000") == [
+    "SOAP ref=A1 arrived=0 written_off=30 state=done",
+    "SOAP ref=B2 arrived=30 written_off=0 state=done",
+  ]
+}
+
+test "a stopped supply's last delivery stays on its way, until the supply is tracked again" {
+  var here = in_january("0703000000", "Zawadi")
+  _ = here.ask("ENTER 0703000000 2026-W51 SOAP 0 14 40 0")
+  expect here.ask("SENT 0703000000 A1 2026-W51 2026-W52 SOAP 30") == "OK"
+  expect here.ask("STOP 0703000000 SOAP") == "OK"
+
+  report = "ENTER 0703000000 2026-W52 SOAP 30 14 56 0"
+  expect here.ask(report) == "REPLY 2026-W52: SOAP NOT saved: it is not on your list."
+  expect here.ask("SMS 0703000000 2026-12-28T08:00:00+03:00 W52 SOAP 30 14 56 8", :gateway)
+    == "REPLY Nothing saved. The last number for SOAP is days without stock, from 0 to 7."
+  expect here.ask("ARRIVED 0703000000 A1 SOAP 2026-W52") == "ERR bad_week"
+  expect here.briefly("DELIVERIES 0703000000")
+    == ["SOAP ref=A1 arrived=0 written_off=0 state=on_way"]
+
+  expect here.ask("TRACK 0703000000 2026-W47 SOAP") == "OK"
+  expect here.ask(report) == "REPLY 2026-W52: SOAP saved, adds up."
+  expect here.briefly("DELIVERIES 0703000000")
+    == ["SOAP ref=A1 arrived=30 written_off=0 state=done"]
+}
+
 // Without its year, a week means another one after six months.
 test "a SENT that arrives again changes nothing, however late it is" {
   var here = with_two_reports()

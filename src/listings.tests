@@ -90,6 +90,19 @@ test "a shortage that's corrected after a call, and then comes back, needs anoth
   expect weeks_to_call(edit here) == "2027-W02"
 }
 
+test "a repeated CALLED settles the report as it now stands, even if it was corrected since" {
+  var here = in_january("0788000000", "Vumilia")
+  _ = here.ask("ENTER 0788000000 2026-W52 SOAP 0 14 40 0")
+  _ = here.ask("ENTER 0788000000 2026-W53 SOAP 0 14 25 0")
+  expect here.ask("CALLED 0788000000 SOAP 2026-W53").contains(" balance=short:1 ")
+  _ = here.ask("ENTER 0788000000 FIX 2026-W53 SOAP 0 14 2 0")
+  expect here.ask("CALLS").contains(" balance=short:24 ")
+
+  expect here.ask("CALLED 0788000000 SOAP 2026-W53")
+    == "OK SOAP 2026-W53 opening=40 received=0 used=14 remaining=2 days_out=0 balance=short:24 oddity=none call=made"
+  expect here.ask("CALLS") == ""
+}
+
 test "stopping a supply doesn't hide its calls" {
   var here = with_a_slip()
   expect here.ask("STOP 0711000000 SOAP") == "OK"
@@ -179,6 +192,10 @@ test "a worker who lost her stock before using any isn't said to need none" {
   expect here.ask("SENT 0744000000 A1 2027-W01 2027-W02 SOAP 10") == "OK"
   expect here.ask("RESUPPLY")
     == "+254744000000 SOAP send=0 per_week=0.0 stocked_days=1 on_hand=0 as_of=2026-W49 on_way=10 expected=10 calls=1 name=Rehema"
+
+  expect here.ask("WRITEOFF 0744000000 A1 SOAP") == "OK"
+  expect here.ask("RESUPPLY")
+    == "+254744000000 SOAP send=unknown per_week=0.0 stocked_days=1 on_hand=0 as_of=2026-W49 on_way=0 expected=0 calls=1 name=Rehema"
 }
 
 test "a resupply shows the calls that are open, and follows a correction" {
@@ -214,6 +231,19 @@ test "the missing reports are the weeks that have ended without one" {
   expect here.ask("MISSING 2020-W01") == here.ask("MISSING")
   expect here.ask("MISSING W10") == ""
   expect here.ask("MISSING soon") == "ERR bad_week"
+}
+
+test "a loss in a week with no report shows only as that week on MISSING, until it's reported" {
+  var here = in_january("0702000000", "Yusra")
+  _ = here.ask("ENTER 0702000000 2026-W50 SOAP 0 14 500 0")
+  _ = here.ask("ENTER 0702000000 2026-W52 SOAP 0 14 6 0")
+  expect here.ask("CALLS") == ""
+  expect here.ask("MISSING 2026-W50") == """
+    +254702000000 SOAP 2026-W51 name=Yusra
+    +254702000000 SOAP 2026-W53 name=Yusra
+    """
+  expect here.ask("ENTER 0702000000 2026-W51 SOAP 0 14 486 0")
+    == "REPLY 2026-W51: SOAP saved, adds up. 2026-W52 now is 466 short (486+0-14 is 472, not 6)."
 }
 
 test "a week from last year isn't silently said to have nothing missing" {
