@@ -1,4 +1,5 @@
 import time
+import ./fields { pick }
 import ./village { Village, in_january }
 
 // It's 2027-W01, and Achieng's latest report is of 2026-W50. The ticket's cases begin here.
@@ -209,21 +210,18 @@ test "a SENT that arrives again changes nothing, however late it is" {
 
 // Returns three of the figures in a line of RESUPPLY, which is Achieng's by default.
 fn Village.outlook(edit self, supply: Str = "SOAP", phone: Str = "+254712345678") -> Text {
-  list = @ask("RESUPPLY")
-  lines = list.lines()
-  line = lines.first_where(each => each.starts_with("{phone} {supply} ")) else panic("not listed")
-  words = line.words().list()
-  "{words[2]} {words[7]} {words[8]}"
+  lines = @ask("RESUPPLY").lines().filter(line => line.starts_with("{phone} {supply} ")).join("\n")
+  pick(lines, ["send", "on_way", "expected"]).join("\n")
 }
 
 test "a worker who stops reporting is sent more as the weeks end" {
   var here = with_two_reports()
   expect here.sent("A1 W1 W2 SOAP 50") == "OK"
   here.now = time.parse("2027-01-17T23:59:58+03:00") else panic("not a time")
-  expect here.outlook() == "send=6 on_way=50 expected=50"
-  expect here.outlook() == "send=20 on_way=50 expected=36"
+  expect here.outlook() == "SOAP send=6 on_way=50 expected=50"
+  expect here.outlook() == "SOAP send=20 on_way=50 expected=36"
   here.now += 24h * 21
-  expect here.outlook() == "send=56 on_way=50 expected=0"
+  expect here.outlook() == "SOAP send=56 on_way=50 expected=0"
 }
 
 test "a report on Sunday has nothing taken off, and settles what was due that week" {
@@ -232,7 +230,7 @@ test "a report on Sunday has nothing taken off, and settles what was due that we
   expect here.sent("B2 W1 W2 SOAP 7") == "OK"
   here.now += 24h * 3
   here.enter("W1 SOAP 0 14 20 0")
-  expect here.outlook() == "send=29 on_way=7 expected=27"
+  expect here.outlook() == "SOAP send=29 on_way=7 expected=27"
 }
 
 test "more can be on its way than a report could count" {
@@ -241,7 +239,7 @@ test "more can be on its way than a report could count" {
     expect here.sent("A{n} W53 W{if n == 0 { 53 } else { n }} SOAP 1000000") == "OK"
   }
 
-  expect here.outlook() == "send=0 on_way=3000000 expected=2999986"
+  expect here.outlook() == "SOAP send=0 on_way=3000000 expected=2999986"
 }
 
 test "a report from two thousand years ago still gives a resupply" {
@@ -249,7 +247,7 @@ test "a report from two thousand years ago still gives a resupply" {
   expect here.ask("TRACK 0712345678 0026-W01 NETS") == "OK"
   here.enter("0026-W01 NETS 0 1000000 1000000 6")
   expect here.sent("A1 0026-W02 0026-W03 NETS 1000000") == "OK"
-  expect here.outlook("NETS") == "send=28000000 on_way=1000000 expected=0"
+  expect here.outlook("NETS") == "NETS send=28000000 on_way=1000000 expected=0"
 }
 
 // ## The ticket's cases. main.tests has the gateway's lines, and the restart.
@@ -262,10 +260,7 @@ fn Village.lists(edit self) -> List<Text> {
 
 // Returns the supply, ref, arrivals, write-off and state of each line in a list of deliveries.
 fn Village.briefly(edit self, line: Str) -> List<Text> {
-  @ask(line).lines().map(entry => {
-    words = entry.words().list()
-    "{words[1]} {words[2]} {words[6]} {words[7]} {words[8]}"
-  })
+  pick(@ask(line), ["ref", "arrived", "written_off", "state"])
 }
 
 fn with_three_waybills() -> Village {
@@ -274,7 +269,7 @@ fn with_three_waybills() -> Village {
     "\n+254712345678 SOAP send=56 per_week=14.0 stocked_days=14 on_hand=26 as_of=2026-W50 on_way=0 expected=0 calls=0 name=Achieng"
   )
   expect here.sent("B2 2026-W52 2026-W53 SOAP 20") == "OK"
-  expect here.outlook() == "send=50 on_way=20 expected=6"
+  expect here.outlook() == "SOAP send=50 on_way=20 expected=6"
   expect here.sent("a1 2026-W51 2026-W52 SOAP 30 NETS 5") == "OK"
   expect here.sent("C3 2026-W53 2027-W02 SOAP 10") == "OK"
   here
@@ -282,7 +277,7 @@ fn with_three_waybills() -> Village {
 
 test "what's on its way lowers a resupply" {
   var here = with_three_waybills()
-  expect here.outlook() == "send=12 on_way=60 expected=44"
+  expect here.outlook() == "SOAP send=12 on_way=60 expected=44"
   expect here.ask("RESUPPLY").starts_with(
     "+254712345678 NETS send=unknown per_week=unknown stocked_days=0 on_hand=unknown as_of=never on_way=5 expected=unknown calls=0 name=Achieng\n"
   )
@@ -319,7 +314,7 @@ fn with_a_short_delivery() -> Village {
   here.enter("2026-W51 SOAP 0 14 12 0")
   here.enter("2026-W52 SOAP 0 12 0 1")
   expect here.briefly("DELIVERIES").has("SOAP ref=A1 arrived=0 written_off=0 state=short")
-  expect here.outlook() == "send=40 on_way=30 expected=16"
+  expect here.outlook() == "SOAP send=40 on_way=30 expected=16"
   expect here.ask("ENTER 0712345678 2026-W53 SOAP 25 14 11 0")
     == "REPLY 2026-W53: SOAP saved, adds up."
   here
@@ -334,7 +329,7 @@ test "a delivery that didn't come is short, and isn't counted as stock" {
     .has(
       "+254712345678 SOAP ref=A1 left=2026-W51 due=2026-W52 amount=30 arrived=5 written_off=0 state=short name=Achieng"
     )
-  expect here.outlook() == "send=35 on_way=10 expected=21"
+  expect here.outlook() == "SOAP send=35 on_way=10 expected=21"
   expect here.ask("CALLS") == ""
 }
 
@@ -347,7 +342,7 @@ test "arrivals follow a correction, and follow it back" {
     "SOAP ref=B2 arrived=20 written_off=0 state=done",
     "SOAP ref=C3 arrived=4 written_off=0 state=on_way",
   ]
-  expect here.outlook() == "send=10 on_way=6 expected=46"
+  expect here.outlook() == "SOAP send=10 on_way=6 expected=46"
   here.enter("FIX 2026-W53 SOAP 25 14 11 0")
   expect here.lists() == before
 }
@@ -366,7 +361,7 @@ test "a write-off takes a delivery off the list, and no repeat changes that" {
     "NETS ref=A1 arrived=0 written_off=0 state=on_way",
     "SOAP ref=C3 arrived=0 written_off=0 state=on_way",
   ]
-  expect here.outlook() == "send=35 on_way=10 expected=21"
+  expect here.outlook() == "SOAP send=35 on_way=10 expected=21"
 
   before = here.lists()
   expect here.ask("WRITEOFF 0712345678 A1 SOAP") == "OK"
@@ -384,7 +379,7 @@ fn with_corrections_after_a_write_off() -> Village {
     "SOAP ref=D4 arrived=0 written_off=0 state=on_way",
     "SOAP ref=C3 arrived=10 written_off=0 state=done",
   ]
-  expect here.outlook() == "send=8 on_way=8 expected=48"
+  expect here.outlook() == "SOAP send=8 on_way=8 expected=48"
   here.enter("FIX 2026-W53 SOAP 22 14 8 0")
   here
 }
@@ -392,7 +387,7 @@ fn with_corrections_after_a_write_off() -> Village {
 test "a write-off stands through corrections" {
   var here = with_corrections_after_a_write_off()
   expect here.briefly("DELIVERIES").has("SOAP ref=A1 arrived=2 written_off=25 state=short")
-  expect here.outlook() == "send=30 on_way=18 expected=26"
+  expect here.outlook() == "SOAP send=30 on_way=18 expected=26"
 }
 
 test "a delivery that may have come in an unreported week is unconfirmed, until that's reported" {
@@ -400,7 +395,7 @@ test "a delivery that may have come in an unreported week is unconfirmed, until 
   unconfirmed = "NETS ref=A1 arrived=0 written_off=0 state=unconfirmed"
   here.enter("2026-W53 NETS 0 1 3 0")
   expect here.briefly("DELIVERIES").has(unconfirmed)
-  expect here.outlook("NETS") == "send=1 on_way=0 expected=3"
+  expect here.outlook("NETS") == "NETS send=1 on_way=0 expected=3"
   expect here.ask("STOP 0712345678 NETS") == "OK"
   expect here.briefly("DELIVERIES").has(unconfirmed)
 
@@ -470,7 +465,7 @@ test "a delivery from a skipped week takes a later one's units, and both are unc
     "SOAP ref=B2 arrived=0 written_off=0 state=unconfirmed",
     "SOAP ref=C3 arrived=0 written_off=0 state=on_way",
   ]
-  expect here.outlook("SOAP", "+254733000000") == "send=14 on_way=25 expected=42"
+  expect here.outlook("SOAP", "+254733000000") == "SOAP send=14 on_way=25 expected=42"
 }
 
 test "an ARRIVED with a mistake is told why, and changes no list" {
@@ -527,7 +522,7 @@ fn with_two_ticked_off() -> Village {
 test "a delivery that came early is no longer on its way" {
   var here = with_two_ticked_off()
   expect here.chebets_deliveries().has("SOAP ref=C3 arrived=25 written_off=0 state=done")
-  expect here.outlook("SOAP", "+254733000000") == "send=39 on_way=0 expected=17"
+  expect here.outlook("SOAP", "+254733000000") == "SOAP send=39 on_way=0 expected=17"
 }
 
 test "no repeat, write-off or other week changes a delivery that's ticked off" {
@@ -718,8 +713,8 @@ test "ticking off reported weeks never makes more arrive than was received" (
     for i in order { _ = here.ask("ARRIVED 0766000000 A{i} SOAP W{week}") }
   }
 
-  arrived = here.tatus_deliveries().sum(line => {
-    line.words().list()[2].trim_prefix("arrived=").to_int() else panic("not a count")
+  arrived = pick(here.ask("DELIVERIES 0766000000"), ["arrived"]).sum(line => {
+    line.trim_prefix("SOAP arrived=").to_int() else panic("not a count")
   })
 
   expect arrived <= receipts.sum()

@@ -1,3 +1,4 @@
+import ./fields { pick }
 import ./figures { Count }
 import ./village { Village, in_january, with_achieng }
 
@@ -8,9 +9,7 @@ fn with_a_slip() -> Village {
   here
 }
 
-fn weeks_to_call(edit here: Village) -> Text {
-  here.ask("CALLS").lines().map(line => line.words().list()[2]).join(" ")
-}
+fn Village.to_call(edit self) -> List<Text> { pick(@ask("CALLS"), []) }
 
 test "the calls are the flagged reports, until they're corrected" {
   var here = with_a_slip()
@@ -67,13 +66,13 @@ test "a call takes a report off the list, until it or the week before changes" {
   var here = with_a_slip()
   expect here.ask("CALLED 0711000000 SOAP W3")
     == "OK SOAP 2027-W03 opening=51 received=0 used=5 remaining=10 days_out=0 balance=short:36 oddity=none call=made"
-  expect weeks_to_call(edit here) == "2027-W02"
+  expect here.to_call() == ["SOAP 2027-W02"]
 
   _ = here.text("FIX W3 SOAP 0 5 10 0")
-  expect weeks_to_call(edit here) == "2027-W02"
+  expect here.to_call() == ["SOAP 2027-W02"]
 
   _ = here.text(each("FIX W2 SOAP 0 5 50 0", "FIX W3 SOAP 0 5 11 0"))
-  expect weeks_to_call(edit here) == "2027-W02 2027-W03"
+  expect here.to_call() == ["SOAP 2027-W02", "SOAP 2027-W03"]
 }
 
 test "a shortage that's corrected after a call, and then comes back, needs another call" {
@@ -87,7 +86,7 @@ test "a shortage that's corrected after a call, and then comes back, needs anoth
   )
   expect here.text(settled).ends_with("adds up.")
   expect here.text(back).contains("is 36 short")
-  expect weeks_to_call(edit here) == "2027-W02"
+  expect here.to_call() == ["SOAP 2027-W02"]
 }
 
 test "a repeated CALLED settles the report as it now stands, even if it was corrected since" {
@@ -106,7 +105,7 @@ test "a repeated CALLED settles the report as it now stands, even if it was corr
 test "stopping a supply doesn't hide its calls" {
   var here = with_a_slip()
   expect here.ask("STOP 0711000000 SOAP") == "OK"
-  expect weeks_to_call(edit here) == "2027-W02 2027-W03"
+  expect here.to_call() == ["SOAP 2027-W02", "SOAP 2027-W03"]
 }
 
 test "only a flagged report can be called about" {

@@ -4,6 +4,7 @@ import tasks
 import server/scenarios {
   checkpoint, move_clock, power_loss, send_sigterm, set_disk_fault, start, write_bytes,
 }
+import ./fields { pick }
 import ./sessions { Step }
 
 with scenarios
@@ -240,14 +241,10 @@ test "a shutdown doesn't wait for an idle client" {
   })
 }
 
-// Returns Achieng's reports of a supply, with each one's week and its balance.
+// Returns the balance of each of Achieng's reports of a supply.
 fn balances(connection: Str, supply: Str) -> List<Text> {
-  lines = send(connection, "HISTORY 0711000000 {supply}").lines().map(line => Text(line))
-  expect lines.last() == "END"
-  lines[..lines.size - 1].map(line => {
-    words = line.words().list()
-    "{words[2]} {words[8]}"
-  })
+  history = send(connection, "HISTORY 0711000000 {supply}")
+  pick(history.strip_suffix("END") else panic("the list didn't end"), ["balance"])
 }
 
 test "reports, corrections and calls survive a power failure" {
@@ -262,7 +259,8 @@ test "reports, corrections and calls survive a power failure" {
     power_loss()
     start([])
     log_in("later", "coordinator")
-    expect balances("later", "SOAP") == ["2027-W01 balance=unchecked", "2027-W02 balance=short:2"]
+    expect balances("later", "SOAP")
+      == ["SOAP 2027-W01 balance=unchecked", "SOAP 2027-W02 balance=short:2"]
     expect send("later", "CALLS") == "END"
   })
 }
@@ -343,7 +341,7 @@ test "whatever fails, a text that arrives on two links is kept if either one con
     power_loss()
     restart()
     if replies.any(reply => reply.contains("SOAP saved")) {
-      expect balances("office", "SOAP") == ["2027-W01 balance=unchecked"]
+      expect balances("office", "SOAP") == ["SOAP 2027-W01 balance=unchecked"]
     }
   })
 }
@@ -370,7 +368,8 @@ test "when corrections and the following week arrive at once, the last correctio
       _ = tasks.map_index(3, i => send("link-{i}", sms(i, sent[i])))
     })
 
-    expect balances("office", "SOAP") == ["2027-W01 balance=unchecked", "2027-W02 balance=ok"]
+    expect balances("office", "SOAP")
+      == ["SOAP 2027-W01 balance=unchecked", "SOAP 2027-W02 balance=ok"]
   })
 }
 
