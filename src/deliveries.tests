@@ -2,6 +2,50 @@ import time
 import ./fields { pick }
 import ./village { Village, in_january }
 
+// ## Helpers. They're about Achieng, whose number is 0712345678.
+
+// Sends each of these lines. A report has to be saved, and any other has to get OK.
+fn Village.accept(edit self, lines: Str) {
+  for line in lines.lines() {
+    if line.is_blank() { continue }
+    reply = @ask(line)
+    if line.starts_with("ENTER ") {
+      expect reply.contains(" saved, ")
+    } else {
+      expect (line, reply) == (line, "OK")
+    }
+  }
+}
+
+// Returns how each of her deliveries stands, or each one in another list.
+fn Village.deliveries(edit self, list: Str = "DELIVERIES 0712345678") -> List<Text> {
+  pick(@ask(list), ["ref", "arrived", "written_off", "state"])
+}
+
+// Returns the figures in her line of RESUPPLY that deliveries can change.
+fn Village.outlook(edit self, supply: Str = "SOAP") -> Text {
+  list = @ask("RESUPPLY")
+  hers = list.lines().filter(line => line.starts_with("+254712345678 {supply} "))
+  pick(hers.join("\n"), ["send", "on_way", "expected"]).join("\n")
+}
+
+const every_list: [Str] = [
+  "RESUPPLY",
+  "DELIVERIES",
+  "DELIVERIES 0712345678",
+  "CALLS",
+  "MISSING",
+  "ROSTER",
+  "HISTORY 0712345678 SOAP",
+]
+
+// Returns whole lists, for a test to compare before and after.
+fn Village.lists(edit self, lines: [Str] = every_list) -> List<Text> {
+  replies = lines.map(line => @ask(line))
+  expect not replies.any(reply => reply.starts_with("ERR"))
+  replies
+}
+
 // It's 2027-W01, and Achieng's latest report is of 2026-W50. The ticket's cases begin here.
 fn with_two_reports() -> Village {
   var here = Village { now: time.parse("2027-01-07T09:00:00Z") else panic("not a time") }
@@ -167,7 +211,7 @@ test "a delivery that turns up after its write-off fills the next one, and hides
   expect here.ask("SENT 0701000000 B2 2026-W51 2026-W52 SOAP 30") == "OK"
   _ = here.ask("ENTER 0701000000 2026-W51 SOAP 30 14 42 0")
   _ = here.ask("ENTER 0701000000 2026-W52 SOAP 0 14 28 0")
-  expect here.briefly("DELIVERIES 0701000000") == [
+  expect here.deliveries("DELIVERIES 0701000000") == [
     "SOAP ref=A1 arrived=0 written_off=30 state=done",
     "SOAP ref=B2 arrived=30 written_off=0 state=done",
   ]
@@ -184,12 +228,12 @@ test "a stopped supply's last delivery stays on its way, until the supply is tra
   expect here.ask("SMS 0703000000 2026-12-28T08:00:00+03:00 W52 SOAP 30 14 56 8", :gateway)
     == "REPLY Nothing saved. The last number for SOAP is days without stock, from 0 to 7."
   expect here.ask("ARRIVED 0703000000 A1 SOAP 2026-W52") == "ERR bad_week"
-  expect here.briefly("DELIVERIES 0703000000")
+  expect here.deliveries("DELIVERIES 0703000000")
     == ["SOAP ref=A1 arrived=0 written_off=0 state=on_way"]
 
   expect here.ask("TRACK 0703000000 2026-W47 SOAP") == "OK"
   expect here.ask(report) == "REPLY 2026-W52: SOAP saved, adds up."
-  expect here.briefly("DELIVERIES 0703000000")
+  expect here.deliveries("DELIVERIES 0703000000")
     == ["SOAP ref=A1 arrived=30 written_off=0 state=done"]
 }
 
@@ -206,12 +250,6 @@ test "a SENT that arrives again changes nothing, however late it is" {
   expect here.sent("A1 W51 W52 SOAP 30 NETS 5") == reply
   expect here.sent("A1 2026-W51 2026-W52 SOAP 30 NETS 5") == "OK"
   expect here.ask("DELIVERIES 0712345678") == before
-}
-
-// Returns three of the figures in a line of RESUPPLY, which is Achieng's by default.
-fn Village.outlook(edit self, supply: Str = "SOAP", phone: Str = "+254712345678") -> Text {
-  lines = @ask("RESUPPLY").lines().filter(line => line.starts_with("{phone} {supply} ")).join("\n")
-  pick(lines, ["send", "on_way", "expected"]).join("\n")
 }
 
 test "a worker who stops reporting is sent more as the weeks end" {
@@ -252,17 +290,6 @@ test "a report from two thousand years ago still gives a resupply" {
 
 // ## The ticket's cases. main.tests has the gateway's lines, and the restart.
 
-fn Village.lists(edit self) -> List<Text> {
-  ["RESUPPLY", "DELIVERIES", "DELIVERIES 0712345678", "CALLS", "MISSING", "ROSTER"].map(
-    line => @ask(line)
-  )
-}
-
-// Returns the supply, ref, arrivals, write-off and state of each line in a list of deliveries.
-fn Village.briefly(edit self, line: Str) -> List<Text> {
-  pick(@ask(line), ["ref", "arrived", "written_off", "state"])
-}
-
 fn with_three_waybills() -> Village {
   var here = with_two_reports()
   expect here.ask("RESUPPLY").ends_with(
@@ -281,7 +308,7 @@ test "what's on its way lowers a resupply" {
   expect here.ask("RESUPPLY").starts_with(
     "+254712345678 NETS send=unknown per_week=unknown stocked_days=0 on_hand=unknown as_of=never on_way=5 expected=unknown calls=0 name=Achieng\n"
   )
-  expect here.briefly("DELIVERIES") == [
+  expect here.deliveries("DELIVERIES") == [
     "NETS ref=A1 arrived=0 written_off=0 state=on_way",
     "SOAP ref=A1 arrived=0 written_off=0 state=on_way",
     "SOAP ref=B2 arrived=0 written_off=0 state=on_way",
@@ -313,7 +340,7 @@ fn with_a_short_delivery() -> Village {
   var here = with_three_waybills()
   here.enter("2026-W51 SOAP 0 14 12 0")
   here.enter("2026-W52 SOAP 0 12 0 1")
-  expect here.briefly("DELIVERIES").has("SOAP ref=A1 arrived=0 written_off=0 state=short")
+  expect here.deliveries("DELIVERIES").has("SOAP ref=A1 arrived=0 written_off=0 state=short")
   expect here.outlook() == "SOAP send=40 on_way=30 expected=16"
   expect here.ask("ENTER 0712345678 2026-W53 SOAP 25 14 11 0")
     == "REPLY 2026-W53: SOAP saved, adds up."
@@ -322,8 +349,7 @@ fn with_a_short_delivery() -> Village {
 
 test "a delivery that didn't come is short, and isn't counted as stock" {
   var here = with_a_short_delivery()
-  expect here.briefly("DELIVERIES 0712345678")
-    .has("SOAP ref=B2 arrived=20 written_off=0 state=done")
+  expect here.deliveries().has("SOAP ref=B2 arrived=20 written_off=0 state=done")
   expect here.ask("DELIVERIES")
     .lines()
     .has(
@@ -337,7 +363,7 @@ test "arrivals follow a correction, and follow it back" {
   var here = with_a_short_delivery()
   before = here.lists()
   here.enter("FIX 2026-W53 SOAP 54 14 40 0")
-  expect here.briefly("DELIVERIES 0712345678")[1..] == [
+  expect here.deliveries()[1..] == [
     "SOAP ref=A1 arrived=30 written_off=0 state=done",
     "SOAP ref=B2 arrived=20 written_off=0 state=done",
     "SOAP ref=C3 arrived=4 written_off=0 state=on_way",
@@ -355,9 +381,8 @@ fn with_a_write_off() -> Village {
 
 test "a write-off takes a delivery off the list, and no repeat changes that" {
   var here = with_a_write_off()
-  expect here.briefly("DELIVERIES 0712345678")
-    .has("SOAP ref=A1 arrived=5 written_off=25 state=done")
-  expect here.briefly("DELIVERIES") == [
+  expect here.deliveries().has("SOAP ref=A1 arrived=5 written_off=25 state=done")
+  expect here.deliveries("DELIVERIES") == [
     "NETS ref=A1 arrived=0 written_off=0 state=on_way",
     "SOAP ref=C3 arrived=0 written_off=0 state=on_way",
   ]
@@ -373,7 +398,7 @@ fn with_corrections_after_a_write_off() -> Village {
   var here = with_a_write_off()
   here.enter("FIX 2026-W53 SOAP 54 14 40 0")
   expect here.sent("D4 2027-W01 2027-W01 SOAP 8") == "OK"
-  expect here.briefly("DELIVERIES 0712345678")[1..] == [
+  expect here.deliveries()[1..] == [
     "SOAP ref=A1 arrived=5 written_off=25 state=done",
     "SOAP ref=B2 arrived=20 written_off=0 state=done",
     "SOAP ref=D4 arrived=0 written_off=0 state=on_way",
@@ -386,7 +411,7 @@ fn with_corrections_after_a_write_off() -> Village {
 
 test "a write-off stands through corrections" {
   var here = with_corrections_after_a_write_off()
-  expect here.briefly("DELIVERIES").has("SOAP ref=A1 arrived=2 written_off=25 state=short")
+  expect here.deliveries("DELIVERIES").has("SOAP ref=A1 arrived=2 written_off=25 state=short")
   expect here.outlook() == "SOAP send=30 on_way=18 expected=26"
 }
 
@@ -394,14 +419,14 @@ test "a delivery that may have come in an unreported week is unconfirmed, until 
   var here = with_corrections_after_a_write_off()
   unconfirmed = "NETS ref=A1 arrived=0 written_off=0 state=unconfirmed"
   here.enter("2026-W53 NETS 0 1 3 0")
-  expect here.briefly("DELIVERIES").has(unconfirmed)
+  expect here.deliveries("DELIVERIES").has(unconfirmed)
   expect here.outlook("NETS") == "NETS send=1 on_way=0 expected=3"
   expect here.ask("STOP 0712345678 NETS") == "OK"
-  expect here.briefly("DELIVERIES").has(unconfirmed)
+  expect here.deliveries("DELIVERIES").has(unconfirmed)
 
   expect here.ask("TRACK 0712345678 2026-W49 NETS") == "OK"
   here.enter("2026-W52 NETS 5 1 4 0")
-  expect here.briefly("DELIVERIES 0712345678").has("NETS ref=A1 arrived=5 written_off=0 state=done")
+  expect here.deliveries().has("NETS ref=A1 arrived=5 written_off=0 state=done")
 }
 
 test "a week's demand is taken off unrounded" {
@@ -418,156 +443,162 @@ test "a week's demand is taken off unrounded" {
   )
 }
 
-// ## Ticking off with ARRIVED. main.tests has the gateway's line, and the restart.
+// ## ARRIVED, for a week with no report
 
-// Sends a line in which Q stands for Chebet's number.
-fn Village.chebet(edit self, line: Str) -> Text { @ask(line.replace(" Q", " 0733000000")) }
-
-// Returns the lists of deliveries and resupplies, and then those that only go by reports.
-fn Village.chebets_lists(edit self) -> List<Text> {
-  ["DELIVERIES", "DELIVERIES Q", "RESUPPLY", "MISSING", "CALLS", "HISTORY Q SOAP"].map(
-    line => @chebet(line)
-  )
-}
-
-fn Village.chebets_deliveries(edit self) -> List<Text> { @briefly("DELIVERIES 0733000000") }
-
-// Chebet hasn't reported 2026-W48 or 2026-W52. Other workers have some of the same refs.
+// Achieng hasn't reported 2026-W48 or 2026-W52. Baraka has the same refs, and a D4, so that a test
+// would notice if the two were mixed up.
 fn with_skipped_weeks() -> Village {
-  var here = with_corrections_after_a_write_off()
-  for line in [
-    "ENROLL Q Chebet",
-    "TRACK Q 2026-W47 SOAP NETS",
-    "SENT Q A1 2026-W47 2026-W48 SOAP 30 NETS 5",
-    "SENT Q B2 2026-W48 2026-W49 SOAP 20",
-    "SENT Q C3 2026-W51 2027-W01 SOAP 25",
-  ] {
-    expect here.chebet(line) == "OK"
-  }
+  var here = in_january("0712345678", "Achieng")
+  here.accept("""
+    TRACK 0712345678 2026-W47 NETS
+    SENT 0712345678 A1 2026-W47 2026-W48 SOAP 30 NETS 5
+    SENT 0712345678 B2 2026-W48 2026-W49 SOAP 20
+    SENT 0712345678 C3 2026-W51 2027-W01 SOAP 25
+    ENTER 0712345678 2026-W47 SOAP 0 14 26 0
+    ENTER 0712345678 2026-W49 SOAP 0 14 28 0
+    ENTER 0712345678 2026-W50 SOAP 20 14 34 0
+    ENTER 0712345678 2026-W51 SOAP 0 14 20 0
+    ENTER 0712345678 2026-W53 SOAP 0 14 17 0
 
-  for report in [
-    "2026-W47 SOAP 0 14 26 0",
-    "2026-W49 SOAP 0 14 28 0",
-    "2026-W50 SOAP 20 14 34 0",
-    "2026-W51 SOAP 0 14 20 0",
-    "2026-W53 SOAP 0 14 17 0",
-  ] {
-    expect here.chebet("ENTER Q {report}").contains(" saved, ")
-  }
-
+    ENROLL 0722000000 Baraka
+    TRACK 0722000000 2026-W49 SOAP NETS
+    SENT 0722000000 A1 2026-W51 2026-W52 SOAP 30 NETS 5
+    SENT 0722000000 B2 2026-W52 2026-W53 SOAP 20
+    SENT 0722000000 C3 2026-W53 2027-W02 SOAP 10
+    SENT 0722000000 D4 2027-W01 2027-W01 SOAP 8
+    ENTER 0722000000 2026-W52 SOAP 0 12 0 1
+    ENTER 0722000000 2026-W53 SOAP 25 14 11 0
+    WRITEOFF 0722000000 A1 SOAP
+    """)
   here
 }
 
 test "a delivery from a skipped week takes a later one's units, and both are unconfirmed" {
   var here = with_skipped_weeks()
-  expect here.chebets_deliveries()[1..] == [
+  expect here.deliveries() == [
+    "NETS ref=A1 arrived=0 written_off=0 state=on_way",
     "SOAP ref=A1 arrived=20 written_off=0 state=unconfirmed",
     "SOAP ref=B2 arrived=0 written_off=0 state=unconfirmed",
     "SOAP ref=C3 arrived=0 written_off=0 state=on_way",
   ]
-  expect here.outlook("SOAP", "+254733000000") == "SOAP send=14 on_way=25 expected=42"
+  expect here.outlook() == "SOAP send=14 on_way=25 expected=42"
 }
 
 test "an ARRIVED with a mistake is told why, and changes no list" {
   var here = with_skipped_weeks()
-  before = here.chebets_lists()
+  before = here.lists()
   for (rest, reason) in [
-    ("Q A1 SOAP 2026-W49", "bad_week"),
-    ("Q C3 SOAP 2026-W48", "bad_week"),
-    ("Q C3 SOAP 2027-W01", "bad_week"),
-    ("Q C3 SOAP 2026-W53", "bad_week"),
-    ("Q A1 SOAP 2026-W46", "bad_week"),
-    ("Q A1 NETS 2026-W48", "bad_week"),
-    ("Q Z9 SOAP soon", "bad_week"),
-    ("Q B2 NETS 2026-W48", "no_delivery"),
-    ("Q A1 ZINC 2026-W48", "no_delivery"),
-    ("Q D4 SOAP 2026-W48", "no_delivery"),
-    ("Q A/1 SOAP 2026-W48", "bad_ref"),
-    ("Q A1 5KG 2026-W48", "bad_supply"),
-    ("Q A1 SOAP", "bad_arguments"),
-    ("Q A1 SOAP 2026-W48 NETS", "bad_arguments"),
+    ("0712345678 A1 SOAP 2026-W49", "bad_week"),
+    ("0712345678 C3 SOAP 2026-W48", "bad_week"),
+    ("0712345678 C3 SOAP 2027-W01", "bad_week"),
+    ("0712345678 C3 SOAP 2026-W53", "bad_week"),
+    ("0712345678 A1 SOAP 2026-W46", "bad_week"),
+    ("0712345678 A1 NETS 2026-W48", "bad_week"),
+    ("0712345678 Z9 SOAP soon", "bad_week"),
+    ("0712345678 B2 NETS 2026-W48", "no_delivery"),
+    ("0712345678 A1 ZINC 2026-W48", "no_delivery"),
+    ("0712345678 D4 SOAP 2026-W48", "no_delivery"),
+    ("0712345678 A/1 SOAP 2026-W48", "bad_ref"),
+    ("0712345678 A1 5KG 2026-W48", "bad_supply"),
+    ("0712345678 A1 SOAP", "bad_arguments"),
+    ("0712345678 A1 SOAP 2026-W48 NETS", "bad_arguments"),
     ("0799999999 A1 SOAP 2026-W48", "unknown_worker"),
   ] {
-    expect (rest, here.chebet("ARRIVED {rest}")) == (rest, "ERR {reason}")
-    expect here.chebets_lists() == before
+    expect (rest, here.ask("ARRIVED {rest}")) == (rest, "ERR {reason}")
+    expect here.lists() == before
   }
 }
 
 test "a delivery that's ticked off is done, and later receipts go to the next" {
   var here = with_skipped_weeks()
-  before = here.chebets_lists()
-  achiengs = here.ask("DELIVERIES 0712345678")
-  expect here.chebet("ARRIVED Q a1 soap W48") == "OK"
-  expect here.chebet("DELIVERIES Q")
+  unaffected = ["RESUPPLY", "MISSING", "CALLS", "HISTORY 0712345678 SOAP", "DELIVERIES 0722000000"]
+  before = here.lists(unaffected)
+  expect here.ask("ARRIVED 0712345678 a1 soap W48") == "OK"
+  expect here.ask("DELIVERIES 0712345678")
     .lines()
     .has(
-      "+254733000000 SOAP ref=A1 left=2026-W47 due=2026-W48 amount=30 arrived=30 written_off=0 state=done name=Chebet"
+      "+254712345678 SOAP ref=A1 left=2026-W47 due=2026-W48 amount=30 arrived=30 written_off=0 state=done name=Achieng"
     )
-  expect here.chebets_deliveries().has("SOAP ref=B2 arrived=20 written_off=0 state=done")
-  expect here.ask("DELIVERIES").lines().filter(line => line.ends_with("Chebet")) == [
-    "+254733000000 NETS ref=A1 left=2026-W47 due=2026-W48 amount=5 arrived=0 written_off=0 state=on_way name=Chebet",
-    "+254733000000 SOAP ref=C3 left=2026-W51 due=2027-W01 amount=25 arrived=0 written_off=0 state=on_way name=Chebet",
+  expect here.deliveries().has("SOAP ref=B2 arrived=20 written_off=0 state=done")
+  expect here.ask("DELIVERIES").lines().filter(line => line.ends_with("Achieng")) == [
+    "+254712345678 NETS ref=A1 left=2026-W47 due=2026-W48 amount=5 arrived=0 written_off=0 state=on_way name=Achieng",
+    "+254712345678 SOAP ref=C3 left=2026-W51 due=2027-W01 amount=25 arrived=0 written_off=0 state=on_way name=Achieng",
   ]
-  expect here.chebets_lists()[2..] == before[2..]
-  expect here.ask("DELIVERIES 0712345678") == achiengs
+  expect here.lists(unaffected) == before
 }
 
-fn with_two_ticked_off() -> Village {
-  var here = with_skipped_weeks()
-  expect here.chebet("ARRIVED Q a1 soap W48") == "OK"
-  expect here.chebet("ARRIVED Q C3 SOAP 2026-W52") == "OK"
-  here
-}
+// This ticks off A1 and C3, one in each of the weeks that were skipped.
+const two_ticks = """
+  ARRIVED 0712345678 A1 SOAP 2026-W48
+  ARRIVED 0712345678 C3 SOAP 2026-W52
+  """
 
 test "a delivery that came early is no longer on its way" {
-  var here = with_two_ticked_off()
-  expect here.chebets_deliveries().has("SOAP ref=C3 arrived=25 written_off=0 state=done")
-  expect here.outlook("SOAP", "+254733000000") == "SOAP send=39 on_way=0 expected=17"
+  var here = with_skipped_weeks()
+  here.accept(two_ticks)
+  expect here.deliveries().has("SOAP ref=C3 arrived=25 written_off=0 state=done")
+  expect here.outlook() == "SOAP send=39 on_way=0 expected=17"
 }
 
 test "no repeat, write-off or other week changes a delivery that's ticked off" {
-  var here = with_two_ticked_off()
-  before = here.chebets_lists()
+  var here = with_skipped_weeks()
+  here.accept(two_ticks)
+  before = here.lists()
   for (line, reply) in [
-    ("ARRIVED Q A1 SOAP 2026-W48", "OK"),
-    ("WRITEOFF Q A1 SOAP", "OK"),
-    ("SENT Q A1 2026-W47 2026-W48 SOAP 30 NETS 5", "OK"),
-    ("ARRIVED Q A1 SOAP 2026-W52", "ERR already_arrived"),
-    ("ARRIVED Q A1 SOAP 2026-W49", "ERR already_arrived"),
-    ("ARRIVED Q A1 SOAP soon", "ERR bad_week"),
+    ("ARRIVED 0712345678 A1 SOAP 2026-W48", "OK"),
+    ("WRITEOFF 0712345678 A1 SOAP", "OK"),
+    ("SENT 0712345678 A1 2026-W47 2026-W48 SOAP 30 NETS 5", "OK"),
+    ("ARRIVED 0712345678 A1 SOAP 2026-W52", "ERR already_arrived"),
+    ("ARRIVED 0712345678 A1 SOAP 2026-W49", "ERR already_arrived"),
+    ("ARRIVED 0712345678 A1 SOAP soon", "ERR bad_week"),
   ] {
-    expect here.chebet(line) == reply
-    expect here.chebets_lists() == before
+    expect here.ask(line) == reply
+    expect here.lists() == before
   }
 }
 
+test "an ARRIVED that comes again changes nothing, however late it is" {
+  var here = with_skipped_weeks()
+  here.accept(two_ticks)
+  before = here.ask("DELIVERIES 0712345678")
+  here.now += 24h * 365
+  expect here.ask("ARRIVED 0712345678 A1 SOAP 2026-W48") == "OK"
+  expect here.ask("ARRIVED 0712345678 A1 SOAP W48") == "ERR already_arrived"
+  expect here.ask("DELIVERIES 0712345678") == before
+}
+
 test "what's written off stays so when its delivery is ticked off" {
-  var here = with_two_ticked_off()
-  expect here.chebet("SENT Q D4 2026-W52 2026-W52 SOAP 10") == "OK"
-  expect here.chebet("WRITEOFF Q D4 SOAP") == "OK"
-  expect here.chebet("ARRIVED Q D4 SOAP 2026-W52") == "OK"
-  expect here.chebets_deliveries().has("SOAP ref=D4 arrived=0 written_off=10 state=done")
+  var here = with_skipped_weeks()
+  here.accept(two_ticks)
+  here.accept("""
+    SENT 0712345678 D4 2026-W52 2026-W52 SOAP 10
+    WRITEOFF 0712345678 D4 SOAP
+    ARRIVED 0712345678 D4 SOAP 2026-W52
+    """)
+  expect here.deliveries().has("SOAP ref=D4 arrived=0 written_off=10 state=done")
 }
 
 test "a delivery that's ticked off stays done when an earlier week is corrected" {
-  var here = with_two_ticked_off()
-  expect here.chebet("ENTER Q 2026-W47 NETS 2 1 1 0").contains(" saved, ")
-  expect here.chebet("ENTER Q 2026-W49 NETS 0 1 2 0").contains(" saved, ")
-  expect here.chebets_deliveries()[0] == "NETS ref=A1 arrived=2 written_off=0 state=unconfirmed"
+  var here = with_skipped_weeks()
+  here.accept(two_ticks)
+  here.accept("ENTER 0712345678 2026-W47 NETS 2 1 1 0")
+  here.accept("ENTER 0712345678 2026-W49 NETS 0 1 2 0")
+  expect here.deliveries()[0] == "NETS ref=A1 arrived=2 written_off=0 state=unconfirmed"
 
-  expect here.chebet("ARRIVED Q A1 NETS 2026-W48") == "OK"
-  expect here.chebets_deliveries()[0] == "NETS ref=A1 arrived=5 written_off=0 state=done"
-  expect here.chebet("ENTER Q FIX 2026-W47 NETS 0 1 1 0").contains(" saved, ")
-  expect here.chebets_deliveries()[0] == "NETS ref=A1 arrived=5 written_off=0 state=done"
+  here.accept("ARRIVED 0712345678 A1 NETS 2026-W48")
+  expect here.deliveries()[0] == "NETS ref=A1 arrived=5 written_off=0 state=done"
+  here.accept("ENTER 0712345678 FIX 2026-W47 NETS 0 1 1 0")
+  expect here.deliveries()[0] == "NETS ref=A1 arrived=5 written_off=0 state=done"
 }
 
 test "a late report of a week that was ticked off doesn't fill a second delivery with the same units" {
-  var here = with_two_ticked_off()
-  expect here.chebet("ENTER Q FIX 2026-W50 SOAP 0 14 14 0").contains(" saved, ")
+  var here = with_skipped_weeks()
+  here.accept(two_ticks)
+  here.accept("ENTER 0712345678 FIX 2026-W50 SOAP 0 14 14 0")
   (received, rest) = each((0, 0), (12, 0), (30, 0), (35, 5))
-  expect here.chebet("ENTER Q 2026-W48 SOAP {received} 14 42 0").contains(" saved, ")
-  expect here.chebet("ARRIVED Q A1 SOAP 2026-W48") == "OK"
-  expect here.chebets_deliveries()[1..3] == [
+  here.accept("ENTER 0712345678 2026-W48 SOAP {received} 14 42 0")
+  expect here.ask("ARRIVED 0712345678 A1 SOAP 2026-W48") == "OK"
+  expect here.deliveries()[1..3] == [
     "SOAP ref=A1 arrived=30 written_off=0 state=done",
     "SOAP ref=B2 arrived={rest} written_off=0 state=short",
   ]
@@ -575,114 +606,107 @@ test "a late report of a week that was ticked off doesn't fill a second delivery
 
 test "a stopped supply can be ticked off, in a week before its first" {
   var here = with_skipped_weeks()
-  expect here.chebet("SENT Q D4 2026-W45 2026-W45 SOAP 10") == "OK"
-  expect here.chebet("STOP Q SOAP") == "OK"
-  expect here.chebet("ARRIVED Q D4 SOAP 2026-W45") == "OK"
-  expect here.chebets_deliveries().has("SOAP ref=D4 arrived=10 written_off=0 state=done")
+  here.accept("SENT 0712345678 D4 2026-W45 2026-W45 SOAP 10")
+  here.accept("STOP 0712345678 SOAP")
+  expect here.ask("ARRIVED 0712345678 D4 SOAP 2026-W45") == "OK"
+  expect here.deliveries().has("SOAP ref=D4 arrived=10 written_off=0 state=done")
 }
 
-test "an ARRIVED that comes again changes nothing, however late it is" {
-  var here = with_two_ticked_off()
-  before = here.chebet("DELIVERIES Q")
-  here.now += 24h * 365
-  expect here.chebet("ARRIVED Q A1 SOAP 2026-W48") == "OK"
-  expect here.chebet("ARRIVED Q A1 SOAP W48") == "ERR already_arrived"
-  expect here.chebet("DELIVERIES Q") == before
-}
-
-// ## Ticking off a week that has a report
-
-fn Village.tatus_deliveries(edit self) -> List<Text> { @briefly("DELIVERIES 0766000000") }
+// ## ARRIVED, for a week that has a report
 
 // A1 was lost, and B2 came early, in 2026-W53.
 fn with_a_loss_hidden() -> Village {
-  var here = in_january("0766000000", "Tatu")
-  expect here.ask("SENT 0766000000 A1 2026-W51 2026-W52 SOAP 50") == "OK"
-  expect here.ask("SENT 0766000000 B2 2026-W53 2027-W02 SOAP 50") == "OK"
-  for report in ["2026-W51 SOAP 0 14 28 0", "2026-W52 SOAP 0 14 14 0", "2026-W53 SOAP 50 14 50 0"] {
-    expect here.ask("ENTER 0766000000 {report}").contains(" saved, ")
-  }
-
+  var here = in_january("0712345678", "Achieng")
+  here.accept("""
+    SENT 0712345678 A1 2026-W51 2026-W52 SOAP 50
+    SENT 0712345678 B2 2026-W53 2027-W02 SOAP 50
+    ENTER 0712345678 2026-W51 SOAP 0 14 28 0
+    ENTER 0712345678 2026-W52 SOAP 0 14 14 0
+    ENTER 0712345678 2026-W53 SOAP 50 14 50 0
+    """)
   here
 }
 
 test "a delivery that came early is given its own receipts, which shows that another was lost" {
   var here = with_a_loss_hidden()
-  history = here.ask("HISTORY 0766000000 SOAP")
+  history = here.ask("HISTORY 0712345678 SOAP")
   expect here.ask("RESUPPLY 6")
-    == "+254766000000 SOAP send=0 per_week=14.0 stocked_days=21 on_hand=50 as_of=2026-W53 on_way=50 expected=100 calls=0 name=Tatu"
+    == "+254712345678 SOAP send=0 per_week=14.0 stocked_days=21 on_hand=50 as_of=2026-W53 on_way=50 expected=100 calls=0 name=Achieng"
 
-  expect here.ask("ARRIVED 0766000000 B2 SOAP 2026-W53") == "OK"
-  expect here.tatus_deliveries() == [
+  expect here.ask("ARRIVED 0712345678 B2 SOAP 2026-W53") == "OK"
+  expect here.deliveries() == [
     "SOAP ref=A1 arrived=0 written_off=0 state=short",
     "SOAP ref=B2 arrived=50 written_off=0 state=done",
   ]
   expect here.ask("RESUPPLY 6")
-    == "+254766000000 SOAP send=34 per_week=14.0 stocked_days=21 on_hand=50 as_of=2026-W53 on_way=0 expected=50 calls=0 name=Tatu"
-  expect here.ask("HISTORY 0766000000 SOAP") == history
+    == "+254712345678 SOAP send=34 per_week=14.0 stocked_days=21 on_hand=50 as_of=2026-W53 on_way=0 expected=50 calls=0 name=Achieng"
+  expect here.ask("HISTORY 0712345678 SOAP") == history
 }
 
 test "a report's receipts can't be given to a second delivery, and a repeat changes no list" {
   var here = with_a_loss_hidden()
-  expect here.ask("ARRIVED 0766000000 B2 SOAP 2026-W53") == "OK"
-  before = (here.lists(), here.tatus_deliveries())
+  here.accept("ARRIVED 0712345678 B2 SOAP 2026-W53")
+  before = here.lists()
   for (rest, reply) in [
     ("A1 SOAP 2026-W53", "ERR bad_week"),
     ("A1 SOAP 2026-W52", "ERR bad_week"),
     ("B2 SOAP 2026-W53", "OK"),
     ("B2 SOAP 2026-W52", "ERR already_arrived"),
   ] {
-    expect (rest, here.ask("ARRIVED 0766000000 {rest}")) == (rest, reply)
-    expect (here.lists(), here.tatus_deliveries()) == before
+    expect (rest, here.ask("ARRIVED 0712345678 {rest}")) == (rest, reply)
+    expect here.lists() == before
   }
 }
 
 test "a correction doesn't undo the tick of a week that had a report" {
   var here = with_a_loss_hidden()
-  expect here.ask("ARRIVED 0766000000 B2 SOAP 2026-W53") == "OK"
-  before = here.tatus_deliveries()
-  expect here.ask("ENTER 0766000000 FIX 2026-W53 SOAP {each(0, 49)} 14 0 0").contains(" saved, ")
-  expect here.ask("ARRIVED 0766000000 B2 SOAP 2026-W53") == "OK"
-  expect here.tatus_deliveries() == before
+  here.accept("ARRIVED 0712345678 B2 SOAP 2026-W53")
+  before = here.deliveries()
+  here.accept("ENTER 0712345678 FIX 2026-W53 SOAP {each(0, 49)} 14 0 0")
+  expect here.ask("ARRIVED 0712345678 B2 SOAP 2026-W53") == "OK"
+  expect here.deliveries() == before
 }
 
 test "a reported week has to cover all that earlier weeks left outstanding, and no more" {
   var here = with_a_loss_hidden()
   (earlier, reply) = each((0, "ERR bad_week"), (19, "ERR bad_week"), (20, "OK"), (50, "OK"))
-  expect here.ask("ENTER 0766000000 FIX 2026-W51 SOAP {earlier} 14 28 0").contains(" saved, ")
-  expect here.ask("ENTER 0766000000 FIX 2026-W52 SOAP 30 14 44 0").contains(" saved, ")
-  expect here.ask("ARRIVED 0766000000 B2 SOAP 2026-W52") == "ERR bad_week"
-  expect here.ask("ARRIVED 0766000000 A1 SOAP 2026-W52") == reply
+  here.accept("ENTER 0712345678 FIX 2026-W51 SOAP {earlier} 14 28 0")
+  here.accept("ENTER 0712345678 FIX 2026-W52 SOAP 30 14 44 0")
+  expect here.ask("ARRIVED 0712345678 B2 SOAP 2026-W52") == "ERR bad_week"
+  expect here.ask("ARRIVED 0712345678 A1 SOAP 2026-W52") == reply
 }
 
 test "the right waybill gets back the receipts that a mistyped one took" {
-  var here = in_january("0777000000", "Uzuri")
-  expect here.ask("SENT 0777000000 A1 2026-W52 2026-W53 SOAP 300") == "OK"
-  expect here.ask("SENT 0777000000 A1B 2026-W52 2026-W53 SOAP 30") == "OK"
-  expect here.ask("ENTER 0777000000 2026-W52 SOAP 0 14 40 0").contains(" saved, ")
-  expect here.ask("ENTER 0777000000 2026-W53 SOAP 30 14 56 0").contains(" saved, ")
-  expect here.ask("ARRIVED 0777000000 A1 SOAP 2026-W53") == "ERR bad_week"
+  var here = in_january("0712345678", "Achieng")
+  here.accept("""
+    SENT 0712345678 A1 2026-W52 2026-W53 SOAP 300
+    SENT 0712345678 A1B 2026-W52 2026-W53 SOAP 30
+    ENTER 0712345678 2026-W52 SOAP 0 14 40 0
+    ENTER 0712345678 2026-W53 SOAP 30 14 56 0
+    """)
+  expect here.ask("ARRIVED 0712345678 A1 SOAP 2026-W53") == "ERR bad_week"
 
-  expect here.ask("WRITEOFF 0777000000 A1 SOAP") == "OK"
-  expect here.ask("ARRIVED 0777000000 A1B SOAP 2026-W53") == "OK"
-  expect here.briefly("DELIVERIES 0777000000") == [
+  here.accept("WRITEOFF 0712345678 A1 SOAP")
+  expect here.ask("ARRIVED 0712345678 A1B SOAP 2026-W53") == "OK"
+  expect here.deliveries() == [
     "SOAP ref=A1 arrived=0 written_off=270 state=short",
     "SOAP ref=A1B arrived=30 written_off=0 state=done",
   ]
-  expect here.ask("WRITEOFF 0777000000 A1 SOAP") == "OK"
-  expect here.briefly("DELIVERIES 0777000000")[0]
-    == "SOAP ref=A1 arrived=0 written_off=300 state=done"
+  here.accept("WRITEOFF 0712345678 A1 SOAP")
+  expect here.deliveries()[0] == "SOAP ref=A1 arrived=0 written_off=300 state=done"
 }
 
 // ARRIVED checks only the week that it names. README.md warns of this.
 test "a tick stands when an earlier week's tick takes away its units" {
   var here = with_a_loss_hidden()
-  expect here.ask("SENT 0766000000 C3 2026-W51 2026-W53 SOAP 40") == "OK"
-  expect here.ask("ENTER 0766000000 FIX 2026-W52 SOAP 50 14 64 0").contains(" saved, ")
-  expect here.ask("ENTER 0766000000 FIX 2026-W53 SOAP 1 14 51 0").contains(" saved, ")
-  expect here.ask("ARRIVED 0766000000 A1 SOAP 2026-W53") == "OK"
-  expect here.ask("ARRIVED 0766000000 C3 SOAP 2026-W52") == "OK"
-  expect here.tatus_deliveries() == [
+  here.accept("""
+    SENT 0712345678 C3 2026-W51 2026-W53 SOAP 40
+    ENTER 0712345678 FIX 2026-W52 SOAP 50 14 64 0
+    ENTER 0712345678 FIX 2026-W53 SOAP 1 14 51 0
+    ARRIVED 0712345678 A1 SOAP 2026-W53
+    ARRIVED 0712345678 C3 SOAP 2026-W52
+    """)
+  expect here.deliveries() == [
     "SOAP ref=A1 arrived=50 written_off=0 state=done",
     "SOAP ref=C3 arrived=40 written_off=0 state=done",
     "SOAP ref=B2 arrived=0 written_off=0 state=on_way",
@@ -699,21 +723,20 @@ test "ticking off reported weeks never makes more arrive than was received" (
   receipts: [Units; 4],
   order: [Offset; 6],
 ) {
-  var here = in_january("0766000000", "Tatu")
+  var here = in_january("0712345678", "Achieng")
   for i, (left, road, units) in waybills {
-    trip = "W{47 + left} W{47 + left + road}"
-    expect here.ask("SENT 0766000000 A{i} {trip} SOAP {1 + units}") == "OK"
+    here.accept("SENT 0712345678 A{i} W{47 + left} W{47 + left + road} SOAP {1 + units}")
   }
 
   for i, received in receipts {
-    expect here.ask("ENTER 0766000000 W{47 + i} SOAP {received} 1 1 0").contains(" saved, ")
+    here.accept("ENTER 0712345678 W{47 + i} SOAP {received} 1 1 0")
   }
 
   for week in 47..=50 {
-    for i in order { _ = here.ask("ARRIVED 0766000000 A{i} SOAP W{week}") }
+    for i in order { _ = here.ask("ARRIVED 0712345678 A{i} SOAP W{week}") }
   }
 
-  arrived = pick(here.ask("DELIVERIES 0766000000"), ["arrived"]).sum(line => {
+  arrived = pick(here.ask("DELIVERIES 0712345678"), ["arrived"]).sum(line => {
     line.trim_prefix("SOAP arrived=").to_int() else panic("not a count")
   })
 
