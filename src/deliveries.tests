@@ -1,8 +1,9 @@
+// Tests deliveries through the coordinator's commands. main.tests has their races and restarts.
 import time
 import ./fields { pick }
 import ./village { Village, in_january }
 
-// ## Helpers. They're about Achieng, whose number is 0712345678.
+// ## Helpers
 
 // Sends each of these lines. A report has to be saved, and any other has to get OK.
 fn Village.accept(edit self, lines: Str) {
@@ -17,12 +18,12 @@ fn Village.accept(edit self, lines: Str) {
   }
 }
 
-// Returns how each of her deliveries stands, or each one in another list.
+// Returns how each of Achieng's deliveries stands, or each one in another list.
 fn Village.deliveries(edit self, list: Str = "DELIVERIES 0712345678") -> List<Text> {
   pick(@ask(list), ["ref", "arrived", "written_off", "state"])
 }
 
-// Returns the figures in her line of RESUPPLY that deliveries can change.
+// Returns the figures in Achieng's line of RESUPPLY that deliveries can change.
 fn Village.outlook(edit self, supply: Str = "SOAP") -> Text {
   list = @ask("RESUPPLY")
   hers = list.lines().filter(line => line.starts_with("+254712345678 {supply} "))
@@ -46,21 +47,18 @@ fn Village.lists(edit self, lines: [Str] = every_list) -> List<Text> {
   replies
 }
 
-// It's 2027-W01, and Achieng's latest report is of 2026-W50. The ticket's cases begin here.
+// It's 2027-W01, and Achieng's latest report is of 2026-W50. Nothing has been sent to her.
 fn with_two_reports() -> Village {
-  var here = Village { now: time.parse("2027-01-07T09:00:00Z") else panic("not a time") }
-  expect here.ask("ENROLL 0712345678 Achieng") == "OK"
-  expect here.ask("TRACK 0712345678 2026-W49 SOAP NETS") == "OK"
-  here.enter("2026-W49 SOAP 54 14 40 0")
-  here.enter("2026-W50 SOAP 0 14 26 0")
+  var here = in_january("0712345678", "Achieng")
+  here.accept("""
+    TRACK 0712345678 2026-W47 NETS
+    ENTER 0712345678 2026-W49 SOAP 54 14 40 0
+    ENTER 0712345678 2026-W50 SOAP 0 14 26 0
+    """)
   here
 }
 
-fn Village.enter(edit self, text: Str) {
-  expect @ask("ENTER 0712345678 {text}").contains(" saved, ")
-}
-
-fn Village.sent(edit self, waybill: Str) -> Text { @ask("SENT 0712345678 {waybill}") }
+// ## SENT
 
 test "a SENT with a mistake is told why, and doesn't use up its ref" {
   var here = with_two_reports()
@@ -83,8 +81,8 @@ test "a SENT with a mistake is told why, and doesn't use up its ref" {
     ("2026-W53 2026-W53 5KG 1", "bad_supply"),
     ("2026-W53 2026-W53 SOAP 1 ZINC 2", "unknown_supply"),
   )
-  expect here.sent("D4 {rest}") == "ERR {reason}"
-  expect here.sent("D4 2026-W51 2026-W51 NETS 7") == "OK"
+  expect here.ask("SENT 0712345678 D4 {rest}") == "ERR {reason}"
+  expect here.ask("SENT 0712345678 D4 2026-W51 2026-W51 NETS 7") == "OK"
 }
 
 test "a SENT names a worker who's enrolled" {
@@ -96,31 +94,31 @@ test "a SENT names a worker who's enrolled" {
 test "a ref has 1 to 20 letters, digits and hyphens" {
   var here = with_two_reports()
   for ref in ["7", "-", "wb-2027-001", "a".repeat(20)] {
-    expect here.sent("{ref} W53 W53 SOAP 1") == "OK"
+    expect here.ask("SENT 0712345678 {ref} W53 W53 SOAP 1") == "OK"
   }
 
   for ref in ["D/4", "D_4", "É4", "a".repeat(21)] {
-    expect here.sent("{ref} W53 W53 SOAP 1") == "ERR bad_ref"
+    expect here.ask("SENT 0712345678 {ref} W53 W53 SOAP 1") == "ERR bad_ref"
   }
 }
 
 test "a delivery can leave this week, take twelve, and carry a million of a stopped supply" {
   var here = with_two_reports()
-  expect here.ask("STOP 0712345678 NETS") == "OK"
-  expect here.sent("A1 2027-W01 2027-W13 NETS 1000000") == "OK"
+  here.accept("STOP 0712345678 NETS")
+  expect here.ask("SENT 0712345678 A1 2027-W01 2027-W13 NETS 1000000") == "OK"
 }
 
 test "a delivery can't leave next week until Monday, in Kenya" {
   var here = with_two_reports()
   here.now = time.parse("2027-01-10T23:59:58+03:00") else panic("not a time")
-  expect here.sent("A1 W2 W2 SOAP 1") == "ERR bad_week"
-  expect here.sent("A1 W2 W2 SOAP 1") == "OK"
+  expect here.ask("SENT 0712345678 A1 W2 W2 SOAP 1") == "ERR bad_week"
+  expect here.ask("SENT 0712345678 A1 W2 W2 SOAP 1") == "OK"
 }
 
 test "a ref can be repeated in any order and case, and can't be used for anything else" {
   var here = with_two_reports()
-  expect here.ask("TRACK 0712345678 W1 GLOVES") == "OK"
-  expect here.sent("a1 2026-W51 2026-W52 SOAP 30 NETS 5") == "OK"
+  here.accept("TRACK 0712345678 W1 GLOVES")
+  expect here.ask("SENT 0712345678 a1 2026-W51 2026-W52 SOAP 30 NETS 5") == "OK"
   other = each(
     "W51 W52 SOAP 30",
     "W51 W52 GLOVES 1",
@@ -130,23 +128,65 @@ test "a ref can be repeated in any order and case, and can't be used for anythin
     "W50 W52 SOAP 30 NETS 5",
     "W51 W53 SOAP 30 NETS 5",
   )
-  expect here.sent("A1 {other}") == "ERR ref_used"
-  expect here.sent("A1 W51 W52 ZINC 1") == "ERR unknown_supply"
-  expect here.sent("A1 2026-W51 2026-W52 nets 5 soap 30") == "OK"
+  expect here.ask("SENT 0712345678 A1 {other}") == "ERR ref_used"
+  expect here.ask("SENT 0712345678 A1 W51 W52 ZINC 1") == "ERR unknown_supply"
+  expect here.ask("SENT 0712345678 A1 2026-W51 2026-W52 nets 5 soap 30") == "OK"
 
   // Neither a longer ref nor another worker's is the same one.
-  expect here.sent("A10 {other}") == "OK"
-  expect here.ask("ENROLL 0722000000 Baraka") == "OK"
-  expect here.ask("TRACK 0722000000 W1 SOAP NETS GLOVES") == "OK"
+  expect here.ask("SENT 0712345678 A10 {other}") == "OK"
+  here.accept("ENROLL 0722000000 Baraka")
+  here.accept("TRACK 0722000000 W1 SOAP NETS GLOVES")
   expect here.ask("SENT 0722000000 A1 {other}") == "OK"
 }
 
+test "a repeat or a rejected line changes no list" {
+  var here = with_two_reports()
+  here.accept("""
+    SENT 0712345678 a1 2026-W51 2026-W52 SOAP 30 NETS 5
+    SENT 0712345678 B2 2026-W52 2026-W53 SOAP 20
+    SENT 0712345678 C3 2026-W53 2027-W02 SOAP 10
+    """)
+  before = here.lists()
+  for (line, reply) in [
+    ("SENT 0712345678 A1 2026-W51 2026-W52 nets 5 soap 30", "OK"),
+    ("SENT 0712345678 A1 2026-W51 2026-W52 SOAP 30", "ERR ref_used"),
+    ("SENT 0712345678 D4 2027-W02 2027-W02 SOAP 1", "ERR bad_week"),
+    ("SENT 0712345678 D4 2026-W53 2026-W52 SOAP 1", "ERR bad_week"),
+    ("SENT 0712345678 D4 2026-W53 2027-W13 SOAP 1", "ERR bad_week"),
+    ("SENT 0712345678 D4 2026-W53 2026-W53 SOAP 0", "ERR bad_amount"),
+    ("SENT 0712345678 D4 2026-W53 2026-W53 SOAP 1 SOAP 2", "ERR bad_arguments"),
+    ("SENT 0712345678 D4 2026-W53 2026-W53 SOAP 1 ZINC 2", "ERR unknown_supply"),
+    ("SENT 0712345678 D/4 2026-W53 2026-W53 SOAP 1", "ERR bad_ref"),
+    ("WRITEOFF 0712345678 B2 NETS", "ERR no_delivery"),
+  ] {
+    expect here.ask(line) == reply
+    expect here.lists() == before
+  }
+}
+
+// Without its year, a week means another one after six months.
+test "a SENT that arrives again changes nothing, however late it is" {
+  var here = with_two_reports()
+  expect here.ask("SENT 0712345678 A1 W51 W52 SOAP 30 NETS 5") == "OK"
+  expect here.ask("WRITEOFF 0712345678 A1 SOAP") == "OK"
+  before = here.ask("DELIVERIES 0712345678")
+
+  (days, reply) =
+    each((0, "OK"), (250, "ERR bad_week"), (365, "ERR ref_used"), (3650, "ERR ref_used"))
+  here.now += 24h * days
+  expect here.ask("SENT 0712345678 A1 W51 W52 SOAP 30 NETS 5") == reply
+  expect here.ask("SENT 0712345678 A1 2026-W51 2026-W52 SOAP 30 NETS 5") == "OK"
+  expect here.ask("DELIVERIES 0712345678") == before
+}
+
+// ## Arrivals from reports, and DELIVERIES
+
 test "the list has what's outstanding, and one worker's has all of theirs" {
   var here = with_two_reports()
-  expect here.sent("z9 W49 W49 SOAP 50") == "OK"
-  expect here.sent("B2 W48 W50 SOAP 9") == "OK"
-  expect here.sent("A1 W50 W50 SOAP 3 NETS 5") == "OK"
-  expect here.ask("STOP 0712345678 NETS") == "OK"
+  here.accept("SENT 0712345678 z9 W49 W49 SOAP 50")
+  here.accept("SENT 0712345678 B2 W48 W50 SOAP 9")
+  here.accept("SENT 0712345678 A1 W50 W50 SOAP 3 NETS 5")
+  here.accept("STOP 0712345678 NETS")
   lines = [
     "+254712345678 NETS ref=A1 left=2026-W50 due=2026-W50 amount=5 arrived=0 written_off=0 state=on_way name=Achieng",
     "+254712345678 SOAP ref=Z9 left=2026-W49 due=2026-W49 amount=50 arrived=50 written_off=0 state=done name=Achieng",
@@ -167,14 +207,182 @@ test "a list of one worker's deliveries names a worker who's enrolled" {
 
 test "a flagged report fills a delivery too" {
   var here = with_two_reports()
-  expect here.sent("A1 W51 W51 SOAP 30") == "OK"
+  here.accept("SENT 0712345678 A1 W51 W51 SOAP 30")
   expect here.ask("ENTER 0712345678 W51 SOAP 30 14 2 0").contains("is 40 short")
   expect here.ask("DELIVERIES") == ""
 }
 
+test "a delivery that didn't come is short, and isn't counted as stock" {
+  var here = with_two_reports()
+  here.accept("""
+    SENT 0712345678 B2 2026-W52 2026-W53 SOAP 20
+    SENT 0712345678 a1 2026-W51 2026-W52 SOAP 30 NETS 5
+    SENT 0712345678 C3 2026-W53 2027-W02 SOAP 10
+    ENTER 0712345678 2026-W51 SOAP 0 14 12 0
+    ENTER 0712345678 2026-W52 SOAP 0 12 0 1
+    """)
+  expect here.deliveries("DELIVERIES").has("SOAP ref=A1 arrived=0 written_off=0 state=short")
+  expect here.outlook() == "SOAP send=40 on_way=30 expected=16"
+
+  expect here.ask("ENTER 0712345678 2026-W53 SOAP 25 14 11 0")
+    == "REPLY 2026-W53: SOAP saved, adds up."
+  expect here.deliveries().has("SOAP ref=B2 arrived=20 written_off=0 state=done")
+  expect here.ask("DELIVERIES")
+    .lines()
+    .has(
+      "+254712345678 SOAP ref=A1 left=2026-W51 due=2026-W52 amount=30 arrived=5 written_off=0 state=short name=Achieng"
+    )
+  expect here.outlook() == "SOAP send=35 on_way=10 expected=21"
+  expect here.ask("CALLS") == ""
+}
+
+// Of the 25 bars that came in 2026-W53, B2 has 20 and A1 has 5. C3 is on its way, and so are the
+// nets, which have no report.
+fn with_a_short_delivery() -> Village {
+  var here = in_january("0712345678", "Achieng")
+  here.accept("""
+    TRACK 0712345678 2026-W47 NETS
+    SENT 0712345678 A1 2026-W51 2026-W52 SOAP 30 NETS 5
+    SENT 0712345678 B2 2026-W52 2026-W53 SOAP 20
+    SENT 0712345678 C3 2026-W53 2027-W02 SOAP 10
+    ENTER 0712345678 2026-W49 SOAP 54 14 40 0
+    ENTER 0712345678 2026-W50 SOAP 0 14 26 0
+    ENTER 0712345678 2026-W51 SOAP 0 14 12 0
+    ENTER 0712345678 2026-W52 SOAP 0 12 0 1
+    ENTER 0712345678 2026-W53 SOAP 25 14 11 0
+    """)
+  here
+}
+
+test "arrivals follow a correction, and follow it back" {
+  var here = with_a_short_delivery()
+  before = here.lists()
+  here.accept("ENTER 0712345678 FIX 2026-W53 SOAP 54 14 40 0")
+  expect here.deliveries()[1..] == [
+    "SOAP ref=A1 arrived=30 written_off=0 state=done",
+    "SOAP ref=B2 arrived=20 written_off=0 state=done",
+    "SOAP ref=C3 arrived=4 written_off=0 state=on_way",
+  ]
+  expect here.outlook() == "SOAP send=10 on_way=6 expected=46"
+  here.accept("ENTER 0712345678 FIX 2026-W53 SOAP 25 14 11 0")
+  expect here.lists() == before
+}
+
+test "a delivery that may have come in an unreported week is unconfirmed, until that's reported" {
+  var here = with_a_short_delivery()
+  here.accept("WRITEOFF 0712345678 A1 SOAP")  // The nets on that waybill are still outstanding.
+  here.accept("ENTER 0712345678 2026-W53 NETS 0 1 3 0")
+  unconfirmed = "NETS ref=A1 arrived=0 written_off=0 state=unconfirmed"
+  expect here.deliveries("DELIVERIES").has(unconfirmed)
+  expect here.outlook("NETS") == "NETS send=1 on_way=0 expected=3"
+  here.accept("STOP 0712345678 NETS")
+  expect here.deliveries("DELIVERIES").has(unconfirmed)
+
+  here.accept("TRACK 0712345678 2026-W49 NETS")
+  here.accept("ENTER 0712345678 2026-W52 NETS 5 1 4 0")
+  expect here.deliveries().has("NETS ref=A1 arrived=5 written_off=0 state=done")
+}
+
+test "a stopped supply's last delivery stays on its way, until the supply is tracked again" {
+  var here = in_january("0712345678", "Achieng")
+  here.accept("""
+    ENTER 0712345678 2026-W51 SOAP 0 14 40 0
+    SENT 0712345678 A1 2026-W51 2026-W52 SOAP 30
+    STOP 0712345678 SOAP
+    """)
+  report = "ENTER 0712345678 2026-W52 SOAP 30 14 56 0"
+  expect here.ask(report) == "REPLY 2026-W52: SOAP NOT saved: it is not on your list."
+  expect here.ask("SMS 0712345678 2026-12-28T08:00:00+03:00 W52 SOAP 30 14 56 8", :gateway)
+    == "REPLY Nothing saved. The last number for SOAP is days without stock, from 0 to 7."
+  expect here.ask("ARRIVED 0712345678 A1 SOAP 2026-W52") == "ERR bad_week"
+  expect here.deliveries() == ["SOAP ref=A1 arrived=0 written_off=0 state=on_way"]
+
+  here.accept("TRACK 0712345678 2026-W47 SOAP")
+  expect here.ask(report) == "REPLY 2026-W52: SOAP saved, adds up."
+  expect here.deliveries() == ["SOAP ref=A1 arrived=30 written_off=0 state=done"]
+}
+
+// ## What's on its way, in RESUPPLY
+
+test "what's on its way lowers a resupply" {
+  var here = with_two_reports()
+  expect here.ask("RESUPPLY").ends_with(
+    "\n+254712345678 SOAP send=56 per_week=14.0 stocked_days=14 on_hand=26 as_of=2026-W50 on_way=0 expected=0 calls=0 name=Achieng"
+  )
+  here.accept("SENT 0712345678 B2 2026-W52 2026-W53 SOAP 20")
+  expect here.outlook() == "SOAP send=50 on_way=20 expected=6"
+
+  here.accept("SENT 0712345678 a1 2026-W51 2026-W52 SOAP 30 NETS 5")
+  here.accept("SENT 0712345678 C3 2026-W53 2027-W02 SOAP 10")
+  expect here.outlook() == "SOAP send=12 on_way=60 expected=44"
+  expect here.ask("RESUPPLY").starts_with(
+    "+254712345678 NETS send=unknown per_week=unknown stocked_days=0 on_hand=unknown as_of=never on_way=5 expected=unknown calls=0 name=Achieng\n"
+  )
+  expect here.deliveries("DELIVERIES") == [
+    "NETS ref=A1 arrived=0 written_off=0 state=on_way",
+    "SOAP ref=A1 arrived=0 written_off=0 state=on_way",
+    "SOAP ref=B2 arrived=0 written_off=0 state=on_way",
+    "SOAP ref=C3 arrived=0 written_off=0 state=on_way",
+  ]
+}
+
+test "a worker who stops reporting is sent more as the weeks end" {
+  var here = with_two_reports()
+  here.accept("SENT 0712345678 A1 W1 W2 SOAP 50")
+  here.now = time.parse("2027-01-17T23:59:58+03:00") else panic("not a time")
+  expect here.outlook() == "SOAP send=6 on_way=50 expected=50"
+  expect here.outlook() == "SOAP send=20 on_way=50 expected=36"
+  here.now += 24h * 21
+  expect here.outlook() == "SOAP send=56 on_way=50 expected=0"
+}
+
+test "a report on Sunday has nothing taken off, and settles what was due that week" {
+  var here = with_two_reports()
+  here.accept("SENT 0712345678 A1 W1 W1 SOAP 50")
+  here.accept("SENT 0712345678 B2 W1 W2 SOAP 7")
+  here.now += 24h * 3
+  here.accept("ENTER 0712345678 W1 SOAP 0 14 20 0")
+  expect here.outlook() == "SOAP send=29 on_way=7 expected=27"
+}
+
+test "a week's demand is taken off unrounded" {
+  var here = with_a_short_delivery()  // Achieng's A1 has nothing to do with Baraka's.
+  here.accept("""
+    ENROLL 0722000000 Baraka
+    TRACK 0722000000 2026-W51 GLOVES
+    ENTER 0722000000 2026-W51 GLOVES 40 10 30 1
+    """)
+  expect here.ask("RESUPPLY").ends_with(
+    "\n+254722000000 GLOVES send=41 per_week=11.7 stocked_days=6 on_hand=30 as_of=2026-W51 on_way=0 expected=6 calls=0 name=Baraka"
+  )
+  here.accept("SENT 0722000000 A1 2027-W01 2027-W13 GLOVES 1")
+  expect here.ask("RESUPPLY 6").ends_with(
+    "\n+254722000000 GLOVES send=63 per_week=11.7 stocked_days=6 on_hand=30 as_of=2026-W51 on_way=1 expected=7 calls=0 name=Baraka"
+  )
+}
+
+test "more can be on its way than a report could count" {
+  var here = with_two_reports()
+  for due in ["W53", "W1", "W2"] {
+    here.accept("SENT 0712345678 A-{due} W53 {due} SOAP 1000000")
+  }
+
+  expect here.outlook() == "SOAP send=0 on_way=3000000 expected=2999986"
+}
+
+test "a report from two thousand years ago still gives a resupply" {
+  var here = with_two_reports()
+  here.accept("TRACK 0712345678 0026-W01 NETS")
+  here.accept("ENTER 0712345678 0026-W01 NETS 0 1000000 1000000 6")
+  here.accept("SENT 0712345678 A1 0026-W02 0026-W03 NETS 1000000")
+  expect here.outlook("NETS") == "NETS send=28000000 on_way=1000000 expected=0"
+}
+
+// ## WRITEOFF
+
 test "a WRITEOFF with a mistake is told why" {
   var here = with_two_reports()
-  expect here.sent("A10 W51 W52 SOAP 30") == "OK"
+  here.accept("SENT 0712345678 A10 W51 W52 SOAP 30")
   (rest, reason) = each(
     ("0722000000 A10 SOAP", "unknown_worker"),
     ("0712345678 A1 SOAP", "no_delivery"),
@@ -188,199 +396,9 @@ test "a WRITEOFF with a mistake is told why" {
   expect here.ask("WRITEOFF {rest}") == "ERR {reason}"
 }
 
-test "a write-off is for good, and a second one adds what a correction took back" {
-  var here = with_two_reports()
-  expect here.sent("A1 W51 W51 SOAP 30") == "OK"
-  here.enter("W51 SOAP 20 14 32 0")
-  expect here.ask("writeoff 0712345678 a1 soap") == "OK"
-  here.enter("FIX W51 SOAP 30 14 42 0")
-  expect here.ask("DELIVERIES 0712345678").contains(" arrived=20 written_off=10 state=done ")
-
-  here.enter("FIX W51 SOAP 5 14 17 0")
-  expect here.ask("DELIVERIES").contains(" arrived=5 written_off=10 state=short ")
-  expect here.ask("WRITEOFF 0712345678 A1 SOAP") == "OK"
-  expect here.ask("DELIVERIES 0712345678").contains(" arrived=5 written_off=25 state=done ")
-}
-
-test "a delivery that turns up after its write-off fills the next one, and hides that one's loss" {
-  var here = in_january("0701000000", "Xenia")
-  expect here.ask("SENT 0701000000 A1 2026-W49 2026-W50 SOAP 30") == "OK"
-  _ = here.ask("ENTER 0701000000 2026-W49 SOAP 0 14 40 0")
-  _ = here.ask("ENTER 0701000000 2026-W50 SOAP 0 14 26 0")
-  expect here.ask("WRITEOFF 0701000000 A1 SOAP") == "OK"
-  expect here.ask("SENT 0701000000 B2 2026-W51 2026-W52 SOAP 30") == "OK"
-  _ = here.ask("ENTER 0701000000 2026-W51 SOAP 30 14 42 0")
-  _ = here.ask("ENTER 0701000000 2026-W52 SOAP 0 14 28 0")
-  expect here.deliveries("DELIVERIES 0701000000") == [
-    "SOAP ref=A1 arrived=0 written_off=30 state=done",
-    "SOAP ref=B2 arrived=30 written_off=0 state=done",
-  ]
-}
-
-test "a stopped supply's last delivery stays on its way, until the supply is tracked again" {
-  var here = in_january("0703000000", "Zawadi")
-  _ = here.ask("ENTER 0703000000 2026-W51 SOAP 0 14 40 0")
-  expect here.ask("SENT 0703000000 A1 2026-W51 2026-W52 SOAP 30") == "OK"
-  expect here.ask("STOP 0703000000 SOAP") == "OK"
-
-  report = "ENTER 0703000000 2026-W52 SOAP 30 14 56 0"
-  expect here.ask(report) == "REPLY 2026-W52: SOAP NOT saved: it is not on your list."
-  expect here.ask("SMS 0703000000 2026-12-28T08:00:00+03:00 W52 SOAP 30 14 56 8", :gateway)
-    == "REPLY Nothing saved. The last number for SOAP is days without stock, from 0 to 7."
-  expect here.ask("ARRIVED 0703000000 A1 SOAP 2026-W52") == "ERR bad_week"
-  expect here.deliveries("DELIVERIES 0703000000")
-    == ["SOAP ref=A1 arrived=0 written_off=0 state=on_way"]
-
-  expect here.ask("TRACK 0703000000 2026-W47 SOAP") == "OK"
-  expect here.ask(report) == "REPLY 2026-W52: SOAP saved, adds up."
-  expect here.deliveries("DELIVERIES 0703000000")
-    == ["SOAP ref=A1 arrived=30 written_off=0 state=done"]
-}
-
-// Without its year, a week means another one after six months.
-test "a SENT that arrives again changes nothing, however late it is" {
-  var here = with_two_reports()
-  expect here.sent("A1 W51 W52 SOAP 30 NETS 5") == "OK"
-  expect here.ask("WRITEOFF 0712345678 A1 SOAP") == "OK"
-  before = here.ask("DELIVERIES 0712345678")
-
-  (days, reply) =
-    each((0, "OK"), (250, "ERR bad_week"), (365, "ERR ref_used"), (3650, "ERR ref_used"))
-  here.now += 24h * days
-  expect here.sent("A1 W51 W52 SOAP 30 NETS 5") == reply
-  expect here.sent("A1 2026-W51 2026-W52 SOAP 30 NETS 5") == "OK"
-  expect here.ask("DELIVERIES 0712345678") == before
-}
-
-test "a worker who stops reporting is sent more as the weeks end" {
-  var here = with_two_reports()
-  expect here.sent("A1 W1 W2 SOAP 50") == "OK"
-  here.now = time.parse("2027-01-17T23:59:58+03:00") else panic("not a time")
-  expect here.outlook() == "SOAP send=6 on_way=50 expected=50"
-  expect here.outlook() == "SOAP send=20 on_way=50 expected=36"
-  here.now += 24h * 21
-  expect here.outlook() == "SOAP send=56 on_way=50 expected=0"
-}
-
-test "a report on Sunday has nothing taken off, and settles what was due that week" {
-  var here = with_two_reports()
-  expect here.sent("A1 W1 W1 SOAP 50") == "OK"
-  expect here.sent("B2 W1 W2 SOAP 7") == "OK"
-  here.now += 24h * 3
-  here.enter("W1 SOAP 0 14 20 0")
-  expect here.outlook() == "SOAP send=29 on_way=7 expected=27"
-}
-
-test "more can be on its way than a report could count" {
-  var here = with_two_reports()
-  for n in 0..3 {
-    expect here.sent("A{n} W53 W{if n == 0 { 53 } else { n }} SOAP 1000000") == "OK"
-  }
-
-  expect here.outlook() == "SOAP send=0 on_way=3000000 expected=2999986"
-}
-
-test "a report from two thousand years ago still gives a resupply" {
-  var here = with_two_reports()
-  expect here.ask("TRACK 0712345678 0026-W01 NETS") == "OK"
-  here.enter("0026-W01 NETS 0 1000000 1000000 6")
-  expect here.sent("A1 0026-W02 0026-W03 NETS 1000000") == "OK"
-  expect here.outlook("NETS") == "NETS send=28000000 on_way=1000000 expected=0"
-}
-
-// ## The ticket's cases. main.tests has the gateway's lines, and the restart.
-
-fn with_three_waybills() -> Village {
-  var here = with_two_reports()
-  expect here.ask("RESUPPLY").ends_with(
-    "\n+254712345678 SOAP send=56 per_week=14.0 stocked_days=14 on_hand=26 as_of=2026-W50 on_way=0 expected=0 calls=0 name=Achieng"
-  )
-  expect here.sent("B2 2026-W52 2026-W53 SOAP 20") == "OK"
-  expect here.outlook() == "SOAP send=50 on_way=20 expected=6"
-  expect here.sent("a1 2026-W51 2026-W52 SOAP 30 NETS 5") == "OK"
-  expect here.sent("C3 2026-W53 2027-W02 SOAP 10") == "OK"
-  here
-}
-
-test "what's on its way lowers a resupply" {
-  var here = with_three_waybills()
-  expect here.outlook() == "SOAP send=12 on_way=60 expected=44"
-  expect here.ask("RESUPPLY").starts_with(
-    "+254712345678 NETS send=unknown per_week=unknown stocked_days=0 on_hand=unknown as_of=never on_way=5 expected=unknown calls=0 name=Achieng\n"
-  )
-  expect here.deliveries("DELIVERIES") == [
-    "NETS ref=A1 arrived=0 written_off=0 state=on_way",
-    "SOAP ref=A1 arrived=0 written_off=0 state=on_way",
-    "SOAP ref=B2 arrived=0 written_off=0 state=on_way",
-    "SOAP ref=C3 arrived=0 written_off=0 state=on_way",
-  ]
-}
-
-test "a repeat or a rejected line changes no list" {
-  var here = with_three_waybills()
-  before = here.lists()
-  for (line, reply) in [
-    ("SENT 0712345678 A1 2026-W51 2026-W52 nets 5 soap 30", "OK"),
-    ("SENT 0712345678 A1 2026-W51 2026-W52 SOAP 30", "ERR ref_used"),
-    ("SENT 0712345678 D4 2027-W02 2027-W02 SOAP 1", "ERR bad_week"),
-    ("SENT 0712345678 D4 2026-W53 2026-W52 SOAP 1", "ERR bad_week"),
-    ("SENT 0712345678 D4 2026-W53 2027-W13 SOAP 1", "ERR bad_week"),
-    ("SENT 0712345678 D4 2026-W53 2026-W53 SOAP 0", "ERR bad_amount"),
-    ("SENT 0712345678 D4 2026-W53 2026-W53 SOAP 1 SOAP 2", "ERR bad_arguments"),
-    ("SENT 0712345678 D4 2026-W53 2026-W53 SOAP 1 ZINC 2", "ERR unknown_supply"),
-    ("SENT 0712345678 D/4 2026-W53 2026-W53 SOAP 1", "ERR bad_ref"),
-    ("WRITEOFF 0712345678 B2 NETS", "ERR no_delivery"),
-  ] {
-    expect here.ask(line) == reply
-    expect here.lists() == before
-  }
-}
-
-fn with_a_short_delivery() -> Village {
-  var here = with_three_waybills()
-  here.enter("2026-W51 SOAP 0 14 12 0")
-  here.enter("2026-W52 SOAP 0 12 0 1")
-  expect here.deliveries("DELIVERIES").has("SOAP ref=A1 arrived=0 written_off=0 state=short")
-  expect here.outlook() == "SOAP send=40 on_way=30 expected=16"
-  expect here.ask("ENTER 0712345678 2026-W53 SOAP 25 14 11 0")
-    == "REPLY 2026-W53: SOAP saved, adds up."
-  here
-}
-
-test "a delivery that didn't come is short, and isn't counted as stock" {
-  var here = with_a_short_delivery()
-  expect here.deliveries().has("SOAP ref=B2 arrived=20 written_off=0 state=done")
-  expect here.ask("DELIVERIES")
-    .lines()
-    .has(
-      "+254712345678 SOAP ref=A1 left=2026-W51 due=2026-W52 amount=30 arrived=5 written_off=0 state=short name=Achieng"
-    )
-  expect here.outlook() == "SOAP send=35 on_way=10 expected=21"
-  expect here.ask("CALLS") == ""
-}
-
-test "arrivals follow a correction, and follow it back" {
-  var here = with_a_short_delivery()
-  before = here.lists()
-  here.enter("FIX 2026-W53 SOAP 54 14 40 0")
-  expect here.deliveries()[1..] == [
-    "SOAP ref=A1 arrived=30 written_off=0 state=done",
-    "SOAP ref=B2 arrived=20 written_off=0 state=done",
-    "SOAP ref=C3 arrived=4 written_off=0 state=on_way",
-  ]
-  expect here.outlook() == "SOAP send=10 on_way=6 expected=46"
-  here.enter("FIX 2026-W53 SOAP 25 14 11 0")
-  expect here.lists() == before
-}
-
-fn with_a_write_off() -> Village {
-  var here = with_a_short_delivery()
-  expect here.ask("WRITEOFF 0712345678 A1 SOAP") == "OK"
-  here
-}
-
 test "a write-off takes a delivery off the list, and no repeat changes that" {
-  var here = with_a_write_off()
+  var here = with_a_short_delivery()
+  expect here.ask("WRITEOFF 0712345678 A1 SOAP") == "OK"
   expect here.deliveries().has("SOAP ref=A1 arrived=5 written_off=25 state=done")
   expect here.deliveries("DELIVERIES") == [
     "NETS ref=A1 arrived=0 written_off=0 state=on_way",
@@ -390,14 +408,17 @@ test "a write-off takes a delivery off the list, and no repeat changes that" {
 
   before = here.lists()
   expect here.ask("WRITEOFF 0712345678 A1 SOAP") == "OK"
-  expect here.sent("a1 2026-W51 2026-W52 SOAP 30 NETS 5") == "OK"
+  expect here.ask("SENT 0712345678 a1 2026-W51 2026-W52 SOAP 30 NETS 5") == "OK"
   expect here.lists() == before
 }
 
-fn with_corrections_after_a_write_off() -> Village {
-  var here = with_a_write_off()
-  here.enter("FIX 2026-W53 SOAP 54 14 40 0")
-  expect here.sent("D4 2027-W01 2027-W01 SOAP 8") == "OK"
+test "a write-off stands through corrections" {
+  var here = with_a_short_delivery()
+  here.accept("""
+    WRITEOFF 0712345678 A1 SOAP
+    ENTER 0712345678 FIX 2026-W53 SOAP 54 14 40 0
+    SENT 0712345678 D4 2027-W01 2027-W01 SOAP 8
+    """)
   expect here.deliveries()[1..] == [
     "SOAP ref=A1 arrived=5 written_off=25 state=done",
     "SOAP ref=B2 arrived=20 written_off=0 state=done",
@@ -405,42 +426,41 @@ fn with_corrections_after_a_write_off() -> Village {
     "SOAP ref=C3 arrived=10 written_off=0 state=done",
   ]
   expect here.outlook() == "SOAP send=8 on_way=8 expected=48"
-  here.enter("FIX 2026-W53 SOAP 22 14 8 0")
-  here
-}
 
-test "a write-off stands through corrections" {
-  var here = with_corrections_after_a_write_off()
+  here.accept("ENTER 0712345678 FIX 2026-W53 SOAP 22 14 8 0")
   expect here.deliveries("DELIVERIES").has("SOAP ref=A1 arrived=2 written_off=25 state=short")
   expect here.outlook() == "SOAP send=30 on_way=18 expected=26"
 }
 
-test "a delivery that may have come in an unreported week is unconfirmed, until that's reported" {
-  var here = with_corrections_after_a_write_off()
-  unconfirmed = "NETS ref=A1 arrived=0 written_off=0 state=unconfirmed"
-  here.enter("2026-W53 NETS 0 1 3 0")
-  expect here.deliveries("DELIVERIES").has(unconfirmed)
-  expect here.outlook("NETS") == "NETS send=1 on_way=0 expected=3"
-  expect here.ask("STOP 0712345678 NETS") == "OK"
-  expect here.deliveries("DELIVERIES").has(unconfirmed)
+test "a write-off is for good, and a second one adds what a correction took back" {
+  var here = with_two_reports()
+  here.accept("SENT 0712345678 A1 W51 W51 SOAP 30")
+  here.accept("ENTER 0712345678 W51 SOAP 20 14 32 0")
+  expect here.ask("writeoff 0712345678 a1 soap") == "OK"
+  here.accept("ENTER 0712345678 FIX W51 SOAP 30 14 42 0")
+  expect here.ask("DELIVERIES 0712345678").contains(" arrived=20 written_off=10 state=done ")
 
-  expect here.ask("TRACK 0712345678 2026-W49 NETS") == "OK"
-  here.enter("2026-W52 NETS 5 1 4 0")
-  expect here.deliveries().has("NETS ref=A1 arrived=5 written_off=0 state=done")
+  here.accept("ENTER 0712345678 FIX W51 SOAP 5 14 17 0")
+  expect here.ask("DELIVERIES").contains(" arrived=5 written_off=10 state=short ")
+  expect here.ask("WRITEOFF 0712345678 A1 SOAP") == "OK"
+  expect here.ask("DELIVERIES 0712345678").contains(" arrived=5 written_off=25 state=done ")
 }
 
-test "a week's demand is taken off unrounded" {
-  var here = with_corrections_after_a_write_off()
-  expect here.ask("ENROLL 0722000000 Baraka") == "OK"
-  expect here.ask("TRACK 0722000000 2026-W51 GLOVES") == "OK"
-  expect here.ask("ENTER 0722000000 2026-W51 GLOVES 40 10 30 1").contains("GLOVES saved")
-  expect here.ask("RESUPPLY").ends_with(
-    "\n+254722000000 GLOVES send=41 per_week=11.7 stocked_days=6 on_hand=30 as_of=2026-W51 on_way=0 expected=6 calls=0 name=Baraka"
-  )
-  expect here.ask("SENT 0722000000 A1 2027-W01 2027-W13 GLOVES 1") == "OK"
-  expect here.ask("RESUPPLY 6").ends_with(
-    "\n+254722000000 GLOVES send=63 per_week=11.7 stocked_days=6 on_hand=30 as_of=2026-W51 on_way=1 expected=7 calls=0 name=Baraka"
-  )
+test "a delivery that turns up after its write-off fills the next one, and hides that one's loss" {
+  var here = in_january("0712345678", "Achieng")
+  here.accept("""
+    SENT 0712345678 A1 2026-W49 2026-W50 SOAP 30
+    ENTER 0712345678 2026-W49 SOAP 0 14 40 0
+    ENTER 0712345678 2026-W50 SOAP 0 14 26 0
+    WRITEOFF 0712345678 A1 SOAP
+    SENT 0712345678 B2 2026-W51 2026-W52 SOAP 30
+    ENTER 0712345678 2026-W51 SOAP 30 14 42 0
+    ENTER 0712345678 2026-W52 SOAP 0 14 28 0
+    """)
+  expect here.deliveries() == [
+    "SOAP ref=A1 arrived=0 written_off=30 state=done",
+    "SOAP ref=B2 arrived=30 written_off=0 state=done",
+  ]
 }
 
 // ## ARRIVED, for a week with no report
