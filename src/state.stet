@@ -1,4 +1,7 @@
-// The stored data, and the rules that every change to it has to follow.
+// The stored data, and the rules that every change to it has to follow. Each subject's rows and
+// commands are in a part of their own.
+part roster, reports, calls
+
 import server/saved_state
 import server/store
 import ./arrivals { Intake, Progress }
@@ -7,21 +10,6 @@ import ./figures { Figures, Tally }
 import ./names { Phone, Ref, Supply, WorkerName }
 import ./rejection { Rejection }
 import ./weeks { Week }
-
-const max_workers = 5_000
-const max_cards_per_worker = 100
-
-pub data Worker { name: WorkerName }
-
-// A worker has a stock card for each supply. While it's tracked, a report is due for every week
-// from the first.
-pub data Card { first_week: Week, is_tracked: Bool }
-
-pub type ReportKey = (Phone, Supply, Week)
-
-// No verdict is stored with a report. It's worked out on each read, so it can't go stale when the
-// week before changes.
-pub data Report { figures: Figures, sent: Moment }
 
 pub type DeliveryKey = (Phone, Supply, Ref)
 
@@ -94,285 +82,8 @@ pub fn keeps_delivery(original: Delivery, after: Delivery?) -> Bool {
     and (original.arrived_in is none or delivery.arrived_in == original.arrived_in)
 }
 
-pub spec fn State.has_same_roster(self, other: State) -> Bool {
-  identical(@workers, other.workers) and identical(@cards, other.cards)
-}
-
-pub spec fn State.differs_only_in_cards(self, other: State) -> Bool {
-  identical(self, State { ..other, cards: @cards })
-}
-
 pub spec fn State.differs_only_in_deliveries(self, other: State) -> Bool {
   identical(self, State { ..other, deliveries: @deliveries })
-}
-
-// ## The roster
-
-// Adds a worker, or renames one.
-pub fn State.enroll(edit self, phone: Phone, name: WorkerName) {
-  if not @workers.has(phone) {
-    if not names.can_exist(phone) { fail Rejection.bad_phone }
-    if @workers.size() >= max_workers { fail Rejection.full }
-  }
-
-  @workers.put(phone, Worker { name })
-}
-
-pub fn State.worker(self, phone: Phone) -> Worker {
-  @workers.get(phone) else fail Rejection.unknown_worker
-}
-
-pub fn State.track(edit self, phone: Phone, supply: Supply, first_week: Week) {
-  _ = @worker(phone)
-  if @cards.count_under(phone) >= max_cards_per_worker and not @cards.has((phone, supply)) {
-    fail Rejection.full
-  }
-
-  @cards.put((phone, supply), Card { first_week, is_tracked: true })
-}
-
-pub fn State.is_tracked_before(self, phone: Phone, supply: Supply, week: Week) -> Bool {
-  @cards.get((phone, supply)) is some(card) and card.is_tracked and card.first_week < week
-}
-
-pub fn State.is_stopped(self, phone: Phone, supply: Supply) -> Bool {
-  @cards.get((phone, supply)) is some(card) and not card.is_tracked
-}
-
-pub spec fn State.is_due(self, key: ReportKey) -> Bool {
-  (phone, supply, week) = key
-  @cards.row((phone, supply)) is some(card) and card.is_tracked and card.first_week <= week
-}
-
-pub fn State.stop_tracking(edit self, phone: Phone, supply: Supply) {
-  @cards.put((phone, supply), Card { ..@card(phone, supply), is_tracked: false })
-}
-
-pub fn State.card(self, phone: Phone, supply: Supply) -> Card {
-  _ = @worker(phone)
-  @cards.get((phone, supply)) else fail Rejection.unknown_supply
-}
-
-pub fn State.all_cards(self, phone: Phone) -> List<(Supply, Card)> {
-  claim every entry in result { @cards.row((phone, entry.0)) == some(entry.1) }
-  claim every supply: Supply {
-    if @cards.row((phone, supply)) is some(card) { result.has((supply, card)) }
-  }
-
-  rows = @cards.all().under(phone).to_list()
-  prove every row in rows { row.0.0 == phone and @cards.row(row.0) == some(row.1) }
-  prove every supply: Supply {
-    if @cards.row((phone, supply)) is not none {
-      any row in rows { row.0 == (phone, supply) }
-    }
-  }
-
-  rows.map(((key, card)) => (key.1, card))
-}
-
-pub fn State.tracked_cards(self, phone: Phone) -> List<(Supply, Card)> {
-  @all_cards(phone).filter(((_, card)) => card.is_tracked)
-}
-
-// ## Reports
-
-pub type Filing =
-  | saved                      // The report now has these figures.
-  | already_reported(Figures)  // It keeps these other figures, since the text isn't a correction.
-  | outdated(Figures)          // It keeps these other figures, which were sent no earlier.
-  | not_tracked
-  | before_first_week(Week)
-
-// The gateway may deliver texts twice, or out of order. So corrections go by when they were sent,
-// and one that arrives ahead of its original stands in for it.
-pub fn State.file(edit self, key: ReportKey, report: Report, is_correction: Bool) -> Filing {
-  // A report that's said to be saved has the figures that were sent, and no other is touched.
-  claim if result is :saved { @reports.row(key)?.figures == some(report.figures) }
-  claim if result is not :saved { identical(self, old self) }
-  claim @has_same_roster(old self) and @reports.differs_only_at(old @reports, key)
-  claim @keeps_calls_of(old self) and identical(@deliveries, old @deliveries)
-
-  // **Corrections.** A later correction always replaces a report, and nothing else does.
-  claim if (old @reports).row(key) is some(original) {
-    if is_correction and report.sent > original.sent {
-      result is :saved and @reports.row(key) == some(report)
-    } else {
-      @reports.row(key) == some(original)
-    }
-  }
-
-  // A week's first report is saved exactly when it's due.
-  claim if (old @reports).row(key) is none { (result is :saved) == @is_due(key) }
-
-  if @reports.get(key) is some(original) {
-    if is_correction and report.sent > original.sent {
-      @save(key, report)
-      return :saved
-    }
-
-    if report.figures == original.figures { return :saved }
-    return if is_correction {
-      :outdated(original.figures)
-    } else {
-      :already_reported(original.figures)
-    }
-  }
-
-  (phone, supply, week) = key
-  card = @cards.get((phone, supply)) else return :not_tracked
-  if not card.is_tracked { return :not_tracked }
-  if week < card.first_week { return :before_first_week(card.first_week) }
-  @save(key, report)
-  :saved
-}
-
-// A call was about the figures and the opening stock of its day, so a change to either ends it.
-fn State.save(edit self, key: ReportKey, report: Report) {
-  (phone, supply, week) = key
-  earlier = @reports.get(key)?.figures
-  if earlier != some(report.figures) { @calls_made.remove(key) }
-  if earlier?.remaining != some(report.figures.remaining) {
-    @calls_made.remove((phone, supply, week + 1))
-  }
-
-  @reports.put(key, report)
-}
-
-// Returns none if that week has no report.
-pub fn State.tally(self, phone: Phone, supply: Supply, week: Week) -> Tally? {
-  // **Opening stock.** A week opens with what the week before now says was left.
-  claim result?.figures == @reports.row((phone, supply, week))?.figures
-  claim if result is some(tally) {
-    match @reports.row((phone, supply, week - 1)) {
-      some(earlier) => tally.opening == some(earlier.figures.remaining)
-      none => tally.opening is none
-    }
-  }
-
-  report = try @reports.get((phone, supply, week))
-  opening = @reports.get((phone, supply, week - 1))?.figures.remaining
-  Tally { opening, figures: report.figures }
-}
-
-// The same, for claims. Its week is a plain number, so that the next one can't overflow.
-pub spec fn State.tally_due(self, phone: Phone, supply: Supply, week: Int) -> Tally? {
-  figures = try @figures_in(phone, supply, week)
-  Tally { opening: @figures_in(phone, supply, week - 1)?.remaining, figures }
-}
-
-spec fn State.figures_in(self, phone: Phone, supply: Supply, week: Int) -> Figures? {
-  if not (Int.min_value() <= week <= Int.max_value()) { return none }
-  @reports.row((phone, supply, Week(week)))?.figures
-}
-
-// Returns the weeks that a card has reports for, oldest first.
-pub fn State.reported_weeks(self, phone: Phone, supply: Supply) -> List<Week> {
-  claim every week: Week {
-    result.has(week) == (@reports.row((phone, supply, week)) is not none)
-  }
-
-  claim every j in 0..result.size {
-    every i in 0..j { result[i] < result[j] }
-  }
-
-  keys = @reports.keys_in(:under((phone, supply)))
-  prove every key in keys { key.0 == phone and key.1 == supply }
-  prove every week: Week {
-    if @reports.row((phone, supply, week)) is not none { keys.has((phone, supply, week)) }
-  }
-
-  keys.map(key => key.2)
-}
-
-pub spec fn State.figures_newest_first(self, phone: Phone, supply: Supply) -> [Figures] {
-  spec reported = @reported_weeks(phone, supply)
-  claim result.size == reported.size
-  claim every i, figures in result {
-    some(figures) == @reports.row((phone, supply, reported[reported.size - 1 - i]))?.figures
-  }
-
-  @reported_weeks(phone, supply)
-    .filter_map(week => @reports.row((phone, supply, week))?.figures)
-    .reversed()
-}
-
-// ## Phone calls
-
-pub type Call = not_needed | needed | made
-
-// A report as it now stands.
-pub data Standing { week: Week, tally: Tally, call: Call }
-
-pub fn State.standing(self, phone: Phone, supply: Supply, week: Week) -> Standing? {
-  claim result?.tally == @tally(phone, supply, week)
-
-  // **Calls.** A flagged report needs one, unless one was made about exactly these figures.
-  claim if result is some(standing) {
-    (standing.call is :needed)
-      == (standing.tally.is_flagged()
-        and @calls_made.row((phone, supply, week)) != some(standing.tally))
-  }
-
-  tally = try @tally(phone, supply, week)
-  if not tally.is_flagged() { return Standing { week, tally, call: :not_needed } }
-  was_called = @calls_made.get((phone, supply, week)) == some(tally)
-  Standing { week, tally, call: if was_called { :made } else { :needed } }
-}
-
-// Whether `report` is how that week stands now.
-pub spec fn State.is_standing(self, phone: Phone, supply: Supply, report: Standing) -> Bool {
-  some(report.tally) == @tally_due(phone, supply, Int(report.week))
-    and (report.call is :needed)
-      == (report.tally.is_flagged()
-        and @calls_made.row((phone, supply, report.week)) != some(report.tally))
-}
-
-// Whether a week has the same figures and the same opening stock in both.
-pub spec fn State.stands_as_in(self, other: State, key: ReportKey) -> Bool {
-  (phone, supply, week) = key
-  @figures_in(phone, supply, Int(week)) == other.figures_in(phone, supply, Int(week))
-    and @figures_in(phone, supply, Int(week) - 1)?.remaining
-      == other.figures_in(phone, supply, Int(week) - 1)?.remaining
-}
-
-// Whether the calls are those of `before`, less the ones whose reports stand differently.
-pub spec fn State.keeps_calls_of(self, before: State) -> Bool {
-  every key: ReportKey {
-    @calls_made.row(key)
-      == if @stands_as_in(before, key) { before.calls_made.row(key) } else { none }
-  }
-}
-
-// Returns a card's reports, oldest first.
-pub fn State.history(self, phone: Phone, supply: Supply) -> List<Standing> {
-  spec reported = @reported_weeks(phone, supply)
-  claim result.size == reported.size
-  claim every i, week in reported { result[i].week == week }
-  claim every report in result { @is_standing(phone, supply, report) }
-  claim every week: Week {
-    if @reports.row((phone, supply, week)) is not none {
-      any report in result { report.week == week }
-    }
-  }
-
-  @reported_weeks(phone, supply).map(week => {
-    @standing(phone, supply, week) else panic("the report was just found")
-  })
-}
-
-pub fn State.record_call(edit self, phone: Phone, supply: Supply, week: Week) -> Standing {
-  // A call is recorded for that report as it now stands, and for no other.
-  claim if succeeds {
-    @calls_made.row((phone, supply, week)) == @tally_due(phone, supply, Int(week))
-  }
-
-  claim @calls_made.differs_only_at(old @calls_made, (phone, supply, week))
-
-  _ = @card(phone, supply)
-  tally = @tally(phone, supply, week) else fail Rejection.no_report
-  if not tally.is_flagged() { fail Rejection.not_flagged }
-  @calls_made.put((phone, supply, week), tally)
-  Standing { week, tally, call: :made }
 }
 
 // ## Deliveries
