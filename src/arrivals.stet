@@ -1,8 +1,8 @@
 // Works out how much of each delivery has arrived, from what one card's reports say was received
 // and what a coordinator has ticked off.
-import ./deliveries { Delivery, max_weeks_on_road }
 import ./figures { Count }
 import ./names { Ref }
+import ./state { Delivery, max_weeks_on_road }
 import ./weeks { Week }
 
 // What one week's report says was received.

@@ -1,4 +1,4 @@
-import ./deliveries { Amount, Trip }
+import ./state { Amount, Trip }
 
 fn sent(ref: Ref, left: Int, due: Int, amount: Amount, written_off: Count = 0) -> (Ref, Delivery) {
   (ref, Delivery { trip: Trip { left: Week(left), due: Week(due) }, amount, written_off })

@@ -1,13 +1,14 @@
 // The commands that write. Each edits a draft of the State, which is discarded if it's rejected.
 part privacy
 
-import ./deliveries { Delivery }
 import ./listings
 import ./names { Phone, Supply, WorkerName }
 import ./protocol { Command }
 import ./rejection { Rejection }
 import ./replies { Receipt }
-import ./state { Card, DeliveryKey, Filing, Report, ReportKey, State, Worker, keeps_delivery }
+import ./state {
+  Card, Delivery, DeliveryKey, Filing, Report, ReportKey, State, Worker, keeps_delivery,
+}
 import ./texts { Item, Message, Sent }
 import ./weeks { Week }
 
@@ -141,7 +142,7 @@ pub fn run(edit state: State, command: Command) -> Text {
       none => fails :no_delivery
       some(original) if original.arrived_in is some(recorded) => identical(state, old state)
         and if recorded == week { succeeds } else { fails :already_arrived }
-      some(original) if original.trip.left <= week and may_have_come(old state, key, week) =>
+      some(original) if original.trip.left <= week and (old state).may_have_come(key, week) =>
         succeeds and state.deliveries.row(key) == some(Delivery { ..original, arrived_in: week })
       else => fails :bad_week
     }
@@ -282,18 +283,6 @@ spec fn has_called(after: State, before: State, key: ReportKey) -> Bool {
   after.calls_made.row(key) == before.tally_due(key.0, key.1, Int(key.2))
     and after.calls_made.differs_only_at(before.calls_made, key)
     and after.has_same_roster(before)
-}
-
-// A week with a report has to have received something, and enough. One with none has to be before
-// the latest report.
-spec fn may_have_come(state: State, key: DeliveryKey, week: Week) -> Bool {
-  (phone, supply, ref) = key
-  match state.reports.row((phone, supply, week))?.figures.received {
-    some(received) => received > 0 and received >= state.needed_in(phone, supply, ref, week)
-    none => any later: Week {
-      later > week and state.reports.row((phone, supply, later)) is not none
-    }
-  }
 }
 
 spec fn has_tracked(

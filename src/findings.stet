@@ -1,11 +1,10 @@
 // What the coordinator's lists have to say about one worker. listings.stet words it.
 import ./arrivals { Progress }
-import ./deliveries { Delivery }
 import ./demand { CoverWeeks, Demand, Stock }
 import ./forecast { Incoming, Shelf }
 import ./gaps { Gap }
 import ./names { Phone, Ref, Supply }
-import ./state { Standing, State }
+import ./state { Standing, State, Status }
 import ./weeks { Week }
 
 // ## Resupplies
@@ -118,13 +117,13 @@ fn resupply(
 
 // `as_of` is the week of the card's latest report.
 fn on_its_way(state: State, phone: Phone, supply: Supply, as_of: Week?) -> List<Incoming> {
-  proved require is_latest(state, phone, supply, as_of)
+  proved require state.is_latest(phone, supply, as_of)
 
   // **On its way.** Nothing that's short, unconfirmed or written off is counted, and all the rest
   // is.
   claim result
     == state.progress(phone, supply)
-      .filter(entry => has_status(state, phone, supply, entry, :on_way))
+      .filter(entry => state.has_status(phone, supply, entry, :on_way))
       .map(entry => Incoming {
         due: entry.due(),
         amount: entry.delivery.amount - entry.arrived - entry.delivery.written_off,
@@ -288,8 +287,6 @@ spec fn has_calls(entries: [OpenCall], state: State, phone: Phone, supply: Suppl
 
 // ## Deliveries
 
-pub type Status = done | on_way | short | unconfirmed
-
 pub data Shipment { supply: Supply, progress: Progress, status: Status }
 
 // Returns all of a worker's deliveries, including those of stopped supplies.
@@ -317,27 +314,13 @@ fn shipments_from_card(state: State, phone: Phone, supply: Supply) -> List<Shipm
 
   as_of = state.reported_weeks(phone, supply).last()
   state.progress(phone, supply).map(progress => {
-    Shipment { supply, progress, status: status(state, phone, supply, progress, as_of) }
+    Shipment { supply, progress, status: state.status(phone, supply, progress, as_of) }
   })
-}
-
-// `as_of` is the week of the card's latest report.
-fn status(state: State, phone: Phone, supply: Supply, progress: Progress, as_of: Week?) -> Status {
-  proved require is_latest(state, phone, supply, as_of)
-  claim has_status(state, phone, supply, progress, result)
-
-  if progress.outstanding() == 0 { return :done }
-  if progress.is_on_way(as_of) { return :on_way }
-  for week in progress.left()..=progress.due() {
-    if not state.reports.has((phone, supply, week)) { return :unconfirmed }
-  }
-
-  :short
 }
 
 spec fn is_current(state: State, phone: Phone, entry: Shipment) -> Bool {
   state.progress(phone, entry.supply).has(entry.progress)
-    and has_status(state, phone, entry.supply, entry.progress, entry.status)
+    and state.has_status(phone, entry.supply, entry.progress, entry.status)
 }
 
 spec fn has_shipments(entries: [Shipment], state: State, phone: Phone, supply: Supply) -> Bool {
@@ -346,38 +329,4 @@ spec fn has_shipments(entries: [Shipment], state: State, phone: Phone, supply: S
       any entry in entries { entry.supply == supply and entry.progress.ref == ref }
     }
   }
-}
-
-// A delivery's status is the first of these that fits.
-spec fn has_status(
-  state: State,
-  phone: Phone,
-  supply: Supply,
-  progress: Progress,
-  claimed: Status,
-) -> Bool {
-  Delivery { trip, amount, written_off, arrived_in: _ } = progress.delivery
-  if progress.arrived + written_off == amount { return claimed is :done }
-  if every week: Week {
-    week < trip.due or state.reports.row((phone, supply, week)) is none
-  } {
-    return claimed is :on_way
-  }
-
-  if every week: Week {
-    if trip.left <= week <= trip.due { state.reports.row((phone, supply, week)) is not none }
-  } {
-    return claimed is :short
-  }
-
-  claimed is :unconfirmed
-}
-
-spec fn is_latest(state: State, phone: Phone, supply: Supply, as_of: Week?) -> Bool {
-  (as_of is not some(latest) or state.reports.row((phone, supply, latest)) is not none)
-    and every week: Week {
-      if state.reports.row((phone, supply, week)) is not none {
-        as_of is some(latest) and week <= latest
-      }
-    }
 }

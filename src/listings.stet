@@ -1,11 +1,10 @@
 // The lists that a coordinator reads. Each line ends with the worker's name, which may have spaces.
-import ./deliveries { Delivery }
 import ./demand { CoverWeeks }
 import ./figures { Balance, Figures }
 import ./findings { Resupply, Shipment, Suggestion }
 import ./forecast { Shelf }
 import ./names { Phone, Supply }
-import ./state { Standing, State }
+import ./state { Delivery, Standing, State }
 import ./weeks { Week }
 
 pub type Listing =

@@ -1,11 +1,11 @@
 // Parses a line into a request. README.md lists the commands.
 import time
 import ./access { Role }
-import ./deliveries { Amount, Trip, Waybill }
 import ./demand { CoverWeeks }
 import ./listings { Listing }
 import ./names { Phone, Ref, Supply, WorkerName }
 import ./rejection { Rejection }
+import ./state { Amount, Trip, Waybill, is_trip }
 import ./texts { Sent }
 import ./weeks { Week }
 
@@ -145,7 +145,7 @@ fn parse_ref(word: Str) -> Ref { names.parse_ref(word) else fail Rejection.bad_r
 fn parse_trip(left_word: Str, due_word: Str, now: Moment) -> Trip {
   left = parse_week(left_word, now)
   due = parse_week(due_word, now)
-  if left > weeks.containing(now) or not deliveries.is_trip(left, due) { fail Rejection.bad_week }
+  if left > weeks.containing(now) or not is_trip(left, due) { fail Rejection.bad_week }
   Trip { left, due }
 }
 

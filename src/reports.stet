@@ -126,3 +126,13 @@ pub spec fn State.figures_newest_first(self, phone: Phone, supply: Supply) -> [F
     .filter_map(week => @reports.row((phone, supply, week))?.figures)
     .reversed()
 }
+
+// Whether `as_of` is the week of the card's latest report, or none if it has none.
+pub spec fn State.is_latest(self, phone: Phone, supply: Supply, as_of: Week?) -> Bool {
+  (as_of is not some(latest) or @reports.row((phone, supply, latest)) is not none)
+    and every week: Week {
+      if @reports.row((phone, supply, week)) is not none {
+        as_of is some(latest) and week <= latest
+      }
+    }
+}

@@ -1,17 +1,14 @@
 // The stored data, and the rules that every change to it has to follow. Each subject's rows and
 // commands are in a part of their own.
-part roster, reports, calls
+part roster, reports, calls, deliveries
 
 import server/saved_state
 import server/store
 import ./arrivals { Intake, Progress }
-import ./deliveries { Delivery, Waybill }
-import ./figures { Figures, Tally }
+import ./figures { Count, Figures, Tally, max_count }
 import ./names { Phone, Ref, Supply, WorkerName }
 import ./rejection { Rejection }
 import ./weeks { Week }
-
-pub type DeliveryKey = (Phone, Supply, Ref)
 
 pub type State {
   pub readonly workers: store.Table<Phone, Worker> = store.Table(),
@@ -72,245 +69,4 @@ pub State is saved_state.Stored {
 fn may_become(before: Report?, after: Report?) -> Bool {
   original = before else return true
   after is some(report) and (report == original or report.sent > original.sent)
-}
-
-pub fn keeps_delivery(original: Delivery, after: Delivery?) -> Bool {
-  after is some(delivery)
-    and delivery.trip == original.trip
-    and delivery.amount == original.amount
-    and delivery.written_off >= original.written_off
-    and (original.arrived_in is none or delivery.arrived_in == original.arrived_in)
-}
-
-pub spec fn State.differs_only_in_deliveries(self, other: State) -> Bool {
-  identical(self, State { ..other, deliveries: @deliveries })
-}
-
-// ## Deliveries
-
-// A repeat saves nothing, so it can't undo a write-off.
-pub fn State.record_waybill(edit self, phone: Phone, waybill: Waybill) {
-  claim @differs_only_in_deliveries(old self)
-  claim if fails or (old self).has_used(phone, waybill.ref) { identical(self, old self) }
-  claim if succeeds and not (old self).has_used(phone, waybill.ref) {
-    @has_recorded(old self, phone, waybill)
-  }
-
-  // It's accepted exactly when its worker and supplies are known, and its ref is new or a repeat.
-  claim succeeds == (old self).may_record(phone, waybill)
-
-  _ = @worker(phone)
-  for supply, _ in waybill.amounts { _ = @card(phone, supply) }
-
-  cards = @all_cards(phone)
-  if cards.any(((supply, _)) => @deliveries.has((phone, supply, waybill.ref))) {
-    if cards.all(((supply, _)) => @agrees_with(phone, supply, waybill)) { return }
-    fail Rejection.ref_used
-  }
-
-  for supply, amount in waybill.amounts {
-    invariant every key: DeliveryKey {
-      @deliveries.row(key)
-        == if _rest.has(key.1) {
-          (old @deliveries).row(key)
-        } else {
-          (old self).row_after(phone, waybill, key)
-        }
-    }
-
-    @deliveries.put((phone, supply, waybill.ref), Delivery {
-      trip: waybill.trip,
-      amount,
-      written_off: 0,
-    })
-  }
-}
-
-// Whether the waybill says the same of this supply as what's saved under its ref.
-fn State.agrees_with(self, phone: Phone, supply: Supply, waybill: Waybill) -> Bool {
-  saved = @deliveries.get((phone, supply, waybill.ref)) else return not waybill.amounts.has(supply)
-  saved.trip == waybill.trip and waybill.amounts.get(supply) == some(saved.amount)
-}
-
-// `State.rules` sees to it that every delivery has a card.
-pub spec fn State.has_used(self, phone: Phone, ref: Ref) -> Bool {
-  any supply: Supply {
-    @cards.row((phone, supply)) is not none and @deliveries.row((phone, supply, ref)) is not none
-  }
-}
-
-pub spec fn State.may_record(self, phone: Phone, waybill: Waybill) -> Bool {
-  @workers.row(phone) is not none
-    and every supply, _ in waybill.amounts { @cards.row((phone, supply)) is not none }
-    and if @has_used(phone, waybill.ref) {
-      every supply: Supply {
-        if @cards.row((phone, supply)) is not none {
-          match @deliveries.row((phone, supply, waybill.ref)) {
-            some(saved) =>
-              saved.trip == waybill.trip and waybill.amounts.get(supply) == some(saved.amount)
-            none => not waybill.amounts.has(supply)
-          }
-        }
-      }
-    }
-}
-
-// Whether the deliveries are those of `before`, and a new one for each supply on the waybill.
-pub spec fn State.has_recorded(self, before: State, phone: Phone, waybill: Waybill) -> Bool {
-  every key: DeliveryKey {
-    @deliveries.row(key) == before.row_after(phone, waybill, key)
-  }
-}
-
-spec fn State.row_after(self, phone: Phone, waybill: Waybill, key: DeliveryKey) -> Delivery? {
-  if key.0 == phone and key.2 == waybill.ref and waybill.amounts.get(key.1) is some(amount) {
-    return Delivery { trip: waybill.trip, amount, written_off: 0 }
-  }
-
-  @deliveries.row(key)
-}
-
-pub fn State.write_off(edit self, phone: Phone, supply: Supply, ref: Ref) {
-  claim @differs_only_in_deliveries(old self)
-  claim @deliveries.differs_only_at(old @deliveries, (phone, supply, ref))
-  claim if fails { identical(self, old self) }
-  claim succeeds
-    == (@workers.row(phone) is not none and (old @deliveries).row((phone, supply, ref)) is not none)
-
-  claim if succeeds { @has_written_off(old self, phone, supply, ref) }
-
-  _ = @worker(phone)
-  entries = @progress(phone, supply)
-  entry = entries.first_where(other => other.ref == ref) else fail Rejection.no_delivery
-  written_off = entry.delivery.written_off + entry.outstanding()
-  @deliveries.put((phone, supply, ref), Delivery { ..entry.delivery, written_off })
-}
-
-// Whether all of the delivery that hadn't arrived in `before` is now written off.
-pub spec fn State.has_written_off(
-  self,
-  before: State,
-  phone: Phone,
-  supply: Supply,
-  ref: Ref,
-) -> Bool {
-  any entry in before.progress(phone, supply) {
-    entry.ref == ref
-      and @deliveries.row((phone, supply, ref)) is some(delivery)
-      and keeps_delivery(entry.delivery, delivery)
-      and delivery.arrived_in == entry.delivery.arrived_in
-      and entry.arrived + delivery.written_off == delivery.amount
-  }
-}
-
-// A repeat is accepted whatever has been reported since.
-pub fn State.tick_off(edit self, phone: Phone, supply: Supply, ref: Ref, week: Week) {
-  _ = @worker(phone)
-  delivery = @deliveries.get((phone, supply, ref)) else fail Rejection.no_delivery
-  if delivery.arrived_in is some(recorded) {
-    if recorded == week { return }
-    fail Rejection.already_arrived
-  }
-
-  if week < delivery.trip.left or not @has_room_for(phone, supply, ref, week) {
-    fail Rejection.bad_week
-  }
-
-  @deliveries.put((phone, supply, ref), Delivery { ..delivery, arrived_in: week })
-}
-
-// Whether a card's reports allow that this delivery came in this week. Either the week's receipts
-// cover it, or the week was skipped.
-fn State.has_room_for(self, phone: Phone, supply: Supply, ref: Ref, week: Week) -> Bool {
-  if @reports.get((phone, supply, week))?.figures.received is some(received) {
-    return received > 0 and received >= @needed_in(phone, supply, ref, week)
-  }
-
-  @reported_weeks(phone, supply).last() is some(latest) and week < latest
-}
-
-pub fn State.needed_in(self, phone: Phone, supply: Supply, ref: Ref, week: Week) -> Int {
-  arrivals.needed_in(week, ref, @sent(phone, supply), @intakes(phone, supply))
-}
-
-// Returns a card's deliveries as they now stand, in order of due week and then of ref.
-pub fn State.progress(self, phone: Phone, supply: Supply) -> List<Progress> {
-  // It has each of the card's deliveries once, and no other.
-  claim every entry in result {
-    @deliveries.row((phone, supply, entry.ref)) == some(entry.delivery)
-  }
-
-  claim every ref: Ref {
-    if @deliveries.row((phone, supply, ref)) is not none {
-      any entry in result { entry.ref == ref }
-    }
-  }
-
-  claim arrivals.is_in_order(result) and arrivals.has_no_repeats(result.map(entry => entry.ref))
-
-  // They're filled from all of its reports, as those now stand.
-  claim result == arrivals.allocate(@sent(phone, supply), @intakes(phone, supply))
-  claim arrivals.total_arrived(result)
-    <= arrivals.total_received(@intakes(phone, supply)) + arrivals.total_ticked_off(result)
-
-  // One that's ticked off is done.
-  claim every entry in result {
-    entry.delivery.arrived_in is none or entry.outstanding() == 0
-  }
-
-  sent = @sent(phone, supply)
-  if sent.is_empty() { return [] }
-  arrivals.allocate(sent, @intakes(phone, supply))
-}
-
-fn State.sent(self, phone: Phone, supply: Supply) -> List<(Ref, Delivery)> {
-  claim every item in result { @deliveries.row((phone, supply, item.0)) == some(item.1) }
-  claim every ref: Ref {
-    if @deliveries.row((phone, supply, ref)) is some(delivery) { result.has((ref, delivery)) }
-  }
-
-  claim arrivals.has_no_repeats(result.map(item => item.0))
-
-  rows = @deliveries.all().under((phone, supply)).to_list()
-  prove every row in rows {
-    row.0.0 == phone and row.0.1 == supply and @deliveries.row(row.0) == some(row.1)
-  }
-
-  prove every ref: Ref {
-    if @deliveries.row((phone, supply, ref)) is not none {
-      any row in rows { row.0 == (phone, supply, ref) }
-    }
-  }
-
-  rows.map(((key, delivery)) => (key.2, delivery))
-}
-
-// Returns what each of a card's reports says was received, oldest first.
-fn State.intakes(self, phone: Phone, supply: Supply) -> List<Intake> {
-  claim every intake in result {
-    @reports.row((phone, supply, intake.week))?.figures.received == some(intake.received)
-  }
-
-  claim every week: Week {
-    if @reports.row((phone, supply, week)) is not none {
-      any intake in result { intake.week == week }
-    }
-  }
-
-  claim every j in 0..result.size {
-    every i in 0..j { result[i].week < result[j].week }
-  }
-
-  rows = @reports.all().under((phone, supply)).to_list()
-  prove every row in rows {
-    row.0.0 == phone and row.0.1 == supply and @reports.row(row.0) == some(row.1)
-  }
-
-  prove every week: Week {
-    if @reports.row((phone, supply, week)) is not none {
-      any row in rows { row.0 == (phone, supply, week) }
-    }
-  }
-
-  rows.map(((key, report)) => Intake { week: key.2, received: report.figures.received })
 }

@@ -1,5 +1,4 @@
 // These break the rules in `State.rules` on purpose, which the commands never do.
-import ./deliveries { Trip }
 
 fn key() -> ReportKey { ("+254711000000", "SOAP", Week(1)) }
 
