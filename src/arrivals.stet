@@ -31,18 +31,18 @@ pub fn Progress.is_on_way(self, as_of: Week?) -> Bool {
 }
 
 // `intakes` has the oldest week first. The result is in order of due week, and then of ref.
-pub fn allocate(sent: [(Ref, Delivery)], intakes: [Intake]) -> List<Progress> {
+pub fn allocate(deliveries: [(Ref, Delivery)], intakes: [Intake]) -> List<Progress> {
   proved require every j in 0..intakes.size {
     every i in 0..j { intakes[i].week < intakes[j].week }
   }
 
-  claim result.size == sent.size and is_in_order(result)
-  claim every entry in result { sent.has((entry.ref, entry.delivery)) }
-  claim every item in sent {
+  claim result.size == deliveries.size and is_in_order(result)
+  claim every entry in result { deliveries.has((entry.ref, entry.delivery)) }
+  claim every item in deliveries {
     any entry in result { (entry.ref, entry.delivery) == item }
   }
 
-  claim if has_no_repeats(sent.map(item => item.0)) {
+  claim if has_no_repeats(deliveries.map(item => item.0)) {
     has_no_repeats(result.map(entry => entry.ref))
   }
 
@@ -62,11 +62,11 @@ pub fn allocate(sent: [(Ref, Delivery)], intakes: [Intake]) -> List<Progress> {
     }
   }
 
-  var entries = sent.map(((ref, delivery)) => Progress { ref, delivery, arrived: 0 })
+  var entries = deliveries.map(((ref, delivery)) => Progress { ref, delivery, arrived: 0 })
   entries.sort_by(entry => (entry.due(), entry.ref[..]))
 
   spec in_order = entries
-  prove if has_no_repeats(sent.map(item => item.0)) {
+  prove if has_no_repeats(deliveries.map(item => item.0)) {
     has_no_repeats(in_order.map(entry => entry.ref))
   }
 
@@ -102,13 +102,13 @@ pub fn allocate(sent: [(Ref, Delivery)], intakes: [Intake]) -> List<Progress> {
 
 // Returns what `ref` would take in `week` if it were ticked off in it, together with those that
 // already are. That's all that the earlier weeks leave outstanding of them.
-pub fn needed_in(week: Week, ref: Ref, sent: [(Ref, Delivery)], intakes: [Intake]) -> Int {
+pub fn needed_in(week: Week, ref: Ref, deliveries: [(Ref, Delivery)], intakes: [Intake]) -> Int {
   proved require every j in 0..intakes.size {
     every i in 0..j { intakes[i].week < intakes[j].week }
   }
 
   // The week's ticks are left out, or they'd leave nothing outstanding.
-  var ticked = Set.of([ref]), beforehand = copy sent
+  var ticked = Set.of([ref]), beforehand = copy deliveries
   for edit (other, delivery) in beforehand {
     if delivery.arrived_in != week { continue }
     ticked.add(other)

@@ -1,6 +1,12 @@
 import ./state { Amount, Trip }
 
-fn sent(ref: Ref, left: Int, due: Int, amount: Amount, written_off: Count = 0) -> (Ref, Delivery) {
+fn delivery(
+  ref: Ref,
+  left: Int,
+  due: Int,
+  amount: Amount,
+  written_off: Count = 0,
+) -> (Ref, Delivery) {
   (ref, Delivery { trip: Trip { left: Week(left), due: Week(due) }, amount, written_off })
 }
 
@@ -15,59 +21,69 @@ fn arrived(waybills: [(Ref, Delivery)], reports: [(Int, Count)]) -> Text {
 }
 
 test "a report fills what's due that week, and then the rest by due week" {
-  waybills = [sent("A", 1, 6, 10), sent("B", 1, 4, 10), sent("C", 1, 3, 10), sent("D", 1, 2, 10)]
+  waybills = [
+    delivery("A", 1, 6, 10),
+    delivery("B", 1, 4, 10),
+    delivery("C", 1, 3, 10),
+    delivery("D", 1, 2, 10),
+  ]
   expect arrived(waybills, [(4, 5)]) == "D=0 C=0 B=5 A=0"
   expect arrived(waybills, [(4, 25)]) == "D=10 C=5 B=10 A=0"
   expect arrived(waybills, [(4, 35)]) == "D=10 C=10 B=10 A=5"
 }
 
 test "ties go by ref, in byte order" {
-  waybills = ["B", "A9", "A10", "A-", "A", "9"].map(ref => sent(ref, 1, 2, 2))
+  waybills = ["B", "A9", "A10", "A-", "A", "9"].map(ref => delivery(ref, 1, 2, 2))
   expect arrived(waybills, [(each(1, 2, 3), 7)]) == "9=2 A=2 A-=2 A10=1 A9=0 B=0"
 }
 
 test "a delivery can come twelve weeks early, but not before it left" {
-  waybills = [sent("A", 2, 2, 10), sent("B", 1, 13, 10), sent("C", 2, 14, 10)]
+  waybills = [delivery("A", 2, 2, 10), delivery("B", 1, 13, 10), delivery("C", 2, 14, 10)]
   expect arrived(waybills, [(1, 99)]) == "A=0 B=10 C=0"
 }
 
 test "a surplus isn't carried forward" {
-  expect arrived([sent("A", 1, 1, 10), sent("B", 2, 2, 10)], [(1, 99), (2, 3)]) == "A=10 B=3"
+  expect arrived([delivery("A", 1, 1, 10), delivery("B", 2, 2, 10)], [(1, 99), (2, 3)])
+    == "A=10 B=3"
 }
 
 test "a delivery can come in parts, and years late" {
-  expect arrived([sent("A", 1, 2, 10)], [(1, 1), (2, 2), (500, 4)]) == "A=7"
+  expect arrived([delivery("A", 1, 2, 10)], [(1, 1), (2, 2), (500, 4)]) == "A=7"
 }
 
 test "what's written off can't arrive" {
-  waybills = [sent("A", 1, 1, 10, 10), sent("B", 1, 1, 10, 6), sent("C", 1, 2, 10)]
+  waybills = [delivery("A", 1, 1, 10, 10), delivery("B", 1, 1, 10, 6), delivery("C", 1, 2, 10)]
   expect arrived(waybills, [(1, 9)]) == "A=0 B=4 C=5"
 }
 
 test "a delivery that's ticked off takes receipts before its week, and none after" {
-  waybills = [came_in(3, sent("A", 1, 2, 10)), sent("B", 1, 4, 10)]
+  waybills = [came_in(3, delivery("A", 1, 2, 10)), delivery("B", 1, 4, 10)]
   expect arrived(waybills, [(2, 6), (4, 3), (5, 1)]) == "A=10 B=4"
   expect arrived(waybills, [(2, 12), (4, 3)]) == "A=10 B=5"
   expect arrived(waybills, []) == "A=10 B=0"
 }
 
 test "deliveries are ticked off by when they came, and not by when they were due" {
-  waybills = [came_in(5, sent("A", 1, 1, 10)), came_in(2, sent("B", 1, 3, 10)), sent("C", 1, 6, 10)]
+  waybills = [
+    came_in(5, delivery("A", 1, 1, 10)),
+    came_in(2, delivery("B", 1, 3, 10)),
+    delivery("C", 1, 6, 10),
+  ]
   expect arrived(waybills, [(3, 12), (6, 1)]) == "A=10 B=10 C=3"
 }
 
 test "what's written off can't be ticked off" {
-  waybills = [came_in(2, sent("A", 1, 1, 10, 10)), came_in(2, sent("B", 1, 1, 10, 6))]
+  waybills = [came_in(2, delivery("A", 1, 1, 10, 10)), came_in(2, delivery("B", 1, 1, 10, 6))]
   expect arrived(waybills, [(3, 9)]) == "A=0 B=4"
 }
 
 test "a week's ticks need what earlier reports and earlier ticks left outstanding" {
   waybills = [
-    came_in(1, sent("A", 1, 1, 10)),
-    came_in(4, sent("B", 1, 2, 10)),
-    came_in(3, sent("C", 1, 3, 10, 2)),
-    sent("D", 1, 4, 10),
-    sent("E", 1, 5, 10),
+    came_in(1, delivery("A", 1, 1, 10)),
+    came_in(4, delivery("B", 1, 2, 10)),
+    came_in(3, delivery("C", 1, 3, 10, 2)),
+    delivery("D", 1, 4, 10),
+    delivery("E", 1, 5, 10),
   ]
 
   // In week 2, B takes 10 and C takes 3. Later reports make no difference.
@@ -76,7 +92,11 @@ test "a week's ticks need what earlier reports and earlier ticks left outstandin
 }
 
 test "a report of a week that was ticked off only shares out what those deliveries didn't take" {
-  waybills = [came_in(2, sent("A", 1, 1, 10)), sent("B", 1, 2, 10), came_in(2, sent("C", 1, 3, 5))]
+  waybills = [
+    came_in(2, delivery("A", 1, 1, 10)),
+    delivery("B", 1, 2, 10),
+    came_in(2, delivery("C", 1, 3, 5)),
+  ]
   expect arrived(waybills, [(2, each(0, 7, 15))]) == "A=10 B=0 C=5"
   expect arrived(waybills, [(2, 18)]) == "A=10 B=3 C=5"
   expect arrived(waybills, [(1, 4), (2, 18)]) == "A=10 B=7 C=5"

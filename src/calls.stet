@@ -24,7 +24,7 @@ pub fn State.standing(self, phone: Phone, supply: Supply, week: Week) -> Standin
 
 // Whether `report` is how that week stands now.
 pub spec fn State.is_standing(self, phone: Phone, supply: Supply, report: Standing) -> Bool {
-  some(report.tally) == @tally_due(phone, supply, Int(report.week))
+  some(report.tally) == @tally_in(phone, supply, Int(report.week))
     and (report.call is :needed)
       == (report.tally.is_flagged()
         and @calls_made.row((phone, supply, report.week)) != some(report.tally))
@@ -66,7 +66,7 @@ pub fn State.history(self, phone: Phone, supply: Supply) -> List<Standing> {
 pub fn State.record_call(edit self, phone: Phone, supply: Supply, week: Week) -> Standing {
   // A call is recorded for that report as it now stands, and for no other.
   claim if succeeds {
-    @calls_made.row((phone, supply, week)) == @tally_due(phone, supply, Int(week))
+    @calls_made.row((phone, supply, week)) == @tally_in(phone, supply, Int(week))
   }
 
   claim @calls_made.differs_only_at(old @calls_made, (phone, supply, week))

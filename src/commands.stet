@@ -9,7 +9,7 @@ import ./replies { Receipt }
 import ./state {
   Card, Delivery, DeliveryKey, Filing, Report, ReportKey, State, Worker, keeps_delivery,
 }
-import ./texts { Item, Message, Sent }
+import ./texts { Item, Message, Origin }
 import ./weeks { Week }
 
 // Returns the reply.
@@ -21,11 +21,11 @@ pub fn run(edit state: State, command: Command) -> Text {
 
   // **Texts.** Every supply in a text is filed, however many it has, and the reply tells of each.
   claim if succeeds
-      and command is :text(phone, sent, text)
-      and texts.parse(text, sent) returns message {
+      and command is :text(phone, origin, text)
+      and texts.parse(text, origin) returns message {
     has_filed(state, old state, phone, message, message.items)
       and result
-        == "REPLY {replies.for_receipts(message.week, receipts_due(state, phone, message))}"
+        == "REPLY {replies.for_receipts(message.week, receipts_to_give(state, phone, message))}"
   }
 
   // **Corrections by hand** are never refused, whatever the clocks say. The exception is a report
@@ -53,8 +53,8 @@ pub fn run(edit state: State, command: Command) -> Text {
   }
 
   // A text with a mistake changes nothing, and no other command touches a report.
-  claim if command is :text(_, sent, text) {
-    if texts.parse(text, sent) fails _ { identical(state, old state) }
+  claim if command is :text(_, origin, text) {
+    if texts.parse(text, origin) fails _ { identical(state, old state) }
   } else {
     identical(state.reports, (old state).reports)
   }
@@ -67,11 +67,11 @@ pub fn run(edit state: State, command: Command) -> Text {
   // Nothing else ends a call, and only CALLED records one.
   claim command is :called(..) or state.keeps_calls_of(old state)
 
-  // **Due weeks.** Only STOP can make a week no longer due. Until then it stays on MISSING while it
+  // **Weeks that need a report** go on needing one until a STOP. So each stays on MISSING while it
   // has no report, and its report is saved.
   claim if succeeds and command is not :stop(..) {
     every key: ReportKey {
-      if (old state).is_due(key) { state.is_due(key) }
+      if (old state).needs_report(key) { state.needs_report(key) }
     }
   }
 
@@ -166,7 +166,7 @@ pub fn run(edit state: State, command: Command) -> Text {
   }
 
   match command {
-    :text(phone, sent, text) => "REPLY {receive_text(edit state, phone, sent, text)}"
+    :text(phone, origin, text) => "REPLY {receive_text(edit state, phone, origin, text)}"
     :enroll(phone, name) => {
       state.enroll(phone, name)
       "OK"
@@ -216,9 +216,9 @@ fn stop_all(edit state: State, phone: Phone, supplies: [Supply]) {
 }
 
 // Returns the text to send back. A stranger gets none, since each one costs money.
-fn receive_text(edit state: State, phone: Phone, sent: Sent, text: Str) -> Text {
+fn receive_text(edit state: State, phone: Phone, origin: Origin, text: Str) -> Text {
   _ = state.worker(phone)
-  message = texts.parse(text, sent) catch mistake { return replies.for_mistake(mistake) }
+  message = texts.parse(text, origin) catch mistake { return replies.for_mistake(mistake) }
 
   replies.for_receipts(message.week, file_message(edit state, phone, message))
 }
@@ -226,14 +226,14 @@ fn receive_text(edit state: State, phone: Phone, sent: Sent, text: Str) -> Text 
 fn file_message(edit state: State, phone: Phone, message: Message) -> List<Receipt> {
   proved require texts.has_no_repeats(message.items)
   claim has_filed(state, old state, phone, message, message.items)
-  claim result == receipts_due(state, phone, message)
+  claim result == receipts_to_give(state, phone, message)
 
   var receipts = List<Receipt>()
   for done, item in message.items {
     invariant has_filed(state, old state, phone, message, message.items[..done])
     invariant receipts.size == done
     invariant every i in 0..done {
-      receipts[i] == receipt_due(state, phone, message, message.items[i])
+      receipts[i] == receipt_to_give(state, phone, message, message.items[i])
     }
 
     receipts.push(file_item(edit state, phone, message, item))
@@ -244,15 +244,15 @@ fn file_message(edit state: State, phone: Phone, message: Message) -> List<Recei
 
 // Each supply in a text is saved or refused by itself.
 fn file_item(edit state: State, phone: Phone, message: Message, item: Item) -> Receipt {
-  claim result == receipt_due(state, phone, message, item)
+  claim result == receipt_to_give(state, phone, message, item)
 
   // The worker may have left, and someone else may have her number.
-  if message.sent is :forwarded(_) and state.is_stopped(phone, item.supply) {
+  if message.origin is :forwarded(_) and state.is_stopped(phone, item.supply) {
     return Receipt { supply: item.supply, filing: :not_tracked, tally: none, following: none }
   }
 
   key = (phone, item.supply, message.week)
-  sent = time_to_file(message.sent, state.reports.get(key))
+  sent = time_to_file(message.origin, state.reports.get(key))
   filing = state.file(key, Report { figures: item.figures, sent }, message.is_correction)
   Receipt {
     supply: item.supply,
@@ -264,10 +264,10 @@ fn file_item(edit state: State, phone: Phone, message: Message, item: Item) -> R
 
 // What's entered now comes after the report that's already here, even if that one's clock was
 // ahead.
-fn time_to_file(sent: Sent, original: Report?) -> Moment {
-  match (sent, original) {
+fn time_to_file(origin: Origin, original: Report?) -> Moment {
+  match (origin, original) {
     (:entered(now), some(report)) => max(now, report.sent + 1us)
-    else => sent.moment()
+    else => origin.moment()
   }
 }
 
@@ -280,7 +280,7 @@ spec fn has_enrolled(after: State, before: State, phone: Phone, name: WorkerName
 }
 
 spec fn has_called(after: State, before: State, key: ReportKey) -> Bool {
-  after.calls_made.row(key) == before.tally_due(key.0, key.1, Int(key.2))
+  after.calls_made.row(key) == before.tally_in(key.0, key.1, Int(key.2))
     and after.calls_made.differs_only_at(before.calls_made, key)
     and after.has_same_roster(before)
 }
@@ -329,7 +329,7 @@ spec fn has_filed(
     and after.keeps_calls_of(before)
     and every item in items {
       after.reports.row((phone, item.supply, message.week))
-        == report_due(before, phone, message, item)
+        == report_to_keep(before, phone, message, item)
     }
     and every key: ReportKey {
       after.reports.row(key) == before.reports.row(key)
@@ -339,20 +339,20 @@ spec fn has_filed(
 
 // A forwarded text has no say about a supply that's stopped.
 spec fn is_shut_out(state: State, phone: Phone, message: Message, item: Item) -> Bool {
-  message.sent is :forwarded(_) and state.cards.row((phone, item.supply))?.is_tracked == false
+  message.origin is :forwarded(_) and state.cards.row((phone, item.supply))?.is_tracked == false
 }
 
 // A correction replaces a report that was sent before it, and one by hand is dated just after a
-// report that wasn't. A week's first report is saved if it's due.
-spec fn report_due(before: State, phone: Phone, message: Message, item: Item) -> Report? {
-  report = Report { figures: item.figures, sent: message.sent.moment() }
+// report that wasn't. A week's first report is saved if that week needs one.
+spec fn report_to_keep(before: State, phone: Phone, message: Message, item: Item) -> Report? {
+  report = Report { figures: item.figures, sent: message.origin.moment() }
   match before.reports.row((phone, item.supply, message.week)) {
     some(original) if is_shut_out(before, phone, message, item) => original
     some(original) if not message.is_correction => original
     some(original) if report.sent > original.sent => report
     some(original) => {
       next = Report { ..report, sent: original.sent + 1us }
-      if message.sent is :entered(_) and next.sent > original.sent { next } else { original }
+      if message.origin is :entered(_) and next.sent > original.sent { next } else { original }
     }
     none => {
       card = try before.cards.row((phone, item.supply))
@@ -361,13 +361,13 @@ spec fn report_due(before: State, phone: Phone, message: Message, item: Item) ->
   }
 }
 
-spec fn receipts_due(after: State, phone: Phone, message: Message) -> [Receipt] {
-  message.items.map(item => receipt_due(after, phone, message, item))
+spec fn receipts_to_give(after: State, phone: Phone, message: Message) -> [Receipt] {
+  message.items.map(item => receipt_to_give(after, phone, message, item))
 }
 
 // Unless they're shut out, a sender is told "saved" exactly when their figures are the ones that
 // are kept, and how that week and the following one stand once the whole text has been filed.
-spec fn receipt_due(after: State, phone: Phone, message: Message, item: Item) -> Receipt {
+spec fn receipt_to_give(after: State, phone: Phone, message: Message, item: Item) -> Receipt {
   if is_shut_out(after, phone, message, item) {
     return Receipt { supply: item.supply, filing: :not_tracked, tally: none, following: none }
   }
@@ -384,7 +384,7 @@ spec fn receipt_due(after: State, phone: Phone, message: Message, item: Item) ->
   Receipt {
     supply: item.supply,
     filing,
-    tally: after.tally_due(phone, item.supply, Int(message.week)),
-    following: after.tally_due(phone, item.supply, Int(message.week) + 1),
+    tally: after.tally_in(phone, item.supply, Int(message.week)),
+    following: after.tally_in(phone, item.supply, Int(message.week) + 1),
   }
 }

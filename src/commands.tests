@@ -166,7 +166,7 @@ test "a repeat gets the same reply, and other figures for the same week are refu
   expect here.text("W1 SOAP 25 5 20 0") == first
 }
 
-test "a supply or a week that isn't due is refused, and the rest of the text is saved" {
+test "a supply or a week that needs no report is refused, and the rest of the text is saved" {
   var here = with_achieng()
   expect here.ask("STOP 0711000000 NETS") == "OK"
   expect here.text("W53 SOAP 1 1 1 0")

@@ -15,13 +15,14 @@ pub fn is_trip(left: Week, due: Week) -> Bool {
 
 pub data Waybill { ref: Ref, trip: Trip, amounts: Map<Supply, Amount> }
 
-// One supply on a waybill. What has arrived isn't stored. It's worked out from the reports on each
-// read, so it can't go stale when one is corrected.
+// One supply on a waybill. How much has arrived isn't stored. It's worked out on each read, from
+// the reports and from the weeks that ARRIVED gave, so it can't go stale when a report is
+// corrected.
 pub data Delivery {
   trip: Trip,
   amount: Amount,
   written_off: Count,
-  arrived_in: Week? = none,  // A coordinator ticked it off, as having come in this week.
+  arrived_in: Week? = none,  // ARRIVED ticked it off, as having come in this week.
 } where written_off <= amount
 
 pub type DeliveryKey = (Phone, Supply, Ref)
@@ -97,7 +98,7 @@ pub fn State.tick_off(edit self, phone: Phone, supply: Supply, ref: Ref, week: W
     fail Rejection.already_arrived
   }
 
-  if week < delivery.trip.left or not @has_room_for(phone, supply, ref, week) {
+  if week < delivery.trip.left or not @reports_allow_arrival(phone, supply, ref, week) {
     fail Rejection.bad_week
   }
 
@@ -106,7 +107,7 @@ pub fn State.tick_off(edit self, phone: Phone, supply: Supply, ref: Ref, week: W
 
 // Whether a card's reports allow that this delivery came in this week. Either the week's receipts
 // cover it, or the week was skipped.
-fn State.has_room_for(self, phone: Phone, supply: Supply, ref: Ref, week: Week) -> Bool {
+fn State.reports_allow_arrival(self, phone: Phone, supply: Supply, ref: Ref, week: Week) -> Bool {
   if @reports.get((phone, supply, week))?.figures.received is some(received) {
     return received > 0 and received >= @needed_in(phone, supply, ref, week)
   }
@@ -114,8 +115,9 @@ fn State.has_room_for(self, phone: Phone, supply: Supply, ref: Ref, week: Week) 
   @reported_weeks(phone, supply).last() is some(latest) and week < latest
 }
 
+// Returns what this delivery would take in that week, with the others that are ticked off in it.
 pub fn State.needed_in(self, phone: Phone, supply: Supply, ref: Ref, week: Week) -> Int {
-  arrivals.needed_in(week, ref, @sent(phone, supply), @intakes(phone, supply))
+  arrivals.needed_in(week, ref, @card_deliveries(phone, supply), @intakes(phone, supply))
 }
 
 // ## How a delivery stands
@@ -158,7 +160,7 @@ pub fn State.progress(self, phone: Phone, supply: Supply) -> List<Progress> {
   claim arrivals.is_in_order(result) and arrivals.has_no_repeats(result.map(entry => entry.ref))
 
   // They're filled from all of its reports, as those now stand.
-  claim result == arrivals.allocate(@sent(phone, supply), @intakes(phone, supply))
+  claim result == arrivals.allocate(@card_deliveries(phone, supply), @intakes(phone, supply))
   claim arrivals.total_arrived(result)
     <= arrivals.total_received(@intakes(phone, supply)) + arrivals.total_ticked_off(result)
 
@@ -167,12 +169,12 @@ pub fn State.progress(self, phone: Phone, supply: Supply) -> List<Progress> {
     entry.delivery.arrived_in is none or entry.outstanding() == 0
   }
 
-  sent = @sent(phone, supply)
-  if sent.is_empty() { return [] }
-  arrivals.allocate(sent, @intakes(phone, supply))
+  deliveries = @card_deliveries(phone, supply)
+  if deliveries.is_empty() { return [] }
+  arrivals.allocate(deliveries, @intakes(phone, supply))
 }
 
-fn State.sent(self, phone: Phone, supply: Supply) -> List<(Ref, Delivery)> {
+fn State.card_deliveries(self, phone: Phone, supply: Supply) -> List<(Ref, Delivery)> {
   claim every item in result { @deliveries.row((phone, supply, item.0)) == some(item.1) }
   claim every ref: Ref {
     if @deliveries.row((phone, supply, ref)) is some(delivery) { result.has((ref, delivery)) }

@@ -183,7 +183,7 @@ proof fn one_week_more(earlier: [Week], later: [Week], at: Size) {
 pub data Overdue { supply: Supply, gap: Gap }
 
 pub fn missing(state: State, phone: Phone, since: Week?, through: Week) -> List<Overdue> {
-  // **Missing reports.** A week is listed exactly when it's due and has no report.
+  // **Missing reports.** A week is listed exactly when it needs a report and has none.
   claim every supply: Supply {
     every week: Week {
       is_listed(result, supply, week)
@@ -227,7 +227,7 @@ fn missing_from_card(
 }
 
 spec fn is_missing(state: State, phone: Phone, supply: Supply, week: Week) -> Bool {
-  state.is_due((phone, supply, week)) and state.reports.row((phone, supply, week)) is none
+  state.needs_report((phone, supply, week)) and state.reports.row((phone, supply, week)) is none
 }
 
 spec fn is_listed(entries: [Overdue], supply: Supply, week: Week) -> Bool {
@@ -277,7 +277,7 @@ fn calls_from_card(state: State, phone: Phone, supply: Supply) -> List<OpenCall>
 
 spec fn has_calls(entries: [OpenCall], state: State, phone: Phone, supply: Supply) -> Bool {
   every week: Week {
-    if state.tally_due(phone, supply, Int(week)) is some(tally)
+    if state.tally_in(phone, supply, Int(week)) is some(tally)
         and tally.is_flagged()
         and state.calls_made.row((phone, supply, week)) != some(tally) {
       entries.has(OpenCall { supply, report: Standing { week, tally, call: :needed } })

@@ -14,7 +14,7 @@ pub Gap is Shown {
 pub fn find(reported: [Week], first: Week, last: Week) -> List<Gap> {
   require reported.is_sorted()
 
-  // **Missing reports.** A week is listed exactly when it's due and has no report.
+  // **Missing reports.** A week is listed exactly when it needs a report and has none.
   claim every week: Week {
     is_listed(result, week) == (first <= week <= last and not reported.has(week))
   }

@@ -3,18 +3,18 @@ part of commands
 
 type Outcome = replied(Text) | rejected(Rejection)
 
-fn outcome_of(edit state: State, phone: Phone, sent: Sent, text: Text) -> Outcome {
-  :replied(run(edit state, :text(phone, sent, text)) catch reason { return :rejected(reason) })
+fn outcome_of(edit state: State, phone: Phone, origin: Origin, text: Text) -> Outcome {
+  :replied(run(edit state, :text(phone, origin, text)) catch reason { return :rejected(reason) })
 }
 
 // The two may differ in all that's about other workers, in any name, and in calls and deliveries.
 // If the text is forwarded, they may also differ in the reports of stopped supplies.
-spec fn look_the_same_to(phone: Phone, sent: Sent, a: State, b: State) -> Bool {
+spec fn look_the_same_to(phone: Phone, origin: Origin, a: State, b: State) -> Bool {
   (a.workers.row(phone) is none) == (b.workers.row(phone) is none)
     and every supply: Supply { a.cards.row((phone, supply)) == b.cards.row((phone, supply)) }
     and every key: ReportKey {
       if key.0 == phone
-          and (sent is :entered(_) or a.cards.row((phone, key.1))?.is_tracked != false) {
+          and (origin is :entered(_) or a.cards.row((phone, key.1))?.is_tracked != false) {
         a.reports.row(key) == b.reports.row(key)
       }
     }
@@ -26,15 +26,15 @@ pub fn a_reply_tells_only_of_its_sender(
   edit a: State,
   edit b: State,
   phone: Phone,
-  sent: Sent,
+  origin: Origin,
   text: Text,
 ) -> ProofOnly<Bool> fails nothing {
   claim result
 
-  spec look_the_same = look_the_same_to(phone, sent, a, b)
-  first = outcome_of(edit a, phone, sent, text)
-  second = outcome_of(edit b, phone, sent, text)
-  proof if look_the_same and first is :replied(_) and texts.parse(text, sent) returns message {
+  spec look_the_same = look_the_same_to(phone, origin, a, b)
+  first = outcome_of(edit a, phone, origin, text)
+  second = outcome_of(edit b, phone, origin, text)
+  proof if look_the_same and first is :replied(_) and texts.parse(text, origin) returns message {
     filing_keeps_the_look(old a, old b, a, b, phone, message)
     same_look_same_receipts(a, b, phone, message)
   }
@@ -50,13 +50,13 @@ proof fn filing_keeps_the_look(
   phone: Phone,
   message: Message,
 ) {
-  require look_the_same_to(phone, message.sent, a, b)
+  require look_the_same_to(phone, message.origin, a, b)
   require has_filed(new_a, a, phone, message, message.items)
   require has_filed(new_b, b, phone, message, message.items)
-  claim look_the_same_to(phone, message.sent, new_a, new_b)
+  claim look_the_same_to(phone, message.origin, new_a, new_b)
 }
 
 proof fn same_look_same_receipts(a: State, b: State, phone: Phone, message: Message) {
-  require look_the_same_to(phone, message.sent, a, b)
-  claim identical(receipts_due(a, phone, message), receipts_due(b, phone, message))
+  require look_the_same_to(phone, message.origin, a, b)
+  claim identical(receipts_to_give(a, phone, message), receipts_to_give(b, phone, message))
 }

@@ -6,7 +6,7 @@ import ./listings { Listing }
 import ./names { Phone, Ref, Supply, WorkerName }
 import ./rejection { Rejection }
 import ./state { Amount, Trip, Waybill, is_trip }
-import ./texts { Sent }
+import ./texts { Origin }
 import ./weeks { Week }
 
 // How far the gateway's clock may be ahead of ours.
@@ -18,7 +18,7 @@ pub type Request = command(Command) | list(Listing)
 
 // The requests that write.
 pub type Command =
-  | text(phone: Phone, sent: Sent, text: Text)
+  | text(phone: Phone, origin: Origin, text: Text)
   | enroll(phone: Phone, name: WorkerName)
   | track(phone: Phone, first_week: Week, supplies: List<Supply>)
   | stop(phone: Phone, supplies: List<Supply>)
@@ -61,11 +61,11 @@ pub fn parse(line: Str, role: Role, now: Moment) -> Request {
 
   // **Times.** A forwarded text has the time that the gateway gave, and is never over five minutes
   // ahead. One that a coordinator enters has the time now.
-  claim if succeeds and result is :command(:text(phone, sent, _)) {
+  claim if succeeds and result is :command(:text(phone, origin, _)) {
     names.parse_phone(given[1]) == some(phone) and match role {
       :gateway =>
-        sent is :forwarded(moment) and time.parse(given[2]) == some(moment) and moment <= now + 5m
-      :coordinator => sent == :entered(now)
+        origin is :forwarded(moment) and time.parse(given[2]) == some(moment) and moment <= now + 5m
+      :coordinator => origin == :entered(now)
     }
   }
 
@@ -74,8 +74,8 @@ pub fn parse(line: Str, role: Role, now: Moment) -> Request {
       and given.size >= 3
       and given[0] == "SMS"
       and names.parse_phone(given[1]) is not none
-      and time.parse(given[2]) is some(sent) {
-    succeeds == (sent <= now + 5m)
+      and time.parse(given[2]) is some(moment) {
+    succeeds == (moment <= now + 5m)
   }
 
   // A coordinator can always enter a text.
@@ -89,8 +89,8 @@ pub fn parse(line: Str, role: Role, now: Moment) -> Request {
   if role != verb.role { fail Rejection.forbidden }
 
   match (verb, words[1..]) {
-    (:sms, [phone, sent, ..]) =>
-      :command(:text(parse_phone(phone), :forwarded(parse_time(sent, now)), words[3..].join(" ")))
+    (:sms, [phone, when, ..]) =>
+      :command(:text(parse_phone(phone), :forwarded(parse_time(when, now)), words[3..].join(" ")))
     (:enter, [phone, _, ..]) =>
       :command(:text(parse_phone(phone), :entered(now), words[2..].join(" ")))
     (:enroll, [phone, ..]) => :command(:enroll(parse_phone(phone), parse_name(words[2..])))
@@ -166,9 +166,9 @@ fn parse_amount(word: Str) -> Amount {
 }
 
 fn parse_time(word: Str, now: Moment) -> Moment {
-  sent = time.parse(word) else fail Rejection.bad_time
-  if sent > now + max_clock_skew { fail Rejection.bad_time }
-  sent
+  moment = time.parse(word) else fail Rejection.bad_time
+  if moment > now + max_clock_skew { fail Rejection.bad_time }
+  moment
 }
 
 fn parse_cover(word: Str) -> CoverWeeks {

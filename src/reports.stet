@@ -4,7 +4,7 @@ part of state
 pub type ReportKey = (Phone, Supply, Week)
 
 // No verdict is stored with a report. It's worked out on each read, so it can't go stale when the
-// week before changes.
+// week before changes. `sent` is the time of the text that gave these figures.
 pub data Report { figures: Figures, sent: Moment }
 
 pub type Filing =
@@ -32,8 +32,8 @@ pub fn State.file(edit self, key: ReportKey, report: Report, is_correction: Bool
     }
   }
 
-  // A week's first report is saved exactly when it's due.
-  claim if (old @reports).row(key) is none { (result is :saved) == @is_due(key) }
+  // A week's first report is saved exactly when that week needs one.
+  claim if (old @reports).row(key) is none { (result is :saved) == @needs_report(key) }
 
   if @reports.get(key) is some(original) {
     if is_correction and report.sent > original.sent {
@@ -85,8 +85,9 @@ pub fn State.tally(self, phone: Phone, supply: Supply, week: Week) -> Tally? {
   Tally { opening, figures: report.figures }
 }
 
-// The same, for claims. Its week is a plain number, so that the next one can't overflow.
-pub spec fn State.tally_due(self, phone: Phone, supply: Supply, week: Int) -> Tally? {
+// What `tally` has to return, for claims. Its week is a plain number, so that the next one can't
+// overflow.
+pub spec fn State.tally_in(self, phone: Phone, supply: Supply, week: Int) -> Tally? {
   figures = try @figures_in(phone, supply, week)
   Tally { opening: @figures_in(phone, supply, week - 1)?.remaining, figures }
 }

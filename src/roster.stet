@@ -6,8 +6,8 @@ const max_cards_per_worker = 100
 
 pub data Worker { name: WorkerName }
 
-// A worker has a stock card for each supply. While it's tracked, a report is due for every week
-// from the first.
+// A worker has a stock card for each supply. While it's tracked, every week from the first needs a
+// report.
 pub data Card { first_week: Week, is_tracked: Bool }
 
 // Adds a worker, or renames one.
@@ -41,7 +41,7 @@ pub fn State.is_stopped(self, phone: Phone, supply: Supply) -> Bool {
   @cards.get((phone, supply)) is some(card) and not card.is_tracked
 }
 
-pub spec fn State.is_due(self, key: ReportKey) -> Bool {
+pub spec fn State.needs_report(self, key: ReportKey) -> Bool {
   (phone, supply, week) = key
   @cards.row((phone, supply)) is some(card) and card.is_tracked and card.first_week <= week
 }

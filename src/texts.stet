@@ -9,16 +9,16 @@ const separators_but_comma = ascii_set(" \t;")
 const words_per_item = 5
 
 // A text comes from the gateway with the time that it gave, or a coordinator enters it now.
-pub type Sent = forwarded(Moment) | entered(now: Moment)
+pub type Origin = forwarded(Moment) | entered(now: Moment)
 
-pub fn Sent.moment(self) -> Moment {
+pub fn Origin.moment(self) -> Moment {
   match self {
     :forwarded(moment) | :entered(moment) => moment
   }
 }
 
 pub data Item { supply: Supply, figures: Figures }
-pub data Message { is_correction: Bool, week: Week, sent: Sent, items: List<Item> }
+pub data Message { is_correction: Bool, week: Week, origin: Origin, items: List<Item> }
 
 pub type Mistake =
   | no_week
@@ -32,19 +32,19 @@ pub type Mistake =
   | repeated(Supply)
 
 // A mistake anywhere refuses the whole text, since the words after it may be out of step.
-pub fn parse(text: Str, sent: Sent) -> Message fails Mistake {
-  claim if succeeds { result.sent == sent and has_no_repeats(result.items) }
+pub fn parse(text: Str, origin: Origin) -> Message fails Mistake {
+  claim if succeeds { result.origin == origin and has_no_repeats(result.items) }
 
   body = text.trim().trim_suffix(".")
   words = body.split_in(separators).filter(word => not word.is_empty())
   is_correction = words.first() is some(first) and first.equals_no_case_ascii("fix")
   rest = words[if is_correction { 1 } else { 0 }..]
 
-  moment = sent.moment()
+  moment = origin.moment()
   week = weeks.parse(rest.first() else fail Mistake.no_week, moment) else fail Mistake.no_week
   if week > weeks.last_reportable(moment) { fail Mistake.week_not_over(week) }
   if body.split_in(separators_but_comma).any(has_thousands_comma) { fail Mistake.thousands_comma }
-  Message { is_correction, week, sent, items: parse_items(rest[1..]) }
+  Message { is_correction, week, origin, items: parse_items(rest[1..]) }
 }
 
 // "1,200" may be one figure or two. But in "1,200,300,0", the commas separate a supply's four.

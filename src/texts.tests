@@ -1,7 +1,7 @@
 import time
 
 // This is in 2027-W10.
-fn now() -> Sent {
+fn now() -> Origin {
   :forwarded(time.parse("2027-03-10T09:00:00Z") else panic("not a time"))
 }
 
@@ -95,6 +95,6 @@ test "any figures can be separated by commas" (figures: Figures) {
 
 expect parse("W9 SOAP 1000000 1000000 1000000 7", now()) succeeds
 
-test "no text causes a panic" (text: Text, sent: Sent) {
-  _ = parse("{each("", "W9 ", "W9 SOAP ")}{text}", sent) catch _ { return }
+test "no text causes a panic" (text: Text, origin: Origin) {
+  _ = parse("{each("", "W9 ", "W9 SOAP ")}{text}", origin) catch _ { return }
 }
