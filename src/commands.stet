@@ -5,11 +5,9 @@ import ./listings
 import ./names { Phone, Supply, WorkerName }
 import ./protocol { Command }
 import ./rejection { Rejection }
-import ./replies { Receipt }
-import ./state {
-  Card, Delivery, DeliveryKey, Filing, Report, ReportKey, State, Worker, keeps_delivery,
-}
-import ./texts { Item, Message, Origin }
+import ./replies
+import ./state { Card, Delivery, DeliveryKey, ReportKey, State, Worker, keeps_delivery }
+import ./texts { Message, Origin }
 import ./weeks { Week }
 
 // Returns the reply.
@@ -23,9 +21,9 @@ pub fn run(edit state: State, command: Command) -> Text {
   claim if succeeds
       and command is :text(phone, origin, text)
       and texts.parse(text, origin) returns message {
-    has_filed(state, old state, phone, message, message.items)
+    state.has_filed(old state, phone, message, message.items)
       and result
-        == "REPLY {replies.for_receipts(message.week, receipts_to_give(state, phone, message))}"
+        == "REPLY {replies.for_receipts(message.week, state.receipts_to_give(phone, message))}"
   }
 
   // **Corrections by hand** are never refused, whatever the clocks say. The exception is a report
@@ -220,55 +218,7 @@ fn receive_text(edit state: State, phone: Phone, origin: Origin, text: Str) -> T
   _ = state.worker(phone)
   message = texts.parse(text, origin) catch mistake { return replies.for_mistake(mistake) }
 
-  replies.for_receipts(message.week, file_message(edit state, phone, message))
-}
-
-fn file_message(edit state: State, phone: Phone, message: Message) -> List<Receipt> {
-  proved require texts.has_no_repeats(message.items)
-  claim has_filed(state, old state, phone, message, message.items)
-  claim result == receipts_to_give(state, phone, message)
-
-  var receipts = List<Receipt>()
-  for done, item in message.items {
-    invariant has_filed(state, old state, phone, message, message.items[..done])
-    invariant receipts.size == done
-    invariant every i in 0..done {
-      receipts[i] == receipt_to_give(state, phone, message, message.items[i])
-    }
-
-    receipts.push(file_item(edit state, phone, message, item))
-  }
-
-  receipts
-}
-
-// Each supply in a text is saved or refused by itself.
-fn file_item(edit state: State, phone: Phone, message: Message, item: Item) -> Receipt {
-  claim result == receipt_to_give(state, phone, message, item)
-
-  // The worker may have left, and someone else may have her number.
-  if message.origin is :forwarded(_) and state.is_stopped(phone, item.supply) {
-    return Receipt { supply: item.supply, filing: :not_tracked, tally: none, following: none }
-  }
-
-  key = (phone, item.supply, message.week)
-  sent = time_to_file(message.origin, state.reports.get(key))
-  filing = state.file(key, Report { figures: item.figures, sent }, message.is_correction)
-  Receipt {
-    supply: item.supply,
-    filing,
-    tally: state.tally(phone, item.supply, message.week),
-    following: state.tally(phone, item.supply, message.week + 1),
-  }
-}
-
-// What's entered now comes after the report that's already here, even if that one's clock was
-// ahead.
-fn time_to_file(origin: Origin, original: Report?) -> Moment {
-  match (origin, original) {
-    (:entered(now), some(report)) => max(now, report.sent + 1us)
-    else => origin.moment()
-  }
+  replies.for_receipts(message.week, state.file_message(phone, message))
 }
 
 // ## What the coordinator's commands have to do
@@ -310,81 +260,5 @@ spec fn has_stopped(after: State, before: State, phone: Phone, supplies: [Supply
     } else {
       after.cards.row(key) == before.cards.row(key)
     }
-  }
-}
-
-// ## What a text has to do
-
-// Whether `after` is `before` with these items of a text filed and the calls about what they
-// changed ended. Nothing else differs.
-spec fn has_filed(
-  after: State,
-  before: State,
-  phone: Phone,
-  message: Message,
-  items: [Item],
-) -> Bool {
-  after.has_same_roster(before)
-    and identical(after.deliveries, before.deliveries)
-    and after.keeps_calls_of(before)
-    and every item in items {
-      after.reports.row((phone, item.supply, message.week))
-        == report_to_keep(before, phone, message, item)
-    }
-    and every key: ReportKey {
-      after.reports.row(key) == before.reports.row(key)
-        or (key.0 == phone and key.2 == message.week and any item in items { item.supply == key.1 })
-    }
-}
-
-// A forwarded text has no say about a supply that's stopped.
-spec fn is_shut_out(state: State, phone: Phone, message: Message, item: Item) -> Bool {
-  message.origin is :forwarded(_) and state.cards.row((phone, item.supply))?.is_tracked == false
-}
-
-// A correction replaces a report that was sent before it, and one by hand is dated just after a
-// report that wasn't. A week's first report is saved if that week needs one.
-spec fn report_to_keep(before: State, phone: Phone, message: Message, item: Item) -> Report? {
-  report = Report { figures: item.figures, sent: message.origin.moment() }
-  match before.reports.row((phone, item.supply, message.week)) {
-    some(original) if is_shut_out(before, phone, message, item) => original
-    some(original) if not message.is_correction => original
-    some(original) if report.sent > original.sent => report
-    some(original) => {
-      next = Report { ..report, sent: original.sent + 1us }
-      if message.origin is :entered(_) and next.sent > original.sent { next } else { original }
-    }
-    none => {
-      card = try before.cards.row((phone, item.supply))
-      if card.is_tracked and card.first_week <= message.week { report } else { none }
-    }
-  }
-}
-
-spec fn receipts_to_give(after: State, phone: Phone, message: Message) -> [Receipt] {
-  message.items.map(item => receipt_to_give(after, phone, message, item))
-}
-
-// Unless they're shut out, a sender is told "saved" exactly when their figures are the ones that
-// are kept, and how that week and the following one stand once the whole text has been filed.
-spec fn receipt_to_give(after: State, phone: Phone, message: Message, item: Item) -> Receipt {
-  if is_shut_out(after, phone, message, item) {
-    return Receipt { supply: item.supply, filing: :not_tracked, tally: none, following: none }
-  }
-
-  filing: Filing = match after.reports.row((phone, item.supply, message.week))?.figures {
-    some(kept) if kept == item.figures => :saved
-    some(kept) => if message.is_correction { :outdated(kept) } else { :already_reported(kept) }
-    none => match after.cards.row((phone, item.supply)) {
-      some(card) if card.is_tracked => :before_first_week(card.first_week)
-      else => :not_tracked
-    }
-  }
-
-  Receipt {
-    supply: item.supply,
-    filing,
-    tally: after.tally_in(phone, item.supply, Int(message.week)),
-    following: after.tally_in(phone, item.supply, Int(message.week) + 1),
   }
 }

@@ -51,12 +51,12 @@ proof fn filing_keeps_the_look(
   message: Message,
 ) {
   require look_the_same_to(phone, message.origin, a, b)
-  require has_filed(new_a, a, phone, message, message.items)
-  require has_filed(new_b, b, phone, message, message.items)
+  require new_a.has_filed(a, phone, message, message.items)
+  require new_b.has_filed(b, phone, message, message.items)
   claim look_the_same_to(phone, message.origin, new_a, new_b)
 }
 
 proof fn same_look_same_receipts(a: State, b: State, phone: Phone, message: Message) {
   require look_the_same_to(phone, message.origin, a, b)
-  claim identical(receipts_to_give(a, phone, message), receipts_to_give(b, phone, message))
+  claim identical(a.receipts_to_give(phone, message), b.receipts_to_give(phone, message))
 }

@@ -1,7 +1,6 @@
 // The wording of the texts that go back to workers. It's short, and keeps to the SMS alphabet.
 import ./figures { Figures, Tally }
-import ./names { Supply }
-import ./state { Filing }
+import ./state { Receipt }
 import ./texts { Mistake }
 import ./weeks { Week }
 
@@ -23,9 +22,6 @@ pub fn for_mistake(mistake: Mistake) -> Text {
 
   "Nothing saved. {advice}"
 }
-
-// What became of one supply in a text, and how its week and the following one now stand.
-pub data Receipt { supply: Supply, filing: Filing, tally: Tally?, following: Tally? }
 
 pub fn for_receipts(week: Week, receipts: [Receipt]) -> Text {
   var reply = "{week}:"

@@ -7,68 +7,6 @@ pub type ReportKey = (Phone, Supply, Week)
 // week before changes. `sent` is the time of the text that gave these figures.
 pub data Report { figures: Figures, sent: Moment }
 
-pub type Filing =
-  | saved                      // The report now has these figures.
-  | already_reported(Figures)  // It keeps these other figures, since the text isn't a correction.
-  | outdated(Figures)          // It keeps these other figures, which were sent no earlier.
-  | not_tracked
-  | before_first_week(Week)
-
-// The gateway may deliver texts twice, or out of order. So corrections go by when they were sent,
-// and one that arrives ahead of its original stands in for it.
-pub fn State.file(edit self, key: ReportKey, report: Report, is_correction: Bool) -> Filing {
-  // A report that's said to be saved has the figures that were sent, and no other is touched.
-  claim if result is :saved { @reports.row(key)?.figures == some(report.figures) }
-  claim if result is not :saved { identical(self, old self) }
-  claim @has_same_roster(old self) and @reports.differs_only_at(old @reports, key)
-  claim @keeps_calls_of(old self) and identical(@deliveries, old @deliveries)
-
-  // **Corrections.** A later correction always replaces a report, and nothing else does.
-  claim if (old @reports).row(key) is some(original) {
-    if is_correction and report.sent > original.sent {
-      result is :saved and @reports.row(key) == some(report)
-    } else {
-      @reports.row(key) == some(original)
-    }
-  }
-
-  // A week's first report is saved exactly when that week needs one.
-  claim if (old @reports).row(key) is none { (result is :saved) == @needs_report(key) }
-
-  if @reports.get(key) is some(original) {
-    if is_correction and report.sent > original.sent {
-      @save(key, report)
-      return :saved
-    }
-
-    if report.figures == original.figures { return :saved }
-    return if is_correction {
-      :outdated(original.figures)
-    } else {
-      :already_reported(original.figures)
-    }
-  }
-
-  (phone, supply, week) = key
-  card = @cards.get((phone, supply)) else return :not_tracked
-  if not card.is_tracked { return :not_tracked }
-  if week < card.first_week { return :before_first_week(card.first_week) }
-  @save(key, report)
-  :saved
-}
-
-// A call was about the figures and the opening stock of its day, so a change to either ends it.
-fn State.save(edit self, key: ReportKey, report: Report) {
-  (phone, supply, week) = key
-  earlier = @reports.get(key)?.figures
-  if earlier != some(report.figures) { @calls_made.remove(key) }
-  if earlier?.remaining != some(report.figures.remaining) {
-    @calls_made.remove((phone, supply, week + 1))
-  }
-
-  @reports.put(key, report)
-}
-
 // Returns none if that week has no report.
 pub fn State.tally(self, phone: Phone, supply: Supply, week: Week) -> Tally? {
   // **Opening stock.** A week opens with what the week before now says was left.

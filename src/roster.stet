@@ -37,10 +37,6 @@ pub fn State.is_tracked_before(self, phone: Phone, supply: Supply, week: Week) -
   @cards.get((phone, supply)) is some(card) and card.is_tracked and card.first_week < week
 }
 
-pub fn State.is_stopped(self, phone: Phone, supply: Supply) -> Bool {
-  @cards.get((phone, supply)) is some(card) and not card.is_tracked
-}
-
 pub spec fn State.needs_report(self, key: ReportKey) -> Bool {
   (phone, supply, week) = key
   @cards.row((phone, supply)) is some(card) and card.is_tracked and card.first_week <= week

@@ -1,6 +1,6 @@
 // The stored data, and the rules that every change to it has to follow. Each subject's rows and
 // commands are in a part of their own.
-part roster, reports, calls, deliveries
+part roster, reports, filing, calls, deliveries
 
 import server/saved_state
 import server/store
@@ -8,6 +8,7 @@ import ./arrivals { Intake, Progress }
 import ./figures { Count, Figures, Tally, max_count }
 import ./names { Phone, Ref, Supply, WorkerName }
 import ./rejection { Rejection }
+import ./texts { Item, Message, Origin }
 import ./weeks { Week }
 
 pub type State {
