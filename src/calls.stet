@@ -30,22 +30,6 @@ pub spec fn State.is_standing(self, phone: Phone, supply: Supply, report: Standi
         and @calls_made.row((phone, supply, report.week)) != some(report.tally))
 }
 
-// Whether a week has the same figures and the same opening stock in both.
-pub spec fn State.stands_as_in(self, other: State, key: ReportKey) -> Bool {
-  (phone, supply, week) = key
-  @figures_in(phone, supply, Int(week)) == other.figures_in(phone, supply, Int(week))
-    and @figures_in(phone, supply, Int(week) - 1)?.remaining
-      == other.figures_in(phone, supply, Int(week) - 1)?.remaining
-}
-
-// Whether the calls are those of `before`, less the ones whose reports stand differently.
-pub spec fn State.keeps_calls_of(self, before: State) -> Bool {
-  every key: ReportKey {
-    @calls_made.row(key)
-      == if @stands_as_in(before, key) { before.calls_made.row(key) } else { none }
-  }
-}
-
 // Returns a card's reports, oldest first.
 pub fn State.history(self, phone: Phone, supply: Supply) -> List<Standing> {
   spec reported = @reported_weeks(phone, supply)
@@ -76,4 +60,41 @@ pub fn State.record_call(edit self, phone: Phone, supply: Supply, week: Week) ->
   if not tally.is_flagged() { fail Rejection.not_flagged }
   @calls_made.put((phone, supply, week), tally)
   Standing { week, tally, call: :made }
+}
+
+// ## What the commands have to do
+
+// CALLED records a call about the report as it stood. No other call changes, and no worker or card.
+pub spec fn State.has_handled_called(
+  self,
+  before: State,
+  key: ReportKey,
+  rejection: Rejection?,
+) -> Bool {
+  if rejection is none {
+    @calls_made.row(key) == before.tally_in(key.0, key.1, Int(key.2))
+      and @calls_made.differs_only_at(before.calls_made, key)
+      and @has_same_roster(before)
+  }
+}
+
+// **Calls.** A call never outlasts a change to its report's figures or opening stock.
+pub spec fn State.has_no_stale_calls(self, before: State) -> Bool {
+  every key: ReportKey { @stands_as_in(before, key) or @calls_made.row(key) is none }
+}
+
+// Whether the calls are those of `before`, less the ones whose reports stand differently.
+pub spec fn State.keeps_calls_of(self, before: State) -> Bool {
+  every key: ReportKey {
+    @calls_made.row(key)
+      == if @stands_as_in(before, key) { before.calls_made.row(key) } else { none }
+  }
+}
+
+// Whether a week has the same figures and the same opening stock in both.
+spec fn State.stands_as_in(self, other: State, key: ReportKey) -> Bool {
+  (phone, supply, week) = key
+  @figures_in(phone, supply, Int(week)) == other.figures_in(phone, supply, Int(week))
+    and @figures_in(phone, supply, Int(week) - 1)?.remaining
+      == other.figures_in(phone, supply, Int(week) - 1)?.remaining
 }

@@ -116,7 +116,7 @@ fn State.reports_allow_arrival(self, phone: Phone, supply: Supply, ref: Ref, wee
 }
 
 // Returns what this delivery would take in that week, with the others that are ticked off in it.
-pub fn State.needed_in(self, phone: Phone, supply: Supply, ref: Ref, week: Week) -> Int {
+fn State.needed_in(self, phone: Phone, supply: Supply, ref: Ref, week: Week) -> Int {
   arrivals.needed_in(week, ref, @card_deliveries(phone, supply), @intakes(phone, supply))
 }
 
@@ -253,26 +253,31 @@ pub spec fn State.has_status(
 
 // ## What the commands have to do
 
-pub fn keeps_delivery(original: Delivery, after: Delivery?) -> Bool {
-  after is some(delivery)
-    and delivery.trip == original.trip
-    and delivery.amount == original.amount
-    and delivery.written_off >= original.written_off
-    and (original.arrived_in is none or delivery.arrived_in == original.arrived_in)
-}
-
-pub spec fn State.differs_only_in_deliveries(self, other: State) -> Bool {
-  identical(self, State { ..other, deliveries: @deliveries })
+// A SENT whose ref has been used changes nothing. Any other that's accepted is saved in full.
+pub spec fn State.has_handled_sent(
+  self,
+  before: State,
+  phone: Phone,
+  waybill: Waybill,
+  rejection: Rejection?,
+) -> Bool {
+  (rejection is none) == before.may_record(phone, waybill)
+    and @differs_only_in_deliveries(before)
+    and if before.has_used(phone, waybill.ref) {
+      identical(self, before)
+    } else {
+      rejection is not none or @has_recorded(before, phone, waybill)
+    }
 }
 
 // `State.rules` sees to it that every delivery has a card.
-pub spec fn State.has_used(self, phone: Phone, ref: Ref) -> Bool {
+spec fn State.has_used(self, phone: Phone, ref: Ref) -> Bool {
   any supply: Supply {
     @cards.row((phone, supply)) is not none and @deliveries.row((phone, supply, ref)) is not none
   }
 }
 
-pub spec fn State.may_record(self, phone: Phone, waybill: Waybill) -> Bool {
+spec fn State.may_record(self, phone: Phone, waybill: Waybill) -> Bool {
   @workers.row(phone) is not none
     and every supply, _ in waybill.amounts { @cards.row((phone, supply)) is not none }
     and if @has_used(phone, waybill.ref) {
@@ -289,7 +294,7 @@ pub spec fn State.may_record(self, phone: Phone, waybill: Waybill) -> Bool {
 }
 
 // Whether the deliveries are those of `before`, and a new one for each supply on the waybill.
-pub spec fn State.has_recorded(self, before: State, phone: Phone, waybill: Waybill) -> Bool {
+spec fn State.has_recorded(self, before: State, phone: Phone, waybill: Waybill) -> Bool {
   every key: DeliveryKey {
     @deliveries.row(key) == before.row_after(phone, waybill, key)
   }
@@ -303,14 +308,24 @@ spec fn State.row_after(self, phone: Phone, waybill: Waybill, key: DeliveryKey) 
   @deliveries.row(key)
 }
 
-// Whether all of the delivery that hadn't arrived in `before` is now written off.
-pub spec fn State.has_written_off(
+// A WRITEOFF of a delivery that exists writes off just what's outstanding, and touches nothing
+// else.
+pub spec fn State.has_handled_write_off(
   self,
   before: State,
-  phone: Phone,
-  supply: Supply,
-  ref: Ref,
+  key: DeliveryKey,
+  rejection: Rejection?,
 ) -> Bool {
+  (phone, supply, ref) = key
+  if before.workers.row(phone) is none { return rejection is some(:unknown_worker) }
+  if before.deliveries.row(key) is none { return rejection is some(:no_delivery) }
+  rejection is none
+    and @has_written_off(before, phone, supply, ref)
+    and @differs_only_in_delivery(before, key)
+}
+
+// Whether all of the delivery that hadn't arrived in `before` is now written off.
+spec fn State.has_written_off(self, before: State, phone: Phone, supply: Supply, ref: Ref) -> Bool {
   any entry in before.progress(phone, supply) {
     entry.ref == ref
       and @deliveries.row((phone, supply, ref)) is some(delivery)
@@ -320,9 +335,34 @@ pub spec fn State.has_written_off(
   }
 }
 
+// An ARRIVED is saved exactly when its delivery has no week yet, and could have come in this one.
+// It leaves the write-off as it was, and a repeat changes nothing at all.
+pub spec fn State.has_handled_arrived(
+  self,
+  before: State,
+  key: DeliveryKey,
+  week: Week,
+  rejection: Rejection?,
+) -> Bool {
+  if before.workers.row(key.0) is none { return rejection is some(:unknown_worker) }
+  original = before.deliveries.row(key) else return rejection is some(:no_delivery)
+  if original.arrived_in is some(recorded) {
+    return identical(self, before)
+      and if recorded == week { rejection is none } else { rejection is some(:already_arrived) }
+  }
+
+  if week < original.trip.left or not before.may_have_come(key, week) {
+    return rejection is some(:bad_week)
+  }
+
+  rejection is none
+    and @deliveries.row(key) == some(Delivery { ..original, arrived_in: week })
+    and @differs_only_in_delivery(before, key)
+}
+
 // A week with a report has to have received something, and enough. One with none has to be before
 // the latest report.
-pub spec fn State.may_have_come(self, key: DeliveryKey, week: Week) -> Bool {
+spec fn State.may_have_come(self, key: DeliveryKey, week: Week) -> Bool {
   (phone, supply, ref) = key
   match @reports.row((phone, supply, week))?.figures.received {
     some(received) => received > 0 and received >= @needed_in(phone, supply, ref, week)
@@ -330,4 +370,32 @@ pub spec fn State.may_have_come(self, key: DeliveryKey, week: Week) -> Bool {
       later > week and @reports.row((phone, supply, later)) is not none
     }
   }
+}
+
+// **Deliveries.** None is ever lost or altered, and what's written off or ticked off stays so. If
+// one may be added, it has a card.
+pub spec fn State.keeps_deliveries_of(self, before: State, may_add: Bool) -> Bool {
+  every key: DeliveryKey {
+    match before.deliveries.row(key) {
+      some(original) => keeps_delivery(original, @deliveries.row(key))
+      none => @deliveries.row(key) is none or (may_add and @cards.row((key.0, key.1)) is not none)
+    }
+  }
+}
+
+// The store also checks this at every write, in `State.rules`.
+fn keeps_delivery(original: Delivery, after: Delivery?) -> Bool {
+  after is some(delivery)
+    and delivery.trip == original.trip
+    and delivery.amount == original.amount
+    and delivery.written_off >= original.written_off
+    and (original.arrived_in is none or delivery.arrived_in == original.arrived_in)
+}
+
+spec fn State.differs_only_in_deliveries(self, other: State) -> Bool {
+  identical(self, State { ..other, deliveries: @deliveries })
+}
+
+spec fn State.differs_only_in_delivery(self, before: State, key: DeliveryKey) -> Bool {
+  @differs_only_in_deliveries(before) and @deliveries.differs_only_at(before.deliveries, key)
 }

@@ -131,6 +131,20 @@ fn State.save(edit self, key: ReportKey, report: Report) {
 
 // ## What a text has to do
 
+// A text is only rejected if it's from a stranger, and it never changes the roster.
+pub spec fn State.has_handled_text(
+  self,
+  before: State,
+  phone: Phone,
+  rejection: Rejection?,
+) -> Bool {
+  if before.workers.row(phone) is none {
+    rejection is some(:unknown_worker) and identical(self, before)
+  } else {
+    rejection is none and @has_same_roster(before)
+  }
+}
+
 // Whether this is `before` with these items of a text filed and the calls about what they changed
 // ended. Nothing else differs.
 pub spec fn State.has_filed(
@@ -206,5 +220,44 @@ spec fn State.receipt_to_give(self, phone: Phone, message: Message, item: Item) 
     filing,
     tally: @tally_in(phone, supply, Int(message.week)),
     following: @tally_in(phone, supply, Int(message.week) + 1),
+  }
+}
+
+// ## What follows from that
+// `commands.run` claims that a text either changes nothing or `has_filed`, so these hold of every
+// text.
+
+// **Stopped supplies.** No forwarded text changes one's reports, or ends a call about them.
+pub proof fn a_stopped_supply_is_left_alone(
+  after: State,
+  before: State,
+  phone: Phone,
+  message: Message,
+) {
+  require after.has_filed(before, phone, message, message.items)
+  require message.origin is :forwarded(_)
+  claim every key: ReportKey {
+    if before.cards.row((key.0, key.1))?.is_tracked == false {
+      after.reports.row(key) == before.reports.row(key)
+        and after.calls_made.row(key) == before.calls_made.row(key)
+    }
+  }
+}
+
+// **Corrections by hand** are never refused, whatever the clocks say. The exception is a report
+// dated at the very end of time, which nothing can follow.
+pub proof fn a_correction_by_hand_is_saved(
+  after: State,
+  before: State,
+  phone: Phone,
+  message: Message,
+) {
+  require after.has_filed(before, phone, message, message.items)
+  require message.origin is :entered(_) and message.is_correction
+  claim every item in message.items {
+    spec key = (phone, item.supply, message.week)
+    if before.reports.row(key) is some(original) and original.sent < original.sent + 1us {
+      after.reports.row(key)?.figures == some(item.figures)
+    }
   }
 }
