@@ -1,5 +1,10 @@
 // Works out how much of each delivery has arrived, from what one card's reports say was received
 // and what a coordinator has ticked off.
+//
+// The weeks are taken oldest first. In each one, the deliveries are filled in this order:
+// 1. Those that were ticked off in that week, in full, whether or not it has a report.
+// 2. Those that are due that very week, from what's left of its report's receipts.
+// 3. The others that had left by then, by due week, for as long as the receipts last.
 import ./figures { Count }
 import ./names { Ref }
 import ./state { Delivery, max_weeks_on_road }
@@ -71,14 +76,15 @@ pub fn allocate(deliveries: [(Ref, Delivery)], intakes: [Intake]) -> List<Progre
   }
 
   ticks = ticks_by_week(entries)
-
-  // Without these, each report would go through years of deliveries that are done.
-  var done = 0, ticked = 0
+  var ticks_to_come = ticks[..], first_open = 0
   for at, intake in intakes {
-    invariant has_same_deliveries(entries, in_order) and are_ticks_of(ticks, entries)
-    invariant ticked <= ticks.size
-    invariant every k in 0..ticked {
-      entries[ticks[k].at].outstanding() == 0 and at > 0 and ticks[k].week <= intakes[at - 1].week
+    invariant has_same_deliveries(entries, in_order) and are_by_week(ticks_to_come)
+    invariant every tick in ticks_to_come { is_tick_of(tick, entries) }
+    invariant every i, entry in entries {
+      if entry.delivery.arrived_in is some(week) {
+        (any tick in ticks_to_come { tick.at == i })
+          or (entry.outstanding() == 0 and at > 0 and week <= intakes[at - 1].week)
+      }
     }
 
     invariant total_arrived(entries) <= total_received(intakes[..at]) + total_ticked_off(entries)
@@ -88,15 +94,18 @@ pub fn allocate(deliveries: [(Ref, Delivery)], intakes: [Intake]) -> List<Progre
       }
     }
 
-    first = ticks.partition_point(tick => tick.week < intake.week)
-    end = ticks.partition_point(tick => tick.week <= intake.week)
-    _ = complete(edit entries, ticks[ticked..first])
-    while done < entries.size and entries[done].outstanding() == 0 { done += 1 }
-    settle_week(edit entries, done, ticks[first..end], intake)
-    ticked = end
+    // The earlier ticks are of weeks with no report, so they take none of this one's receipts.
+    (earlier, this_week, later) = split_at_week(ticks_to_come, intake.week)
+    _ = finish_ticked_off(edit entries, earlier)
+    ticks_to_come = later
+
+    // Without this, each report would go through years of deliveries that are done.
+    while first_open < entries.size and entries[first_open].outstanding() == 0 { first_open += 1 }
+    apply_report(edit entries, first_open, this_week, intake)
   }
 
-  _ = complete(edit entries, ticks[ticked..])
+  // These were ticked off in a week after the last of the reports.
+  _ = finish_ticked_off(edit entries, ticks_to_come)
   entries
 }
 
@@ -121,10 +130,7 @@ pub fn needed_in(week: Week, ref: Ref, deliveries: [(Ref, Delivery)], intakes: [
 }
 
 fn ticks_by_week(entries: [Progress]) -> List<Tick> {
-  claim are_ticks_of(result, entries)
-  claim every j in 0..result.size {
-    every i in 0..j { result[i].week <= result[j].week }
-  }
+  claim are_ticks_of(result, entries) and are_by_week(result)
 
   var ticks = List<Tick>()
   for at, entry in entries {
@@ -135,8 +141,17 @@ fn ticks_by_week(entries: [Progress]) -> List<Tick> {
   ticks
 }
 
+// Returns the ticks of the weeks before this one, of this one, and of those after it.
+fn split_at_week(ticks: [Tick], week: Week) -> ([Tick], [Tick], [Tick]) {
+  proved require are_by_week(ticks)
+
+  start = ticks.partition_point(tick => tick.week < week)
+  end = ticks.partition_point(tick => tick.week <= week)
+  (ticks[..start], ticks[start..end], ticks[end..])
+}
+
 // Gives each of these deliveries all that's outstanding of it. Returns the units that they took.
-fn complete(edit entries: [Progress], ticks: [Tick]) -> Int {
+fn finish_ticked_off(edit entries: [Progress], ticks: [Tick]) -> Int {
   proved require every tick in ticks { is_tick_of(tick, entries) }
   claim has_same_deliveries(entries, old entries)
   claim every i, entry in entries {
@@ -160,11 +175,12 @@ fn complete(edit entries: [Progress], ticks: [Tick]) -> Int {
   taken
 }
 
-// `ticks` are those of the report's own week. Its receipts include those deliveries, so only the
-// rest is shared out.
-fn settle_week(edit entries: [Progress], done: Size, ticks: [Tick], intake: Intake) {
+// Takes step 1 for a week that has a report, and then steps 2 and 3. `ticks` are that week's own.
+// The receipts include those deliveries, so only the rest is shared out.
+fn apply_report(edit entries: [Progress], first_open: Size, ticks: [Tick], intake: Intake) {
   proved require is_in_order(entries)
-  proved require done <= entries.size and every i in 0..done { entries[i].outstanding() == 0 }
+  proved require first_open <= entries.size
+    and every i in 0..first_open { entries[i].outstanding() == 0 }
   proved require every tick in ticks { tick.week == intake.week and is_tick_of(tick, entries) }
   proved require every i, entry in entries {
     if entry.delivery.arrived_in == some(intake.week) {
@@ -201,16 +217,20 @@ fn settle_week(edit entries: [Progress], done: Size, ticks: [Tick], intake: Inta
     }
   }
 
-  taken = complete(edit entries, ticks)
+  taken = finish_ticked_off(edit entries, ticks)
   if taken < intake.received {
-    receive(edit entries, done, Intake { ..intake, received: intake.received - taken })
+    share_out_receipts(edit entries, first_open, Intake {
+      ..intake,
+      received: intake.received - taken,
+    })
   }
 }
 
-// Shares out one report's units. The entries before `done` have nothing outstanding.
-fn receive(edit entries: [Progress], done: Size, intake: Intake) {
+// Takes steps 2 and 3. The entries before `first_open` have nothing outstanding.
+fn share_out_receipts(edit entries: [Progress], first_open: Size, intake: Intake) {
   proved require is_in_order(entries)
-  proved require done <= entries.size and every i in 0..done { entries[i].outstanding() == 0 }
+  proved require first_open <= entries.size
+    and every i in 0..first_open { entries[i].outstanding() == 0 }
   claim has_same_deliveries(entries, old entries)
 
   // A report only adds to deliveries that had left by its week, and no more than it received.
@@ -230,22 +250,25 @@ fn receive(edit entries: [Progress], done: Size, intake: Intake) {
     }
   }
 
-  Intake { week, received } = intake
-  due_now = entries.partition_point(entry => entry.due() < week)
-  rest = fill(edit entries, due_now, week, week, received)
+  // Those that are due this very week go first.
+  first_due = entries.partition_point(entry => entry.due() < intake.week)
+  rest = fill_in_turn(edit entries, first_due, intake, weeks_ahead: 0)
 
-  // A delivery that's due any later than this hadn't left yet.
-  _ = fill(edit entries, done, week + Week(max_weeks_on_road), week, rest)
+  // Then the others do, from the oldest. One that's due any further ahead hadn't left yet.
+  leftover = Intake { ..intake, received: rest }
+  _ = fill_in_turn(edit entries, first_open, leftover, weeks_ahead: max_weeks_on_road)
 }
 
-// Fills the entries from `first` on that are due by `due_by` and left by `left_by`. Returns the
-// units that are left over.
-fn fill(edit entries: [Progress], first: Size, due_by: Week, left_by: Week, units: Count) -> Count {
+// Fills one entry after another, from `first` on, until the receipts run out. It only fills those
+// that had left by the report's week, and are due at most `weeks_ahead` after it. Returns the units
+// that are left over.
+fn fill_in_turn(edit entries: [Progress], first: Size, intake: Intake, weeks_ahead: Int) -> Count {
+  spec units = intake.received
   proved require is_in_order(entries) and first <= entries.size
   claim has_same_deliveries(entries, old entries)
   claim result <= units and total_arrived(entries) + result == total_arrived(old entries) + units
   claim every i, entry in entries {
-    if i >= first and entry.due() <= due_by and entry.left() <= left_by {
+    if i >= first and is_in_reach(entry, intake.week, weeks_ahead) {
       entry.arrived >= (old entries)[i].arrived
         and if entry.outstanding() > 0 {
           result == 0
@@ -258,12 +281,13 @@ fn fill(edit entries: [Progress], first: Size, due_by: Week, left_by: Week, unit
 
   claim if units == 0 { entries == old entries }
 
-  var rest = units
+  due_by = intake.week + Week(weeks_ahead)
+  var rest = intake.received
   for at in first..entries.size {
     // Each unit that's added to a delivery is taken from the rest.
     invariant total_arrived(entries) + rest == total_arrived(old entries) + units
     invariant every i, entry in entries {
-      if first <= i < at and entry.due() <= due_by and entry.left() <= left_by {
+      if first <= i < at and is_in_reach(entry, intake.week, weeks_ahead) {
         entry.arrived >= (old entries)[i].arrived
           and if entry.outstanding() > 0 { rest == 0 and i == at - 1 }
       } else {
@@ -272,7 +296,7 @@ fn fill(edit entries: [Progress], first: Size, due_by: Week, left_by: Week, unit
     }
 
     if rest == 0 or entries[at].due() > due_by { break }
-    if entries[at].left() > left_by { continue }
+    if entries[at].left() > intake.week { continue }
     share = min(rest, entries[at].outstanding())
     entries[at].arrived += share
     rest -= share
@@ -322,6 +346,16 @@ spec fn is_tick_of(tick: Tick, entries: [Progress]) -> Bool {
 spec fn are_ticks_of(ticks: [Tick], entries: [Progress]) -> Bool {
   (every tick in ticks { is_tick_of(tick, entries) }) and every i, entry in entries {
     entry.delivery.arrived_in is none or any tick in ticks { tick.at == i }
+  }
+}
+
+spec fn is_in_reach(entry: Progress, week: Week, weeks_ahead: Int) -> Bool {
+  entry.left() <= week and Int(entry.due()) <= Int(week) + weeks_ahead
+}
+
+spec fn are_by_week(ticks: [Tick]) -> Bool {
+  every j in 0..ticks.size {
+    every i in 0..j { ticks[i].week <= ticks[j].week }
   }
 }
 
