@@ -9,6 +9,8 @@ import ./sessions { Step }
 
 with scenarios
 
+// ## Helpers
+
 const settings: [Str] = [
   "--listen",
   "127.0.0.1:8090",
@@ -44,6 +46,29 @@ fn restart() {
   }
 }
 
+// Sends these lines at once, each on a connection of its own, and returns their replies. The test
+// runs many times, with the server's tasks in a different order.
+fn race(lines: [Text]) -> List<Text> {
+  connect_for(lines)
+  simulate(only: [], () => send_at_once(lines))
+}
+
+// The same, but the network, the disk and the power may fail too.
+fn race_with_faults(lines: [Text]) -> List<Text> {
+  connect_for(lines)
+  simulate(() => send_at_once(lines))
+}
+
+fn connect_for(lines: [Text]) {
+  for i, line in lines {
+    log_in("racer-{i}", if line.starts_with("SMS ") { "gateway" } else { "coordinator" })
+  }
+}
+
+fn send_at_once(lines: [Text]) -> List<Text> {
+  tasks.map_index(lines.size, i => send("racer-{i}", lines[i]))
+}
+
 fn enroll_achieng() {
   expect send("office", "ENROLL 0711000000 Achieng\nTRACK 0711000000 W1 SOAP NETS") == "OK\nOK"
 }
@@ -52,6 +77,21 @@ fn enroll_achieng() {
 fn sms(minute: Int, text: Str) -> Text {
   "SMS 0711000000 2027-03-01T11:{minute.zero_pad(2)}:00+03:00 {text}"
 }
+
+// A1 left in W5, and only W8 has a report.
+fn send_unconfirmed() {
+  enroll_achieng()
+  expect send("office", "SENT 0711000000 A1 W5 W6 SOAP 30") == "OK"
+  expect send("gateway", sms(0, "W8 SOAP 0 1 12 0")).contains("SOAP saved")
+}
+
+// Returns the balance of each of Achieng's reports of a supply.
+fn balances(connection: Str, supply: Str) -> List<Text> {
+  history = send(connection, "HISTORY 0711000000 {supply}")
+  pick(history.strip_suffix("END") else panic("the list didn't end"), ["balance"])
+}
+
+// ## Lines and connections
 
 test "a worker is enrolled by phone number and name" {
   with_server(() => {
@@ -94,6 +134,53 @@ test "a text gets its reply, and one that isn't UTF-8 gets advice" {
   })
 }
 
+test "a line that isn't a command closes the connection" {
+  with_server(() => {
+    line = each("HELLO", "", "LOGIN gateway gateway-token-for-tests")
+    unknown = write_bytes("office", "{line}\nENROLL 0712345678 Achieng\n", 1s)
+    expect unknown.bytes() == "ERR unknown_command\n" and unknown.is_closed()
+  })
+}
+
+test "a line that's too long is skipped after a login, and closes the connection before one" {
+  with_server(() => {
+    long = "ENROLL 0712345678 {"a".repeat(5_000)}"
+    expect send("office", "{long}\nENROLL 0712345678 Achieng") == "ERR too_long\nOK"
+
+    reply = write_bytes("stranger", "{long}\n", 1s)
+    expect reply.bytes() == "ERR too_long\n" and reply.is_closed()
+  })
+}
+
+test "a line can have 4,096 bytes, and no more" {
+  with_server(() => {
+    expect send("office", "ROSTER".pad_end(4_096)) == "END"
+    expect send("office", "ROSTER".pad_end(4_097)) == "ERR too_long"
+  })
+}
+
+test "ten minutes of silence closes a connection" {
+  with_server(() => {
+    scenarios.wait(9m + 50s)
+    expect send("office", "ROSTER") == "END"
+    scenarios.wait(20s)
+    expect write_bytes("gateway", "", 1s).is_closed()
+    expect send("office", "ROSTER") == "END"
+  })
+}
+
+test "a shutdown doesn't wait for an idle client" {
+  with_server(() => {
+    expect send("office", "ENROLL 0712345678 Achieng") == "OK"
+    since = checkpoint()
+    send_sigterm()
+    expect since.exit_codes() == [0]
+    expect checkpoint().at - since.at < 1000
+  })
+}
+
+// ## Logins and tokens
+
 test "a connection that doesn't begin with the right token is closed" {
   with_server(() => {
     first = each(
@@ -109,6 +196,41 @@ test "a connection that doesn't begin with the right token is closed" {
     )
     reply = write_bytes("stranger", "{first}\nENROLL 0712345678 Achieng\n", 1s)
     expect reply.bytes() == "ERR bad_login\n" and reply.is_closed()
+  })
+}
+
+test "neither role can send the other's commands" {
+  with_server(() => {
+    expect send("office", sms(0, "W1 SOAP 1 1 1 0")) == "ERR forbidden"
+    for line in [
+      "ENROLL 0712345678 Achieng",
+      "TRACK 0712345678 W1 SOAP",
+      "STOP 0712345678 SOAP",
+      "ENTER 0712345678 W1 SOAP 1 1 1 0",
+      "CALLED 0712345678 SOAP W1",
+      "ROSTER",
+      "MISSING",
+      "RESUPPLY",
+      "CALLS",
+      "HISTORY 0712345678 SOAP",
+      "SENT 0712345678 A1 W1 W1 SOAP 1",
+      "WRITEOFF 0712345678 A1 SOAP",
+      "ARRIVED 0712345678 A1 SOAP W1",
+      "DELIVERIES",
+      "DELIVERIES 0712345678",
+    ] {
+      expect send("gateway", line) == "ERR forbidden"
+    }
+  })
+}
+
+test "a stranger's guesses don't lock out a coordinator" {
+  with_server(() => {
+    for i in 0..100 {
+      expect send("guess-{i}", "LOGIN coordinator guess-{i}") == "ERR bad_login"
+    }
+
+    log_in("later", "coordinator")
   })
 }
 
@@ -161,109 +283,7 @@ test "the server runs exactly when every token has 16 bytes or more, however the
   })
 }
 
-test "neither role can send the other's commands" {
-  with_server(() => {
-    expect send("office", sms(0, "W1 SOAP 1 1 1 0")) == "ERR forbidden"
-    for line in [
-      "ENROLL 0712345678 Achieng",
-      "TRACK 0712345678 W1 SOAP",
-      "STOP 0712345678 SOAP",
-      "ENTER 0712345678 W1 SOAP 1 1 1 0",
-      "CALLED 0712345678 SOAP W1",
-      "ROSTER",
-      "MISSING",
-      "RESUPPLY",
-      "CALLS",
-      "HISTORY 0712345678 SOAP",
-      "SENT 0712345678 A1 W1 W1 SOAP 1",
-      "WRITEOFF 0712345678 A1 SOAP",
-      "ARRIVED 0712345678 A1 SOAP W1",
-      "DELIVERIES",
-      "DELIVERIES 0712345678",
-    ] {
-      expect send("gateway", line) == "ERR forbidden"
-    }
-  })
-}
-
-test "a line that isn't a command closes the connection" {
-  with_server(() => {
-    line = each("HELLO", "", "LOGIN gateway gateway-token-for-tests")
-    unknown = write_bytes("office", "{line}\nENROLL 0712345678 Achieng\n", 1s)
-    expect unknown.bytes() == "ERR unknown_command\n" and unknown.is_closed()
-  })
-}
-
-test "a line that's too long is skipped after a login, and closes the connection before one" {
-  with_server(() => {
-    long = "ENROLL 0712345678 {"a".repeat(5_000)}"
-    expect send("office", "{long}\nENROLL 0712345678 Achieng") == "ERR too_long\nOK"
-
-    reply = write_bytes("stranger", "{long}\n", 1s)
-    expect reply.bytes() == "ERR too_long\n" and reply.is_closed()
-  })
-}
-
-test "a line can have 4,096 bytes, and no more" {
-  with_server(() => {
-    expect send("office", "ROSTER".pad_end(4_096)) == "END"
-    expect send("office", "ROSTER".pad_end(4_097)) == "ERR too_long"
-  })
-}
-
-test "ten minutes of silence closes a connection" {
-  with_server(() => {
-    scenarios.wait(9m + 50s)
-    expect send("office", "ROSTER") == "END"
-    scenarios.wait(20s)
-    expect write_bytes("gateway", "", 1s).is_closed()
-    expect send("office", "ROSTER") == "END"
-  })
-}
-
-test "a stranger's guesses don't lock out a coordinator" {
-  with_server(() => {
-    for i in 0..100 {
-      expect send("guess-{i}", "LOGIN coordinator guess-{i}") == "ERR bad_login"
-    }
-
-    log_in("later", "coordinator")
-  })
-}
-
-test "a shutdown doesn't wait for an idle client" {
-  with_server(() => {
-    expect send("office", "ENROLL 0712345678 Achieng") == "OK"
-    since = checkpoint()
-    send_sigterm()
-    expect since.exit_codes() == [0]
-    expect checkpoint().at - since.at < 1000
-  })
-}
-
-// Returns the balance of each of Achieng's reports of a supply.
-fn balances(connection: Str, supply: Str) -> List<Text> {
-  history = send(connection, "HISTORY 0711000000 {supply}")
-  pick(history.strip_suffix("END") else panic("the list didn't end"), ["balance"])
-}
-
-test "reports, corrections and calls survive a power failure" {
-  with_server(() => {
-    enroll_achieng()
-    for minute, text in ["W1 SOAP 9 0 9 0", "W2 SOAP 0 1 5 0", "FIX W1 SOAP 8 0 8 0"] {
-      expect send("gateway", sms(minute, text)).contains("SOAP saved")
-    }
-
-    expect send("office", "CALLED 0711000000 SOAP W2").starts_with("OK")
-
-    power_loss()
-    start([])
-    log_in("later", "coordinator")
-    expect balances("later", "SOAP")
-      == ["SOAP 2027-W01 balance=unchecked", "SOAP 2027-W02 balance=short:2"]
-    expect send("later", "CALLS") == "END"
-  })
-}
+// ## Data that an earlier build saved
 
 // A build that enrolled any number wrote these. They have one worker, +2540712345678, and a report.
 const old_files: [(Str, [u8])] = embed "../test/old_store/"
@@ -288,6 +308,79 @@ test "a worker who was saved under a number that can't exist keeps everything" {
     expect send("office", "ROSTER") == "{phone} supplies=NETS:2027-W01 name=Wrong number\nEND"
     expect send("office", "MISSING") == "{phone} NETS 2027-W03..2027-W08 name=Wrong number\nEND"
     expect send("office", "RESUPPLY").starts_with("{phone} NETS send=0 ")
+  })
+}
+
+test "a delivery and its write-off survive a power failure, in data from before deliveries" {
+  with_server(old_files, () => {
+    phone = "+2540712345678"
+    sent = "SENT {phone} A1 2026-W52 2026-W52 SOAP 30"
+    expect send("office", "DELIVERIES") == "END"
+    expect send("office", "{sent}\nWRITEOFF {phone} A1 SOAP") == "OK\nOK"
+
+    power_loss()
+    restart()
+    expect send("office", sent) == "OK"
+    expect send("office", "DELIVERIES {phone}") == """
+      {phone} SOAP ref=A1 left=2026-W52 due=2026-W52 amount=30 arrived=20 written_off=10 state=done name=Old
+      END
+      """
+  })
+}
+
+// A build from before ARRIVED wrote these. They have two deliveries, a write-off and a report.
+const old_deliveries: [(Str, [u8])] = embed "../test/old_deliveries/"
+
+test "deliveries that an earlier build saved still open, and can be ticked off" {
+  with_server(old_deliveries, () => {
+    expect send("office", "DELIVERIES 0711000000") == """
+      +254711000000 SOAP ref=A1 left=2026-W49 due=2026-W50 amount=30 arrived=0 written_off=0 state=unconfirmed name=Achieng
+      +254711000000 SOAP ref=B2 left=2026-W51 due=2026-W51 amount=9 arrived=4 written_off=5 state=done name=Achieng
+      END
+      """
+    expect send("office", "ARRIVED 0711000000 A1 SOAP 2026-W50") == "OK"
+    listed = send("office", "DELIVERIES 0711000000")
+    expect listed.contains(" amount=30 arrived=30 written_off=0 state=done ")
+
+    power_loss()
+    restart()
+    expect send("office", "DELIVERIES 0711000000") == listed
+    expect send("office", "ARRIVED 0711000000 A1 SOAP 2026-W49") == "ERR already_arrived"
+    expect send("office", "ARRIVED 0711000000 A1 SOAP 2026-W50") == "OK"
+    expect send("office", "DELIVERIES 0711000000") == listed
+  })
+}
+
+// ## Power failures, and faults in the disk and the network
+
+test "reports, corrections and calls survive a power failure" {
+  with_server(() => {
+    enroll_achieng()
+    for minute, text in ["W1 SOAP 9 0 9 0", "W2 SOAP 0 1 5 0", "FIX W1 SOAP 8 0 8 0"] {
+      expect send("gateway", sms(minute, text)).contains("SOAP saved")
+    }
+
+    expect send("office", "CALLED 0711000000 SOAP W2").starts_with("OK")
+
+    power_loss()
+    start([])
+    log_in("later", "coordinator")
+    expect balances("later", "SOAP")
+      == ["SOAP 2027-W01 balance=unchecked", "SOAP 2027-W02 balance=short:2"]
+    expect send("later", "CALLS") == "END"
+  })
+}
+
+test "a correction's exact time survives a restart, so an older one still can't undo it" {
+  with_server(() => {
+    enroll_achieng()
+    second = "SMS 0711000000 2027-03-01T08:00:00"
+    expect send("gateway", "{second}.000002Z FIX W1 SOAP 2 0 2 0").contains("SOAP saved")
+
+    power_loss()
+    restart()
+    expect send("gateway", "{second}.000001Z FIX W1 SOAP 1 0 1 0").ends_with("are 2 0 2 0.")
+    expect send("gateway", "{second}.000003Z FIX W1 SOAP 3 0 3 0").contains("SOAP saved")
   })
 }
 
@@ -335,125 +428,14 @@ test "a text is saved whole if its connection is reset during a slow sync" {
 test "whatever fails, a text that arrives on two links is kept if either one confirms it" {
   with_server(() => {
     enroll_achieng()
-    for i in 0..2 { log_in("link-{i}", "gateway") }
-    replies = simulate(() => tasks.map_index(2, i => send("link-{i}", sms(0, "W1 SOAP 9 0 9 0"))))
+    line = sms(0, "W1 SOAP 9 0 9 0")
+    replies = race_with_faults([line, line])
 
     power_loss()
     restart()
     if replies.any(reply => reply.contains("SOAP saved")) {
       expect balances("office", "SOAP") == ["SOAP 2027-W01 balance=unchecked"]
     }
-  })
-}
-
-test "of two different reports of a week that arrive at once, one is saved and one refused" {
-  with_server(() => {
-    enroll_achieng()
-    for i in 0..2 { log_in("link-{i}", "gateway") }
-    replies = simulate(only: [], () => {
-      tasks.map_index(2, i => send("link-{i}", sms(i, "W1 SOAP 0 1 {i} 0")))
-    })
-
-    winner = replies.find_where(reply => reply.contains("SOAP saved")) else panic("none was saved")
-    expect replies[1 - winner].contains("NOT saved: you already sent 0 1 {winner} 0.")
-  })
-}
-
-test "when corrections and the following week arrive at once, the last correction opens it" {
-  with_server(() => {
-    enroll_achieng()
-    sent = ["FIX W1 SOAP 7 0 7 0", "W2 SOAP 0 1 8 0", "FIX W1 SOAP 9 0 9 0"]
-    for i in 0..3 { log_in("link-{i}", "gateway") }
-    simulate(only: [], () => {
-      _ = tasks.map_index(3, i => send("link-{i}", sms(i, sent[i])))
-    })
-
-    expect balances("office", "SOAP")
-      == ["SOAP 2027-W01 balance=unchecked", "SOAP 2027-W02 balance=ok"]
-  })
-}
-
-test "when a coordinator and a worker correct two supplies at once, the later text has both" {
-  with_server(() => {
-    enroll_achieng()
-    lines = [
-      ("gateway", sms(0, "FIX W1 SOAP 1 0 1 0, NETS 1 0 1 0")),
-      ("office", "ENTER 0711000000 FIX W1 NETS 2 0 2 0, SOAP 2 0 2 0"),
-      ("reader", "RESUPPLY"),
-    ]
-    log_in("reader", "coordinator")
-    replies = simulate(only: [], () => tasks.map(lines, ((name, line)) => send(name, line)))
-
-    expect replies[0].count(" saved, ") == 2 or replies[0].count("figures are 2 0 2 0.") == 2
-    expect replies[1].count(" saved, ") == 2
-    expect ["unknown", "1", "2"].any(left => replies[2].count(" on_hand={left} ") == 2)
-    expect send("office", "RESUPPLY").count(" on_hand=2 ") == 2
-  })
-}
-
-test "when coordinators track a supply from different weeks at once, the earliest stands" {
-  with_server(() => {
-    expect send("office", "ENROLL 0711000000 Achieng") == "OK"
-    for i in 0..3 { log_in("desk-{i}", "coordinator") }
-    replies = simulate(only: [], () => {
-      tasks.map_index(3, i => send("desk-{i}", "TRACK 0711000000 W{i + 1} SOAP"))
-    })
-
-    expect replies[0] == "OK"
-    expect send("office", "ROSTER") == "+254711000000 supplies=SOAP:2027-W01 name=Achieng\nEND"
-  })
-}
-
-test "a correction's exact time survives a restart, so an older one still can't undo it" {
-  with_server(() => {
-    enroll_achieng()
-    second = "SMS 0711000000 2027-03-01T08:00:00"
-    expect send("gateway", "{second}.000002Z FIX W1 SOAP 2 0 2 0").contains("SOAP saved")
-
-    power_loss()
-    restart()
-    expect send("gateway", "{second}.000001Z FIX W1 SOAP 1 0 1 0").ends_with("are 2 0 2 0.")
-    expect send("gateway", "{second}.000003Z FIX W1 SOAP 3 0 3 0").contains("SOAP saved")
-  })
-}
-
-test "a delivery and its write-off survive a power failure, in data from before deliveries" {
-  with_server(old_files, () => {
-    phone = "+2540712345678"
-    sent = "SENT {phone} A1 2026-W52 2026-W52 SOAP 30"
-    expect send("office", "DELIVERIES") == "END"
-    expect send("office", "{sent}\nWRITEOFF {phone} A1 SOAP") == "OK\nOK"
-
-    power_loss()
-    restart()
-    expect send("office", sent) == "OK"
-    expect send("office", "DELIVERIES {phone}") == """
-      {phone} SOAP ref=A1 left=2026-W52 due=2026-W52 amount=30 arrived=20 written_off=10 state=done name=Old
-      END
-      """
-  })
-}
-
-// A build from before ARRIVED wrote these. They have two deliveries, a write-off and a report.
-const old_deliveries: [(Str, [u8])] = embed "../test/old_deliveries/"
-
-test "deliveries that an earlier build saved still open, and can be ticked off" {
-  with_server(old_deliveries, () => {
-    expect send("office", "DELIVERIES 0711000000") == """
-      +254711000000 SOAP ref=A1 left=2026-W49 due=2026-W50 amount=30 arrived=0 written_off=0 state=unconfirmed name=Achieng
-      +254711000000 SOAP ref=B2 left=2026-W51 due=2026-W51 amount=9 arrived=4 written_off=5 state=done name=Achieng
-      END
-      """
-    expect send("office", "ARRIVED 0711000000 A1 SOAP 2026-W50") == "OK"
-    listed = send("office", "DELIVERIES 0711000000")
-    expect listed.contains(" amount=30 arrived=30 written_off=0 state=done ")
-
-    power_loss()
-    restart()
-    expect send("office", "DELIVERIES 0711000000") == listed
-    expect send("office", "ARRIVED 0711000000 A1 SOAP 2026-W49") == "ERR already_arrived"
-    expect send("office", "ARRIVED 0711000000 A1 SOAP 2026-W50") == "OK"
-    expect send("office", "DELIVERIES 0711000000") == listed
   })
 }
 
@@ -476,14 +458,79 @@ test "whatever fails, a waybill is saved whole or not at all, and what's confirm
   })
 }
 
+test "whatever fails, an ARRIVED that's confirmed on either of two links is kept" {
+  with_server(() => {
+    send_unconfirmed()
+    line = "ARRIVED 0711000000 A1 SOAP W6"
+    replies = race_with_faults([line, line])
+
+    power_loss()
+    restart()
+    if replies.has("OK") { expect send("office", "DELIVERIES") == "END" }
+    expect send("office", line) == "OK"
+    expect send("office", "DELIVERIES 0711000000").contains(" arrived=30 written_off=0 state=done ")
+  })
+}
+
+// ## Races over reports and the roster
+
+test "of two different reports of a week that arrive at once, one is saved and one refused" {
+  with_server(() => {
+    enroll_achieng()
+    replies = race([sms(0, "W1 SOAP 0 1 0 0"), sms(1, "W1 SOAP 0 1 1 0")])
+
+    winner = replies.find_where(reply => reply.contains("SOAP saved")) else panic("none was saved")
+    expect replies[1 - winner].contains("NOT saved: you already sent 0 1 {winner} 0.")
+  })
+}
+
+test "when corrections and the following week arrive at once, the last correction opens it" {
+  with_server(() => {
+    enroll_achieng()
+    _ = race([
+      sms(0, "FIX W1 SOAP 7 0 7 0"),
+      sms(1, "W2 SOAP 0 1 8 0"),
+      sms(2, "FIX W1 SOAP 9 0 9 0"),
+    ])
+
+    expect balances("office", "SOAP")
+      == ["SOAP 2027-W01 balance=unchecked", "SOAP 2027-W02 balance=ok"]
+  })
+}
+
+test "when a coordinator and a worker correct two supplies at once, the later text has both" {
+  with_server(() => {
+    enroll_achieng()
+    replies = race([
+      sms(0, "FIX W1 SOAP 1 0 1 0, NETS 1 0 1 0"),
+      "ENTER 0711000000 FIX W1 NETS 2 0 2 0, SOAP 2 0 2 0",
+      "RESUPPLY",
+    ])
+
+    expect replies[0].count(" saved, ") == 2 or replies[0].count("figures are 2 0 2 0.") == 2
+    expect replies[1].count(" saved, ") == 2
+    expect ["unknown", "1", "2"].any(left => replies[2].count(" on_hand={left} ") == 2)
+    expect send("office", "RESUPPLY").count(" on_hand=2 ") == 2
+  })
+}
+
+test "when coordinators track a supply from different weeks at once, the earliest stands" {
+  with_server(() => {
+    expect send("office", "ENROLL 0711000000 Achieng") == "OK"
+    replies = race(["W1", "W2", "W3"].map(week => "TRACK 0711000000 {week} SOAP"))
+
+    expect replies[0] == "OK"
+    expect send("office", "ROSTER") == "+254711000000 supplies=SOAP:2027-W01 name=Achieng\nEND"
+  })
+}
+
+// ## Races over deliveries
+
 test "of two different waybills with one ref that arrive at once, one is saved and one refused" {
   with_server(() => {
     enroll_achieng()
     supplies = ["SOAP", "NETS"]
-    for i in 0..2 { log_in("desk-{i}", "coordinator") }
-    replies = simulate(only: [], () => {
-      tasks.map_index(2, i => send("desk-{i}", "SENT 0711000000 A1 W8 W9 {supplies[i]} 5"))
-    })
+    replies = race(supplies.map(supply => "SENT 0711000000 A1 W8 W9 {supply} 5"))
 
     winner = replies.find_where(reply => reply == "OK") else panic("none was saved")
     expect replies[1 - winner] == "ERR ref_used"
@@ -497,14 +544,12 @@ test "when two write-offs, a repeated SENT and a report arrive at once, nothing 
     enroll_achieng()
     sent = "SENT 0711000000 A1 W8 W8 SOAP 30"
     expect send("office", sent) == "OK"
-    for i in 0..2 { log_in("desk-{i}", "coordinator") }
-    lines = [
-      ("desk-0", "WRITEOFF 0711000000 A1 SOAP"),
-      ("desk-1", "WRITEOFF 0711000000 A1 SOAP"),
-      ("office", sent),
-      ("gateway", sms(0, "W8 SOAP 12 0 12 0")),
-    ]
-    replies = simulate(only: [], () => tasks.map(lines, ((name, line)) => send(name, line)))
+    replies = race([
+      "WRITEOFF 0711000000 A1 SOAP",
+      "WRITEOFF 0711000000 A1 SOAP",
+      sent,
+      sms(0, "W8 SOAP 12 0 12 0"),
+    ])
 
     expect replies[..3] == ["OK", "OK", "OK"] and replies[3].contains("SOAP saved")
     listed = send("office", "DELIVERIES 0711000000")
@@ -513,34 +558,11 @@ test "when two write-offs, a repeated SENT and a report arrive at once, nothing 
   })
 }
 
-// A1 left in W5, and only W8 has a report.
-fn send_unconfirmed() {
-  enroll_achieng()
-  expect send("office", "SENT 0711000000 A1 W5 W6 SOAP 30") == "OK"
-  expect send("gateway", sms(0, "W8 SOAP 0 1 12 0")).contains("SOAP saved")
-}
-
-test "whatever fails, an ARRIVED that's confirmed on either of two links is kept" {
-  with_server(() => {
-    send_unconfirmed()
-    for i in 0..2 { log_in("desk-{i}", "coordinator") }
-    line = "ARRIVED 0711000000 A1 SOAP W6"
-    replies = simulate(() => tasks.map_index(2, i => send("desk-{i}", line)))
-
-    power_loss()
-    restart()
-    if replies.has("OK") { expect send("office", "DELIVERIES") == "END" }
-    expect send("office", line) == "OK"
-    expect send("office", "DELIVERIES 0711000000").contains(" arrived=30 written_off=0 state=done ")
-  })
-}
-
 test "of two weeks for one delivery that arrive at once, one is saved and one refused" {
   with_server(() => {
     send_unconfirmed()
-    lines = ["ARRIVED 0711000000 A1 SOAP W6", "ARRIVED 0711000000 A1 SOAP W7"]
-    for i in 0..2 { log_in("desk-{i}", "coordinator") }
-    replies = simulate(only: [], () => tasks.map_index(2, i => send("desk-{i}", lines[i])))
+    lines = ["W6", "W7"].map(week => "ARRIVED 0711000000 A1 SOAP {week}")
+    replies = race(lines)
 
     expect replies.sorted() == ["ERR already_arrived", "OK"]
     expect lines.map(line => send("office", line)) == replies
@@ -551,13 +573,11 @@ test "when an ARRIVED, a write-off and that week's report arrive at once, nothin
   with_server(() => {
     send_unconfirmed()
     expect send("office", "SENT 0711000000 B2 W6 W7 SOAP 30") == "OK"
-    log_in("desk", "coordinator")
-    lines = [
-      ("office", "ARRIVED 0711000000 A1 SOAP W6"),
-      ("desk", "WRITEOFF 0711000000 A1 SOAP"),
-      ("gateway", sms(1, "W6 SOAP 30 0 30 0")),
-    ]
-    replies = simulate(only: [], () => tasks.map(lines, ((name, line)) => send(name, line)))
+    replies = race([
+      "ARRIVED 0711000000 A1 SOAP W6",
+      "WRITEOFF 0711000000 A1 SOAP",
+      sms(1, "W6 SOAP 30 0 30 0"),
+    ])
 
     // B2 gets the units if the write-off came first.
     expect replies[..2] == ["OK", "OK"] and replies[2].contains("SOAP saved")
@@ -574,8 +594,7 @@ test "of two deliveries that claim one report's receipts at once, one gets them 
     expect send("gateway", sms(1, "FIX W8 SOAP 59 1 70 0")).contains("SOAP saved")
     refs = ["A1", "B2"]
     lines = refs.map(ref => "ARRIVED 0711000000 {ref} SOAP W8")
-    for i in 0..2 { log_in("desk-{i}", "coordinator") }
-    replies = simulate(only: [], () => tasks.map_index(2, i => send("desk-{i}", lines[i])))
+    replies = race(lines)
 
     expect replies.sorted() == ["ERR bad_week", "OK"]
     loser = refs[if replies[0] == "OK" { 1 } else { 0 }]
@@ -589,6 +608,8 @@ test "of two deliveries that claim one report's receipts at once, one gets them 
     expect send("office", "DELIVERIES") == listed
   })
 }
+
+// ## Generated sessions
 
 type FewSteps = List<Step> where it.size <= 8
 type Period = Int where 3 <= it <= 20
