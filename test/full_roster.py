@@ -1,8 +1,14 @@
 #!/usr/bin/env python3
-# Runs the built server with a full roster. One worker has as many supplies as are allowed, and ten
-# years of reports and weekly deliveries. It's killed once they're confirmed, and every list has to
-# be the same afterward. That worker then has ten years of deliveries ticked off, and it's killed again.
+# Runs the built server with a full roster. Worker 0 has as many supplies as are allowed, and ten
+# years of reports and weekly deliveries. The scenes share one data folder, and go in this order:
+# 1. The roster is filled, every report and waybill is sent, and the lists have to add up.
+# 2. Nobody else can read the data.
+# 3. The server is killed, and every list has to be the same afterward.
+# 4. Ten years of deliveries are ticked off in weeks with no report, and that outlasts another kill.
+# 5. Deliveries are ticked off in the latest reported week, for as long as its receipts cover them.
+# 6. The server stops cleanly.
 # The test runner sets PROGRAM and PORT. For a larger run, raise SUPPLIES (up to 100) or WEEKS.
+import contextlib
 import datetime
 import os
 import socket
@@ -13,16 +19,25 @@ from concurrent.futures import ThreadPoolExecutor
 PORT = int(os.environ["PORT"])
 WORKERS, MOST_SUPPLIES, TEN_YEARS = 5000, 100, 520
 SUPPLIES, WEEKS = int(os.environ.get("SUPPLIES", 3)), int(os.environ.get("WEEKS", 2))
+REPORTS = MOST_SUPPLIES * TEN_YEARS + (WORKERS - 1) * SUPPLIES * WEEKS
 LINKS = 32
 FOLDER = "reports"
 
 
-def start():
-    tokens = {f"{role.upper()}_TOKENS": f"test:{role}-token-for-tests" for role in ("gateway", "coordinator")}
-    command = [os.environ["PROGRAM"], "--listen", f"127.0.0.1:{PORT}", "--data", FOLDER]
-    server = subprocess.Popen(command, env={**os.environ, **tokens}, stdout=subprocess.PIPE)
-    assert server.stdout.readline().startswith(b"listening on"), "the server didn't start"
-    return server
+class Server:
+    def start(self):
+        tokens = {f"{role.upper()}_TOKENS": f"test:{role}-token-for-tests" for role in ("gateway", "coordinator")}
+        command = [os.environ["PROGRAM"], "--listen", f"127.0.0.1:{PORT}", "--data", FOLDER]
+        self.process = subprocess.Popen(command, env={**os.environ, **tokens}, stdout=subprocess.PIPE)
+        assert self.process.stdout.readline().startswith(b"listening on"), "the server didn't start"
+
+    def kill(self):
+        self.process.kill()
+        self.process.wait()
+
+    def kill_and_restart(self):
+        self.kill()
+        self.start()
 
 
 class Client:
@@ -43,7 +58,14 @@ class Client:
         return lines[:-1]
 
 
-def send_all(role, lines, is_expected):
+@contextlib.contextmanager
+def timed(what):
+    began = time.monotonic()
+    yield
+    print(f"{what} in {time.monotonic() - began:.2f} s")
+
+
+def send_all(role, lines, is_expected=lambda reply: reply == "OK"):
     def send_share(link):
         client = Client(role)
         for line in lines[link::LINKS]:
@@ -90,91 +112,120 @@ def total(lines, field):
 
 def read_lists():
     office = Client("coordinator")
-    commands = ["ROSTER", "RESUPPLY", "MISSING", "CALLS", f"HISTORY {phone(0)} SUPPLY-099"]
-    commands += ["DELIVERIES", f"DELIVERIES {phone(0)}"]
-    return [office.listing(command) for command in commands]
+    return {
+        "roster": office.listing("ROSTER"),
+        "resupply": office.listing("RESUPPLY"),
+        # This leaves out where each gap ends, since a week may end while this runs.
+        "missing": [line.split("..")[0] for line in office.listing("MISSING")],
+        "calls": office.listing("CALLS"),
+        "history": office.listing(f"HISTORY {phone(0)} SUPPLY-099"),
+        "outstanding": office.listing("DELIVERIES"),
+        "deliveries": office.listing(f"DELIVERIES {phone(0)}"),
+    }
 
 
-def without_last_weeks(missing):
-    return [line.split("..")[0] for line in missing]  # A week may end while this runs.
+def check_same_lists(after, before):
+    for name in before:
+        assert after[name] == before[name], f"the list of {name} has changed"
 
 
-server = start()
-try:
+def fill_the_store():
     everyone = range(WORKERS)
-    is_ok = lambda reply: reply == "OK"
-    send_all("coordinator", [f"ENROLL {phone(n)} Worker {n}" for n in everyone], is_ok)
-    send_all("coordinator", [f"TRACK {phone(n)} {week(0)} {' '.join(supplies(n))}" for n in everyone], is_ok)
+    send_all("coordinator", [f"ENROLL {phone(n)} Worker {n}" for n in everyone])
+    send_all("coordinator", [f"TRACK {phone(n)} {week(0)} {' '.join(supplies(n))}" for n in everyone])
     assert Client("coordinator").ask(f"ENROLL {phone(WORKERS)} One more") == "ERR full"
 
     lines = [line for n in everyone for line in texts(n)]
-    began = time.monotonic()
-    send_all("gateway", lines, lambda reply: " saved, " in reply and "NOT" not in reply)
-    print(f"{len(lines)} texts in {time.monotonic() - began:.2f} s")
+    with timed(f"{len(lines)} texts"):
+        send_all("gateway", lines, lambda reply: " saved, " in reply and "NOT" not in reply)
 
     lines = [line for n in everyone for line in waybills(n)]
-    began = time.monotonic()
-    send_all("coordinator", lines, is_ok)
-    print(f"{len(lines)} waybills in {time.monotonic() - began:.2f} s")
-    send_all("coordinator", [f"WRITEOFF {phone(0)} WB-{TEN_YEARS - 1} {supply}" for supply in supplies(0)], is_ok)
+    with timed(f"{len(lines)} waybills"):
+        send_all("coordinator", lines)
+    send_all("coordinator", [f"WRITEOFF {phone(0)} WB-{TEN_YEARS - 1} {supply}" for supply in supplies(0)])
 
-    roster, resupply, missing, calls, history, outstanding, deliveries = read_lists()
+
+def check_reports(lists):
     cards = MOST_SUPPLIES + (WORKERS - 1) * SUPPLIES
-    assert (len(roster), len(resupply), len(missing), len(history)) == (WORKERS, cards, cards, TEN_YEARS)
-    assert len(calls) == MOST_SUPPLIES * TEN_YEARS + (WORKERS - 1) * SUPPLIES * WEEKS
-    assert all(" send=56 per_week=14.0 " in line for line in resupply)
-    assert all(" balance=short:1 " in line or " balance=short_at_least:1 " in line for line in calls)
+    assert len(lists["roster"]) == WORKERS
+    assert len(lists["resupply"]) == len(lists["missing"]) == cards
+    assert len(lists["history"]) == TEN_YEARS
+    assert len(lists["calls"]) == REPORTS
+    assert all(" send=56 per_week=14.0 " in line for line in lists["resupply"])
+    assert all(" balance=short:1 " in line or " balance=short_at_least:1 " in line for line in lists["calls"])
 
-    # Every unit that was received fills a delivery, and the rest are outstanding or written off.
+
+# Every unit that was received fills a delivery, and the rest are outstanding or written off.
+def check_deliveries(lists):
+    deliveries, outstanding = lists["deliveries"], lists["outstanding"]
     assert len(deliveries) == MOST_SUPPLIES * TEN_YEARS
     assert total(deliveries, "arrived") == 11 * len(deliveries)
     written_off = total(deliveries, "written_off")
     assert written_off == 12 * MOST_SUPPLIES
-    assert total(outstanding, "amount") - total(outstanding, "arrived") == len(calls) - written_off
+    assert total(outstanding, "amount") - total(outstanding, "arrived") == REPORTS - written_off
     on_way = [line for line in outstanding if " state=on_way " in line]
-    assert total(resupply, "on_way") == total(on_way, "amount") - total(on_way, "arrived") > 0
+    assert total(lists["resupply"], "on_way") == total(on_way, "amount") - total(on_way, "arrived") > 0
 
-    # Someone who can read the files doesn't need a coordinator's token.
+
+# Someone who can read the files doesn't need a coordinator's token.
+def check_files_are_private():
     files = [os.path.join(FOLDER, name) for name in os.listdir(FOLDER)]
     assert files and all(os.stat(file).st_mode & 0o077 == 0 for file in files), "others can read the data"
 
-    server.kill()
-    server.wait()
-    server = start()
-    after = read_lists()
-    assert without_last_weeks(after.pop(2)) == without_last_weeks(missing)
-    assert after == [roster, resupply, calls, history, outstanding, deliveries]
 
-    # Each of these came in one of the ten years of weeks before the first report.
+def check_lists_outlast_a_kill(server, before):
+    server.kill_and_restart()
+    check_same_lists(read_lists(), before)
+
+
+# Each of these deliveries came in one of the ten years of weeks before the first report.
+def check_ticks_in_unreported_weeks(server, before):
     early, ticked = range(-TEN_YEARS, 0), supplies(0)[:SUPPLIES]
     items = " ".join(f"{supply} 12" for supply in ticked)
-    send_all("coordinator", [f"SENT {phone(0)} OLD{n} {week(n)} {week(n)} {items}" for n in early], is_ok)
+    send_all("coordinator", [f"SENT {phone(0)} OLD{n} {week(n)} {week(n)} {items}" for n in early])
     lines = [f"ARRIVED {phone(0)} OLD{n} {supply} {week(n)}" for n in early for supply in ticked]
-    began = time.monotonic()
-    send_all("coordinator", lines, is_ok)
-    print(f"{len(lines)} deliveries ticked off in {time.monotonic() - began:.2f} s")
+    with timed(f"{len(lines)} deliveries ticked off"):
+        send_all("coordinator", lines)
 
-    server.kill()
-    server.wait()
-    server = start()
-    *after, all_deliveries = read_lists()
-    assert without_last_weeks(after.pop(2)) == without_last_weeks(missing)
-    assert after == [roster, resupply, calls, history, outstanding]
-    assert [line for line in all_deliveries if " ref=OLD" not in line] == deliveries
-    old = [line for line in all_deliveries if " ref=OLD" in line]
+    server.kill_and_restart()
+    after = read_lists()
+    old = [line for line in after["deliveries"] if " ref=OLD" in line]
+    others = [line for line in after["deliveries"] if " ref=OLD" not in line]
     assert len(old) == len(lines) and all(" arrived=12 written_off=0 state=done " in line for line in old)
+    check_same_lists({**after, "deliveries": others}, before)
 
-    # The latest report has 11 of a delivery of 11, but not also of a second one.
+
+# The latest report has 11 of a delivery of 11, but not also of a second one.
+def check_ticks_in_a_reported_week():
     office, latest = Client("coordinator"), week(TEN_YEARS - 1)
     items = " ".join(f"{supply} 11" for supply in supplies(0))
-    began = time.monotonic()
-    for ref, reply in [("NEW1", "OK"), ("NEW2", "ERR bad_week")]:
-        assert office.ask(f"SENT {phone(0)} {ref} {latest} {latest} {items}") == "OK"
-        for supply in supplies(0):
-            assert office.ask(f"ARRIVED {phone(0)} {ref} {supply} {latest}") == reply
-    print(f"{2 * MOST_SUPPLIES} ARRIVEDs for a reported week in {time.monotonic() - began:.2f} s")
+    with timed(f"{2 * MOST_SUPPLIES} ARRIVEDs for a reported week"):
+        for ref, reply in [("NEW1", "OK"), ("NEW2", "ERR bad_week")]:
+            assert office.ask(f"SENT {phone(0)} {ref} {latest} {latest} {items}") == "OK"
+            for supply in supplies(0):
+                assert office.ask(f"ARRIVED {phone(0)} {ref} {supply} {latest}") == reply
 
-    server.terminate()
-    assert server.wait(20) == 0, "the server didn't stop cleanly"
-finally:
-    server.kill()
+
+def check_a_clean_stop(server):
+    server.process.terminate()
+    assert server.process.wait(20) == 0, "the server didn't stop cleanly"
+
+
+def main():
+    server = Server()
+    server.start()
+    try:
+        fill_the_store()
+        lists = read_lists()
+        check_reports(lists)
+        check_deliveries(lists)
+        check_files_are_private()
+        check_lists_outlast_a_kill(server, lists)
+        check_ticks_in_unreported_weeks(server, lists)
+        check_ticks_in_a_reported_week()
+        check_a_clean_stop(server)
+    finally:
+        server.kill()
+
+
+main()
