@@ -21,8 +21,6 @@
 - A second report of a week with other figures is refused unless it says FIX. A FIX with no original is saved as the report.
 - Forwarded corrections go by when they were sent. Of two with the same time, the first to arrive stands.
 - A text from a number that isn't enrolled gets no reply to send back.
-- CALLED is about a report as it stands when the line arrives, even if it changed during the call. Its reply has those figures.
-- A report can be corrected but never withdrawn, even one that was filed under the wrong week.
 - A new report is refused for a supply that isn't tracked, or a week before its first. An existing one can be corrected even if it's from before the first week.
 - What counts is whether a supply is stopped when a text arrives, and not when it was sent.
 - A stopped supply is left out of RESUPPLY and MISSING, but its flagged reports stay in CALLS, and its deliveries in DELIVERIES.
@@ -36,7 +34,4 @@
 - An ARRIVED is accepted for a stopped supply, and for a week before the supply's first.
 - A delivery that earlier weeks have filled, or that's all written off, takes nothing in a later week. So it can be ticked off in one that received anything, if that covers the week's other ticks.
 - A worker is their phone number. 0712345678, 254712345678 and +254712345678 are the same worker, and a new number starts a new history.
-- A count is at most 1,000,000, and cover is 1 to 52 weeks. There's room for 5,000 workers, with 100 supplies each, including stopped ones.
-- A name has up to 100 bytes. A supply has up to 20 letters, digits and hyphens, and begins with a letter.
 - Each worker's lines in a list are from one moment, but texts may arrive between one worker's and the next's.
-- A bad login, a line that isn't a command, or ten minutes of silence closes the connection.
